@@ -1,0 +1,22 @@
+# Notes
+
+## Open questions about the spec
+- **May a subroutine call itself?** The spec doesn't say. No token could hold a stack of any depth,
+  so a subroutine can call only those that were defined before it.
+- **Is "the range it requires" the declared range?** It's taken to be. A variable from 0 to 100
+  takes 101 values of room even at a prompt where it could only be 0 or 1.
+- **How closely is "can't be read again" judged?** By the paths through the script, from the prompt
+  and the calls that led to it. Each condition is taken to be able to go either way.
+- **What is the token limit?** The spec says only "a few dozen characters", so whoever builds a
+  script gives the limit.
+
+## Rules that must always hold
+1. A conversation that's resumed from its token goes on exactly as if it had never paused.
+2. A variable that can't be read again takes no room in the token, and one that can takes only its
+   declared range.
+3. The gateway is never handed a token that's longer than its limit.
+4. A script is refused for its tokens only if a prompt is really over the limit, and the refusal
+   names the variables that are held there.
+5. A variable never holds a value outside its declared range.
+6. No reply and no token can crash or hang the service, and a token that was damaged or came from
+   another script isn't mistaken for a good one.
