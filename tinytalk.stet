@@ -1,3 +1,44 @@
 // A menu script machine that packs a paused conversation into a short token.
 
 pub module
+
+import ./failures
+import ./machine/code { Program }
+import ./machine/compile
+import ./machine/run { Conversation }
+import ./steps { Step, Variable }
+
+pub type Mistake = failures.Mistake
+pub type Problem = failures.Problem
+pub type Fault = failures.Fault
+pub type Cause = failures.Cause
+
+// Collects a script's declarations.
+pub type Builder { globals: List<Variable> = [] }
+
+pub fn Builder.new() -> Builder { Builder {} }
+
+// Declares a variable that the whole script can use. It starts at `low`.
+pub fn Builder.global(edit self, name: Str, low: Int, high: Int) -> Variable {
+  @globals.push(Variable { name, low, high })
+  Variable { name, low, high }
+}
+
+// Checks the script whose conversations run the steps in `main`.
+pub fn Builder.build(self, main: [Step]) -> Script fails Mistake {
+  Script { program: compile.compile(@globals, main) }
+}
+
+// A script never changes once it's built, so one can serve any number of conversations at once.
+pub type Script { program: Program }
+
+// What to send to the phone.
+pub data Screen { text: Text }
+
+// Begins a conversation, and returns its first screen.
+pub fn Script.start(self) -> Screen fails Fault {
+  var conversation = Conversation.new(@program), text = ""
+  conversation.run(@program, edit text)
+  _ = text.pop()  // The last line needs no newline.
+  Screen { text }
+}

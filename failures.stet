@@ -1,0 +1,42 @@
+// What can be wrong with a script, when it's built and when it runs.
+
+// Something in a script that has no meaning. Outside any subroutine, `subroutine` is "main".
+pub data Mistake { subroutine: Text, problem: Problem }
+
+pub type Problem =
+  | bad_name(Text)
+  | duplicate_name(Text)
+  | bad_range(variable: Text)
+  | unknown_variable(Text)
+  | out_of_range(variable: Text, value: Int)
+
+Mistake is Shown {
+  fn text(self) -> Text {
+    reason = match @problem {
+      :bad_name(name) => "\"{name}\" isn't a name of letters, digits and underscores"
+      :duplicate_name(name) => "{name} is declared twice"
+      :bad_range(name) => "the range of {name} is empty, or is every Int"
+      :unknown_variable(name) => "{name} isn't declared here, or is declared with another range"
+      :out_of_range(name, value) => "{name} can't hold {value}"
+    }
+
+    "in {@subroutine}, {reason}"
+  }
+}
+
+// Something that a script did as it ran, and that it can't go on from.
+pub data Fault { subroutine: Text, cause: Cause }
+
+pub type Cause = out_of_range(variable: Text, value: Int) | overflow | division_by_zero
+
+Fault is Shown {
+  fn text(self) -> Text {
+    reason = match @cause {
+      :out_of_range(name, value) => "{name} can't hold {value}"
+      :overflow => "a calculation doesn't fit in an Int"
+      :division_by_zero => "a number is divided by zero"
+    }
+
+    "in {@subroutine}, {reason}"
+  }
+}

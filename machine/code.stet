@@ -1,0 +1,35 @@
+// A script in the form that the machine runs.
+
+import ../steps { Operator, Variable }
+import ./template { Template }
+
+// A position in `Program.code`.
+pub type Address = Size
+
+// A position in `Program.variables`, and in a conversation's values.
+pub type Slot = Size
+
+pub type Operand = constant(Int) | slot(Slot)
+
+// Each instruction names the ones that can follow it, so the code is also its own flow graph.
+pub type Instruction =
+  | say(Template, next: Address)
+  | compute(Operator, left: Operand, right: Operand, target: Slot, next: Address)
+  | store(Operand, target: Slot, next: Address)
+  | finish
+
+// A routine's instructions are those from `first` up to `end`.
+pub data Routine { name: Text, entry: Address, first: Address, end: Address }
+
+// The globals are the first variables, and main is the last routine.
+pub data Program {
+  variables: List<Variable> = [],
+  code: List<Instruction> = [],
+  routines: List<Routine> = [],
+}
+
+pub fn Program.main(self) -> read Routine { @routines[@routines.size - 1] }
+
+pub fn Program.routine_at(self, address: Address) -> read Routine {
+  @routines[@routines.partition_point(routine => routine.end <= address)]
+}

@@ -1,0 +1,127 @@
+// Checks a script's steps, and turns them into instructions.
+//
+// Steps are compiled from last to first. Each function is given the address to go on to, and
+// returns the address at which its own code starts.
+
+import ../failures { Mistake, Problem }
+import ../steps { Step, Value, Variable }
+import ./code { Address, Instruction, Operand, Program, Routine, Slot }
+import ./template { Template }
+
+type Compiler {
+  program: Program = Program {},
+
+  // The routine that's being compiled, and the variables that it can use.
+  routine: Text = "main",
+  scope: Map<Text, Slot> = Map(),
+
+  // These slots hold partial results. No calculation spans a call or a prompt, so all share them.
+  scratch: List<Slot> = [],
+}
+
+pub fn compile(globals: [Variable], main: [Step]) -> Program fails Mistake {
+  var compiler = Compiler {}
+  for global in globals { _ = compiler.declare(global) }
+  compiler.add_main(main)
+  take compiler.program
+}
+
+fn Compiler.add_main(edit self, body: [Step]) fails Mistake {
+  first = @emit(:finish)
+  entry = @block(body, first)
+  @program.routines.push(Routine { name: @routine, entry, first, end: @program.code.size })
+}
+
+fn Compiler.declare(edit self, variable: Variable) -> Slot fails Mistake {
+  Variable { name, low, high } = variable
+  if not template.is_name(name) { fail @mistake(:bad_name(name)) }
+  if @scope.has(name) { fail @mistake(:duplicate_name(name)) }
+
+  // The number of values is a radix, which has to fit in a u64.
+  if not 1 <= i128(high) - low + 1 <= u64.max_value() { fail @mistake(:bad_range(name)) }
+  slot = @add_slot(variable)
+  @scope[name] = slot
+  slot
+}
+
+fn Compiler.block(edit self, body: [Step], next: Address) -> Address fails Mistake {
+  var start = next
+  for step in reverse body { start = @step(step, start) }
+  start
+}
+
+fn Compiler.step(edit self, step: Step, next: Address) -> Address fails Mistake {
+  match step {
+    :say(text) => @emit(:say(@template(text), next))
+    :set(variable, value) => @assign(@slot_of(variable), value, next)
+  }
+}
+
+fn Compiler.assign(edit self, target: Slot, value: Value, next: Address) -> Address fails Mistake {
+  variable = @program.variables[target]
+  if value is :constant(number) and not variable.low <= number <= variable.high {
+    fail @mistake(:out_of_range(variable.name, number))
+  }
+
+  source = @operand(value, 0)
+  store = @emit(:store(source, target, next))
+  @calculate(value, 0, store)
+}
+
+// Where a value can be found once `calculate`'s code for it has run, at the same depth.
+fn Compiler.operand(edit self, value: Value, depth: Size) -> Operand fails Mistake {
+  match value {
+    :constant(number) => :constant(number)
+    :variable(variable) => :slot(@slot_of(variable))
+    :computed(_, _, _) => :slot(@scratch_slot(depth))
+  }
+}
+
+// The code leaves the scratch slots below `depth` alone.
+fn Compiler.calculate(edit self, value: Value, depth: Size, next: Address) -> Address
+    fails Mistake {
+  :computed(operator, left, right) = value else return next
+  left_operand = @operand(left, depth)
+  right_operand = @operand(right, depth + 1)
+  target = @scratch_slot(depth)
+  last = @emit(:compute(operator, left_operand, right_operand, target, next))
+  right_start = @calculate(right, depth + 1, last)
+  @calculate(left, depth, right_start)
+}
+
+fn Compiler.scratch_slot(edit self, depth: Size) -> Slot {
+  for _ in @scratch.size..=depth {
+    slot = @add_slot(Variable { name: "", low: Int.min_value(), high: Int.max_value() })
+    @scratch.push(slot)
+  }
+
+  @scratch[depth]
+}
+
+fn Compiler.template(self, text: Str) -> Template fails Mistake {
+  template.parse(text, name => @slot_named(name))
+}
+
+fn Compiler.slot_of(self, variable: Variable) -> Slot fails Mistake {
+  slot = @slot_named(variable.name)
+  if @program.variables[slot] != variable { fail @mistake(:unknown_variable(variable.name)) }
+  slot
+}
+
+fn Compiler.slot_named(self, name: Str) -> Slot fails Mistake {
+  @scope.get(name) else fail @mistake(:unknown_variable(name))
+}
+
+fn Compiler.add_slot(edit self, take variable: Variable) -> Slot {
+  @program.variables.push(variable)
+  @program.variables.size - 1
+}
+
+fn Compiler.emit(edit self, take instruction: Instruction) -> Address {
+  @program.code.push(instruction)
+  @program.code.size - 1
+}
+
+fn Compiler.mistake(self, take problem: Problem) -> Mistake {
+  Mistake { subroutine: @routine, problem }
+}

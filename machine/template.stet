@@ -1,0 +1,40 @@
+// Text with variables in it, such as "You scored <score>".
+
+// Each piece is some plain text and then a variable's value. `ending` follows the last of them.
+pub data Template { pieces: List<Piece>, ending: Text }
+pub data Piece { before: Text, slot: Size }
+
+const name_characters = ascii_set_where(c => c is 'a'..='z' | 'A'..='Z' | '0'..='9' | '_')
+
+pub fn is_name(text: Str) -> Bool {
+  not text.is_empty() and text.skip(0, name_characters) == text.size
+}
+
+// A < that doesn't begin a <name> or a << is plain text, as in "age <18".
+pub fn parse<E>(text: Str, slot_of: fn(Str) -> Size fails E) -> Template fails E {
+  var pieces = List<Piece>(), plain = "", rest: Str = text
+  loop {
+    decreases rest.size
+
+    (before, found) = rest.cut('<')
+    plain.add(before)
+    after = found else return Template { pieces, ending: plain }
+    name_size = after.skip(0, name_characters)
+    if name_size > 0 and after.get(name_size) == '>' {
+      pieces.push(Piece { before: replace(edit plain, ""), slot: slot_of(after[..name_size]) })
+      rest = after[name_size + 1..]
+    } else {
+      plain.push('<')
+      rest = after.trim_prefix("<")
+    }
+  }
+}
+
+pub fn Template.add_to(self, edit screen: Text, values: [Int]) {
+  for piece in @pieces {
+    screen.add(piece.before)
+    screen.add_int(values[piece.slot])
+  }
+
+  screen.add(@ending)
+}

@@ -1,0 +1,25 @@
+data Unknown { name: Text }
+
+fn filled(text: Str) -> Text {
+  var screen = ""
+  template = parse(text, name => ["a", "b_2"].find(name) else fail Unknown { name })
+  template.add_to(edit screen, [7, -12])
+  screen
+}
+
+test filled {
+  ""                 => ""
+  "<a>"              => "7"
+  "é<a><b_2>, <a>é"  => "é7-12, 7é"
+  "<<a>"             => "<a>"
+  "<<<a>>"           => "<7>"
+  "age <18, or > 65" => "age <18, or > 65"
+  "<> <a b> <é> <a"  => "<> <a b> <é> <a"
+  "<"                => "<"
+}
+
+expect filled("Reply <number>") fails Unknown { name: "number" }
+
+test "any text can be shown by doubling each <" (text: Text) {
+  expect filled(text.replace("<", "<<")) == text
+}
