@@ -9,6 +9,7 @@ pub type Problem =
   | bad_range(variable: Text)
   | unknown_variable(Text)
   | out_of_range(variable: Text, value: Int)
+  | exit_outside_loop
 
 Mistake is Shown {
   fn text(self) -> Text {
@@ -18,6 +19,7 @@ Mistake is Shown {
       :bad_range(name) => "the range of {name} is empty, or is every Int"
       :unknown_variable(name) => "{name} isn't declared here, or is declared with another range"
       :out_of_range(name, value) => "{name} can't hold {value}"
+      :exit_outside_loop => "there's an exit_loop that isn't inside a loop"
     }
 
     "in {@subroutine}, {reason}"
@@ -27,7 +29,11 @@ Mistake is Shown {
 // Something that a script did as it ran, and that it can't go on from.
 pub data Fault { subroutine: Text, cause: Cause }
 
-pub type Cause = out_of_range(variable: Text, value: Int) | overflow | division_by_zero
+pub type Cause =
+  | out_of_range(variable: Text, value: Int)
+  | overflow
+  | division_by_zero
+  | too_much_work(max_work: Size)
 
 Fault is Shown {
   fn text(self) -> Text {
@@ -35,6 +41,7 @@ Fault is Shown {
       :out_of_range(name, value) => "{name} can't hold {value}"
       :overflow => "a calculation doesn't fit in an Int"
       :division_by_zero => "a number is divided by zero"
+      :too_much_work(limit) => "one screen takes more work than max_work, which is {limit}"
     }
 
     "in {@subroutine}, {reason}"

@@ -48,7 +48,50 @@ pub fn Numeric.remainder(take self, take other: any Numeric) -> Value {
   :computed(:remainder, @value(), other.value())
 }
 
-pub type Step = say(Text) | set(Variable, Value)
+pub type Comparison = equal | unequal | below | at_most | above | at_least
+
+pub type Condition =
+  | compare(Comparison, Value, Value)
+  | all_of(List<Condition>)
+  | any_of(List<Condition>)
+  | none_of(List<Condition>)
+
+pub fn Numeric.equals(take self, take other: any Numeric) -> Condition {
+  :compare(:equal, @value(), other.value())
+}
+
+pub fn Numeric.differs_from(take self, take other: any Numeric) -> Condition {
+  :compare(:unequal, @value(), other.value())
+}
+
+pub fn Numeric.is_below(take self, take other: any Numeric) -> Condition {
+  :compare(:below, @value(), other.value())
+}
+
+pub fn Numeric.is_at_most(take self, take other: any Numeric) -> Condition {
+  :compare(:at_most, @value(), other.value())
+}
+
+pub fn Numeric.is_above(take self, take other: any Numeric) -> Condition {
+  :compare(:above, @value(), other.value())
+}
+
+pub fn Numeric.is_at_least(take self, take other: any Numeric) -> Condition {
+  :compare(:at_least, @value(), other.value())
+}
+
+// These three test their conditions in order, and stop once the answer is known.
+pub fn all_of(take conditions: List<Condition>) -> Condition { :all_of(conditions) }
+pub fn any_of(take conditions: List<Condition>) -> Condition { :any_of(conditions) }
+pub fn none_of(take conditions: List<Condition>) -> Condition { :none_of(conditions) }
+
+pub type Step =
+  | say(Text)
+  | set(Variable, Value)
+  | when(Condition, then: List<Step>, otherwise: List<Step>)
+  | repeat(List<Step>)
+  | exit_loop
+  | finish
 
 // Adds a line to the screen. In any text of a script, <score> stands for the value of the variable
 // named score, and << for a plain <.
@@ -56,3 +99,24 @@ pub fn say(text: Str) -> Step { :say(text) }
 
 // A value outside the variable's range is a fault, which ends the conversation.
 pub fn set(variable: Variable, take value: any Numeric) -> Step { :set(variable, value.value()) }
+
+pub fn when(
+  take condition: Condition,
+  take then: List<Step>,
+  take otherwise: List<Step> = [],
+) -> Step {
+  :when(condition, then, otherwise)
+}
+
+// Runs the steps again and again, until one of them leaves the loop.
+pub fn repeat(take body: List<Step>) -> Step { :repeat(body) }
+
+pub fn repeat_while(take condition: Condition, take body: List<Step>) -> Step {
+  repeat([when(condition, body, otherwise: [exit_loop()])])
+}
+
+// Leaves the innermost loop.
+pub fn exit_loop() -> Step { :exit_loop }
+
+// Ends the conversation.
+pub fn finish() -> Step { :finish }

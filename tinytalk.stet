@@ -13,6 +13,12 @@ pub type Problem = failures.Problem
 pub type Fault = failures.Fault
 pub type Cause = failures.Cause
 
+pub data Options {
+  // How many times loops may go round again to make one screen. It keeps a loop that never reaches
+  // a prompt from hanging the service.
+  max_work: Size = 1_000_000,
+}
+
 // Collects a script's declarations.
 pub type Builder { globals: List<Variable> = [] }
 
@@ -25,12 +31,12 @@ pub fn Builder.global(edit self, name: Str, low: Int, high: Int) -> Variable {
 }
 
 // Checks the script whose conversations run the steps in `main`.
-pub fn Builder.build(self, main: [Step]) -> Script fails Mistake {
-  Script { program: compile.compile(@globals, main) }
+pub fn Builder.build(self, main: [Step], options: Options = Options {}) -> Script fails Mistake {
+  Script { program: compile.compile(@globals, main), options }
 }
 
 // A script never changes once it's built, so one can serve any number of conversations at once.
-pub type Script { program: Program }
+pub type Script { program: Program, options: Options }
 
 // What to send to the phone.
 pub data Screen { text: Text }
@@ -38,7 +44,7 @@ pub data Screen { text: Text }
 // Begins a conversation, and returns its first screen.
 pub fn Script.start(self) -> Screen fails Fault {
   var conversation = Conversation.new(@program), text = ""
-  conversation.run(@program, edit text)
+  conversation.run(@program, @options.max_work, edit text)
   _ = text.pop()  // The last line needs no newline.
   Screen { text }
 }

@@ -1,6 +1,6 @@
 // A script in the form that the machine runs.
 
-import ../steps { Operator, Variable }
+import ../steps { Comparison, Operator, Variable }
 import ./template { Template }
 
 // A position in `Program.code`.
@@ -16,6 +16,10 @@ pub type Instruction =
   | say(Template, next: Address)
   | compute(Operator, left: Operand, right: Operand, target: Slot, next: Address)
   | store(Operand, target: Slot, next: Address)
+  | branch(Comparison, left: Operand, right: Operand, if_true: Address, if_false: Address)
+
+  // Goes back to the top of a loop. No other instruction leads to a higher address.
+  | again(top: Address)
   | finish
 
 // A routine's instructions are those from `first` up to `end`.

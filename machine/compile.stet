@@ -4,7 +4,7 @@
 // returns the address at which its own code starts.
 
 import ../failures { Mistake, Problem }
-import ../steps { Step, Value, Variable }
+import ../steps { Condition, Step, Value, Variable }
 import ./code { Address, Instruction, Operand, Program, Routine, Slot }
 import ./template { Template }
 
@@ -14,6 +14,9 @@ type Compiler {
   // The routine that's being compiled, and the variables that it can use.
   routine: Text = "main",
   scope: Map<Text, Slot> = Map(),
+
+  // The address that follows the innermost loop around the current step.
+  after_loop: Address? = none,
 
   // These slots hold partial results. No calculation spans a call or a prompt, so all share them.
   scratch: List<Slot> = [],
@@ -54,6 +57,51 @@ fn Compiler.step(edit self, step: Step, next: Address) -> Address fails Mistake 
   match step {
     :say(text) => @emit(:say(@template(text), next))
     :set(variable, value) => @assign(@slot_of(variable), value, next)
+    :when(condition, then, otherwise) => {
+      if_false = @block(otherwise, next)
+      if_true = @block(then, next)
+      @decide(condition, if_true, if_false)
+    }
+    :repeat(body) => @repeat(body, next)
+    :exit_loop => @after_loop else fail @mistake(:exit_outside_loop)
+    :finish => @emit(:finish)
+  }
+}
+
+fn Compiler.repeat(edit self, body: [Step], next: Address) -> Address fails Mistake {
+  outer = replace(edit @after_loop, next)
+  bottom = @emit(:finish)  // This keeps a place until the top of the loop is known.
+  top = @block(body, bottom)
+  @program.code[bottom] = :again(top)
+  @after_loop = outer
+  top
+}
+
+fn Compiler.decide(edit self, condition: Condition, if_true: Address, if_false: Address) -> Address
+    fails Mistake {
+  match condition {
+    :compare(comparison, left, right) => {
+      left_operand = @operand(left, 0)
+      right_operand = @operand(right, 1)
+      branch = @emit(:branch(comparison, left_operand, right_operand, if_true, if_false))
+      right_start = @calculate(right, 1, branch)
+      @calculate(left, 0, right_start)
+    }
+    :all_of(parts) => {
+      var start = if_true
+      for part in reverse parts { start = @decide(part, start, if_false) }
+      start
+    }
+    :any_of(parts) => {
+      var start = if_false
+      for part in reverse parts { start = @decide(part, if_true, start) }
+      start
+    }
+    :none_of(parts) => {
+      var start = if_true
+      for part in reverse parts { start = @decide(part, if_false, start) }
+      start
+    }
   }
 }
 

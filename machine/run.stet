@@ -1,7 +1,7 @@
 // Runs a conversation.
 
 import ../failures { Cause, Fault }
-import ../steps { Operator }
+import ../steps { Comparison, Operator }
 import ./code { Address, Operand, Program }
 
 // `at` is the next instruction to run, and `values` has an item for each of the program's slots.
@@ -12,7 +12,9 @@ pub fn Conversation.new(program: Program) -> Conversation {
 }
 
 // Runs to the end of the script. Each line that's added to the screen ends in a newline.
-pub fn Conversation.run(edit self, program: Program, edit screen: Text) fails Fault {
+pub fn Conversation.run(edit self, program: Program, max_work: Size, edit screen: Text)
+    fails Fault {
+  var work_left = max_work
   loop {
     @at = match program.code[@at] {
       :say(line, next) => {
@@ -35,6 +37,13 @@ pub fn Conversation.run(edit self, program: Program, edit screen: Text) fails Fa
 
         @values[target] = value
         next
+      }
+      :branch(comparison, left, right, if_true, if_false) => {
+        if holds(comparison, @read(left), @read(right)) { if_true } else { if_false }
+      }
+      :again(top) => {
+        work_left = Size.of(work_left - 1) else fail @fault(program, :too_much_work(max_work))
+        top
       }
       :finish => return
     }
@@ -65,4 +74,15 @@ fn apply(operator: Operator, left: Int, right: Int) -> Int fails Cause {
   }
 
   answer else fail :overflow
+}
+
+fn holds(comparison: Comparison, left: Int, right: Int) -> Bool {
+  match comparison {
+    :equal => left == right
+    :unequal => left != right
+    :below => left < right
+    :at_most => left <= right
+    :above => left > right
+    :at_least => left >= right
+  }
 }
