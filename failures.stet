@@ -10,6 +10,8 @@ pub type Problem =
   | unknown_variable(Text)
   | out_of_range(variable: Text, value: Int)
   | exit_outside_loop
+  | unknown_subroutine(Text)
+  | wrong_argument_count(subroutine: Text)
 
 Mistake is Shown {
   fn text(self) -> Text {
@@ -20,6 +22,8 @@ Mistake is Shown {
       :unknown_variable(name) => "{name} isn't declared here, or is declared with another range"
       :out_of_range(name, value) => "{name} can't hold {value}"
       :exit_outside_loop => "there's an exit_loop that isn't inside a loop"
+      :unknown_subroutine(name) => "{name} is called, but isn't defined before its caller"
+      :wrong_argument_count(name) => "{name} is called with the wrong number of arguments"
     }
 
     "in {@subroutine}, {reason}"

@@ -6,6 +6,10 @@ pub module
 // A whole number from `low` to `high`, inclusive. It starts at `low`.
 pub data Variable { name: Text, low: Int, high: Int }
 
+// Makes a variable for a subroutine to list among its parameters or locals. One that the whole
+// script can use comes from `Builder.global`.
+pub fn local(name: Str, low: Int, high: Int) -> Variable { Variable { name, low, high } }
+
 pub type Operator = plus | minus | times | divided_by | remainder
 
 // A number that's worked out as the script runs.
@@ -85,12 +89,17 @@ pub fn all_of(take conditions: List<Condition>) -> Condition { :all_of(condition
 pub fn any_of(take conditions: List<Condition>) -> Condition { :any_of(conditions) }
 pub fn none_of(take conditions: List<Condition>) -> Condition { :none_of(conditions) }
 
+// What `Builder.subroutine` returns.
+pub data Subroutine { name: Text }
+
 pub type Step =
   | say(Text)
   | set(Variable, Value)
   | when(Condition, then: List<Step>, otherwise: List<Step>)
   | repeat(List<Step>)
   | exit_loop
+  | call(Subroutine, arguments: List<Value>)
+  | leave
   | finish
 
 // Adds a line to the screen. In any text of a script, <score> stands for the value of the variable
@@ -118,5 +127,14 @@ pub fn repeat_while(take condition: Condition, take body: List<Step>) -> Step {
 // Leaves the innermost loop.
 pub fn exit_loop() -> Step { :exit_loop }
 
-// Ends the conversation.
+// Each argument is copied to a parameter, and has to be in its range. To pass an Int or a Variable,
+// write `3.value()` or `age.value()`.
+pub fn call(subroutine: Subroutine, take arguments: List<Value> = []) -> Step {
+  :call(subroutine, arguments)
+}
+
+// Returns from the subroutine before its last step. In main, it ends the conversation.
+pub fn leave() -> Step { :leave }
+
+// Ends the conversation, from any depth of calls.
 pub fn finish() -> Step { :finish }

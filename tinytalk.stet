@@ -4,9 +4,9 @@ pub module
 
 import ./failures
 import ./machine/code { Program }
-import ./machine/compile
+import ./machine/compile { Definition }
 import ./machine/run { Conversation }
-import ./steps { Step, Variable }
+import ./steps { Step, Subroutine, Variable }
 
 pub type Mistake = failures.Mistake
 pub type Problem = failures.Problem
@@ -14,13 +14,13 @@ pub type Fault = failures.Fault
 pub type Cause = failures.Cause
 
 pub data Options {
-  // How many times loops may go round again to make one screen. It keeps a loop that never reaches
-  // a prompt from hanging the service.
+  // How many calls and repeats of a loop it may take to make one screen. It keeps a loop that never
+  // reaches a prompt from hanging the service.
   max_work: Size = 1_000_000,
 }
 
 // Collects a script's declarations.
-pub type Builder { globals: List<Variable> = [] }
+pub type Builder { globals: List<Variable> = [], definitions: List<Definition> = [] }
 
 pub fn Builder.new() -> Builder { Builder {} }
 
@@ -30,9 +30,22 @@ pub fn Builder.global(edit self, name: Str, low: Int, high: Int) -> Variable {
   Variable { name, low, high }
 }
 
+// Defines a subroutine, which main and later subroutines can call. It can use the globals, its
+// parameters and its locals. To hand an answer back, it sets a global.
+pub fn Builder.subroutine(
+  edit self,
+  name: Str,
+  take parameters: List<Variable> = [],
+  take locals: List<Variable> = [],
+  take body: List<Step>,
+) -> Subroutine {
+  @definitions.push(Definition { name, parameters, locals, body })
+  Subroutine { name }
+}
+
 // Checks the script whose conversations run the steps in `main`.
 pub fn Builder.build(self, main: [Step], options: Options = Options {}) -> Script fails Mistake {
-  Script { program: compile.compile(@globals, main), options }
+  Script { program: compile.compile(@globals, @definitions, main), options }
 }
 
 // A script never changes once it's built, so one can serve any number of conversations at once.

@@ -6,7 +6,8 @@ import ./template { Template }
 // A position in `Program.code`.
 pub type Address = Size
 
-// A position in `Program.variables`, and in a conversation's values.
+// A position in `Program.variables`, and in a conversation's values. There's no recursion, so each
+// local can have a slot of its own.
 pub type Slot = Size
 
 pub type Operand = constant(Int) | slot(Slot)
@@ -20,14 +21,23 @@ pub type Instruction =
 
   // Goes back to the top of a loop. No other instruction leads to a higher address.
   | again(top: Address)
+  | call(routine: Size, next: Address)
+  | leave
   | finish
 
 // A routine's instructions are those from `first` up to `end`.
-pub data Routine { name: Text, entry: Address, first: Address, end: Address }
+pub data Routine {
+  name: Text,
+  entry: Address,
+  first: Address,
+  end: Address,
+  parameters: List<Slot>,
+}
 
-// The globals are the first variables, and main is the last routine.
+// The globals are the first variables. A routine comes after all that it calls, and main is last.
 pub data Program {
   variables: List<Variable> = [],
+  global_count: Size = 0,
   code: List<Instruction> = [],
   routines: List<Routine> = [],
 }
@@ -36,4 +46,10 @@ pub fn Program.main(self) -> read Routine { @routines[@routines.size - 1] }
 
 pub fn Program.routine_at(self, address: Address) -> read Routine {
   @routines[@routines.partition_point(routine => routine.end <= address)]
+}
+
+// The routine that the call at this address goes to, and the address that it returns to.
+pub fn Program.call_at(self, address: Address) -> (Size, Address) {
+  :call(routine, next) = @code[address] else panic("only a call's address is given")
+  (routine, next)
 }

@@ -4,16 +4,29 @@
 // returns the address at which its own code starts.
 
 import ../failures { Mistake, Problem }
-import ../steps { Condition, Step, Value, Variable }
+import ../steps { Condition, Step, Subroutine, Value, Variable }
 import ./code { Address, Instruction, Operand, Program, Routine, Slot }
 import ./template { Template }
+
+pub data Definition {
+  name: Text,
+  parameters: List<Variable>,
+  locals: List<Variable>,
+  body: List<Step>,
+}
 
 type Compiler {
   program: Program = Program {},
 
+  // Where each subroutine that's been compiled so far is in `program.routines`.
+  subroutines: Map<Text, Size> = Map(),
+
   // The routine that's being compiled, and the variables that it can use.
   routine: Text = "main",
   scope: Map<Text, Slot> = Map(),
+
+  // The address of the instruction that ends the routine.
+  exit: Address = 0,
 
   // The address that follows the innermost loop around the current step.
   after_loop: Address? = none,
@@ -22,17 +35,51 @@ type Compiler {
   scratch: List<Slot> = [],
 }
 
-pub fn compile(globals: [Variable], main: [Step]) -> Program fails Mistake {
+pub fn compile(globals: [Variable], definitions: [Definition], main: [Step]) -> Program
+    fails Mistake {
   var compiler = Compiler {}
   for global in globals { _ = compiler.declare(global) }
+  compiler.program.global_count = globals.size
+  for definition in definitions { compiler.add_subroutine(definition) }
   compiler.add_main(main)
   take compiler.program
 }
 
+fn Compiler.add_subroutine(edit self, definition: Definition) fails Mistake {
+  name = definition.name
+  @routine = name
+  if not template.is_name(name) { fail @mistake(:bad_name(name)) }
+  if name == "main" or @subroutines.has(name) { fail @mistake(:duplicate_name(name)) }
+
+  parameters = definition.parameters.map(parameter => @declare(parameter))
+  locals = definition.locals.map(local => @declare(local))
+  @exit = @emit(:leave)
+  var entry = @block(definition.body, @exit)
+
+  // Locals start afresh in each call, so they never take room in a token between calls.
+  for slot in locals {
+    entry = @emit(:store(:constant(@program.variables[slot].low), slot, entry))
+  }
+
+  for variable in definition.parameters + definition.locals {
+    _ = @scope.swap_remove(variable.name)
+  }
+
+  // It can only be called from here on, which rules out recursion.
+  @subroutines[name] = @program.routines.size
+  @end_routine(entry, parameters)
+}
+
 fn Compiler.add_main(edit self, body: [Step]) fails Mistake {
-  first = @emit(:finish)
-  entry = @block(body, first)
-  @program.routines.push(Routine { name: @routine, entry, first, end: @program.code.size })
+  @routine = "main"
+  @exit = @emit(:finish)
+  entry = @block(body, @exit)
+  @end_routine(entry, [])
+}
+
+fn Compiler.end_routine(edit self, entry: Address, take parameters: List<Slot>) {
+  end = @program.code.size
+  @program.routines.push(Routine { name: @routine, entry, first: @exit, end, parameters })
 }
 
 fn Compiler.declare(edit self, variable: Variable) -> Slot fails Mistake {
@@ -64,8 +111,21 @@ fn Compiler.step(edit self, step: Step, next: Address) -> Address fails Mistake 
     }
     :repeat(body) => @repeat(body, next)
     :exit_loop => @after_loop else fail @mistake(:exit_outside_loop)
+    :call(subroutine, arguments) => @call(subroutine, arguments, next)
+    :leave => @exit
     :finish => @emit(:finish)
   }
+}
+
+fn Compiler.call(edit self, callee: Subroutine, arguments: [Value], next: Address) -> Address
+    fails Mistake {
+  routine = @subroutines.get(callee.name) else fail @mistake(:unknown_subroutine(callee.name))
+  parameters = @program.routines[routine].parameters
+  if arguments.size != parameters.size { fail @mistake(:wrong_argument_count(callee.name)) }
+
+  var start = @emit(:call(routine, next))
+  for at in reverse 0..arguments.size { start = @assign(parameters[at], arguments[at], start) }
+  start
 }
 
 fn Compiler.repeat(edit self, body: [Step], next: Address) -> Address fails Mistake {

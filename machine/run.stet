@@ -4,8 +4,16 @@ import ../failures { Cause, Fault }
 import ../steps { Comparison, Operator }
 import ./code { Address, Operand, Program }
 
-// `at` is the next instruction to run, and `values` has an item for each of the program's slots.
-pub data Conversation { at: Address, values: List<Int> }
+pub data Conversation {
+  // The next instruction to run.
+  at: Address,
+
+  // The calls that haven't returned, outermost first.
+  calls: List<Address> = [],
+
+  // There's one for each of the program's slots.
+  values: List<Int>,
+}
 
 pub fn Conversation.new(program: Program) -> Conversation {
   Conversation { at: program.main().entry, values: program.variables.map(each => each.low) }
@@ -45,6 +53,12 @@ pub fn Conversation.run(edit self, program: Program, max_work: Size, edit screen
         work_left = Size.of(work_left - 1) else fail @fault(program, :too_much_work(max_work))
         top
       }
+      :call(routine, _) => {
+        work_left = Size.of(work_left - 1) else fail @fault(program, :too_much_work(max_work))
+        @calls.push(@at)
+        program.routines[routine].entry
+      }
+      :leave => program.call_at(@calls.pop() else panic("main has no leave instruction")).1
       :finish => return
     }
   }
