@@ -9,6 +9,7 @@ pub type Problem =
   | bad_range(variable: Text)
   | unknown_variable(Text)
   | out_of_range(variable: Text, value: Int)
+  | empty_menu(question: Text)
   | exit_outside_loop
   | unknown_subroutine(Text)
   | wrong_argument_count(subroutine: Text)
@@ -21,6 +22,7 @@ Mistake is Shown {
       :bad_range(name) => "the range of {name} is empty, or is every Int"
       :unknown_variable(name) => "{name} isn't declared here, or is declared with another range"
       :out_of_range(name, value) => "{name} can't hold {value}"
+      :empty_menu(question) => "the menu \"{question}\" has no choices"
       :exit_outside_loop => "there's an exit_loop that isn't inside a loop"
       :unknown_subroutine(name) => "{name} is called, but isn't defined before its caller"
       :wrong_argument_count(name) => "{name} is called with the wrong number of arguments"

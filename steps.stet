@@ -92,9 +92,15 @@ pub fn none_of(take conditions: List<Condition>) -> Condition { :none_of(conditi
 // What `Builder.subroutine` returns.
 pub data Subroutine { name: Text }
 
+// One line of a menu, and the steps that run if it's picked.
+pub data Choice { label: Text, body: List<Step> }
+
 pub type Step =
   | say(Text)
   | set(Variable, Value)
+  | pause(Text)
+  | ask(Variable, question: Text)
+  | menu(question: Text, List<Choice>)
   | when(Condition, then: List<Step>, otherwise: List<Step>)
   | repeat(List<Step>)
   | exit_loop
@@ -108,6 +114,19 @@ pub fn say(text: Str) -> Step { :say(text) }
 
 // A value outside the variable's range is a fault, which ends the conversation.
 pub fn set(variable: Variable, take value: any Numeric) -> Step { :set(variable, value.value()) }
+
+// Sends the screen with this text at its end, and goes on after any reply.
+pub fn pause(text: Str) -> Step { :pause(text) }
+
+// Sends the screen, and stores the reply in the variable. The question is asked again until the
+// reply is a number in the variable's range.
+pub fn ask(variable: Variable, question: Str) -> Step { :ask(variable, question) }
+
+// Sends the screen with the choices numbered from 1, and runs the one that's picked. The menu is
+// shown again until the reply is a choice's number or its label.
+pub fn menu(question: Str, take choices: List<Choice>) -> Step { :menu(question, choices) }
+
+pub fn choice(label: Str, take body: List<Step> = []) -> Choice { Choice { label, body } }
 
 pub fn when(
   take condition: Condition,

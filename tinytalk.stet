@@ -57,7 +57,7 @@ pub data Screen { text: Text }
 // Begins a conversation, and returns its first screen.
 pub fn Script.start(self) -> Screen fails Fault {
   var conversation = Conversation.new(@program), text = ""
-  conversation.run(@program, @options.max_work, edit text)
+  _ = conversation.run(@program, @options.max_work, edit text)
   _ = text.pop()  // The last line needs no newline.
   Screen { text }
 }

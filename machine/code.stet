@@ -1,6 +1,7 @@
 // A script in the form that the machine runs.
 
 import ../steps { Comparison, Operator, Variable }
+import ./prompt { Prompt }
 import ./template { Template }
 
 // A position in `Program.code`.
@@ -22,6 +23,7 @@ pub type Instruction =
   // Goes back to the top of a loop. No other instruction leads to a higher address.
   | again(top: Address)
   | call(routine: Size, next: Address)
+  | prompt(Prompt)
   | leave
   | finish
 
@@ -52,4 +54,9 @@ pub fn Program.routine_at(self, address: Address) -> read Routine {
 pub fn Program.call_at(self, address: Address) -> (Size, Address) {
   :call(routine, next) = @code[address] else panic("only a call's address is given")
   (routine, next)
+}
+
+pub fn Program.prompt_at(self, address: Address) -> read Prompt {
+  :prompt(prompt) = @code[address] else panic("only a prompt's address is given")
+  prompt
 }

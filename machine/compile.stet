@@ -6,6 +6,7 @@
 import ../failures { Mistake, Problem }
 import ../steps { Condition, Step, Subroutine, Value, Variable }
 import ./code { Address, Instruction, Operand, Program, Routine, Slot }
+import ./prompt { Branch, Expected, Prompt }
 import ./template { Template }
 
 pub data Definition {
@@ -104,6 +105,16 @@ fn Compiler.step(edit self, step: Step, next: Address) -> Address fails Mistake 
   match step {
     :say(text) => @emit(:say(@template(text), next))
     :set(variable, value) => @assign(@slot_of(variable), value, next)
+    :pause(text) => @prompt(text, :anything(next))
+    :ask(variable, question) => @prompt(question, :number(@slot_of(variable), next))
+    :menu(question, choices) => {
+      if choices.is_empty() { fail @mistake(:empty_menu(question)) }
+      branches = choices.map(choice => {
+        Branch { label: @template(choice.label), next: @block(choice.body, next) }
+      })
+
+      @prompt(question, :choice(branches))
+    }
     :when(condition, then, otherwise) => {
       if_false = @block(otherwise, next)
       if_true = @block(then, next)
@@ -115,6 +126,10 @@ fn Compiler.step(edit self, step: Step, next: Address) -> Address fails Mistake 
     :leave => @exit
     :finish => @emit(:finish)
   }
+}
+
+fn Compiler.prompt(edit self, question: Str, take expects: Expected) -> Address fails Mistake {
+  @emit(:prompt(Prompt { question: @template(question), expects }))
 }
 
 fn Compiler.call(edit self, callee: Subroutine, arguments: [Value], next: Address) -> Address

@@ -19,8 +19,16 @@ pub fn Conversation.new(program: Program) -> Conversation {
   Conversation { at: program.main().entry, values: program.variables.map(each => each.low) }
 }
 
-// Runs to the end of the script. Each line that's added to the screen ends in a newline.
-pub fn Conversation.run(edit self, program: Program, max_work: Size, edit screen: Text)
+pub type Stop = waiting | finished
+
+// Gives a reply to a conversation that's waiting, and returns whether it was an answer.
+pub fn Conversation.answer(edit self, program: Program, reply: Str) -> Bool {
+  @at = program.prompt_at(@at).accept(reply, program.variables, edit @values) else return false
+  true
+}
+
+// Runs until it has shown a prompt, or the script ends. Each line on the screen ends in a newline.
+pub fn Conversation.run(edit self, program: Program, max_work: Size, edit screen: Text) -> Stop
     fails Fault {
   var work_left = max_work
   loop {
@@ -58,8 +66,12 @@ pub fn Conversation.run(edit self, program: Program, max_work: Size, edit screen
         @calls.push(@at)
         program.routines[routine].entry
       }
+      :prompt(prompt) => {
+        prompt.add_to(edit screen, @values)
+        return :waiting
+      }
       :leave => program.call_at(@calls.pop() else panic("main has no leave instruction")).1
-      :finish => return
+      :finish => return :finished
     }
   }
 }

@@ -30,6 +30,8 @@ pub fn parse<E>(text: Str, slot_of: fn(Str) -> Size fails E) -> Template fails E
   }
 }
 
+pub fn Template.is_empty(self) -> Bool { @pieces.is_empty() and @ending.is_empty() }
+
 pub fn Template.add_to(self, edit screen: Text, values: [Int]) {
   for piece in @pieces {
     screen.add(piece.before)

@@ -1,0 +1,70 @@
+import ../failures { Mistake }
+import ../steps { Step, Variable, ask, choice, menu, pause, say }
+import ./compile
+
+const age = Variable { name: "age", low: -5, high: 120 }
+
+// The screen that follows a reply to the first prompt, or none if the reply isn't accepted.
+fn screen_after(main: [Step], reply: Str) -> Text? {
+  program = compile.compile([age], [], main)
+  var conversation = Conversation.new(program), screen = ""
+  expect conversation.run(program, 0, edit screen) == :waiting
+  before = copy conversation
+  if not conversation.answer(program, reply) {
+    expect conversation == before
+    return none
+  }
+
+  screen.clear()
+  expect conversation.run(program, 0, edit screen) == :finished
+  screen.trim()
+}
+
+fn asked(reply: Str) -> Text? { screen_after([ask(age, "Age?"), say("<age>")], reply) }
+
+test asked {
+  "18"                   => "18"
+  " 018\r\n"             => "18"
+  "-5"                   => "-5"
+  "+120"                 => "120"
+  "-6"                   => none
+  "121"                  => none
+  ""                     => none
+  "1 8"                  => none
+  "eighteen"             => none
+  "18446744073709551634" => none
+}
+
+fn picked(reply: Str) -> Text? {
+  choices = [choice("Yes", [say("a")]), choice("1", [say("b")]), choice("Age <age>", [say("c")])]
+  screen_after([menu("Pick", choices)], reply)
+}
+
+test picked {
+  "1"      => "a"
+  " 2 "    => "b"
+  "3"      => "c"
+  "yES "   => "a"
+  "age -5" => "c"
+  "0"      => none
+  "4"      => none
+  "y"      => none
+  ""       => none
+}
+
+test "a pause takes any reply" (reply: Text) {
+  expect screen_after([pause("More"), say("next")], reply) == "next"
+}
+
+test "a menu numbers its choices, and an empty question takes no line" {
+  question = each("", "Pick")
+  program = compile.compile([age], [], [say("Hi"), menu(question, [choice("A"), choice("<age>")])])
+  var conversation = Conversation.new(program), screen = ""
+  expect conversation.run(program, 0, edit screen) == :waiting
+  expect screen == if question == "" { "Hi\n1. A\n2. -5\n" } else { "Hi\nPick\n1. A\n2. -5\n" }
+}
+
+expect compile.compile([], [], [menu("Pick", [])]) fails Mistake {
+  problem: :empty_menu("Pick"),
+  ..,
+}
