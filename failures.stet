@@ -53,3 +53,10 @@ Fault is Shown {
     "in {@subroutine}, {reason}"
   }
 }
+
+// A token that was damaged, or that another script made, such as an earlier version of this one.
+pub data BadToken {}
+
+BadToken is Shown {
+  fn text(self) -> Text { "the token is damaged, or is from another script" }
+}

@@ -5,15 +5,21 @@ pub module
 import ./failures
 import ./machine/code { Program }
 import ./machine/compile { Definition }
+import ./machine/layout { Layout }
 import ./machine/run { Conversation }
 import ./steps { Step, Subroutine, Variable }
+import ./tokens/token as tokens
 
 pub type Mistake = failures.Mistake
 pub type Problem = failures.Problem
 pub type Fault = failures.Fault
 pub type Cause = failures.Cause
+pub type BadToken = failures.BadToken
 
 pub data Options {
+  // The line that's shown above a question that has to be asked again. It may be empty.
+  retry_text: Text = "Sorry, please try again.",
+
   // How many calls and repeats of a loop it may take to make one screen. It keeps a loop that never
   // reaches a prompt from hanging the service.
   max_work: Size = 1_000_000,
@@ -45,19 +51,47 @@ pub fn Builder.subroutine(
 
 // Checks the script whose conversations run the steps in `main`.
 pub fn Builder.build(self, main: [Step], options: Options = Options {}) -> Script fails Mistake {
-  Script { program: compile.compile(@globals, @definitions, main), options }
+  program = compile.compile(@globals, @definitions, main)
+  Script { layout: Layout(program), fingerprint: program.fingerprint(), program, options }
 }
 
 // A script never changes once it's built, so one can serve any number of conversations at once.
-pub type Script { program: Program, options: Options }
+pub type Script { program: Program, layout: Layout, fingerprint: u64, options: Options }
 
-// What to send to the phone.
-pub data Screen { text: Text }
+// The text is for the phone, and the token is for the gateway to send back with the next reply.
+// There's no token once the conversation has ended.
+pub data Screen { text: Text, token: Text? }
 
 // Begins a conversation, and returns its first screen.
-pub fn Script.start(self) -> Screen fails Fault {
-  var conversation = Conversation.new(@program), text = ""
-  _ = conversation.run(@program, @options.max_work, edit text)
+pub fn Script.start(self) -> Screen fails Fault { @next_screen(Conversation.new(@program)) }
+
+// Goes on from the screen that came with this token. If the reply isn't an answer to that screen's
+// question, the question is asked again, with the same token.
+pub fn Script.resume(self, token: Str, reply: Str) -> Screen fails BadToken | Fault {
+  var conversation = @conversation_in(token) else fail BadToken {}
+  if conversation.answer(@program, reply) { return @next_screen(conversation) }
+
+  var text = if @options.retry_text.is_empty() { "" } else { "{@options.retry_text}\n" }
+  @program.prompt_at(conversation.at).add_to(edit text, conversation.values)
+  Screen.of_lines(text, token)
+}
+
+fn Script.conversation_in(self, token: Str) -> Conversation? {
+  @layout.unpack(@program, try tokens.read(token, @fingerprint))
+}
+
+fn Script.next_screen(self, take from: Conversation) -> Screen fails Fault {
+  var conversation = take from, text = ""
+  token: Text? = match conversation.run(@program, @options.max_work, edit text) {
+    :waiting => tokens.write(@layout.pack(@program, conversation), @fingerprint)
+    :finished => none
+  }
+
+  Screen.of_lines(text, token)
+}
+
+fn Screen.of_lines(take lines: Text, take token: Text?) -> Screen {
+  var text = take lines
   _ = text.pop()  // The last line needs no newline.
-  Screen { text }
+  Screen { text, token }
 }

@@ -1,8 +1,15 @@
 // A script in the form that the machine runs.
 
+import bitset { BitSet }
+import bytes { Bytes }
+import xxh
 import ../steps { Comparison, Operator, Variable }
+import ../tokens/radix { Radix }
 import ./prompt { Prompt }
 import ./template { Template }
+
+// Raise this when the same program would be packed differently, so that old tokens are refused.
+const token_format: u64 = 1
 
 // A position in `Program.code`.
 pub type Address = Size
@@ -44,6 +51,8 @@ pub data Program {
   routines: List<Routine> = [],
 }
 
+Program is Bytes
+
 pub fn Program.main(self) -> read Routine { @routines[@routines.size - 1] }
 
 pub fn Program.routine_at(self, address: Address) -> read Routine {
@@ -60,3 +69,15 @@ pub fn Program.prompt_at(self, address: Address) -> read Prompt {
   :prompt(prompt) = @code[address] else panic("only a prompt's address is given")
   prompt
 }
+
+pub fn Program.globals_in(self, slots: BitSet) -> BitSet {
+  BitSet.of(slots.iter().filter(slot => slot < @global_count))
+}
+
+// How many values a declared variable can have.
+pub fn Program.radix_of(self, slot: Slot) -> Radix {
+  Radix(i128(@variables[slot].high) - @variables[slot].low + 1)
+}
+
+// A hash of everything in the script, including its wording.
+pub fn Program.fingerprint(self) -> u64 { xxh.xxh64(bytes.encode(self), token_format) }

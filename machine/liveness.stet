@@ -21,11 +21,7 @@ pub fn Outlook.can_return(self) -> Bool { @overwrites is not none }
 
 // There's an outlook for each address, and a summary for each routine. A summary is the outlook
 // from the routine's entry, as a caller sees it, so it has only globals.
-pub type Liveness {
-  outlooks: List<Outlook>,
-  pub readonly summaries: List<Outlook>,
-  global_count: Size,
-}
+pub type Liveness { outlooks: List<Outlook>, summaries: List<Outlook>, global_count: Size }
 
 pub fn Liveness.new(program: Program) -> Liveness {
   var liveness = Liveness {
@@ -48,7 +44,7 @@ pub fn Liveness.new(program: Program) -> Liveness {
     }
 
     entry = liveness.outlooks[routine.entry]
-    liveness.summaries.push(Outlook { ..entry, reads: globals_in(entry.reads, program) })
+    liveness.summaries.push(Outlook { ..entry, reads: program.globals_in(entry.reads) })
   }
 
   liveness
@@ -63,8 +59,28 @@ pub fn Liveness.on_resuming(self, program: Program, address: Address) -> read Ou
   }
 }
 
-pub fn globals_in(slots: BitSet, program: Program) -> BitSet {
-  BitSet.of(slots.iter().filter(slot => slot < program.global_count))
+// For each address, whether any path from the start of main gets there.
+pub fn Liveness.find_reachable(self, program: Program) -> List<Bool> {
+  var is_reachable = List.filled(program.code.size, false), pending = [program.main().entry].list()
+  while pending.pop() is some(address) {
+    if replace(edit is_reachable[address], true) { continue }
+    match program.code[address] {
+      :say(_, next) | :compute(_, _, _, _, next) | :store(_, _, next) | :again(next) =>
+        pending.push(next)
+      :branch(_, _, _, if_true, if_false) => pending.extend([if_true, if_false])
+      :call(routine, next) => {
+        pending.push(program.routines[routine].entry)
+        if @summaries[routine].can_return() { pending.push(next) }
+      }
+      :prompt(prompt) => match prompt.expects {
+        :anything(next) | :number(_, next) => pending.push(next)
+        :choice(branches) => for branch in branches { pending.push(branch.next) }
+      }
+      :leave | :finish => {}
+    }
+  }
+
+  is_reachable
 }
 
 fn Liveness.before(self, instruction: Instruction) -> Outlook {

@@ -1,0 +1,153 @@
+// Packs a waiting conversation into one mixed-radix number, and unpacks it.
+//
+// A *site* is a place where a routine can be waiting: at a prompt, or in a call that leads to one.
+// The number has these digits, lowest first, so that each one's radix follows from those before it:
+//
+//   for each frame of the stack, outermost first:
+//     its site, out of those that the frame could be at
+//     each of its locals that can still be read, out of the local's range
+//   each global that can still be read, given all those sites
+//
+// A site from which its routine can never return is a *base*. The frames outside it can't matter
+// again, so the packed stack starts there. All of main's sites are bases.
+
+import bitset { BitSet }
+import ../tokens/radix { Number, Packed, Radix, Writer }
+import ./code { Address, Program, Slot }
+import ./liveness { Liveness }
+import ./run { Conversation }
+
+pub data Site {
+  address: Address,
+
+  // The routine that's called here, or none for a prompt.
+  callee: Size?,
+  locals: List<Slot>,
+
+  // The globals that the rest of this routine can read, and those that it writes if it returns.
+  reads: BitSet,
+  overwrites: BitSet,
+}
+
+// Where a site is in `Layout.groups`. The index is the site's digit.
+pub data Position { group: Size, index: Size }
+
+pub type Layout {
+  // For each subroutine, its sites that can return. Main's group, the last, has all the bases.
+  pub readonly groups: List<List<Site>>,
+
+  // For each address, the site that's there.
+  positions: List<Position?>,
+}
+
+pub fn Layout.new(program: Program) -> Layout {
+  liveness = Liveness(program)
+  is_reachable = liveness.find_reachable(program)
+  var layout = Layout {
+    groups: List.filled(program.routines.size, []),
+    positions: List.filled(program.code.size, none),
+  }
+
+  for number, routine in program.routines {
+    for address in routine.first..routine.end {
+      if not is_reachable[address] { continue }
+      callee: Size? = match program.code[address] {
+        :prompt(_) => none
+        :call(called, _) if not layout.groups[called].is_empty() => called
+        else => continue
+      }
+
+      outlook = liveness.on_resuming(program, address)
+      group = if outlook.can_return() { number } else { layout.bases() }
+      layout.positions[address] = Position { group, index: layout.groups[group].size }
+      layout.groups[group].push(Site {
+        address,
+        callee,
+        locals: outlook.reads.iter_from(program.global_count).list(),
+        reads: program.globals_in(outlook.reads),
+        overwrites: outlook.overwrites else BitSet.new(),
+      })
+    }
+  }
+
+  layout
+}
+
+// The group that has the bases.
+pub fn Layout.bases(self) -> Size { @groups.size - 1 }
+
+pub fn Layout.site(self, position: Position) -> read Site {
+  @groups[position.group][position.index]
+}
+
+// Changes the globals that are needed after this site's routine returns into those needed here.
+pub fn Site.update_needed(self, edit globals: BitSet) {
+  globals.remove_all(@overwrites)
+  globals.add_all(@reads)
+}
+
+// The sites that a waiting conversation is at, from its innermost base to its prompt.
+pub fn Layout.stack_of(self, conversation: Conversation) -> List<Position> {
+  var stack = [@position_of(conversation.at)].list()
+  for call in reverse conversation.calls {
+    if stack[stack.size - 1].group == @bases() { break }
+    stack.push(@position_of(call))
+  }
+
+  stack.reverse()
+  stack
+}
+
+fn Layout.position_of(self, address: Address) -> Position {
+  @positions[address] else panic("a conversation only waits at sites")
+}
+
+pub fn Layout.globals_needed(self, stack: [Position]) -> List<Slot> {
+  var globals = BitSet.new()
+  for position in stack { @site(position).update_needed(edit globals) }
+  globals.list()
+}
+
+// The digits are pushed highest first, which is the reverse of how `unpack` takes them.
+pub fn Layout.pack(self, program: Program, conversation: Conversation) -> Packed {
+  stack = @stack_of(conversation)
+  var writer = Writer.new()
+  push_values(edit writer, @globals_needed(stack), program, conversation.values)
+  for position in reverse stack {
+    push_values(edit writer, @site(position).locals, program, conversation.values)
+    writer.push(u64(position.index), Radix(@groups[position.group].size))
+  }
+
+  writer.finish()
+}
+
+// Returns none if the script has no prompts, or the number has digits left over. Any other number
+// is a stack that the script can run from, with each variable in its range.
+pub fn Layout.unpack(self, program: Program, take packed: Number) -> Conversation? {
+  var number = take packed, conversation = Conversation.new(program), globals = BitSet.new()
+  var group = @bases()
+  loop {
+    site = @groups[group][number.pop(try Radix.of(@groups[group].size))]
+    pop_values(edit number, site.locals, program, edit conversation.values)
+    site.update_needed(edit globals)
+    conversation.at = site.address
+    group = site.callee else break
+    conversation.calls.push(site.address)
+  }
+
+  pop_values(edit number, globals.list(), program, edit conversation.values)
+  if number.is_zero() { conversation } else { none }
+}
+
+// A range can have more values than the largest Int, so these two work modulo 2^64.
+fn push_values(edit writer: Writer, slots: [Slot], program: Program, values: [Int]) {
+  for slot in reverse slots {
+    writer.push(u64.wrap(values[slot] -% program.variables[slot].low), program.radix_of(slot))
+  }
+}
+
+fn pop_values(edit number: Number, slots: [Slot], program: Program, edit values: [Int]) {
+  for slot in slots {
+    values[slot] = program.variables[slot].low +% Int.wrap(number.pop(program.radix_of(slot)))
+  }
+}

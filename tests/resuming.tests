@@ -1,0 +1,75 @@
+import tinytalk { BadToken, Builder, Options, Screen, Script }
+import tinytalk/steps { Numeric, ask, call, choice, local, menu, pause, repeat, say, set }
+
+fn token_of(screen: Screen) -> Text { screen.token else panic("the conversation has ended") }
+
+fn screen_after(script: Script, replies: [Str]) -> Screen {
+  var screen = script.start()
+  for reply in replies { screen = script.resume(token_of(screen), reply) }
+  screen
+}
+
+fn quiz(greeting: Str = "Welcome", options: Options = Options {}) -> Script {
+  var builder = Builder.new()
+  score = builder.global("score", 0, 2)
+  right = local("right", 0, 1)
+  question = builder.subroutine("question", parameters: [right], body: [
+    menu("True?", [choice("Yes", [set(score, score.plus(right))]), choice("No")]),
+  ])
+
+  round =
+    builder.subroutine("round", body: [call(question, [1.value()]), call(question, [0.value()])])
+  builder.build([say(greeting), call(round), say("Half way"), call(round), say("<score>")], options)
+}
+
+test "a conversation goes on through nested calls, each time on a newly built script" {
+  var screen = quiz().start(), texts = [copy screen.text].list()
+  for reply in ["1", "yes", "Yes", "2"] {
+    screen = quiz().resume(token_of(screen), reply)
+    texts.push(screen.text)
+  }
+
+  asked = "True?\n1. Yes\n2. No"
+  expect texts == ["Welcome\n{asked}", asked, "Half way\n{asked}", asked, "2"]
+  expect screen.token is none
+}
+
+test "a reply that isn't an answer gets the question again, with the same token" {
+  token = token_of(quiz().start())
+  expect quiz().resume(token, "3")
+    == Screen { text: "Sorry, please try again.\nTrue?\n1. Yes\n2. No", token }
+  expect quiz(options: Options { retry_text: "" }).resume(token, "3").text == "True?\n1. Yes\n2. No"
+}
+
+test "conversations that are interleaved or replayed don't affect each other" {
+  script = quiz()
+  (keen, idle) = (screen_after(script, ["1", "2", "1"]), screen_after(script, ["2", "2", "2"]))
+  for _ in 0..2 {
+    expect script.resume(token_of(keen), "2").text == "2"
+    expect script.resume(token_of(idle), "2").text == "0"
+  }
+}
+
+test "the ends of the widest ranges survive a pause" {
+  (lowest, highest) = (Int.min_value(), Int.max_value())
+  var builder = Builder.new()
+  (a, b) = (builder.global("a", lowest, highest - 1), builder.global("b", lowest + 1, highest))
+  script = builder.build([ask(a, ""), ask(b, ""), pause(""), say("<a> <b>")])
+  (first, second) = (each(lowest, -1, 0, highest - 1), each(lowest + 1, -1, 0, highest))
+  expect screen_after(script, ["{first}", "{second}", ""]).text == "{first} {second}"
+}
+
+test "a token from another version of the script is refused" {
+  expect quiz("Hello").resume(token_of(quiz().start()), "1") fails BadToken {}
+}
+
+test "a made-up token is refused" (token: Text, reply: Text) {
+  expect quiz().resume(token, reply) fails BadToken {}
+}
+
+test "a conversation can go on for ever" {
+  var builder = Builder.new()
+  turn = builder.global("turn", 0, 6)
+  script = builder.build([repeat([set(turn, turn.plus(1).remainder(7)), pause("<turn>")])])
+  expect screen_after(script, List.filled(1000, "")).text == "{1001 % 7}"
+}
