@@ -1,0 +1,53 @@
+import random
+import tinytalk { Cause, Fault, Options }
+import ./model { Model }
+import ./random_scripts { builder_for, random_reply, random_source }
+
+const max_work = 12
+
+type Outcome = waiting(Text) | ended(Text) | fault(Cause)
+
+// Holds one conversation with both the machine and the model, and returns how many replies it took.
+fn compare_conversation(seed: Int) -> Size {
+  source = random_source(seed)
+  script = builder_for(source).build(source.main, Options { max_work })
+  var rng = random.new(seed), plain = Model.new(source), token = "", reply = ""
+  for turn in 0..30 {
+    expected: Outcome = {
+      text = if turn == 0 {
+        plain.run(source, max_work)
+      } else {
+        plain.reply(source, max_work, reply)
+      }
+
+      if plain.agenda.is_empty() { Outcome.ended(text) } else { :waiting(text) }
+    } catch cause {
+      :fault(cause)
+    }
+
+    actual: Outcome = {
+      screen = if turn == 0 { script.start() } else { script.resume(token, reply) }
+      token = screen.token else ""
+      if screen.token is none { Outcome.ended(screen.text) } else { :waiting(screen.text) }
+    } catch Fault(fault) {
+      :fault(fault.cause)
+    }
+
+    expect actual == expected
+    if actual is not :waiting(_) { return turn }
+    reply = random_reply(edit rng, plain)
+  }
+
+  30
+}
+
+test "resuming from a token is like never having paused" (seed: Int) {
+  _ = compare_conversation(seed)
+}
+
+test "the same holds for a thousand fixed scripts, whose conversations last" {
+  set_time_limit(120s)
+  var turns = 0
+  for seed in 0..1000 { turns += compare_conversation(seed) }
+  expect turns > 5000
+}

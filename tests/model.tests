@@ -1,0 +1,144 @@
+// A plain version of the machine. It walks the steps as they were written, and keeps everything in
+// memory, so it has no compiler, no liveness and no tokens. It needs each variable of a script to
+// have a different name.
+
+import tinytalk { Cause }
+import tinytalk/steps { Condition, Step, Value, Variable }
+
+pub data Routine { parameters: List<Variable>, locals: List<Variable>, body: List<Step> }
+pub data Source { globals: List<Variable>, routines: Map<Text, Routine>, main: List<Step> }
+
+pub fn Source.variables(self) -> List<Variable> {
+  @globals + @routines.values().flat_map(routine => routine.parameters + routine.locals)
+}
+
+// An agenda is all that's left to do, with the next thing last.
+pub type Task = run(Step) | go_round(List<Step>) | end_call(Text)
+pub type Agenda = List<Task>
+
+pub fn with_steps(take agenda: Agenda, body: [Step]) -> Agenda {
+  agenda + body.reversed().map(step => Task.run(step))
+}
+
+// The agenda once its next task is done. For a condition or a menu, `way` says which branch to
+// take.
+pub fn advanced(source: Source, take agenda: Agenda, way: Size) -> Agenda {
+  var rest = take agenda
+  match rest.pop() else panic("nothing is left to do") {
+    :run(:when(_, then, otherwise)) => with_steps(rest, if way == 0 { then } else { otherwise })
+    :run(:menu(_, choices)) => with_steps(rest, choices[way].body)
+    :run(:repeat(body)) | :go_round(body) => with_steps(rest + [Task.go_round(body)], body)
+    :run(:exit_loop) =>
+      rest[..rest.find_last_where(task => task is :go_round(_)) else panic("no loop")]
+    :run(:leave) => rest[..rest.find_last_where(task => task is :end_call(_)) else 0]
+    :run(:finish) => []
+    :run(:call(subroutine, arguments)) => {
+      routine = source.routines.get(subroutine.name) else panic("it isn't defined")
+      copies = List.filled_by(arguments.size, at => Step.set(routine.parameters[at], arguments[at]))
+      resets = routine.locals.map(local => Step.set(local, :constant(local.low)))
+      with_steps(rest + [Task.end_call(subroutine.name)], copies + resets + routine.body)
+    }
+    :run(:say(_) | :set(_, _) | :pause(_) | :ask(_, _)) | :end_call(_) => rest
+  }
+}
+
+pub data Model { agenda: Agenda, values: Map<Text, Int> }
+
+pub fn Model.new(source: Source) -> Model {
+  values = Map.of(source.variables(), variable => (variable.name, variable.low))
+  Model { agenda: with_steps([], source.main), values }
+}
+
+// Runs to the next prompt or the end, and returns the screen.
+pub fn Model.run(edit self, source: Source, max_work: Size) -> Text fails Cause {
+  var lines = List<Text>(), work = 0
+  while @agenda.last() is some(task) {
+    var way = 0
+    match task {
+      :run(:say(text)) => lines.push(@filled(text))
+      :run(:set(variable, value)) => {
+        number = @evaluate(value)
+        if number < variable.low or number > variable.high {
+          fail :out_of_range(variable.name, number)
+        }
+
+        @values[variable.name] = number
+      }
+      :run(:when(condition, _, _)) => way = if @holds(condition) { 0 } else { 1 }
+      :run(:pause(_) | :ask(_, _) | :menu(_, _)) => return (lines + @question()).join("\n")
+      :run(:call(_, _)) | :go_round(_) => work += 1
+      else => {}
+    }
+
+    if work > max_work { fail :too_much_work(max_work) }
+    @agenda = advanced(source, replace(edit @agenda, []), way)
+  }
+
+  lines.join("\n")
+}
+
+// Returns the next screen. The generated menus' labels are never given as replies.
+pub fn Model.reply(edit self, source: Source, max_work: Size, reply: Str) -> Text fails Cause {
+  var way = 0
+  match (@agenda[@agenda.size - 1], reply.to_int()) {
+    (:run(:pause(_)), _) => {}
+    (:run(:ask(variable, _)), some(number)) if variable.low <= number <= variable.high => {
+      @values[variable.name] = number
+    }
+    (:run(:menu(_, choices)), some(number)) if 1 <= number <= choices.size => way = number - 1
+    else => return "Sorry, please try again.\n" + @question().join("\n")
+  }
+
+  @agenda = advanced(source, replace(edit @agenda, []), way)
+  @run(source, max_work)
+}
+
+fn Model.question(self) -> List<Text> {
+  match @agenda[@agenda.size - 1] {
+    :run(:pause(text) | :ask(_, text)) => [@filled(text)]
+    :run(:menu(text, choices)) => {
+      [@filled(text)] + List.filled_by(choices.size, at => "{at + 1}. {@filled(choices[at].label)}")
+    }
+    else => panic("it isn't at a prompt")
+  }
+}
+
+fn Model.filled(self, text: Str) -> Text {
+  var filled: Text = text
+  for name, number in @values { filled = filled.replace("<{name}>", "{number}") }
+  filled
+}
+
+fn Model.evaluate(self, value: Value) -> Int fails Cause {
+  match value {
+    :constant(number) => number
+    :variable(variable) => @values.get(variable.name) else panic("it isn't declared")
+    :computed(operator, left, right) => {
+      (a, b) = (i128(@evaluate(left)), i128(@evaluate(right)))
+      exact = match operator {
+        :plus => a + b
+        :minus => a - b
+        :times => a * b
+        :divided_by | :remainder if b == 0 => fail :division_by_zero
+        :divided_by => a / b
+        :remainder => a % b
+      }
+
+      Int.of(exact) else fail :overflow
+    }
+  }
+}
+
+fn Model.holds(self, condition: Condition) -> Bool fails Cause {
+  match condition {
+    :compare(:equal, a, b) => @evaluate(a) == @evaluate(b)
+    :compare(:unequal, a, b) => @evaluate(a) != @evaluate(b)
+    :compare(:below, a, b) => @evaluate(a) < @evaluate(b)
+    :compare(:at_most, a, b) => @evaluate(a) <= @evaluate(b)
+    :compare(:above, a, b) => @evaluate(a) > @evaluate(b)
+    :compare(:at_least, a, b) => @evaluate(a) >= @evaluate(b)
+    :all_of(parts) => parts.all(part => @holds(part))
+    :any_of(parts) => parts.any(part => @holds(part))
+    :none_of(parts) => not parts.any(part => @holds(part))
+  }
+}

@@ -1,0 +1,164 @@
+// Makes up small scripts that use every kind of step, and replies to their prompts.
+
+import random { Rng }
+import tinytalk { Builder }
+import tinytalk/steps {
+  Choice, Comparison, Condition, Numeric, Operator, Step, Subroutine, Value, Variable,
+}
+import ./model { Model, Routine, Source }
+
+const ranges = [
+  (0, 1),
+  (1, 3),
+  (-4, 4),
+  (7, 7),
+  (0, 99),
+  (-1_000_000, 1 << 40),
+  (1, Int.max_value()),
+]
+
+type Author {
+  rng: Rng,
+  scope: List<Variable> = [],
+  routines: Map<Text, Routine> = Map(),
+  prompts: Size = 0,
+}
+
+pub fn random_source(seed: Int) -> Source {
+  var author = Author { rng: random.new(seed) }
+  globals = author.variables("g", 1 + author.rng.below(4))
+  for number in 0..author.rng.below(5) {
+    parameters = author.variables("p{number}_", author.rng.below(3))
+    locals = author.variables("l{number}_", author.rng.below(3))
+    author.scope = globals + parameters + locals
+    body = author.block(2 + author.rng.below(3), 2, false)
+    author.routines["s{number}"] = Routine { parameters, locals, body }
+  }
+
+  author.scope = globals
+  main = author.block(6, 2, false)
+  Source { globals, routines: author.routines, main }
+}
+
+pub fn builder_for(source: Source) -> Builder {
+  var builder = Builder.new()
+  for global in source.globals { _ = builder.global(global.name, global.low, global.high) }
+  for name, routine in source.routines {
+    _ = builder.subroutine(name, routine.parameters, routine.locals, routine.body)
+  }
+
+  builder
+}
+
+// It's usually an answer to the prompt that the model is at.
+pub fn random_reply(edit rng: Rng, model: Model) -> Text {
+  if rng.chance(0.1) { return ["what?", "", "0", "100"][rng.below(4)] }
+  match model.agenda[model.agenda.size - 1] {
+    :run(:ask(variable, _)) => "{within(edit rng, variable)}"
+    else => "{1 + rng.below(3)}"
+  }
+}
+
+fn within(edit rng: Rng, variable: Variable) -> Int {
+  if rng.chance(0.1) {
+    variable.high
+  } else {
+    variable.low + rng.below(variable.high - variable.low + 1)
+  }
+}
+
+fn Author.variables(edit self, prefix: Str, count: Size) -> List<Variable> {
+  List.filled_by(count, number => {
+    (low, high) = ranges[@rng.below(ranges.size)]
+    Variable { name: "{prefix}{number}", low, high }
+  })
+}
+
+fn Author.variable(edit self) -> Variable { @scope[@rng.below(@scope.size)] }
+
+fn Author.block(edit self, size: Size, depth: Size, is_in_loop: Bool) -> List<Step> {
+  List.filled_by(size, _ => @step(depth, is_in_loop))
+}
+
+fn Author.branch(edit self, depth: Size, is_in_loop: Bool) -> List<Step> {
+  var body = @block(@rng.below(3), depth, is_in_loop)
+  match @rng.below(12) {
+    0 => body.push(:finish)
+    1 => body.push(:leave)
+    2..=6 if is_in_loop => body.push(:exit_loop)
+    else => {}
+  }
+
+  body
+}
+
+fn Author.step(edit self, depth: Size, is_in_loop: Bool) -> Step {
+  match @rng.below(if depth == 0 { 10 } else { 14 }) {
+    0..=3 if not @routines.is_empty() => {
+      (name, routine) = (@routines.keys(), @routines.values())
+      at = @rng.below(name.size)
+      :call(Subroutine { name: name[at] }, routine[at].parameters.map(each => @value_for(each)))
+    }
+    0..=5 => :say("is <{@variable().name}>")
+    6 | 7 => {
+      variable = @variable()
+      :set(variable, @value_for(variable))
+    }
+    8 => :ask(@variable(), @question())
+    9 => :pause(@question())
+    10 | 11 => :when(@condition(2), @branch(depth - 1, is_in_loop), @branch(depth - 1, is_in_loop))
+    12 => @menu(depth - 1, is_in_loop)
+    else => :repeat(@block(@rng.below(3), depth - 1, true) + [@menu(depth - 1, true)])
+  }
+}
+
+fn Author.menu(edit self, depth: Size, is_in_loop: Bool) -> Step {
+  choices = List.filled_by(1 + @rng.below(3), _ => Choice {
+    label: @text("c"),
+    body: @branch(depth, is_in_loop),
+  })
+
+  :menu(@question(), choices)
+}
+
+// Each question is different, so its text says which prompt it is.
+fn Author.question(edit self) -> Text {
+  @prompts += 1
+  @text("q{@prompts}")
+}
+
+fn Author.text(edit self, start: Str) -> Text {
+  if @rng.chance(0.15) { "{start} <{@variable().name}>" } else { start }
+}
+
+// Most of these are brought into range, or few conversations would last.
+fn Author.value_for(edit self, variable: Variable) -> Value {
+  size = variable.high - variable.low + 1
+  match @rng.below(30) {
+    0 => @value(2).plus(0)
+    1..=9 => :constant(within(edit @rng, variable))
+    else => @value(2).remainder(size.ceil_div(2)).plus(variable.low + (size - 1) / 2)
+  }
+}
+
+fn Author.value(edit self, depth: Size) -> Value {
+  match @rng.below(if depth == 0 { 4 } else { 6 }) {
+    0 => :constant(@rng.below(9) - 2)
+    1..=3 => :variable(@variable())
+    else => :computed(Operator.all[@rng.below(5)], @value(depth - 1), @value(depth - 1))
+  }
+}
+
+// A list of conditions is never empty here, since that would be always true or always false.
+fn Author.condition(edit self, depth: Size) -> Condition {
+  if depth == 0 or @rng.chance(0.7) {
+    return :compare(Comparison.all[@rng.below(6)], @value(1), @value(1))
+  }
+
+  parts = List.filled_by(1 + @rng.below(2), _ => @condition(depth - 1))
+  match @rng.below(3) {
+    0 => :all_of(parts)
+    1 => :any_of(parts)
+    else => :none_of(parts)
+  }
+}
