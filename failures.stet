@@ -1,5 +1,7 @@
 // What can be wrong with a script, when it's built and when it runs.
 
+import ./machine/footprint { Footprint }
+
 // Something in a script that has no meaning. Outside any subroutine, `subroutine` is "main".
 pub data Mistake { subroutine: Text, problem: Problem }
 
@@ -29,6 +31,15 @@ Mistake is Shown {
     }
 
     "in {@subroutine}, {reason}"
+  }
+}
+
+// `deepest` is the prompt with the longest token, and names the variables that make it so long.
+pub data TokenTooLong { limit: Size, deepest: Footprint }
+
+TokenTooLong is Shown {
+  fn text(self) -> Text {
+    "the token limit is {@limit}, but a token would be {@deepest}"
   }
 }
 

@@ -5,11 +5,16 @@ pub module
 import ./failures
 import ./machine/code { Program }
 import ./machine/compile { Definition }
+import ./machine/deepest { find_deepest }
+import ./machine/footprint
 import ./machine/layout { Layout }
 import ./machine/run { Conversation }
 import ./steps { Step, Subroutine, Variable }
 import ./tokens/token as tokens
 
+pub type Footprint = footprint.Footprint
+pub type Held = footprint.Held
+pub type TokenTooLong = failures.TokenTooLong
 pub type Mistake = failures.Mistake
 pub type Problem = failures.Problem
 pub type Fault = failures.Fault
@@ -49,14 +54,31 @@ pub fn Builder.subroutine(
   Subroutine { name }
 }
 
-// Checks the script whose conversations run the steps in `main`.
-pub fn Builder.build(self, main: [Step], options: Options = Options {}) -> Script fails Mistake {
+// Checks the script whose conversations run the steps in `main`. It's refused if any prompt's token
+// would have more than `token_limit` characters.
+pub fn Builder.build(self, token_limit: Size, main: [Step], options: Options = Options {}) -> Script
+    fails Mistake | TokenTooLong {
   program = compile.compile(@globals, @definitions, main)
-  Script { layout: Layout(program), fingerprint: program.fingerprint(), program, options }
+  layout = Layout(program)
+  deepest = find_deepest(layout, program).map(stack => footprint.describe(stack, layout, program))
+  if deepest is some(worst) and worst.token_size > token_limit {
+    fail TokenTooLong { limit: token_limit, deepest: worst }
+  }
+
+  Script { fingerprint: program.fingerprint(), program, layout, options, token_limit, deepest }
 }
 
 // A script never changes once it's built, so one can serve any number of conversations at once.
-pub type Script { program: Program, layout: Layout, fingerprint: u64, options: Options }
+pub type Script {
+  program: Program,
+  layout: Layout,
+  fingerprint: u64,
+  options: Options,
+  pub readonly token_limit: Size,
+
+  // The prompt with the longest token, or none if the script never asks anything.
+  pub readonly deepest: Footprint?,
+}
 
 // The text is for the phone, and the token is for the gateway to send back with the next reply.
 // There's no token once the conversation has ended.
@@ -76,18 +98,33 @@ pub fn Script.resume(self, token: Str, reply: Str) -> Screen fails BadToken | Fa
   Screen.of_lines(text, token)
 }
 
+// Says where a token's conversation is waiting, and which variables the token holds.
+pub fn Script.inspect(self, token: Str) -> Footprint fails BadToken {
+  conversation = @conversation_in(token) else fail BadToken {}
+  footprint.describe(@layout.stack_of(conversation), @layout, @program)
+}
+
 fn Script.conversation_in(self, token: Str) -> Conversation? {
+  if token.size > @token_limit { return none }
   @layout.unpack(@program, try tokens.read(token, @fingerprint))
 }
 
 fn Script.next_screen(self, take from: Conversation) -> Screen fails Fault {
   var conversation = take from, text = ""
   token: Text? = match conversation.run(@program, @options.max_work, edit text) {
-    :waiting => tokens.write(@layout.pack(@program, conversation), @fingerprint)
+    :waiting => @token_for(conversation)
     :finished => none
   }
 
   Screen.of_lines(text, token)
+}
+
+fn Script.token_for(self, conversation: Conversation) -> Text {
+  token = tokens.write(@layout.pack(@program, conversation), @fingerprint)
+
+  // A gateway might cut a longer one short without a word.
+  if token.size > @token_limit { panic("build measured the longest token") }
+  token
 }
 
 fn Screen.of_lines(take lines: Text, take token: Text?) -> Screen {

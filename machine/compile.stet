@@ -129,7 +129,7 @@ fn Compiler.step(edit self, step: Step, next: Address) -> Address fails Mistake 
 }
 
 fn Compiler.prompt(edit self, question: Str, take expects: Expected) -> Address fails Mistake {
-  @emit(:prompt(Prompt { question: @template(question), expects }))
+  @emit(:prompt(Prompt { source: question, question: @template(question), expects }))
 }
 
 fn Compiler.call(edit self, callee: Subroutine, arguments: [Value], next: Address) -> Address

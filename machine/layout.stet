@@ -80,6 +80,8 @@ pub fn Layout.site(self, position: Position) -> read Site {
   @groups[position.group][position.index]
 }
 
+pub fn Layout.radix_of(self, position: Position) -> Radix { Radix(@groups[position.group].size) }
+
 // Changes the globals that are needed after this site's routine returns into those needed here.
 pub fn Site.update_needed(self, edit globals: BitSet) {
   globals.remove_all(@overwrites)
@@ -115,7 +117,7 @@ pub fn Layout.pack(self, program: Program, conversation: Conversation) -> Packed
   push_values(edit writer, @globals_needed(stack), program, conversation.values)
   for position in reverse stack {
     push_values(edit writer, @site(position).locals, program, conversation.values)
-    writer.push(u64(position.index), Radix(@groups[position.group].size))
+    writer.push(u64(position.index), @radix_of(position))
   }
 
   writer.finish()

@@ -4,7 +4,8 @@ import ../steps { Variable }
 import ./code { Address, Slot }
 import ./template { Template }
 
-pub data Prompt { question: Template, expects: Expected }
+// `source` is the question as it was written, for messages about the prompt.
+pub data Prompt { source: Text, question: Template, expects: Expected }
 
 pub type Expected =
   | anything(next: Address)

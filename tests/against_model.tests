@@ -10,7 +10,7 @@ type Outcome = waiting(Text) | ended(Text) | fault(Cause)
 // Holds one conversation with both the machine and the model, and returns how many replies it took.
 fn compare_conversation(seed: Int) -> Size {
   source = random_source(seed)
-  script = builder_for(source).build(source.main, Options { max_work })
+  script = builder_for(source).build(1000, source.main, Options { max_work })
   var rng = random.new(seed), plain = Model.new(source), token = "", reply = ""
   for turn in 0..30 {
     expected: Outcome = {

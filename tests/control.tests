@@ -5,7 +5,8 @@ import tinytalk/steps {
 }
 
 fn is_true(condition: Condition) -> Bool {
-  Builder.new().build([when(condition, [say("yes")], otherwise: [say("no")])]).start().text == "yes"
+  Builder.new().build(36, [when(condition, [say("yes")], otherwise: [say("no")])]).start().text
+    == "yes"
 }
 
 test "comparisons" {
@@ -33,7 +34,7 @@ test "a condition isn't tested once the answer is known" {
 test "exit_loop leaves the innermost loop, and finish ends everything" {
   var builder = Builder.new()
   row = builder.global("row", 1, 9)
-  script = builder.build([
+  script = builder.build(36, [
     repeat([
       when(row.equals(3), [exit_loop()]),
       repeat([say("inner <row>"), exit_loop(), say("never")]),
@@ -48,11 +49,11 @@ test "exit_loop leaves the innermost loop, and finish ends everything" {
 
 test "exit_loop outside a loop is refused" {
   main = each([exit_loop(), repeat([])], [repeat([]), exit_loop()])
-  expect Builder.new().build(main) fails Mistake { problem: :exit_outside_loop, .. }
+  expect Builder.new().build(36, main) fails Mistake { problem: :exit_outside_loop, .. }
 }
 
 test "a loop can't hang the service" {
-  expect Builder.new().build([repeat([])]).start() fails Fault {
+  expect Builder.new().build(36, [repeat([])]).start() fails Fault {
     cause: :too_much_work(1_000_000),
     ..,
   }
@@ -60,8 +61,8 @@ test "a loop can't hang the service" {
   var builder = Builder.new()
   count = builder.global("count", 0, 10)
   main = [repeat_while(count.is_below(10), [set(count, count.plus(1))]), say("<count>")]
-  expect builder.build(main, Options { max_work: 10 }).start().text == "10"
-  expect builder.build(main, Options { max_work: 9 }).start() fails Fault {
+  expect builder.build(36, main, Options { max_work: 10 }).start().text == "10"
+  expect builder.build(36, main, Options { max_work: 9 }).start() fails Fault {
     cause: :too_much_work(9),
     ..,
   }

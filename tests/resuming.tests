@@ -19,7 +19,11 @@ fn quiz(greeting: Str = "Welcome", options: Options = Options {}) -> Script {
 
   round =
     builder.subroutine("round", body: [call(question, [1.value()]), call(question, [0.value()])])
-  builder.build([say(greeting), call(round), say("Half way"), call(round), say("<score>")], options)
+  builder.build(
+    36,
+    [say(greeting), call(round), say("Half way"), call(round), say("<score>")],
+    options,
+  )
 }
 
 test "a conversation goes on through nested calls, each time on a newly built script" {
@@ -54,7 +58,7 @@ test "the ends of the widest ranges survive a pause" {
   (lowest, highest) = (Int.min_value(), Int.max_value())
   var builder = Builder.new()
   (a, b) = (builder.global("a", lowest, highest - 1), builder.global("b", lowest + 1, highest))
-  script = builder.build([ask(a, ""), ask(b, ""), pause(""), say("<a> <b>")])
+  script = builder.build(36, [ask(a, ""), ask(b, ""), pause(""), say("<a> <b>")])
   (first, second) = (each(lowest, -1, 0, highest - 1), each(lowest + 1, -1, 0, highest))
   expect screen_after(script, ["{first}", "{second}", ""]).text == "{first} {second}"
 }
@@ -70,6 +74,6 @@ test "a made-up token is refused" (token: Text, reply: Text) {
 test "a conversation can go on for ever" {
   var builder = Builder.new()
   turn = builder.global("turn", 0, 6)
-  script = builder.build([repeat([set(turn, turn.plus(1).remainder(7)), pause("<turn>")])])
+  script = builder.build(36, [repeat([set(turn, turn.plus(1).remainder(7)), pause("<turn>")])])
   expect screen_after(script, List.filled(1000, "")).text == "{1001 % 7}"
 }

@@ -17,7 +17,7 @@ test "parameters are copies, locals start afresh, and globals are shared" {
     call(add, [amount.plus(1)]),
   ])
 
-  expect builder.build([call(twice, [4.value()]), say("<total>")]).start().text
+  expect builder.build(36, [call(twice, [4.value()]), say("<total>")]).start().text
     == "add 4 on visit 1\nadd 5 on visit 1\n9"
 }
 
@@ -25,8 +25,8 @@ test "leave ends one call, and finish ends them all" {
   var builder = Builder.new()
   early = builder.subroutine("early", body: [repeat([say("a"), leave()]), say("never")])
   quit = builder.subroutine("quit", body: [call(early), say("b"), finish()])
-  expect builder.build([call(quit), say("never")]).start().text == "a\nb"
-  expect builder.build([call(early), leave(), say("never")]).start().text == "a"
+  expect builder.build(36, [call(quit), say("never")]).start().text == "a\nb"
+  expect builder.build(36, [call(early), leave(), say("never")]).start().text == "a"
 }
 
 test "a fault names the subroutine that it's in" {
@@ -34,12 +34,12 @@ test "a fault names the subroutine that it's in" {
   count = local("count", 0, 3)
   inner = builder.subroutine("inner", parameters: [count], body: [set(count, count.plus(1))])
   outer = builder.subroutine("outer", parameters: [count], body: [call(inner, [count.times(3)])])
-  expect builder.build([call(outer, [1.value()])]).start() fails Fault {
+  expect builder.build(36, [call(outer, [1.value()])]).start() fails Fault {
     subroutine: "inner",
     cause: :out_of_range("count", 4),
   }
 
-  expect builder.build([call(outer, [2.value()])]).start() fails Fault {
+  expect builder.build(36, [call(outer, [2.value()])]).start() fails Fault {
     subroutine: "outer",
     cause: :out_of_range("count", 6),
   }
@@ -52,30 +52,33 @@ test "calls without a loop can't hang the service either" {
     top = builder.subroutine("level_{level}", body: [call(top), call(top)])
   }
 
-  expect builder.build([call(top)]).start() fails Fault { cause: :too_much_work(_), .. }
+  expect builder.build(36, [call(top)]).start() fails Fault { cause: :too_much_work(_), .. }
 }
 
 test "a subroutine can't call itself or a later one" {
   var builder = Builder.new()
   _ = builder.subroutine("first", body: [call(Subroutine { name: each("first", "second") })])
   _ = builder.subroutine("second", body: [])
-  expect builder.build([]) fails Mistake { subroutine: "first", problem: :unknown_subroutine(_) }
+  expect builder.build(36, []) fails Mistake {
+    subroutine: "first",
+    problem: :unknown_subroutine(_),
+  }
 }
 
 test "a call has to fit its subroutine" {
   var builder = Builder.new()
   ward = builder.subroutine("ward", parameters: [local("number", 1, 5)], body: [])
-  expect builder.build([each(call(ward), call(ward, [1.value(), 1.value()]))]) fails Mistake {
+  expect builder.build(36, [each(call(ward), call(ward, [1.value(), 1.value()]))]) fails Mistake {
     problem: :wrong_argument_count("ward"),
     ..,
   }
 
-  expect builder.build([call(ward, [6.value()])]) fails Mistake {
+  expect builder.build(36, [call(ward, [6.value()])]) fails Mistake {
     problem: :out_of_range("number", 6),
     ..,
   }
 
-  expect builder.build([say("<number>")]) fails Mistake {
+  expect builder.build(36, [say("<number>")]) fails Mistake {
     subroutine: "main",
     problem: :unknown_variable("number"),
   }
@@ -91,5 +94,5 @@ test "a name can't have two meanings" {
     else => _ = builder.subroutine("other", locals: [age], body: [])
   }
 
-  expect builder.build([]) fails Mistake { problem: :duplicate_name(_), .. }
+  expect builder.build(36, []) fails Mistake { problem: :duplicate_name(_), .. }
 }

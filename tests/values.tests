@@ -7,15 +7,15 @@ const highest = Int.max_value()
 fn shown(value: Value) -> Text {
   var builder = Builder.new()
   answer = builder.global("answer", lowest + 1, highest)
-  builder.build([set(answer, value), say("<answer>")]).start().text
+  builder.build(36, [set(answer, value), say("<answer>")]).start().text
 }
 
 test "a variable starts at the low end of its range, and a screen is the lines that were said" {
   var builder = Builder.new()
   age = builder.global("age", 18, 120)
-  script = builder.build([say("From <age>"), say(""), set(age, age.plus(3)), say("to <age>")])
+  script = builder.build(36, [say("From <age>"), say(""), set(age, age.plus(3)), say("to <age>")])
   expect script.start().text == "From 18\n\nto 21"
-  expect builder.build([]).start().text == ""
+  expect builder.build(36, []).start().text == ""
 }
 
 test "arithmetic" {
@@ -36,18 +36,18 @@ test "a calculation with no answer is a fault" {
 test "a variable can't be set outside its range" {
   var builder = Builder.new()
   score = builder.global("score", 1, 3)
-  expect builder.build([set(score, score.plus(2)), say("<score>")]).start().text == "3"
-  expect builder.build([set(score, score.plus(3))]).start() fails Fault {
+  expect builder.build(36, [set(score, score.plus(2)), say("<score>")]).start().text == "3"
+  expect builder.build(36, [set(score, score.plus(3))]).start() fails Fault {
     cause: :out_of_range("score", 4),
     ..,
   }
 
-  expect builder.build([set(score, score.minus(1))]).start() fails Fault {
+  expect builder.build(36, [set(score, score.minus(1))]).start() fails Fault {
     cause: :out_of_range("score", 0),
     ..,
   }
 
-  expect builder.build([set(score, each(0, 4))]) fails Mistake {
+  expect builder.build(36, [set(score, each(0, 4))]) fails Mistake {
     problem: :out_of_range("score", _),
     ..,
   }
@@ -56,7 +56,7 @@ test "a variable can't be set outside its range" {
 fn build_with(globals: [Variable]) {
   var builder = Builder.new()
   for global in globals { _ = builder.global(global.name, global.low, global.high) }
-  _ = builder.build([])
+  _ = builder.build(36, [])
 }
 
 test "a bad declaration is refused" {
@@ -78,7 +78,7 @@ test "a variable that wasn't declared is refused" {
   var builder = Builder.new(), other = Builder.new()
   age = builder.global("age", 0, 9)
   stranger = other.global(each("age", "ward"), 0, 99)
-  expect builder.build([
+  expect builder.build(36, [
     each(set(stranger, 1), set(age, stranger.plus(1)), say("<ward>")),
   ]) fails Mistake { problem: :unknown_variable(_), .. }
 }
