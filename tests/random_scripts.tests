@@ -5,6 +5,8 @@ import tinytalk { Builder }
 import tinytalk/steps {
   Choice, Comparison, Condition, Numeric, Operator, Step, Subroutine, Value, Variable,
 }
+import ../machine/code { Program }
+import ../machine/compile { Definition }
 import ./model { Model, Routine, Source }
 
 const ranges = [
@@ -48,6 +50,18 @@ pub fn builder_for(source: Source) -> Builder {
   }
 
   builder
+}
+
+pub fn random_program(seed: Int) -> Program {
+  source = random_source(seed)
+  definitions = source.routines.map((name, routine) => Definition {
+    name,
+    parameters: routine.parameters,
+    locals: routine.locals,
+    body: routine.body,
+  })
+
+  compile.compile(source.globals, definitions, source.main)
 }
 
 // It's usually an answer to the prompt that the model is at.

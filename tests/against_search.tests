@@ -1,0 +1,130 @@
+// Checks what tokens hold against a plain search of every path through the model's agenda.
+
+import random
+import tinytalk { Fault, Footprint }
+import tinytalk/steps { Condition, Value }
+import ./model { Agenda, Model, Source, Task, advanced }
+import ./random_scripts { builder_for, random_reply, random_source }
+
+// Every agenda that can follow from this one, without going on past any for which `stops` is true.
+fn reachable(source: Source, start: Agenda, stops: fn(Task) -> Bool) -> Set<Agenda> {
+  var seen = Set<Agenda>(), pending = [start].list()
+  while pending.pop() is some(agenda) {
+    task = agenda.last() else continue
+    if not seen.add(agenda) or stops(task) { continue }
+    ways = match task {
+      :run(:when(_, _, _)) => 2
+      :run(:menu(_, choices)) => choices.size
+      else => 1
+    }
+
+    for way in 0..ways { pending.push(advanced(source, agenda, way)) }
+  }
+
+  seen
+}
+
+fn writes(task: Task, name: Str) -> Bool {
+  task is :run(:set(variable, _) | :ask(variable, _)) and variable.name == name
+}
+
+fn reads(task: Task, name: Str) -> Bool {
+  placeholder = "<{name}>"
+  match task {
+    :run(:say(text) | :pause(text) | :ask(_, text)) => text.contains(placeholder)
+    :run(:menu(text, choices)) => {
+      text.contains(placeholder) or choices.any(choice => choice.label.contains(placeholder))
+    }
+    :run(:set(_, value)) => is_in_value(name, value)
+    :run(:when(condition, _, _)) => is_in_condition(name, condition)
+    else => false
+  }
+}
+
+fn is_in_value(name: Str, value: Value) -> Bool {
+  match value {
+    :constant(_) => false
+    :variable(variable) => variable.name == name
+    :computed(_, left, right) => is_in_value(name, left) or is_in_value(name, right)
+  }
+}
+
+fn is_in_condition(name: Str, condition: Condition) -> Bool {
+  match condition {
+    :compare(_, left, right) => is_in_value(name, left) or is_in_value(name, right)
+    :all_of(parts) | :any_of(parts) | :none_of(parts) =>
+      parts.any(part => is_in_condition(name, part))
+  }
+}
+
+// The variables that can be read again once this agenda's prompt has been shown, and that have more
+// than one value. Each comes with its number of values.
+fn needed(source: Source, agenda: Agenda) -> Map<Text, u64> {
+  start = if agenda.last() is some(:run(:pause(_))) { advanced(source, agenda, 0) } else { agenda }
+  var found = Map<Text, u64>()
+  for variable in source.variables() {
+    name = variable.name
+    ahead = reachable(source, start, task => reads(task, name) or writes(task, name))
+    if variable.low < variable.high and ahead.any(later => reads(later[later.size - 1], name)) {
+      found[name] = u64(variable.high - variable.low + 1)
+    }
+  }
+
+  found
+}
+
+fn question_at(agenda: Agenda) -> Text? {
+  :run(:pause(text) | :ask(_, text) | :menu(text, _)) = try agenda.last() else return none
+  text
+}
+
+fn held(footprint: Footprint) -> Map<Text, u64> {
+  Map.of(footprint.variables, each => (Text(each.name.cut('.').1 else each.name), each.values))
+}
+
+fn check_tokens(seed: Int) {
+  source = random_source(seed)
+  script = builder_for(source).build(1000, source.main)
+  var rng = random.new(seed), plain = Model.new(source)
+  var screen = script.start() catch Fault(_) { return }
+  _ = plain.run(source, 1_000_000)
+  for _ in 0..6 {
+    token = screen.token else return
+    footprint = script.inspect(token)
+    expect footprint.question == question_at(plain.agenda)
+    expect held(footprint) == needed(source, plain.agenda)
+    expect token.size == footprint.token_size
+    expect token.size <= (script.deepest?.token_size else 0)
+
+    reply = random_reply(edit rng, plain)
+    screen = script.resume(token, reply) catch Fault(_) { return }
+    _ = plain.reply(source, 1_000_000, reply)
+  }
+}
+
+fn check_deepest(seed: Int) {
+  source = random_source(seed)
+  agendas = reachable(source, Model.new(source).agenda, _ => false)
+  deepest = builder_for(source).build(1000, source.main).deepest else {
+    expect agendas.all(agenda => question_at(agenda) is none)
+    return
+  }
+
+  expect agendas.any(
+    agenda => question_at(agenda) == deepest.question and needed(source, agenda) == held(deepest)
+  )
+}
+
+test "a token holds exactly the variables that can be read again" (seed: Int) { check_tokens(seed) }
+
+test "the deepest prompt can be reached, and needs the variables that are named" (seed: Int) {
+  check_deepest(seed)
+}
+
+test "both hold for some fixed scripts" {
+  set_time_limit(120s)
+  for seed in 0..200 {
+    check_tokens(seed)
+    check_deepest(seed)
+  }
+}
