@@ -1,7 +1,7 @@
 // A script in the form that the machine runs.
 
 import bitset { BitSet }
-import bytes { Bytes }
+import json { Json }
 import xxh
 import ../steps { Comparison, Operator, Variable }
 import ../tokens/radix { Radix }
@@ -51,7 +51,8 @@ pub data Program {
   routines: List<Routine> = [],
 }
 
-Program is Bytes
+// A program is never saved. It's written out only to be hashed.
+Program is Json
 
 pub fn Program.main(self) -> read Routine { @routines[@routines.size - 1] }
 
@@ -80,4 +81,4 @@ pub fn Program.radix_of(self, slot: Slot) -> Radix {
 }
 
 // A hash of everything in the script, including its wording.
-pub fn Program.fingerprint(self) -> u64 { xxh.xxh64(bytes.encode(self), token_format) }
+pub fn Program.fingerprint(self) -> u64 { xxh.xxh64(json.encode(self), token_format) }

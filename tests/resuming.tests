@@ -67,6 +67,24 @@ test "a token from another version of the script is refused" {
   expect quiz("Hello").resume(token_of(quiz().start()), "1") fails BadToken {}
 }
 
+test "so is one from a script that differs only in a range, a number or an operator" {
+  (start, top) = (Int.max_value() - 9, Int.max_value())
+  scripts = [
+    (top, start.plus(1)),
+    (top - 1, start.plus(1)),
+    (top, (start + 1).plus(1)),
+    (top, start.minus(1)),
+  ].map(((high, value)) => {
+    var builder = Builder.new()
+    count = builder.global("count", 0, high)
+    builder.build(36, [pause("Go"), set(count, value)])
+  })
+
+  for other in scripts[1..] {
+    expect other.resume(token_of(scripts[0].start()), "") fails BadToken {}
+  }
+}
+
 test "a made-up token is refused" (token: Text, reply: Text) {
   expect quiz().resume(token, reply) fails BadToken {}
 }
