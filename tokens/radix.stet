@@ -11,26 +11,60 @@ pub type Radix = u64 where it >= 1
 // The limbs are the number's digits in base 2^64, lowest first. Zeros at the end change nothing.
 pub data Number { limbs: List<u64> = [] }
 
+pub spec fn Number.value(self) -> Int { value_of(@limbs) }
+
 // Makes `digit` the number's lowest digit.
 pub fn Number.push(edit self, digit: u64, radix: Radix) {
+  claim @value() == (old self).value() * radix + digit
+
   var carry = digit
-  for edit limb in @limbs { (carry, limb) = multiply_add(limb, radix, carry) }
-  if carry > 0 { @limbs.push(carry) }
+  for at in 0..@limbs.size {
+    invariant @limbs.size == old @limbs.size and @limbs[at..] == (old @limbs)[at..]
+    invariant value_of(@limbs[..at]) + carry * weight(at)
+      == value_of((old @limbs)[..at]) * radix + digit
+
+    spec before = @limbs
+    (carry, @limbs[at]) = multiply_add(@limbs[at], radix, carry)
+    prove @limbs[..at] == before[..at]
+    proof add_highest(@limbs, at)
+    proof add_highest(old @limbs, at)
+  }
+
+  spec full = @limbs
+  if carry > 0 {
+    @limbs.push(carry)
+    proof add_highest(@limbs, full.size)
+    prove @limbs[..full.size] == full
+  }
 }
 
 // Removes the number's lowest digit, and returns it.
 pub fn Number.pop(edit self, radix: Radix) -> u64 {
+  claim result < radix and @value() * radix + result == (old self).value()
+
   var remainder = u64(0)
   for at in reverse 0..@limbs.size {
+    invariant @limbs.size == old @limbs.size and @limbs[..at] == (old @limbs)[..at]
+    invariant remainder < radix
+    invariant value_of(@limbs[at..]) * radix + remainder == value_of((old @limbs)[at..])
+
+    spec before = @limbs
     (@limbs[at], remainder) = remainder.div_wide(@limbs[at], radix)
+    prove @limbs[at + 1..] == before[at + 1..]
   }
+
+  proof if @limbs.size > 0 { add_highest(@limbs, @limbs.size - 1) }
 
   // Without this, every later digit would cost as many divisions as the first.
   if @limbs.last() == 0 { _ = @limbs.pop() }
   remainder
 }
 
-pub fn Number.is_zero(self) -> Bool { @limbs.all(limb => limb == 0) }
+pub fn Number.is_zero(self) -> Bool {
+  claim result == (@value() == 0)
+
+  @limbs.all(limb => limb == 0)
+}
 
 // How many bits it takes to write the number.
 pub fn Number.bit_width(self) -> Size {
@@ -40,6 +74,8 @@ pub fn Number.bit_width(self) -> Size {
 
 // Returns the high and low halves of a * b + c, which always fits in 128 bits.
 fn multiply_add(a: u64, b: u64, c: u64) -> (u64, u64) {
+  claim result.0 * (1 << 64) + result.1 == a * b + c
+
   low = a *% b +% c
   (a.mul_high(b) + u64(Int(low < c)), low)
 }
@@ -57,10 +93,18 @@ pub type Writer {
 // A finished number, and the bits that it takes to write any number with the same radixes.
 pub data Packed { number: Number, bits: Size }
 
-pub fn Writer.new() -> Writer { Writer {} }
+pub spec fn Writer.value(self) -> Int { @number.value() * @gathered_radix + @gathered }
+
+pub fn Writer.new() -> Writer {
+  claim result.value() == 0
+
+  Writer {}
+}
 
 pub fn Writer.push(edit self, digit: u64, radix: Radix) {
   require digit < radix
+
+  claim @value() == (old self).value() * radix + digit
 
   if @gathered_radix.checked_mul(radix) is some(product) {
     (@gathered, @gathered_radix) = (@gathered * radix + digit, product)
@@ -71,6 +115,8 @@ pub fn Writer.push(edit self, digit: u64, radix: Radix) {
 }
 
 pub fn Writer.finish(take self) -> Packed {
+  claim result.number.value() == (old self).value()
+
   var writer = take self
   writer.flush()
   bits = writer.largest.bit_width()
@@ -80,4 +126,26 @@ pub fn Writer.finish(take self) -> Packed {
 fn Writer.flush(edit self) {
   @number.push(@gathered, @gathered_radix)
   @largest.push(@gathered_radix - 1, @gathered_radix)
+}
+
+// The rest of this file is only for the proofs.
+
+spec fn value_of(limbs: [u64]) -> Int {
+  claim result >= 0
+  claim (result == 0) == every limb in limbs { limb == 0 }
+
+  if limbs.size == 0 { 0 } else { limbs[0] + (1 << 64) * value_of(limbs[1..]) }
+}
+
+// What a 1 in this limb is worth.
+spec fn weight(at: Int) -> Int {
+  if at <= 0 { 1 } else { (1 << 64) * weight(at - 1) }
+}
+
+proof fn add_highest(limbs: [u64], at: Int) {
+  require 0 <= at < limbs.size
+
+  claim value_of(limbs[..at + 1]) == value_of(limbs[..at]) + limbs[at] * weight(at)
+
+  if at > 0 { add_highest(limbs[1..], at - 1) }
 }
