@@ -85,11 +85,17 @@ pub type Script {
 pub data Screen { text: Text, token: Text? }
 
 // Begins a conversation, and returns its first screen.
-pub fn Script.start(self) -> Screen fails Fault { @next_screen(Conversation.new(@program)) }
+pub fn Script.start(self) -> Screen fails Fault {
+  claim if succeeds and result.token is some(next) { next.size <= @token_limit }
+
+  @next_screen(Conversation.new(@program))
+}
 
 // Goes on from the screen that came with this token. If the reply isn't an answer to that screen's
 // question, the question is asked again, with the same token.
 pub fn Script.resume(self, token: Str, reply: Str) -> Screen fails BadToken | Fault {
+  claim if succeeds and result.token is some(next) { next.size <= @token_limit }
+
   var conversation = @conversation_in(token) else fail BadToken {}
   if conversation.answer(@program, reply) { return @next_screen(conversation) }
 

@@ -82,3 +82,24 @@ pub fn Program.radix_of(self, slot: Slot) -> Radix {
 
 // A hash of everything in the script, including its wording.
 pub fn Program.fingerprint(self) -> u64 { xxh.xxh64(json.encode(self), token_format) }
+
+// Whether each slot's value is in its range.
+pub spec fn Program.allows(self, values: [Int]) -> Bool {
+  values.size == @variables.size
+    and every slot, variable in @variables { variable.low <= values[slot] <= variable.high }
+}
+
+pub spec fn Program.has_no_empty_range(self) -> Bool {
+  every variable in @variables { variable.low <= variable.high }
+}
+
+// Whether partial results, which aren't checked, only go to slots that can hold any Int.
+pub spec fn Program.computes_only_in_scratch(self) -> Bool {
+  every instruction in @code {
+    if instruction is :compute(_, _, _, target, _) {
+      target < @variables.size
+        and @variables[target].low == Int.min_value()
+        and @variables[target].high == Int.max_value()
+    }
+  }
+}

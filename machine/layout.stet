@@ -12,6 +12,7 @@
 // again, so the packed stack starts there. All of main's sites are bases.
 
 import bitset { BitSet }
+import ../steps { Variable }
 import ../tokens/radix { Number, Packed, Radix, Writer }
 import ./code { Address, Program, Slot }
 import ./liveness { Liveness }
@@ -126,9 +127,15 @@ pub fn Layout.pack(self, program: Program, conversation: Conversation) -> Packed
 // Returns none if the script has no prompts, or the number has digits left over. Any other number
 // is a stack that the script can run from, with each variable in its range.
 pub fn Layout.unpack(self, program: Program, take packed: Number) -> Conversation? {
+  claim if result is some(unpacked) and program.has_no_empty_range() {
+    program.allows(unpacked.values)
+  }
+
   var number = take packed, conversation = Conversation.new(program), globals = BitSet.new()
   var group = @bases()
   loop {
+    invariant if program.has_no_empty_range() { program.allows(conversation.values) }
+
     site = @groups[group][number.pop(try Radix.of(@groups[group].size))]
     pop_values(edit number, site.locals, program, edit conversation.values)
     site.update_needed(edit globals)
@@ -141,15 +148,31 @@ pub fn Layout.unpack(self, program: Program, take packed: Number) -> Conversatio
   if number.is_zero() { conversation } else { none }
 }
 
-// A range can have more values than the largest Int, so these two work modulo 2^64.
 fn push_values(edit writer: Writer, slots: [Slot], program: Program, values: [Int]) {
   for slot in reverse slots {
-    writer.push(u64.wrap(values[slot] -% program.variables[slot].low), program.radix_of(slot))
+    writer.push(digit_for(values[slot], program.variables[slot]), program.radix_of(slot))
   }
 }
 
 fn pop_values(edit number: Number, slots: [Slot], program: Program, edit values: [Int]) {
+  claim if program.allows(old values) { program.allows(values) }
+
   for slot in slots {
-    values[slot] = program.variables[slot].low +% Int.wrap(number.pop(program.radix_of(slot)))
+    invariant if program.allows(old values) { program.allows(values) }
+
+    values[slot] = value_for(number.pop(program.radix_of(slot)), program.variables[slot])
   }
+}
+
+// A range can have more values than the largest Int, so these two work modulo 2^64.
+fn digit_for(value: Int, variable: Variable) -> u64 {
+  claim if variable.low <= value { result == value - variable.low }
+
+  u64.wrap(value -% variable.low)
+}
+
+fn value_for(digit: u64, variable: Variable) -> Int {
+  claim if digit <= variable.high - variable.low { result == variable.low + digit }
+
+  variable.low +% Int.wrap(digit)
 }

@@ -16,6 +16,8 @@ pub data Conversation {
 }
 
 pub fn Conversation.new(program: Program) -> Conversation {
+  claim if program.has_no_empty_range() { program.allows(result.values) }
+
   Conversation { at: program.main().entry, values: program.variables.map(each => each.low) }
 }
 
@@ -23,6 +25,9 @@ pub type Stop = waiting | finished
 
 // Gives a reply to a conversation that's waiting, and returns whether it was an answer.
 pub fn Conversation.answer(edit self, program: Program, reply: Str) -> Bool {
+  claim if program.allows(old @values) { program.allows(@values) }
+  claim result or self == old self
+
   @at = program.prompt_at(@at).accept(reply, program.variables, edit @values) else return false
   true
 }
@@ -30,8 +35,14 @@ pub fn Conversation.answer(edit self, program: Program, reply: Str) -> Bool {
 // Runs until it has shown a prompt, or the script ends. Each line on the screen ends in a newline.
 pub fn Conversation.run(edit self, program: Program, max_work: Size, edit screen: Text) -> Stop
     fails Fault {
+  spec starts_well = program.computes_only_in_scratch() and program.allows(old @values)
+
+  claim if starts_well { program.allows(@values) }
+
   var work_left = max_work
   loop {
+    invariant if starts_well { program.allows(@values) }
+
     @at = match program.code[@at] {
       :say(line, next) => {
         line.add_to(edit screen, @values)
@@ -88,7 +99,14 @@ fn Conversation.fault(self, program: Program, take cause: Cause) -> Fault {
 }
 
 fn apply(operator: Operator, left: Int, right: Int) -> Int fails Cause {
+  spec exact = exact_answer(operator, left, right)
+
   claim never panics
+  claim if exact is some(n) and Int.min_value() <= n <= Int.max_value() {
+    succeeds and result == n
+  } else {
+    fails
+  }
 
   if operator is :divided_by | :remainder and right == 0 { fail :division_by_zero }
   answer = match operator {
@@ -100,6 +118,16 @@ fn apply(operator: Operator, left: Int, right: Int) -> Int fails Cause {
   }
 
   answer else fail :overflow
+}
+
+spec fn exact_answer(operator: Operator, left: Int, right: Int) -> Int? {
+  match operator {
+    :plus => left + right
+    :minus => left - right
+    :times => left * right
+    :divided_by => if right == 0 { none } else { left / right }
+    :remainder => if right == 0 { none } else { left % right }
+  }
 }
 
 fn holds(comparison: Comparison, left: Int, right: Int) -> Bool {
