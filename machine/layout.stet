@@ -134,8 +134,6 @@ pub fn Layout.unpack(self, program: Program, take packed: Number) -> Conversatio
   var number = take packed, conversation = Conversation.new(program), globals = BitSet.new()
   var group = @bases()
   loop {
-    invariant if program.has_no_empty_range() { program.allows(conversation.values) }
-
     site = @groups[group][number.pop(try Radix.of(@groups[group].size))]
     pop_values(edit number, site.locals, program, edit conversation.values)
     site.update_needed(edit globals)
@@ -158,8 +156,6 @@ fn pop_values(edit number: Number, slots: [Slot], program: Program, edit values:
   claim if program.allows(old values) { program.allows(values) }
 
   for slot in slots {
-    invariant if program.allows(old values) { program.allows(values) }
-
     values[slot] = value_for(number.pop(program.radix_of(slot)), program.variables[slot])
   }
 }

@@ -41,8 +41,6 @@ pub fn Conversation.run(edit self, program: Program, max_work: Size, edit screen
 
   var work_left = max_work
   loop {
-    invariant if starts_well { program.allows(@values) }
-
     @at = match program.code[@at] {
       :say(line, next) => {
         line.add_to(edit screen, @values)

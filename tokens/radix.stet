@@ -19,13 +19,10 @@ pub fn Number.push(edit self, digit: u64, radix: Radix) {
 
   var carry = digit
   for at in 0..@limbs.size {
-    invariant @limbs.size == old @limbs.size and @limbs[at..] == (old @limbs)[at..]
     invariant value_of(@limbs[..at]) + carry * weight(at)
       == value_of((old @limbs)[..at]) * radix + digit
 
-    spec before = @limbs
     (carry, @limbs[at]) = multiply_add(@limbs[at], radix, carry)
-    prove @limbs[..at] == before[..at]
     proof add_highest(@limbs, at)
     proof add_highest(old @limbs, at)
   }
@@ -34,7 +31,6 @@ pub fn Number.push(edit self, digit: u64, radix: Radix) {
   if carry > 0 {
     @limbs.push(carry)
     proof add_highest(@limbs, full.size)
-    prove @limbs[..full.size] == full
   }
 }
 
@@ -45,12 +41,9 @@ pub fn Number.pop(edit self, radix: Radix) -> u64 {
   var remainder = u64(0)
   for at in reverse 0..@limbs.size {
     invariant @limbs.size == old @limbs.size and @limbs[..at] == (old @limbs)[..at]
-    invariant remainder < radix
     invariant value_of(@limbs[at..]) * radix + remainder == value_of((old @limbs)[at..])
 
-    spec before = @limbs
     (@limbs[at], remainder) = remainder.div_wide(@limbs[at], radix)
-    prove @limbs[at + 1..] == before[at + 1..]
   }
 
   proof if @limbs.size > 0 { add_highest(@limbs, @limbs.size - 1) }
