@@ -1,0 +1,29 @@
+import tinytalk { BadToken, Builder }
+import tinytalk/steps { Numeric, Step, exit_loop, pause, say, set }
+
+// What a log would show for the failure of this script.
+fn message(token_limit: Size, main: [Step]) -> Text {
+  var builder = Builder.new()
+  _ = builder.global("score", 0, 3)
+  _ = builder.build(token_limit, main).start() catch failure { return "{failure}" }
+  "no failure"
+}
+
+test "a failure says what's wrong, and where" {
+  score = steps.local("score", 0, 3)
+  expect message(36, [say("<scor>")])
+    == "in main, scor isn't declared here, or is declared with another range"
+
+  expect message(36, [exit_loop()]) == "in main, there's an exit_loop that isn't inside a loop"
+  expect message(36, [set(score, score.minus(1))]) == "in main, score can't hold -1"
+  expect message(3, [pause("Hi")])
+    == `the token limit is 3, but a token would be 4 characters at "Hi" in main, holding no variables`
+}
+
+test "a subroutine needs a plain name" {
+  var builder = Builder.new()
+  _ = builder.subroutine("my quiz", body: [])
+  expect builder.build(36, []) fails tinytalk.Mistake { problem: :bad_name("my quiz"), .. }
+}
+
+expect Builder.new().build(36, [pause("Hi")]).inspect("AAAA") fails BadToken {}
