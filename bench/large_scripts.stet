@@ -1,0 +1,43 @@
+// Scripts of any depth or width, for the benchmark and for test/large.stet.
+
+import tinytalk { Builder, Script }
+import tinytalk/steps { Numeric, Step, Variable, call, choice, local, menu, pause, say, set }
+
+fn shown(variables: [Variable]) -> Step { say(variables.map(each => "<{each.name}>").join(" ")) }
+
+// Each level holds two locals and a return point, which come to about three characters.
+pub fn deep(levels: Size) -> Script {
+  var builder = Builder.new()
+  (page, mark) = (local("page", 0, 999), local("mark", 0, 99))
+  var top = builder.subroutine("level_0", body: [pause("One"), pause("Two")])
+  for level in 1..=levels {
+    top = builder.subroutine("level_{level}", locals: [page, mark], body: [
+      set(page, 987),
+      set(mark, 65),
+      call(top),
+      call(top),
+      shown([page, mark]),
+    ])
+  }
+
+  builder.build(4 * levels, [call(top)])
+}
+
+// A menu of quizzes, each with its own locals and 20 questions.
+pub fn wide(quizzes: Size) -> Script {
+  var builder = Builder.new()
+  totals = List.filled_by(20, number => builder.global("total_{number}", 0, 20))
+  score = local("score", 0, 20)
+  choices = List.filled_by(quizzes, number => {
+    questions = List.filled_by(20, at => {
+      menu("Question {at}", [choice("Yes", [set(score, score.plus(1))]), choice("No")])
+    })
+
+    body = questions + [set(totals[number % 20], score)]
+    choice("Quiz {number}", [
+      call(builder.subroutine("quiz_{number}", locals: [score], body: body)),
+    ])
+  })
+
+  builder.build(36, [menu("Pick a quiz", choices), shown(totals)])
+}
