@@ -19,4 +19,21 @@
    names the variables that are held there.
 5. A variable never holds a value outside its declared range.
 6. No reply and no token can crash or hang the service, and a token that was damaged or came from
-   another script isn't mistaken for a good one.
+   another script isn't mistaken for a good one, bar one in about 16 million.
+
+## Other rules
+- A reply is trimmed of ASCII whitespace. A number may have a sign or leading zeros.
+- A menu takes a reply as a choice's number first, and then as the first label that matches. Labels
+  ignore the case of ASCII letters only.
+- A retry shows the question and its choices again, but not the lines that were said before it.
+- The variables in a question or a label are held in its token, since a retry reads them. Those in
+  a `pause` or a `say` aren't.
+- Where a subroutine can't return, the token holds nothing of its callers, not even return points.
+- A token's size depends on its prompt and calls, and never on the values that it holds.
+- Changing the token limit or the options leaves tokens good, if they fit the new limit.
+- A prompt that no path reaches doesn't count against the limit, but mistakes there are refused.
+- Setting a variable to a plain number outside its range is refused when the script is built.
+- Locals start afresh in each call, and can't have a global's name. Names are ASCII letters, digits
+  and underscores, and no subroutine can be named main.
+- A range can be anything but empty or all 2^64 Ints.
+- Screens aren't limited or split to fit a text message.
