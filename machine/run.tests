@@ -52,6 +52,29 @@ test picked {
   ""       => none
 }
 
+fn picked_by_label(reply: Str) -> Text? {
+  labels = ["Back", " back", "\tMore info ", "-5", "<age>", "Éire", "99"]
+  choices = List.filled_by(labels.size, at => choice(labels[at], [say("choice {at + 1}")]))
+  screen_after([menu("Pick", choices)], reply)
+}
+
+// The first label that matches is taken, both sides are trimmed, and only ASCII letters lose their
+// case. A number that's no choice's can still be a label.
+test picked_by_label {
+  "back"        => "choice 1"
+  " back"       => "choice 1"
+  "more info"   => "choice 3"
+  "MORE INFO\n" => "choice 3"
+  "more  info"  => none
+  "more"        => none
+  "back again"  => none
+  "-5"          => "choice 4"
+  "ÉIRE"        => "choice 6"
+  "éire"        => none
+  "99"          => "choice 7"
+  "099"         => none
+}
+
 test "a pause takes any reply" (reply: Text) {
   expect screen_after([pause("More"), say("next")], reply) == "next"
 }

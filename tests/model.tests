@@ -77,21 +77,27 @@ pub fn Model.run(edit self, source: Source, max_work: Size) -> Text fails Cause 
   lines.join("\n")
 }
 
-// Returns the next screen. The generated menus' labels are never given as replies.
+// Returns the next screen.
 pub fn Model.reply(edit self, source: Source, max_work: Size, reply: Str) -> Text fails Cause {
   var way = 0
-  match (@agenda[@agenda.size - 1], reply.to_int()) {
+  match (@agenda[@agenda.size - 1], reply.trim().to_int()) {
     (:run(:pause(_)), _) => {}
     (:run(:ask(variable, _)), some(number)) if variable.low <= number <= variable.high => {
       @values[variable.name] = number
     }
     (:run(:menu(_, choices)), some(number)) if 1 <= number <= choices.size => way = number - 1
-    else => return "Sorry, please try again.\n" + @question().join("\n")
+    (:run(:menu(_, choices)), _) => {
+      labels = choices.map(choice => @filled(choice.label).trim().lower_ascii())
+      way = labels.find(reply.trim().lower_ascii()) else return @retry()
+    }
+    else => return @retry()
   }
 
   @agenda = advanced(source, replace(edit @agenda, []), way)
   @run(source, max_work)
 }
+
+fn Model.retry(self) -> Text { "Sorry, please try again.\n" + @question().join("\n") }
 
 fn Model.question(self) -> List<Text> {
   match @agenda[@agenda.size - 1] {
@@ -103,7 +109,7 @@ fn Model.question(self) -> List<Text> {
   }
 }
 
-fn Model.filled(self, text: Str) -> Text {
+pub fn Model.filled(self, text: Str) -> Text {
   var filled: Text = text
   for name, number in @values { filled = filled.replace("<{name}>", "{number}") }
   filled

@@ -19,6 +19,9 @@ const ranges = [
   (1, Int.max_value()),
 ]
 
+// Some of these match each other, and one is also a choice's number.
+const labels: List<Text> = ["yes", " Yes ", "no", "2"]
+
 type Author {
   rng: Rng,
   scope: List<Variable> = [],
@@ -69,6 +72,10 @@ pub fn random_reply(edit rng: Rng, model: Model) -> Text {
   if rng.chance(0.1) { return ["what?", "", "0", "100"][rng.below(4)] }
   match model.agenda[model.agenda.size - 1] {
     :run(:ask(variable, _)) => "{within(edit rng, variable)}"
+    :run(:menu(_, choices)) if rng.chance(0.4) => {
+      label = model.filled(choices[rng.below(choices.size)].label)
+      if rng.chance(0.5) { "{label.trim().upper_ascii()}\n" } else { label }
+    }
     else => "{1 + rng.below(3)}"
   }
 }
@@ -128,7 +135,7 @@ fn Author.step(edit self, depth: Size, is_in_loop: Bool) -> Step {
 
 fn Author.menu(edit self, depth: Size, is_in_loop: Bool) -> Step {
   choices = List.filled_by(1 + @rng.below(3), _ => Choice {
-    label: @text("c"),
+    label: @text(labels[@rng.below(labels.size)]),
     body: @branch(depth, is_in_loop),
   })
 
