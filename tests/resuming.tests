@@ -9,7 +9,7 @@ fn screen_after(script: Script, replies: [Str]) -> Screen {
   screen
 }
 
-fn quiz(greeting: Str = "Welcome", options: Options = Options {}) -> Script {
+fn quiz(greeting: Str = "Welcome", options: Options = Options {}, limit: Size = 36) -> Script {
   var builder = Builder.new()
   score = builder.global("score", 0, 2)
   right = local("right", 0, 1)
@@ -20,7 +20,7 @@ fn quiz(greeting: Str = "Welcome", options: Options = Options {}) -> Script {
   round =
     builder.subroutine("round", body: [call(question, [1.value()]), call(question, [0.value()])])
   builder.build(
-    36,
+    limit,
     [say(greeting), call(round), say("Half way"), call(round), say("<score>")],
     options,
   )
@@ -61,6 +61,24 @@ test "the ends of the widest ranges survive a pause" {
   script = builder.build(36, [ask(a, ""), ask(b, ""), pause(""), say("<a> <b>")])
   (first, second) = (each(lowest, -1, 0, highest - 1), each(lowest + 1, -1, 0, highest))
   expect screen_after(script, ["{first}", "{second}", ""]).text == "{first} {second}"
+}
+
+test "a token is still good after the limit or the options change" (
+  spare: u16,
+  retry_text: Text,
+  more_work: u32,
+) {
+  limit = (quiz().deepest?.token_size else 0) + spare
+  changed = quiz(options: Options { retry_text, max_work: 2 + Int(more_work) }, limit: limit)
+  var screen = quiz().start()
+  expect changed.start() == screen
+  for reply in ["1", "2", "1", "2"] {
+    next = quiz().resume(token_of(screen), reply)
+    expect changed.resume(token_of(screen), reply) == next
+    screen = next
+  }
+
+  expect screen == Screen { text: "2", token: none }
 }
 
 test "a token from another version of the script is refused" {
