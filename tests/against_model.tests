@@ -1,7 +1,7 @@
 import random
 import tinytalk { Cause, Fault, Options }
 import ./model { Model }
-import ./random_scripts { builder_for, random_reply, random_source }
+import ./random_scripts { qualified_source, random_reply, random_script }
 
 const max_work = 12
 
@@ -9,8 +9,7 @@ type Outcome = waiting(Text) | ended(Text) | fault(Cause)
 
 // Holds one conversation with both the machine and the model, and returns how many replies it took.
 fn compare_conversation(seed: Int) -> Size {
-  source = random_source(seed)
-  script = builder_for(source).build(1000, source.main, Options { max_work })
+  (source, script) = (qualified_source(seed), random_script(seed, Options { max_work }))
   var rng = random.new(seed), plain = Model.new(source), token = "", reply = ""
   for turn in 0..30 {
     expected: Outcome = {

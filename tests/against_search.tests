@@ -4,7 +4,7 @@ import random
 import tinytalk { Fault, Footprint }
 import tinytalk/steps { Condition, Value }
 import ./model { Agenda, Model, Source, Task, advanced }
-import ./random_scripts { builder_for, random_reply, random_source }
+import ./random_scripts { qualified_source, random_reply, random_script }
 
 // Every agenda that can follow from this one, without going on past any for which `stops` is true.
 fn reachable(source: Source, start: Agenda, stops: fn(Task) -> Bool) -> Set<Agenda> {
@@ -73,26 +73,41 @@ fn needed(source: Source, agenda: Agenda) -> Map<Text, u64> {
   found
 }
 
-fn question_at(agenda: Agenda) -> Text? {
+// The routines that are waiting at this agenda's prompt, back to one that no path returns from.
+fn waiting(source: Source, agenda: Agenda) -> List<Text> {
+  var names = List<Text>(), inner = copy agenda
+  for at, task in reverse agenda {
+    :end_call(name) = task else continue
+    names.insert(0, name)
+    if not reachable(source, inner, each => each == task).has(agenda[..=at]) { return names }
+    inner = agenda[..at]
+  }
+
+  ["main"] + names
+}
+
+fn question_at(source: Source, agenda: Agenda) -> Text? {
   :run(:pause(text) | :ask(_, text) | :menu(text, _)) = try agenda.last() else return none
-  text
+  source.unqualified(text)
 }
 
 fn held(footprint: Footprint) -> Map<Text, u64> {
-  Map.of(footprint.variables, each => (Text(each.name.cut('.').1 else each.name), each.values))
+  found = Map.of(footprint.variables, each => (each.name, each.values))
+  expect found.size == footprint.variables.size
+  found
 }
 
 fn check_tokens(seed: Int) {
-  source = random_source(seed)
-  script = builder_for(source).build(1000, source.main)
+  (source, script) = (qualified_source(seed), random_script(seed))
   var rng = random.new(seed), plain = Model.new(source)
   var screen = script.start() catch Fault(_) { return }
   _ = plain.run(source, 1_000_000)
   for _ in 0..6 {
     token = screen.token else return
     footprint = script.inspect(token)
-    expect footprint.question == question_at(plain.agenda)
+    expect footprint.question == question_at(source, plain.agenda)
     expect held(footprint) == needed(source, plain.agenda)
+    expect footprint.stack == waiting(source, plain.agenda)
     expect token.size == footprint.token_size
     expect token.size <= (script.deepest?.token_size else 0)
 
@@ -103,15 +118,16 @@ fn check_tokens(seed: Int) {
 }
 
 fn check_deepest(seed: Int) {
-  source = random_source(seed)
+  source = qualified_source(seed)
   agendas = reachable(source, Model.new(source).agenda, _ => false)
-  deepest = builder_for(source).build(1000, source.main).deepest else {
-    expect agendas.all(agenda => question_at(agenda) is none)
+  deepest = random_script(seed).deepest else {
+    expect agendas.all(agenda => question_at(source, agenda) is none)
     return
   }
 
   expect agendas.any(
-    agenda => question_at(agenda) == deepest.question and needed(source, agenda) == held(deepest)
+    agenda => question_at(source, agenda) == deepest.question
+      and needed(source, agenda) == held(deepest)
   )
 }
 

@@ -1,6 +1,6 @@
 // A plain version of the machine. It walks the steps as they were written, and keeps everything in
 // memory, so it has no compiler, no liveness and no tokens. It needs each variable of a script to
-// have a different name.
+// have a different name, so a local's has its subroutine's in front, as in quiz.answer.
 
 import tinytalk { Cause }
 import tinytalk/steps { Condition, Step, Value, Variable }
@@ -10,6 +10,13 @@ pub data Source { globals: List<Variable>, routines: Map<Text, Routine>, main: L
 
 pub fn Source.variables(self) -> List<Variable> {
   @globals + @routines.values().flat_map(routine => routine.parameters + routine.locals)
+}
+
+// A name or a text as the script has it, with no subroutine in front of a local's name.
+pub fn Source.unqualified(self, text: Str) -> Text {
+  var plain: Text = text
+  for name, _ in @routines { plain = plain.replace("{name}.", "") }
+  plain
 }
 
 // An agenda is all that's left to do, with the next thing last.
@@ -30,7 +37,11 @@ pub fn advanced(source: Source, take agenda: Agenda, way: Size) -> Agenda {
     :run(:repeat(body)) | :go_round(body) => with_steps(rest + [Task.go_round(body)], body)
     :run(:exit_loop) =>
       rest[..rest.find_last_where(task => task is :go_round(_)) else panic("no loop")]
-    :run(:leave) => rest[..rest.find_last_where(task => task is :end_call(_)) else 0]
+    :run(:leave) => if rest.find_last_where(task => task is :end_call(_)) is some(at) {
+      rest[..=at]
+    } else {
+      []
+    }
     :run(:finish) => []
     :run(:call(subroutine, arguments)) => {
       routine = source.routines.get(subroutine.name) else panic("it isn't defined")
@@ -59,7 +70,7 @@ pub fn Model.run(edit self, source: Source, max_work: Size) -> Text fails Cause 
       :run(:set(variable, value)) => {
         number = @evaluate(value)
         if number < variable.low or number > variable.high {
-          fail :out_of_range(variable.name, number)
+          fail :out_of_range(source.unqualified(variable.name), number)
         }
 
         @values[variable.name] = number

@@ -1,7 +1,7 @@
 // Makes up small scripts that use every kind of step, and replies to their prompts.
 
 import random { Rng }
-import tinytalk { Builder }
+import tinytalk { Builder, Options, Script }
 import tinytalk/steps {
   Choice, Comparison, Condition, Numeric, Operator, Step, Subroutine, Value, Variable,
 }
@@ -29,13 +29,21 @@ type Author {
   prompts: Size = 0,
 }
 
-pub fn random_source(seed: Int) -> Source {
+// Every subroutine calls its parameters and locals v0, v1 and so on, so their names clash.
+fn random_source(seed: Int) -> Source { source_for(seed, false) }
+
+// The same script for the model, with names such as s2.v0, which is how a Footprint gives them.
+pub fn qualified_source(seed: Int) -> Source { source_for(seed, true) }
+
+fn source_for(seed: Int, is_qualified: Bool) -> Source {
   var author = Author { rng: random.new(seed) }
   globals = author.variables("g", 1 + author.rng.below(4))
   for number in 0..author.rng.below(5) {
-    parameters = author.variables("p{number}_", author.rng.below(3))
-    locals = author.variables("l{number}_", author.rng.below(3))
-    author.scope = globals + parameters + locals
+    (parameter_count, local_count) = (author.rng.below(3), author.rng.below(3))
+    prefix = if is_qualified { "s{number}.v" } else { "v" }
+    own = author.variables(prefix, parameter_count + local_count)
+    (parameters, locals) = (own[..parameter_count], own[parameter_count..])
+    author.scope = globals + own
     body = author.block(2 + author.rng.below(3), 2, false)
     author.routines["s{number}"] = Routine { parameters, locals, body }
   }
@@ -45,14 +53,15 @@ pub fn random_source(seed: Int) -> Source {
   Source { globals, routines: author.routines, main }
 }
 
-pub fn builder_for(source: Source) -> Builder {
+pub fn random_script(seed: Int, options: Options = Options {}) -> Script {
+  source = random_source(seed)
   var builder = Builder.new()
   for global in source.globals { _ = builder.global(global.name, global.low, global.high) }
   for name, routine in source.routines {
     _ = builder.subroutine(name, routine.parameters, routine.locals, routine.body)
   }
 
-  builder
+  builder.build(1000, source.main, options)
 }
 
 pub fn random_program(seed: Int) -> Program {
