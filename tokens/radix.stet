@@ -5,6 +5,8 @@
 
 must only panic explicitly
 
+part proofs/radix
+
 // How many values a digit can have.
 pub type Radix = u64 where it >= 1
 
@@ -61,7 +63,10 @@ pub fn Number.is_zero(self) -> Bool {
 
 // How many bits it takes to write the number.
 pub fn Number.bit_width(self) -> Size {
+  claim result == width_of(@value())
+
   top = @limbs.find_last_where(limb => limb > 0) else return 0
+  proof width_by_top_limb(@limbs, top)
   64 * top + @limbs[top].bit_width()
 }
 
@@ -82,14 +87,18 @@ pub type Writer {
   gathered: u64 = 0,
   gathered_radix: Radix = 1,
 } where gathered < gathered_radix
+  claim @number.value() <= @largest.value()
 
 // A finished number, and the bits that it takes to write any number with the same radixes.
 pub data Packed { number: Number, bits: Size }
 
 pub spec fn Writer.value(self) -> Int { @number.value() * @gathered_radix + @gathered }
 
+// The product of the radixes, which is how many numbers these digits could have made.
+pub spec fn Writer.count(self) -> Int { (@largest.value() + 1) * @gathered_radix }
+
 pub fn Writer.new() -> Writer {
-  claim result.value() == 0
+  claim result.value() == 0 and result.count() == 1
 
   Writer {}
 }
@@ -98,6 +107,7 @@ pub fn Writer.push(edit self, digit: u64, radix: Radix) {
   require digit < radix
 
   claim @value() == (old self).value() * radix + digit
+  claim @count() == (old self).count() * radix
 
   if @gathered_radix.checked_mul(radix) is some(product) {
     (@gathered, @gathered_radix) = (@gathered * radix + digit, product)
@@ -108,7 +118,8 @@ pub fn Writer.push(edit self, digit: u64, radix: Radix) {
 }
 
 pub fn Writer.finish(take self) -> Packed {
-  claim result.number.value() == (old self).value()
+  claim result.number.value() == (old self).value() < (old self).count()
+  claim result.bits == width_of((old self).count() - 1)
 
   var writer = take self
   writer.flush()
@@ -123,22 +134,16 @@ fn Writer.flush(edit self) {
 
 // The rest of this file is only for the proofs.
 
+// How many bits it takes to write n.
+pub spec fn width_of(n: Int) -> Int {
+  claim result >= 0
+
+  if n <= 0 { 0 } else { 1 + width_of(n / 2) }
+}
+
 spec fn value_of(limbs: [u64]) -> Int {
   claim result >= 0
   claim (result == 0) == every limb in limbs { limb == 0 }
 
   if limbs.size == 0 { 0 } else { limbs[0] + (1 << 64) * value_of(limbs[1..]) }
-}
-
-// What a 1 in this limb is worth.
-spec fn weight(at: Int) -> Int {
-  if at <= 0 { 1 } else { (1 << 64) * weight(at - 1) }
-}
-
-proof fn add_highest(limbs: [u64], at: Int) {
-  require 0 <= at < limbs.size
-
-  claim value_of(limbs[..at + 1]) == value_of(limbs[..at]) + limbs[at] * weight(at)
-
-  if at > 0 { add_highest(limbs[1..], at - 1) }
 }

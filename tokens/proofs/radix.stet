@@ -1,0 +1,58 @@
+// Lemmas about a number's limbs and bits.
+
+part of radix
+
+pub proof fn width_grows(a: Int, b: Int) {
+  require a <= b
+
+  claim width_of(a) <= width_of(b)
+
+  if a > 0 { width_grows(a / 2, b / 2) }
+}
+
+proof fn width_by_top_limb(limbs: [u64], top: Int) {
+  require 0 <= top < limbs.size and limbs[top] > 0
+  require every at in top + 1..limbs.size { limbs[at] == 0 }
+
+  claim width_of(value_of(limbs)) == 64 * top + limbs[top].bit_width()
+
+  if top == 0 {
+    width_of_word(limbs[0])
+  } else {
+    width_by_top_limb(limbs[1..], top - 1)
+    width_of_shifted(value_of(limbs[1..]), limbs[0], 64)
+    pow2_is_shift(64)
+  }
+}
+
+proof fn width_of_word(word: u64) {
+  claim width_of(word) == word.bit_width()
+
+  if word > 0 {
+    width_of_word(word / 2)
+    prove word.bit_width() == 1 + u64(word / 2).bit_width() by bits
+  }
+}
+
+proof fn width_of_shifted(high: Int, low: Int, shift: Int) {
+  require high > 0 and shift >= 0 and 0 <= low < pow2(shift)
+
+  decreases shift
+
+  claim width_of(high * pow2(shift) + low) == width_of(high) + shift
+
+  if shift > 0 { width_of_shifted(high, low / 2, shift - 1) }
+}
+
+// What a 1 in this limb is worth.
+spec fn weight(at: Int) -> Int {
+  if at <= 0 { 1 } else { (1 << 64) * weight(at - 1) }
+}
+
+proof fn add_highest(limbs: [u64], at: Int) {
+  require 0 <= at < limbs.size
+
+  claim value_of(limbs[..at + 1]) == value_of(limbs[..at]) + limbs[at] * weight(at)
+
+  if at > 0 { add_highest(limbs[1..], at - 1) }
+}
