@@ -1,6 +1,7 @@
 // Laws that involve several calls. The package's users can't import this file.
 
-import ./tokens/radix { Radix, Writer }
+import ./tokens/radix { Packed, Radix, Writer, width_of }
+import ./tokens/token
 
 pub data Digit { value: u64, radix: Radix } where value < radix
 
@@ -30,4 +31,12 @@ pub fn digits_come_back(digits: [Digit]) -> Bool {
   }
 
   number.is_zero()
+}
+
+// A token reads back as the number that it was written from.
+pub fn token_comes_back(packed: Packed, fingerprint: u64) -> ProofOnly<Bool> {
+  claim if width_of(packed.number.value()) <= packed.bits { result }
+
+  found = token.read(token.write(packed, fingerprint), fingerprint)
+  proof_only(found is some(number) and number.value() == packed.number.value())
 }

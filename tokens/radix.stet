@@ -141,9 +141,20 @@ pub spec fn width_of(n: Int) -> Int {
   if n <= 0 { 0 } else { 1 + width_of(n / 2) }
 }
 
-spec fn value_of(limbs: [u64]) -> Int {
+pub spec fn value_of(limbs: [u64]) -> Int {
   claim result >= 0
   claim (result == 0) == every limb in limbs { limb == 0 }
 
   if limbs.size == 0 { 0 } else { limbs[0] + (1 << 64) * value_of(limbs[1..]) }
+}
+
+// The bits beyond the last limb are zeros.
+pub spec fn bit_of(limbs: [u64], at: Int) -> Bool {
+  0 <= at < 64 * limbs.size and has_bit(limbs[at / 64], at % 64)
+}
+
+pub spec fn is_bit_set(n: Int, at: Int) -> Bool {
+  decreases max(at, 0)
+
+  if at <= 0 { n % 2 == 1 } else { is_bit_set(n / 2, at - 1) }
 }

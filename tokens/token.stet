@@ -5,9 +5,11 @@
 // It has no secret in it, so it doesn't stop anyone who sets out to forge a token.
 
 import xxh
-import ./radix { Number, Packed }
+import ./radix { Number, Packed, bit_of, is_bit_set, width_of }
 
-must only panic explicitly
+must not panic
+
+part proofs/token
 
 // Each of these is one character in a text message, and needs no escape in a URL.
 const alphabet = "ABCDEFGHIJKLMNOPQRSTUVWXYZabcdefghijklmnopqrstuvwxyz0123456789-_"
@@ -20,32 +22,80 @@ fn position_in_alphabet(byte: u8) -> u8? { u8(try alphabet.bytes.find(byte)) }
 pub fn size_for(bits: Size) -> Int { bits.ceil_div(6) + check_size }
 
 pub fn write(packed: Packed, fingerprint: u64) -> Text {
+  claim result.size == size_for(packed.bits)
+  claim if width_of(packed.number.value()) <= packed.bits {
+    number_in(result, fingerprint) == packed.number.value()
+  }
+
   var token = List<u8>()
   token.reserve(size_for(packed.bits))
-  for bit in 0..packed.bits by 6 { token.push(alphabet[six_bits_at(packed.number.limbs, bit)]) }
+  for bit in 0..packed.bits by 6 {
+    invariant bit == 6 * token.size
+    invariant every at in 0..token.size {
+      token[at] == alphabet[six_bits_at(packed.number.limbs, 6 * at)]
+    }
+
+    token.push(alphabet[six_bits_at(packed.number.limbs, bit)])
+  }
+
+  proof if width_of(packed.number.value()) <= packed.bits {
+    digits_spell_number(token, packed.number)
+  }
+
+  spec digits = token
   token.extend(check_for(token, fingerprint))
+  prove token[..token.size - check_size] == digits
+  proof utf8_ascii(token)
   token.into_text() else panic("the alphabet is ASCII")
 }
 
 // Returns none unless the token has the right check for this fingerprint.
 pub fn read(token: [u8], fingerprint: u64) -> Number? {
+  claim match number_in(token, fingerprint) {
+    some(value) => result is some(number) and number.value() == value
+    none => result is none
+  }
+
   if token.size < check_size { return none }
   digits = token[..token.size - check_size]
   if token[digits.size..] != check_for(digits, fingerprint) { return none }
 
   var limbs = List.filled((6 * digits.size).ceil_div(64), u64(0))
   for at, character in digits {
+    invariant limbs.size == (6 * digits.size).ceil_div(64)
+    invariant every done in 0..at { digit_of[digits[done]] is not none }
+    invariant every bit in 0..64 * limbs.size {
+      bit_of(limbs, bit) == (bit < 6 * at and spelled_bit(digits, bit))
+    }
+
     digit = u64(try digit_of[character])
-    (limb, shift) = (6 * at / 64, 6 * at % 64)
-    limbs[limb] |= digit <<% shift
-    if shift > 58 { limbs[limb + 1] = digit >> (64 - shift) }
+    put_six_bits(edit limbs, 6 * at, digit)
   }
 
+  proof same_bits_spell_number(digits, Number { limbs })
   Number { limbs }
+}
+
+// The bits from `bit` on have to be zeros.
+inline fn put_six_bits(edit limbs: [u64], bit: Size, digit: u64) {
+  require bit <= 64 * limbs.size - 6
+  proved require digit < 64 and every later in bit..64 * limbs.size { not bit_of(limbs, later) }
+
+  claim every at in 0..64 * limbs.size {
+    bit_of(limbs, at)
+      == if at < bit { bit_of(old limbs, at) } else { at < bit + 6 and has_bit(digit, at - bit) }
+  }
+
+  (limb, shift) = (bit / 64, bit % 64)
+  proof shifts_move_bits(limbs[limb], digit, shift)
+  limbs[limb] |= digit <<% shift
+  if shift > 58 { limbs[limb + 1] = digit >> (64 - shift) }
 }
 
 // The bits beyond a number's last limb are zeros.
 fn six_bits_at(limbs: [u64], bit: Size) -> u64 {
+  claim result < 64 and every at in 0..6 { has_bit(result, at) == bit_of(limbs, bit + at) }
+
   (limb, shift) = (bit / 64, bit % 64)
   var bits = (limbs.get(limb) else 0) >> shift
   if shift > 58 { bits |= (limbs.get(limb + 1) else 0) <<% (64 - shift) }
@@ -57,4 +107,22 @@ fn check_for(digits: [u8], fingerprint: u64) -> [u8; check_size] {
   var check = [u8(0); check_size]
   for at in 0..check_size { check[at] = alphabet[(hash >> (6 * at)) & 63] }
   check
+}
+
+// What a token means, for the proofs.
+pub spec fn number_in(token: [u8], fingerprint: u64) -> Int? {
+  opaque
+
+  claim if result is some(value) { value >= 0 }
+
+  if token.size < check_size { return none }
+  digits = token[..token.size - check_size]
+  if token[digits.size..] != check_for(digits, fingerprint) { return none }
+  if every character in digits { digit_of[character] is not none } { spelled(digits) } else { none }
+}
+
+spec fn spelled(digits: [u8]) -> Int {
+  claim result >= 0
+
+  if digits.size == 0 { 0 } else { (digit_of[digits[0]] else 0) + 64 * spelled(digits[1..]) }
 }
