@@ -79,6 +79,7 @@ pub type Script {
   // The prompt with the longest token, or none if the script never asks anything.
   pub readonly deepest: Footprint?,
 }
+  claim @program.is_well_formed()
 
 // The text is for the phone, and the token is for the gateway to send back with the next reply.
 // There's no token once the conversation has ended.
@@ -116,6 +117,8 @@ fn Script.conversation_in(self, token: Str) -> Conversation? {
 }
 
 fn Script.next_screen(self, take from: Conversation) -> Screen fails Fault {
+  proved require @program.allows(from.values)
+
   var conversation = take from, text = ""
   token: Text? = match conversation.run(@program, @options.max_work, edit text) {
     :waiting => @token_for(conversation)

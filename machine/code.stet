@@ -89,17 +89,96 @@ pub spec fn Program.allows(self, values: [Int]) -> Bool {
     and every slot, variable in @variables { variable.low <= values[slot] <= variable.high }
 }
 
-pub spec fn Program.has_no_empty_range(self) -> Bool {
-  every variable in @variables { variable.low <= variable.high }
+// What the compiler guarantees, and the rest of the machine relies on.
+pub spec fn Program.is_well_formed(self) -> Bool {
+  @has_valid_ranges()
+    and @has_valid_routines()
+    and @routines.size > 0
+    and @finished_size() == @code.size
+    and every address in @routines[@routines.size - 1].first..@code.size {
+      @code[address] is not :leave
+    }
 }
 
-// Whether partial results, which aren't checked, only go to slots that can hold any Int.
-pub spec fn Program.computes_only_in_scratch(self) -> Bool {
-  every instruction in @code {
-    if instruction is :compute(_, _, _, target, _) {
-      target < @variables.size
-        and @variables[target].low == Int.min_value()
-        and @variables[target].high == Int.max_value()
-    }
+pub spec fn Program.has_valid_ranges(self) -> Bool {
+  @global_count <= @variables.size
+    and (every variable in @variables { variable.low <= variable.high })
+    and every slot in 0..@global_count { not is_scratch(@variables[slot]) }
+}
+
+pub spec fn Program.has_valid_routines(self) -> Bool {
+  every number, routine in @routines {
+    routine.first == (if number == 0 { 0 } else { @routines[number - 1].end })
+      and routine.first <= routine.entry < routine.end <= @code.size
+      and (every earlier in 0..number { @routines[earlier].end <= routine.first })
+      and every address in routine.first..routine.end {
+        @code[address].is_valid(routine.first, address, routine.end, number, @variables)
+      }
   }
+}
+
+// The number of the routine that has this address.
+pub spec fn Program.routine_of(self, address: Int) -> Int {
+  opaque
+
+  @routines.find_where(routine => address < routine.end) else @routines.size
+}
+
+// How much of the code belongs to a routine.
+pub spec fn Program.finished_size(self) -> Int { @routines.last()?.end else 0 }
+
+// Whether this can be the instruction at `at`, in the routine with this number and these addresses.
+pub spec fn Instruction.is_valid(
+  self,
+  first: Int,
+  at: Int,
+  end: Int,
+  number: Int,
+  variables: [Variable],
+) -> Bool {
+  slots = variables.size
+  match self {
+    :say(line, next) => line.shows_only_below(slots) and first <= next < at
+
+    // A partial result isn't checked, so it has to go where any Int can.
+    :compute(_, left, right, target, next) => {
+      left.is_below(slots)
+        and right.is_below(slots)
+        and target < slots
+        and is_scratch(variables[target])
+        and first <= next < at
+    }
+    :store(source, target, next) => source.is_below(slots) and target < slots and first <= next < at
+    :branch(_, left, right, if_true, if_false) => {
+      left.is_below(slots)
+        and right.is_below(slots)
+        and first <= if_true < at
+        and first <= if_false < at
+    }
+    :again(top) => first <= top < end
+    :call(routine, next) => routine < number and first <= next < at
+    :prompt(prompt) =>
+      prompt.question.shows_only_below(slots) and prompt.expects.is_valid(first, at, slots)
+    :leave | :finish => true
+  }
+}
+
+pub spec fn Operand.is_below(self, slots: Int) -> Bool {
+  if self is :slot(slot) { slot < slots }
+}
+
+pub spec fn is_scratch(variable: Variable) -> Bool {
+  variable.low == Int.min_value() and variable.high == Int.max_value()
+}
+
+pub proof fn instruction_is_valid(program: Program, address: Int) {
+  require program.is_well_formed() and 0 <= address < program.code.size
+
+  spec number = program.routine_of(address)
+  claim 0 <= number < program.routines.size
+  spec routine = program.routines[number]
+  claim routine.first <= address < routine.end
+  claim program.code[address].is_valid(
+    routine.first, address, routine.end, number, program.variables,
+  )
 }

@@ -5,7 +5,7 @@
 
 import ../failures { Mistake, Problem }
 import ../steps { Condition, Step, Subroutine, Value, Variable }
-import ./code { Address, Instruction, Operand, Program, Routine, Slot }
+import ./code { Address, Instruction, Operand, Program, Routine, Slot, is_scratch }
 import ./prompt { Branch, Expected, Prompt }
 import ./template { Template }
 
@@ -35,18 +35,44 @@ type Compiler {
   // These slots hold partial results. No calculation spans a call or a prompt, so all share them.
   scratch: List<Slot> = [],
 }
+  claim @program.has_valid_ranges() and @program.has_valid_routines()
+  claim every address in @program.finished_size()..@program.code.size {
+    @can_place(@program.code[address], address)
+  }
+  claim every _, routine in @subroutines { routine < @program.routines.size }
+  claim every _, slot in @scope { slot < @program.variables.size }
+  claim every slot in @scratch {
+    slot < @program.variables.size and is_scratch(@program.variables[slot])
+  }
 
 pub fn compile(globals: [Variable], definitions: [Definition], main: [Step]) -> Program
     fails Mistake {
+  claim if succeeds { result.is_well_formed() }
+
   var compiler = Compiler {}
-  for global in globals { _ = compiler.declare(global) }
+  for at, global in globals {
+    invariant compiler.is_between_routines() and compiler.program.variables.size == at
+    invariant every variable in compiler.program.variables { not is_scratch(variable) }
+
+    _ = compiler.declare(global)
+  }
+
   compiler.program.global_count = globals.size
-  for definition in definitions { compiler.add_subroutine(definition) }
+  for definition in definitions {
+    invariant compiler.is_between_routines()
+
+    compiler.add_subroutine(definition)
+  }
+
   compiler.add_main(main)
   take compiler.program
 }
 
 fn Compiler.add_subroutine(edit self, definition: Definition) fails Mistake {
+  proved require @is_between_routines()
+
+  claim if succeeds { @is_between_routines() }
+
   name = definition.name
   @routine = name
   if not template.is_name(name) { fail @mistake(:bad_name(name)) }
@@ -67,11 +93,15 @@ fn Compiler.add_subroutine(edit self, definition: Definition) fails Mistake {
   }
 
   // It can only be called from here on, which rules out recursion.
-  @subroutines[name] = @program.routines.size
   @end_routine(entry, parameters)
+  @subroutines[name] = @program.routines.size - 1
 }
 
 fn Compiler.add_main(edit self, body: [Step]) fails Mistake {
+  proved require @is_between_routines()
+
+  claim if succeeds { @program.is_well_formed() }
+
   @routine = "main"
   @exit = @emit(:finish)
   entry = @block(body, @exit)
@@ -79,6 +109,8 @@ fn Compiler.add_main(edit self, body: [Step]) fails Mistake {
 }
 
 fn Compiler.end_routine(edit self, entry: Address, take parameters: List<Slot>) {
+  proved require @can_go_to(entry)
+
   end = @program.code.size
   @program.routines.push(Routine { name: @routine, entry, first: @exit, end, parameters })
 }
@@ -96,12 +128,20 @@ fn Compiler.declare(edit self, variable: Variable) -> Slot fails Mistake {
 }
 
 fn Compiler.block(edit self, body: [Step], next: Address) -> Address fails Mistake {
+  proved require @can_go_to(next)
+
+  claim if succeeds { @has_grown_from(old self) and @can_go_to(result) }
+
   var start = next
   for step in reverse body { start = @step(step, start) }
   start
 }
 
 fn Compiler.step(edit self, step: Step, next: Address) -> Address fails Mistake {
+  proved require @can_go_to(next)
+
+  claim if succeeds { @has_grown_from(old self) and @can_go_to(result) }
+
   match step {
     :say(text) => @emit(:say(@template(text), next))
     :set(variable, value) => @assign(@slot_of(variable), value, next)
@@ -129,11 +169,21 @@ fn Compiler.step(edit self, step: Step, next: Address) -> Address fails Mistake 
 }
 
 fn Compiler.prompt(edit self, question: Str, take expects: Expected) -> Address fails Mistake {
+  proved require expects.is_valid(
+    @program.finished_size(),
+    @program.code.size,
+    @program.variables.size,
+  )
+
   @emit(:prompt(Prompt { source: question, question: @template(question), expects }))
 }
 
 fn Compiler.call(edit self, callee: Subroutine, arguments: [Value], next: Address) -> Address
     fails Mistake {
+  proved require @can_go_to(next)
+
+  claim if succeeds { @has_grown_from(old self) and @can_go_to(result) }
+
   routine = @subroutines.get(callee.name) else fail @mistake(:unknown_subroutine(callee.name))
   parameters = @program.routines[routine].parameters
   if arguments.size != parameters.size { fail @mistake(:wrong_argument_count(callee.name)) }
@@ -144,6 +194,10 @@ fn Compiler.call(edit self, callee: Subroutine, arguments: [Value], next: Addres
 }
 
 fn Compiler.repeat(edit self, body: [Step], next: Address) -> Address fails Mistake {
+  proved require @can_go_to(next)
+
+  claim if succeeds { @has_grown_from(old self) and @can_go_to(result) }
+
   outer = replace(edit @after_loop, next)
   bottom = @emit(:finish)  // This keeps a place until the top of the loop is known.
   top = @block(body, bottom)
@@ -154,6 +208,10 @@ fn Compiler.repeat(edit self, body: [Step], next: Address) -> Address fails Mist
 
 fn Compiler.decide(edit self, condition: Condition, if_true: Address, if_false: Address) -> Address
     fails Mistake {
+  proved require @can_go_to(if_true) and @can_go_to(if_false)
+
+  claim if succeeds { @has_grown_from(old self) and @can_go_to(result) }
+
   match condition {
     :compare(comparison, left, right) => {
       left_operand = @operand(left, 0)
@@ -181,6 +239,10 @@ fn Compiler.decide(edit self, condition: Condition, if_true: Address, if_false: 
 }
 
 fn Compiler.assign(edit self, target: Slot, value: Value, next: Address) -> Address fails Mistake {
+  proved require @can_go_to(next)
+
+  claim if succeeds { @has_grown_from(old self) and @can_go_to(result) }
+
   variable = @program.variables[target]
   if value is :constant(number) and not variable.low <= number <= variable.high {
     fail @mistake(:out_of_range(variable.name, number))
@@ -203,6 +265,10 @@ fn Compiler.operand(edit self, value: Value, depth: Size) -> Operand fails Mista
 // The code leaves the scratch slots below `depth` alone.
 fn Compiler.calculate(edit self, value: Value, depth: Size, next: Address) -> Address
     fails Mistake {
+  proved require @can_go_to(next)
+
+  claim if succeeds { @has_grown_from(old self) and @can_go_to(result) }
+
   :computed(operator, left, right) = value else return next
   left_operand = @operand(left, depth)
   right_operand = @operand(right, depth + 1)
@@ -213,6 +279,8 @@ fn Compiler.calculate(edit self, value: Value, depth: Size, next: Address) -> Ad
 }
 
 fn Compiler.scratch_slot(edit self, depth: Size) -> Slot {
+  claim @has_grown_from(old self) and result == @scratch[depth]
+
   for _ in @scratch.size..=depth {
     slot = @add_slot(Variable { name: "", low: Int.min_value(), high: Int.max_value() })
     @scratch.push(slot)
@@ -222,6 +290,8 @@ fn Compiler.scratch_slot(edit self, depth: Size) -> Slot {
 }
 
 fn Compiler.template(self, text: Str) -> Template fails Mistake {
+  claim if succeeds { result.shows_only_below(@program.variables.size) }
+
   template.parse(text, name => @slot_named(name))
 }
 
@@ -236,15 +306,48 @@ fn Compiler.slot_named(self, name: Str) -> Slot fails Mistake {
 }
 
 fn Compiler.add_slot(edit self, take variable: Variable) -> Slot {
+  proved require variable.low <= variable.high
+
   @program.variables.push(variable)
   @program.variables.size - 1
 }
 
 fn Compiler.emit(edit self, take instruction: Instruction) -> Address {
+  proved require @can_place(instruction, @program.code.size)
+
   @program.code.push(instruction)
   @program.code.size - 1
 }
 
 fn Compiler.mistake(self, take problem: Problem) -> Mistake {
   Mistake { subroutine: @routine, problem }
+}
+
+// The rest of this file is only for the proofs.
+
+spec fn Compiler.is_between_routines(self) -> Bool {
+  @program.finished_size() == @program.code.size and @after_loop is none
+}
+
+// Whether this address, and those that `leave` and `exit_loop` go to, are in the current routine.
+spec fn Compiler.can_go_to(self, address: Int) -> Bool {
+  @exit == @program.finished_size()
+    and @exit <= address < @program.code.size
+    and if @after_loop is some(next) { @exit <= next < @program.code.size }
+}
+
+spec fn Compiler.can_place(self, instruction: Instruction, address: Int) -> Bool {
+  first = @program.finished_size()
+  instruction.is_valid(
+    first, address, @program.code.size, @program.routines.size, @program.variables,
+  ) and (address == first or instruction is not :leave)
+}
+
+// Whether it's in the same routine and loop, and has only added instructions and slots.
+spec fn Compiler.has_grown_from(self, earlier: Compiler) -> Bool {
+  earlier.program.code.is_prefix_of(@program.code)
+    and earlier.program.variables.size <= @program.variables.size
+    and @program.routines == earlier.program.routines
+    and @exit == earlier.exit
+    and @after_loop == earlier.after_loop
 }

@@ -127,9 +127,9 @@ pub fn Layout.pack(self, program: Program, conversation: Conversation) -> Packed
 // Returns none if the script has no prompts, or the number has digits left over. Any other number
 // is a stack that the script can run from, with each variable in its range.
 pub fn Layout.unpack(self, program: Program, take packed: Number) -> Conversation? {
-  claim if result is some(unpacked) and program.has_no_empty_range() {
-    program.allows(unpacked.values)
-  }
+  proved require program.is_well_formed()
+
+  claim if result is some(unpacked) { program.allows(unpacked.values) }
 
   var number = take packed, conversation = Conversation.new(program), globals = BitSet.new()
   var group = @bases()

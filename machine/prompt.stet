@@ -55,3 +55,14 @@ fn Branch.has_label(self, reply: Str, values: [Int]) -> Bool {
   @label.add_to(edit label, values)
   label.trim().equals_no_case_ascii(reply.trim())
 }
+
+// Whether each answer leads to an address in `first..end`, and uses only this many slots.
+pub spec fn Expected.is_valid(self, first: Int, end: Int, slots: Int) -> Bool {
+  match self {
+    :anything(next) => first <= next < end
+    :number(target, next) => target < slots and first <= next < end
+    :choice(branches) => every branch in branches {
+      branch.label.shows_only_below(slots) and first <= branch.next < end
+    }
+  }
+}

@@ -16,7 +16,9 @@ pub data Conversation {
 }
 
 pub fn Conversation.new(program: Program) -> Conversation {
-  claim if program.has_no_empty_range() { program.allows(result.values) }
+  proved require program.is_well_formed()
+
+  claim program.allows(result.values)
 
   Conversation { at: program.main().entry, values: program.variables.map(each => each.low) }
 }
@@ -25,7 +27,9 @@ pub type Stop = waiting | finished
 
 // Gives a reply to a conversation that's waiting, and returns whether it was an answer.
 pub fn Conversation.answer(edit self, program: Program, reply: Str) -> Bool {
-  claim if program.allows(old @values) { program.allows(@values) }
+  proved require program.allows(@values)
+
+  claim program.allows(@values)
   claim result or self == old self
 
   @at = program.prompt_at(@at).accept(reply, program.variables, edit @values) else return false
@@ -35,12 +39,13 @@ pub fn Conversation.answer(edit self, program: Program, reply: Str) -> Bool {
 // Runs until it has shown a prompt, or the script ends. Each line on the screen ends in a newline.
 pub fn Conversation.run(edit self, program: Program, max_work: Size, edit screen: Text) -> Stop
     fails Fault {
-  spec starts_well = program.computes_only_in_scratch() and program.allows(old @values)
+  proved require program.is_well_formed() and program.allows(@values)
 
-  claim if starts_well { program.allows(@values) }
+  claim program.allows(@values)
 
   var work_left = max_work
   loop {
+    proof if @at < program.code.size { code.instruction_is_valid(program, @at) }
     @at = match program.code[@at] {
       :say(line, next) => {
         line.add_to(edit screen, @values)

@@ -40,3 +40,7 @@ pub fn Template.add_to(self, edit screen: Text, values: [Int]) {
 
   screen.add(@ending)
 }
+
+pub spec fn Template.shows_only_below(self, slots: Int) -> Bool {
+  every piece in @pieces { piece.slot < slots }
+}
