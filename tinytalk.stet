@@ -101,6 +101,7 @@ pub fn Script.resume(self, token: Str, reply: Str) -> Screen fails BadToken | Fa
   if conversation.answer(@program, reply) { return @next_screen(conversation) }
 
   var text = if @options.retry_text.is_empty() { "" } else { "{@options.retry_text}\n" }
+  proof code.instruction_is_valid(@program, conversation.at)
   @program.prompt_at(conversation.at).add_to(edit text, conversation.values)
   Screen.of_lines(text, token)
 }

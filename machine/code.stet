@@ -157,8 +157,7 @@ pub spec fn Instruction.is_valid(
     }
     :again(top) => first <= top < end
     :call(routine, next) => routine < number and first <= next < at
-    :prompt(prompt) =>
-      prompt.question.shows_only_below(slots) and prompt.expects.is_valid(first, at, slots)
+    :prompt(prompt) => prompt.shows_only_below(slots) and prompt.expects.is_valid(first, at, slots)
     :leave | :finish => true
   }
 }

@@ -174,6 +174,9 @@ fn Compiler.prompt(edit self, question: Str, take expects: Expected) -> Address 
     @program.code.size,
     @program.variables.size,
   )
+  proved require if expects is :choice(branches) {
+    every branch in branches { branch.label.shows_only_below(@program.variables.size) }
+  }
 
   @emit(:prompt(Prompt { source: question, question: @template(question), expects }))
 }

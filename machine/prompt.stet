@@ -16,13 +16,21 @@ pub data Branch { label: Template, next: Address }
 
 // Adds the question and any choices to the screen. Each line ends in a newline.
 pub fn Prompt.add_to(self, edit screen: Text, values: [Int]) {
+  proved require @shows_only_below(values.size)
+
+  claim never panics
+  claim screen == old screen + @shown(values)
+
   if not @question.is_empty() {
     @question.add_to(edit screen, values)
     screen.push('\n')
   }
 
   :choice(branches) = @expects else return
+  spec heading = screen
   for index, branch in branches {
+    invariant screen == heading + choices_shown(branches[..index], values)
+
     screen.add("{index + 1}. ")
     branch.label.add_to(edit screen, values)
     screen.push('\n')
@@ -32,6 +40,26 @@ pub fn Prompt.add_to(self, edit screen: Text, values: [Int]) {
 // Stores the answer, and returns where to go on. If the reply isn't an answer to this prompt, it
 // changes nothing and returns none.
 pub fn Prompt.accept(self, reply: Str, variables: [Variable], edit values: [Int]) -> Address? {
+  proved require @shows_only_below(values.size) and values.size == variables.size
+  proved require if @expects is :number(target, _) { target < values.size }
+
+  claim never panics
+  claim match @expects {
+    :anything(next) => result == next and values == old values
+    :number(target, next) => match number_meant(
+      reply,
+      variables[target].low,
+      variables[target].high,
+    ) {
+      some(number) => result == next and values == (old values).with_item_at(target, number)
+      none => result is none and values == old values
+    }
+    :choice(branches) => values == old values and match choice_meant(reply, branches, values) {
+      some(index) => result == branches[index].next
+      none => result is none
+    }
+  }
+
   match @expects {
     :anything(next) => next
     :number(target, next) => {
@@ -46,14 +74,59 @@ pub fn Prompt.accept(self, reply: Str, variables: [Variable], edit values: [Int]
 }
 
 fn number_in(reply: Str, low: Int, high: Int) -> Int? {
+  claim result == number_meant(reply, low, high)
+
   number = try reply.trim().to_int()
   if low <= number <= high { number } else { none }
 }
 
 fn Branch.has_label(self, reply: Str, values: [Int]) -> Bool {
+  proved require @label.shows_only_below(values.size)
+
+  claim result == @is_named_by(reply, values)
+
   var label = ""
   @label.add_to(edit label, values)
   label.trim().equals_no_case_ascii(reply.trim())
+}
+
+// The rest of this file is only for the proofs.
+
+pub spec fn Prompt.shown(self, values: [Int]) -> [u8] {
+  heading = if @question.is_empty() { [] } else { @question.shown(values) + "\n" }
+  if @expects is :choice(branches) { heading + choices_shown(branches, values) } else { heading }
+}
+
+spec fn choices_shown(branches: [Branch], values: [Int]) -> [u8] {
+  last = branches.last() else return []
+  choices_shown(branches[..branches.size - 1], values)
+    + signed_decimal(branches.size)
+    + ". "
+    + last.label.shown(values)
+    + "\n"
+}
+
+pub spec fn number_meant(reply: [u8], low: Int, high: Int) -> Int? {
+  if parsed_int(reply.trim()) is some(number) and low <= number <= high { number } else { none }
+}
+
+// A reply means a choice's number if it can, and otherwise the first label that matches.
+pub spec fn choice_meant(reply: [u8], branches: [Branch], values: [Int]) -> Int? {
+  claim if result is some(index) { 0 <= index < branches.size }
+
+  if number_meant(reply, 1, branches.size) is some(number) { return number - 1 }
+  branches.find_where(branch => branch.is_named_by(reply, values))
+}
+
+spec fn Branch.is_named_by(self, reply: [u8], values: [Int]) -> Bool {
+  @label.shown(values).trim().equals_no_case_ascii(reply.trim())
+}
+
+pub spec fn Prompt.shows_only_below(self, slots: Int) -> Bool {
+  @question.shows_only_below(slots)
+    and if @expects is :choice(branches) {
+      every branch in branches { branch.label.shows_only_below(slots) }
+    }
 }
 
 // Whether each answer leads to an address in `first..end`, and uses only this many slots.
@@ -61,8 +134,6 @@ pub spec fn Expected.is_valid(self, first: Int, end: Int, slots: Int) -> Bool {
   match self {
     :anything(next) => first <= next < end
     :number(target, next) => target < slots and first <= next < end
-    :choice(branches) => every branch in branches {
-      branch.label.shows_only_below(slots) and first <= branch.next < end
-    }
+    :choice(branches) => every branch in branches { first <= branch.next < end }
   }
 }

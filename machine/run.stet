@@ -27,11 +27,12 @@ pub type Stop = waiting | finished
 
 // Gives a reply to a conversation that's waiting, and returns whether it was an answer.
 pub fn Conversation.answer(edit self, program: Program, reply: Str) -> Bool {
-  proved require program.allows(@values)
+  proved require program.is_well_formed() and program.allows(@values)
 
   claim program.allows(@values)
   claim result or self == old self
 
+  proof if @at < program.code.size { code.instruction_is_valid(program, @at) }
   @at = program.prompt_at(@at).accept(reply, program.variables, edit @values) else return false
   true
 }

@@ -33,12 +33,30 @@ pub fn parse<E>(text: Str, slot_of: fn(Str) -> Size fails E) -> Template fails E
 pub fn Template.is_empty(self) -> Bool { @pieces.is_empty() and @ending.is_empty() }
 
 pub fn Template.add_to(self, edit screen: Text, values: [Int]) {
-  for piece in @pieces {
+  proved require @shows_only_below(values.size)
+
+  claim never panics
+  claim screen == old screen + @shown(values)
+
+  for at, piece in @pieces {
+    invariant screen == old screen + pieces_shown(@pieces[..at], values)
+
     screen.add(piece.before)
     screen.add_int(values[piece.slot])
   }
 
   screen.add(@ending)
+}
+
+// The rest of this file is only for the proofs.
+
+pub spec fn Template.shown(self, values: [Int]) -> [u8] { pieces_shown(@pieces, values) + @ending }
+
+spec fn pieces_shown(pieces: [Piece], values: [Int]) -> [u8] {
+  last = pieces.last() else return []
+  pieces_shown(pieces[..pieces.size - 1], values)
+    + last.before
+    + signed_decimal(values.get(last.slot) else 0)
 }
 
 pub spec fn Template.shows_only_below(self, slots: Int) -> Bool {
