@@ -57,7 +57,13 @@ Program is Json
 pub fn Program.main(self) -> read Routine { @routines[@routines.size - 1] }
 
 pub fn Program.routine_at(self, address: Address) -> read Routine {
-  @routines[@routines.partition_point(routine => routine.end <= address)]
+  proved require @is_well_formed()
+
+  claim result == @routines.get(@routine_of(address))
+
+  number = @routines.partition_point(routine => routine.end <= address)
+  proof if number < @routines.size { routine_has(self, number, address) }
+  @routines[number]
 }
 
 // The routine that the call at this address goes to, and the address that it returns to.
@@ -170,14 +176,23 @@ pub spec fn is_scratch(variable: Variable) -> Bool {
   variable.low == Int.min_value() and variable.high == Int.max_value()
 }
 
+pub spec fn Program.is_valid_at(self, address: Int) -> Bool {
+  number = @routine_of(address)
+  routine = @routines.get(number) else return false
+  routine.first <= address < routine.end <= @code.size
+    and @code[address].is_valid(routine.first, address, routine.end, number, @variables)
+}
+
 pub proof fn instruction_is_valid(program: Program, address: Int) {
   require program.is_well_formed() and 0 <= address < program.code.size
 
-  spec number = program.routine_of(address)
-  claim 0 <= number < program.routines.size
-  spec routine = program.routines[number]
-  claim routine.first <= address < routine.end
-  claim program.code[address].is_valid(
-    routine.first, address, routine.end, number, program.variables,
-  )
+  claim program.is_valid_at(address)
+}
+
+// A routine's addresses are its alone.
+pub proof fn routine_has(program: Program, number: Int, address: Int) {
+  require program.is_well_formed() and 0 <= number < program.routines.size
+  require program.routines[number].first <= address < program.routines[number].end
+
+  claim program.routine_of(address) == number and program.is_valid_at(address)
 }

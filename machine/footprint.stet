@@ -31,6 +31,8 @@ Footprint is Shown {
 }
 
 pub fn describe(stack: [Position], layout: Layout, program: Program) -> Footprint {
+  proved require program.is_well_formed()
+
   var writer = Writer.new(), names = List<Text>()
   var variables = layout.globals_needed(stack).map(slot => held("", slot, program))
   for position in stack {

@@ -3,6 +3,7 @@
 import ../failures { Cause, Fault }
 import ../steps { Comparison, Operator }
 import ./code { Address, Operand, Program }
+import ./meaning { Ending, State, Trouble, exact_answer }
 
 pub data Conversation {
   // The next instruction to run.
@@ -18,7 +19,8 @@ pub data Conversation {
 pub fn Conversation.new(program: Program) -> Conversation {
   proved require program.is_well_formed()
 
-  claim program.allows(result.values)
+  claim never panics
+  claim program.allows(result.values) and result.state() == meaning.start(program)
 
   Conversation { at: program.main().entry, values: program.variables.map(each => each.low) }
 }
@@ -31,6 +33,10 @@ pub fn Conversation.answer(edit self, program: Program, reply: Str) -> Bool {
 
   claim program.allows(@values)
   claim result or self == old self
+  claim match meaning.answered(program, (old self).state(), reply) {
+    some(next) => result and @state() == next
+    none => not result
+  }
 
   proof if @at < program.code.size { code.instruction_is_valid(program, @at) }
   @at = program.prompt_at(@at).accept(reply, program.variables, edit @values) else return false
@@ -42,10 +48,23 @@ pub fn Conversation.run(edit self, program: Program, max_work: Size, edit screen
     fails Fault {
   proved require program.is_well_formed() and program.allows(@values)
 
+  spec meant = meaning.outcome(program, max_work, (old self).state(), 0, old screen)
+
   claim program.allows(@values)
+  claim terminates
+  claim if succeeds {
+    screen == meant.screen
+      and meant.ending == if result is :waiting { :waiting(@state()) } else { :finished }
+  }
+
+  claim if fails Fault(fault) { is_reported_as(program, meant.ending, fault) }
 
   var work_left = max_work
   loop {
+    invariant program.allows(@values)
+    invariant meaning.outcome(program, max_work, @state(), max_work - work_left, screen) == meant
+    decreases (work_left, @calls.size, @at)
+
     proof if @at < program.code.size { code.instruction_is_valid(program, @at) }
     @at = match program.code[@at] {
       :say(line, next) => {
@@ -99,6 +118,8 @@ fn Conversation.read(self, operand: Operand) -> Int {
 }
 
 fn Conversation.fault(self, program: Program, take cause: Cause) -> Fault {
+  proved require program.is_well_formed()
+
   Fault { subroutine: program.routine_at(@at).name, cause }
 }
 
@@ -108,8 +129,10 @@ fn apply(operator: Operator, left: Int, right: Int) -> Int fails Cause {
   claim never panics
   claim if exact is some(n) and Int.min_value() <= n <= Int.max_value() {
     succeeds and result == n
+  } else if exact is none {
+    fails :division_by_zero
   } else {
-    fails
+    fails :overflow
   }
 
   if operator is :divided_by | :remainder and right == 0 { fail :division_by_zero }
@@ -124,16 +147,6 @@ fn apply(operator: Operator, left: Int, right: Int) -> Int fails Cause {
   answer else fail :overflow
 }
 
-spec fn exact_answer(operator: Operator, left: Int, right: Int) -> Int? {
-  match operator {
-    :plus => left + right
-    :minus => left - right
-    :times => left * right
-    :divided_by => if right == 0 { none } else { left / right }
-    :remainder => if right == 0 { none } else { left % right }
-  }
-}
-
 fn holds(comparison: Comparison, left: Int, right: Int) -> Bool {
   match comparison {
     :equal => left == right
@@ -143,4 +156,22 @@ fn holds(comparison: Comparison, left: Int, right: Int) -> Bool {
     :above => left > right
     :at_least => left >= right
   }
+}
+
+// The rest of this file is only for the proofs.
+
+pub spec fn Conversation.state(self) -> State { State { at: @at, calls: @calls, values: @values } }
+
+// Whether the plain machine ends with just this fault.
+pub spec fn is_reported_as(program: Program, ending: Ending, fault: Fault) -> Bool {
+  trouble: Trouble = match fault.cause {
+    :out_of_range(variable, value) => :out_of_range(variable.bytes, value)
+    :overflow => :overflow
+    :division_by_zero => :division_by_zero
+    :too_much_work(max_work) => :too_much_work(max_work)
+  }
+
+  ending is :faulted(at, meant)
+    and meant == trouble
+    and program.routines.get(program.routine_of(at))?.name == fault.subroutine
 }

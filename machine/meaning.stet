@@ -1,0 +1,149 @@
+// What a program means: a plain machine that keeps its whole state, and knows nothing of tokens.
+// It's only for the proofs, which compare the real machine with it, so it shares none of its code.
+
+import ../steps { Comparison, Operator }
+import ./code { Address, Operand, Program }
+import ./prompt { choice_meant, number_meant }
+
+pub spec data State { at: Int, calls: List<Address>, values: List<Int> }
+
+pub spec type Trouble =
+  | out_of_range(variable: List<u8>, value: Int)
+  | overflow
+  | division_by_zero
+  | too_much_work(max_work: Int)
+
+// A machine is stuck if it can't go on, as when it leaves a routine that nothing called.
+pub spec type Ending = waiting(State) | finished | faulted(at: Int, Trouble) | stuck
+pub spec type Move = moved(State) | ended(Ending)
+pub spec data Outcome { screen: List<u8>, ending: Ending }
+
+pub spec fn start(program: Program) -> State {
+  State {
+    at: program.routines.last()?.entry else 0,
+    calls: [],
+    values: program.variables.map(variable => variable.low),
+  }
+}
+
+// The state once the prompt has had this reply, or none if the reply isn't an answer.
+pub spec fn answered(program: Program, state: State, reply: [u8]) -> State? {
+  if not state.fits(program) { return none }
+  :prompt(prompt) = program.code[state.at] else return none
+  match prompt.expects {
+    :anything(next) => State { ..state, at: next }
+    :number(target, next) => {
+      variable = program.variables[target]
+      state.writing(target, try number_meant(reply, variable.low, variable.high), next)
+    }
+    :choice(branches) => State {
+      ..state,
+      at: branches[try choice_meant(reply, branches, state.values)].next,
+    }
+  }
+}
+
+// Runs to the next prompt or the end, once `screen` has been shown and `work` has been done.
+pub spec fn outcome(
+  program: Program,
+  max_work: Int,
+  state: State,
+  work: Int,
+  screen: [u8],
+) -> Outcome {
+  decreases (max(max_work - work, 0), state.calls.size, max(state.at, 0))
+
+  if not state.fits(program) { return Outcome { screen, ending: :stuck } }
+  cost = if program.code[state.at] is :again(_) | :call(_, _) { 1 } else { 0 }
+  if work + cost > max_work {
+    return Outcome { screen, ending: :faulted(state.at, :too_much_work(max_work)) }
+  }
+
+  longer = screen + shown(program, state)
+  match step(program, state) {
+    :moved(next) => outcome(program, max_work, next, work + cost, longer)
+    :ended(ending) => Outcome { screen: longer, ending }
+  }
+}
+
+// What the next instruction adds to the screen.
+pub spec fn shown(program: Program, state: State) -> [u8] {
+  match program.code.get(state.at) {
+    some(:say(line, _)) => line.shown(state.values) + "\n"
+    some(:prompt(prompt)) => prompt.shown(state.values)
+    else => []
+  }
+}
+
+pub spec fn step(program: Program, state: State) -> Move {
+  require state.fits(program)
+
+  match program.code[state.at] {
+    :say(_, next) | :again(next) => :moved(State { ..state, at: next })
+    :compute(operator, left, right, target, next) => {
+      match exact_answer(operator, state.read(left), state.read(right)) {
+        some(n) if Int.min_value() <= n <= Int.max_value() => :moved(state.writing(target, n, next))
+        some(_) => :ended(:faulted(state.at, :overflow))
+        none => :ended(:faulted(state.at, :division_by_zero))
+      }
+    }
+    :store(source, target, next) => {
+      (value, variable) = (state.read(source), program.variables[target])
+      if variable.low <= value <= variable.high {
+        return :moved(state.writing(target, value, next))
+      }
+
+      :ended(:faulted(state.at, :out_of_range(variable.name.bytes, value)))
+    }
+    :branch(comparison, left, right, if_true, if_false) => {
+      is_true = compares(comparison, state.read(left), state.read(right))
+      :moved(State { ..state, at: if is_true { if_true } else { if_false } })
+    }
+    :call(routine, _) => :moved(State {
+      ..state,
+      at: program.routines[routine].entry,
+      calls: state.calls + [state.at],
+    })
+    :prompt(_) => :ended(:waiting(state))
+    :leave => {
+      call = state.calls.last() else return :ended(:stuck)
+      some(:call(_, next)) = program.code.get(call) else return :ended(:stuck)
+      :moved(State { ..state, at: next, calls: state.calls[..state.calls.size - 1] })
+    }
+    :finish => :ended(:finished)
+  }
+}
+
+// Whether it's at a valid instruction, with each variable in its range.
+pub spec fn State.fits(self, program: Program) -> Bool {
+  program.is_valid_at(@at) and program.allows(@values)
+}
+
+pub spec fn State.read(self, operand: Operand) -> Int {
+  match operand {
+    :constant(number) => number
+    :slot(slot) => @values.get(slot) else 0
+  }
+}
+
+pub spec fn State.writing(self, slot: Int, value: Int, next: Int) -> State {
+  require 0 <= slot < @values.size
+
+  State { at: next, calls: @calls, values: @values.with_item_at(slot, value) }
+}
+
+pub spec fn exact_answer(operator: Operator, left: Int, right: Int) -> Int? {
+  match operator {
+    :plus => left + right
+    :minus => left - right
+    :times => left * right
+    :divided_by => if right == 0 { none } else { left / right }
+    :remainder => if right == 0 { none } else { left % right }
+  }
+}
+
+pub spec fn compares(comparison: Comparison, left: Int, right: Int) -> Bool {
+  (left < right and comparison is :below | :at_most | :unequal)
+    or (left == right and comparison is :equal | :at_most | :at_least)
+    or (left > right and comparison is :above | :at_least | :unequal)
+}
