@@ -168,6 +168,44 @@ pub spec fn Instruction.is_valid(
   }
 }
 
+// The instructions of the same routine that can come next.
+pub spec fn Instruction.successors(self) -> [Address] {
+  match self {
+    :say(_, next)
+      | :compute(_, _, _, _, next)
+      | :store(_, _, next)
+      | :again(next)
+      | :call(_, next) => [next]
+    :branch(_, _, _, if_true, if_false) => [if_true, if_false]
+    :prompt(prompt) => match prompt.expects {
+      :anything(next) | :number(_, next) => [next]
+      :choice(branches) => branches.map(branch => branch.next)
+    }
+    :leave | :finish => []
+  }
+}
+
+pub spec fn Instruction.reads(self, slot: Int) -> Bool {
+  match self {
+    :say(line, _) => line.shows(slot)
+    :compute(_, left, right, _, _) | :branch(_, left, right, _, _) =>
+      left.is_slot(slot) or right.is_slot(slot)
+    :store(source, _, _) => source.is_slot(slot)
+    :prompt(prompt) => prompt.shows(slot)
+    :again(_) | :call(_, _) | :leave | :finish => false
+  }
+}
+
+pub spec fn Instruction.writes(self, slot: Int) -> Bool {
+  match self {
+    :compute(_, _, _, target, _) | :store(_, target, _) => target == slot
+    :prompt(prompt) => prompt.expects is :number(target, _) and target == slot
+    else => false
+  }
+}
+
+pub spec fn Operand.is_slot(self, slot: Int) -> Bool { self is :slot(own) and own == slot }
+
 pub spec fn Operand.is_below(self, slots: Int) -> Bool {
   if self is :slot(slot) { slot < slots }
 }

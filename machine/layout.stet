@@ -42,6 +42,8 @@ pub type Layout {
 }
 
 pub fn Layout.new(program: Program) -> Layout {
+  proved require program.is_well_formed()
+
   liveness = Liveness(program)
   is_reachable = liveness.find_reachable(program)
   var layout = Layout {

@@ -8,6 +8,8 @@ import ./code { Address, Instruction, Operand, Program, Slot }
 import ./prompt { Prompt }
 import ./template { Template }
 
+part proofs/liveness
+
 // What can happen from just before an instruction until its routine returns.
 pub data Outlook {
   // The slots that some path reads before it writes them.
@@ -19,35 +21,77 @@ pub data Outlook {
 
 pub fn Outlook.can_return(self) -> Bool { @overwrites is not none }
 
+// Whether this one allows all that the other does.
+fn Outlook.includes(self, other: Outlook) -> Bool {
+  if not @reads.has_all(other.reads) { return false }
+  others = other.overwrites else return true
+  @overwrites is some(globals) and others.has_all(globals)
+}
+
 // There's an outlook for each address, and a summary for each routine. A summary is the outlook
-// from the routine's entry, as a caller sees it, so it has only globals.
+// from the routine's entry. It may read parameters, which a caller writes just before the call.
 pub type Liveness { outlooks: List<Outlook>, summaries: List<Outlook>, global_count: Size }
 
 pub fn Liveness.new(program: Program) -> Liveness {
+  proved require program.is_well_formed()
+
+  claim result.is_safe(program)
+
   var liveness = Liveness {
     outlooks: List.filled(program.code.size, Outlook {}),
     summaries: [],
     global_count: program.global_count,
   }
 
-  for routine in program.routines {
-    // An instruction comes after those that follow it, apart from the bottom of a loop. So this
-    // takes about one pass for each level of nested loops.
-    var has_changed = true
-    while has_changed {
-      has_changed = false
-      for address in routine.first..routine.end {
-        outlook = liveness.before(program.code[address])
-        if outlook != liveness.outlooks[address] { has_changed = true }
-        liveness.outlooks[address] = outlook
-      }
-    }
+  for number in 0..program.routines.size {
+    invariant liveness.is_safe_before(program, number)
 
-    entry = liveness.outlooks[routine.entry]
-    liveness.summaries.push(Outlook { ..entry, reads: program.globals_in(entry.reads) })
+    liveness.add_routine(program, number)
   }
 
   liveness
+}
+
+fn Liveness.add_routine(edit self, program: Program, number: Size) {
+  proved require program.is_well_formed()
+    and number < program.routines.size
+    and @is_safe_before(program, number)
+
+  claim @is_safe_before(program, number + 1)
+
+  // An instruction comes after those that follow it, apart from the bottom of a loop. So this takes
+  // about one pass for each level of nested loops. An outlook only ever grows.
+  routine = program.routines[number]
+  var has_changed = true
+  while has_changed {
+    invariant @has_only_changed(old self, routine.first, routine.end)
+      and @keeps_main_from_returning(program)
+    invariant has_changed or @is_safe_in(program, routine.first, routine.end)
+
+    has_changed = false
+    for address in routine.first..routine.end {
+      invariant @has_only_changed(old self, routine.first, routine.end)
+        and @keeps_main_from_returning(program)
+      invariant has_changed or @is_safe_in(program, routine.first, address)
+
+      proof code.routine_has(program, number, address)
+      outlook = @before(program.code[address])
+      if not @outlooks[address].includes(outlook) {
+        @outlooks[address] = outlook
+        has_changed = true
+      }
+    }
+  }
+
+  spec settled = self
+  @summaries.push(@outlooks[routine.entry])
+  prove every address in 0..routine.end { @is_safe_at(program, address) } by {
+    if address < routine.first {
+      stays_safe(old self, self, program, number, address)
+    } else {
+      stays_safe(settled, self, program, number + 1, address)
+    }
+  }
 }
 
 // The outlook once a prompt has been shown, or a call has returned. A prompt that can be asked
@@ -84,6 +128,8 @@ pub fn Liveness.find_reachable(self, program: Program) -> List<Bool> {
 }
 
 fn Liveness.before(self, instruction: Instruction) -> Outlook {
+  claim @is_exactly(result, instruction)
+
   match instruction {
     :say(line, next) => @outlooks[next].with_shown(line)
     :compute(_, left, right, target, next) => {
@@ -102,12 +148,26 @@ fn Liveness.before(self, instruction: Instruction) -> Outlook {
 }
 
 fn Liveness.before_prompt(self, prompt: Prompt) -> Outlook {
+  claim @is_exactly(result, :prompt(prompt))
+
   match prompt.expects {
     :anything(next) => @outlooks[next].with_shown(prompt.question)
     :number(target, next) => @before_writing(target, @outlooks[next]).with_shown(prompt.question)
     :choice(branches) => {
       var outlook = Outlook {}
-      for branch in branches {
+      for at, branch in branches {
+        invariant outlook.can_return()
+          == any done in branches[..at] { @outlook(done.next).can_return() }
+        invariant every slot: Int {
+          outlook.reads.has(slot) == any done in branches[..at] {
+            done.label.shows(slot) or @outlook(done.next).reads.has(slot)
+          }
+        }
+
+        invariant every slot: Int {
+          outlook.keeps(slot) == any done in branches[..at] { @outlook(done.next).keeps(slot) }
+        }
+
         outlook = either(outlook, @outlooks[branch.next]).with_shown(branch.label)
       }
 
@@ -130,12 +190,26 @@ fn Outlook.with_read(take self, operand: Operand) -> Outlook {
 }
 
 fn Outlook.with_shown(take self, text: Template) -> Outlook {
+  claim identical(result.overwrites, old @overwrites)
+  claim every slot: Int {
+    result.reads.has(slot) == ((old @reads).has(slot) or text.shows(slot))
+  }
+
   var outlook = take self
   for piece in text.pieces { outlook.reads.add(piece.slot) }
   outlook
 }
 
 fn either(take one: Outlook, other: Outlook) -> Outlook {
+  claim result.can_return() == ((old one).can_return() or other.can_return())
+  claim every slot: Int {
+    result.reads.has(slot) == ((old one).reads.has(slot) or other.reads.has(slot))
+  }
+
+  claim every slot: Int {
+    result.keeps(slot) == ((old one).keeps(slot) or other.keeps(slot))
+  }
+
   var outlook = take one
   outlook.reads.add_all(other.reads)
   others = other.overwrites else return outlook

@@ -122,6 +122,11 @@ spec fn Branch.is_named_by(self, reply: [u8], values: [Int]) -> Bool {
   @label.shown(values).trim().equals_no_case_ascii(reply.trim())
 }
 
+pub spec fn Prompt.shows(self, slot: Int) -> Bool {
+  @question.shows(slot)
+    or (@expects is :choice(branches) and any branch in branches { branch.label.shows(slot) })
+}
+
 pub spec fn Prompt.shows_only_below(self, slots: Int) -> Bool {
   @question.shows_only_below(slots)
     and if @expects is :choice(branches) {

@@ -62,3 +62,7 @@ spec fn pieces_shown(pieces: [Piece], values: [Int]) -> [u8] {
 pub spec fn Template.shows_only_below(self, slots: Int) -> Bool {
   every piece in @pieces { piece.slot < slots }
 }
+
+pub spec fn Template.shows(self, slot: Int) -> Bool {
+  any piece in @pieces { piece.slot == slot }
+}
