@@ -35,7 +35,7 @@ pub type Liveness { outlooks: List<Outlook>, summaries: List<Outlook>, global_co
 pub fn Liveness.new(program: Program) -> Liveness {
   proved require program.is_well_formed()
 
-  claim result.is_safe(program)
+  claim result.is_safe(program) and result.is_least(program)
 
   var liveness = Liveness {
     outlooks: List.filled(program.code.size, Outlook {}),
@@ -44,7 +44,7 @@ pub fn Liveness.new(program: Program) -> Liveness {
   }
 
   for number in 0..program.routines.size {
-    invariant liveness.is_safe_before(program, number)
+    invariant liveness.is_safe_before(program, number) and liveness.is_least(program)
 
     liveness.add_routine(program, number)
   }
@@ -56,8 +56,9 @@ fn Liveness.add_routine(edit self, program: Program, number: Size) {
   proved require program.is_well_formed()
     and number < program.routines.size
     and @is_safe_before(program, number)
+    and @is_least(program)
 
-  claim @is_safe_before(program, number + 1)
+  claim @is_safe_before(program, number + 1) and @is_least(program)
 
   // An instruction comes after those that follow it, apart from the bottom of a loop. So this takes
   // about one pass for each level of nested loops. An outlook only ever grows.
@@ -66,17 +67,25 @@ fn Liveness.add_routine(edit self, program: Program, number: Size) {
   while has_changed {
     invariant @has_only_changed(old self, routine.first, routine.end)
       and @keeps_main_from_returning(program)
+      and @is_least(program)
     invariant has_changed or @is_safe_in(program, routine.first, routine.end)
 
     has_changed = false
     for address in routine.first..routine.end {
       invariant @has_only_changed(old self, routine.first, routine.end)
         and @keeps_main_from_returning(program)
+        and @is_least(program)
       invariant has_changed or @is_safe_in(program, routine.first, address)
 
       proof code.routine_has(program, number, address)
       outlook = @before(program.code[address])
       if not @outlooks[address].includes(outlook) {
+        prove every other: Liveness {
+          if other.is_safe(program) { outlook.is_within(other.outlook(address)) }
+        } by {
+          rules_are_monotonic(self, other, program, address, outlook)
+        }
+
         @outlooks[address] = outlook
         has_changed = true
       }

@@ -1,4 +1,5 @@
-// What it means for outlooks to be safe, which is that they miss no path.
+// What it means for outlooks to be safe, which is that they miss no path, and to be the least
+// that are safe, which is that they allow for nothing else.
 
 part of liveness
 
@@ -11,16 +12,40 @@ pub spec fn Liveness.is_safe(self, program: Program) -> Bool {
   @is_safe_before(program, program.routines.size)
 }
 
+pub spec fn Liveness.is_least(self, program: Program) -> Bool {
+  every other: Liveness {
+    if other.is_safe(program) {
+      every address in 0..@outlooks.size { @outlooks[address].is_within(other.outlook(address)) }
+    }
+  }
+}
+
+spec fn Outlook.is_within(self, other: Outlook) -> Bool {
+  opaque
+
+  (if @can_return() { other.can_return() })
+    and (every slot: Int {
+      if @reads.has(slot) { other.reads.has(slot) }
+    })
+    and every slot: Int {
+      if @keeps(slot) { other.keeps(slot) }
+    }
+}
+
 spec fn Liveness.is_safe_before(self, program: Program, routines: Int) -> Bool {
   0 <= routines <= program.routines.size
     and @outlooks.size == program.code.size
     and @summaries.size == routines
     and @global_count == program.global_count
-    and (every number in 0..routines {
-      identical(@outlooks.get(program.routines[number].entry), some(@summaries[number]))
-    })
+    and @has_summaries_of_entries(program)
     and @keeps_main_from_returning(program)
     and @is_safe_in(program, 0, if routines == 0 { 0 } else { program.routines[routines - 1].end })
+}
+
+spec fn Liveness.has_summaries_of_entries(self, program: Program) -> Bool {
+  @summaries.size <= program.routines.size and every number, summary in @summaries {
+    identical(summary, @outlook(program.routines[number].entry))
+  }
 }
 
 spec fn Liveness.keeps_main_from_returning(self, program: Program) -> Bool {
@@ -128,5 +153,37 @@ proof fn stays_safe(
 
   prove every slot: Int {
     after.keeps_from(instruction, slot) == before.keeps_from(instruction, slot)
+  }
+}
+
+proof fn rules_are_monotonic(
+  own: Liveness,
+  other: Liveness,
+  program: Program,
+  address: Int,
+  outlook: Outlook,
+) {
+  require program.is_well_formed() and 0 <= address < program.code.size
+  require other.is_safe(program) and own.is_least(program)
+  require own.outlooks.size == program.code.size and own.global_count == program.global_count
+  require own.has_summaries_of_entries(program) and own.is_exactly(outlook, program.code[address])
+
+  claim outlook.is_within(other.outlook(address))
+
+  instruction = program.code[address]
+  code.instruction_is_valid(program, address)
+  prove other.is_safe_at(program, address)
+  prove every next in instruction.successors() { own.outlook(next).is_within(other.outlook(next)) }
+  if instruction is :call(routine, _) {
+    prove own.summary(routine).is_within(other.summary(routine))
+  }
+
+  prove if own.returns_from(instruction) { other.returns_from(instruction) }
+  prove every slot: Int {
+    if own.reads_from(instruction, slot) { other.reads_from(instruction, slot) }
+  }
+
+  prove every slot: Int {
+    if own.keeps_from(instruction, slot) { other.keeps_from(instruction, slot) }
   }
 }
