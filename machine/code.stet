@@ -130,6 +130,14 @@ pub spec fn Program.routine_of(self, address: Int) -> Int {
   @routines.find_where(routine => address < routine.end) else @routines.size
 }
 
+// Where a call returns to, or where a prompt's reply is handled. A pause is never shown again.
+pub spec fn Program.resumes_at(self, address: Int) -> Int {
+  match @code.get(address) {
+    some(:call(_, next) | :prompt(Prompt { expects: :anything(next), .. })) => next
+    else => address
+  }
+}
+
 // How much of the code belongs to a routine.
 pub spec fn Program.finished_size(self) -> Int { @routines.last()?.end else 0 }
 

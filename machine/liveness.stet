@@ -5,10 +5,11 @@
 
 import bitset { BitSet }
 import ./code { Address, Instruction, Operand, Program, Slot }
+import ./meaning { Ending, State }
 import ./prompt { Prompt }
 import ./template { Template }
 
-part proofs/liveness
+part proofs/liveness, proofs/needs
 
 // What can happen from just before an instruction until its routine returns.
 pub data Outlook {

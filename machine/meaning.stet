@@ -147,3 +147,24 @@ pub spec fn compares(comparison: Comparison, left: Int, right: Int) -> Bool {
     or (left == right and comparison is :equal | :at_most | :at_least)
     or (left > right and comparison is :above | :at_least | :unequal)
 }
+
+// No step and no reply takes a variable out of its range, or leads outside the code.
+pub proof fn step_fits(program: Program, state: State) {
+  require program.is_well_formed() and state.fits(program)
+
+  claim if step(program, state) is :moved(next) { next.fits(program) }
+
+  if state.calls.last() is some(call) and call < program.code.size {
+    code.instruction_is_valid(program, call)
+  }
+
+  if step(program, state) is :moved(next) { code.instruction_is_valid(program, next.at) }
+}
+
+pub proof fn answer_fits(program: Program, state: State, reply: [u8]) {
+  require program.is_well_formed()
+
+  claim if answered(program, state, reply) is some(next) { next.fits(program) }
+
+  if answered(program, state, reply) is some(next) { code.instruction_is_valid(program, next.at) }
+}

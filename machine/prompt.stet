@@ -142,3 +142,27 @@ pub spec fn Expected.is_valid(self, first: Int, end: Int, slots: Int) -> Bool {
     :choice(branches) => every branch in branches { first <= branch.next < end }
   }
 }
+
+// A prompt looks the same, and takes the same replies, whatever is in the slots that it doesn't
+// show.
+pub proof fn shows_the_same(prompt: Prompt, a: [Int], b: [Int], reply: [u8]) {
+  require every slot: Int {
+    if prompt.shows(slot) { a.get(slot) == b.get(slot) }
+  }
+
+  claim prompt.shown(a) == prompt.shown(b)
+  claim if prompt.expects is :choice(branches) {
+    choice_meant(reply, branches, a) == choice_meant(reply, branches, b)
+  }
+
+  template.shows_the_same(prompt.question, a, b)
+  if prompt.expects is :choice(branches) {
+    prove every branch in branches { branch.label.shown(a) == branch.label.shown(b) } by {
+      template.shows_the_same(branch.label, a, b)
+    }
+
+    prove every count in 0..=branches.size {
+      choices_shown(branches[..count], a) == choices_shown(branches[..count], b)
+    }
+  }
+}

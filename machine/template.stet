@@ -66,3 +66,15 @@ pub spec fn Template.shows_only_below(self, slots: Int) -> Bool {
 pub spec fn Template.shows(self, slot: Int) -> Bool {
   any piece in @pieces { piece.slot == slot }
 }
+
+pub proof fn shows_the_same(template: Template, a: [Int], b: [Int]) {
+  require every slot: Int {
+    if template.shows(slot) { a.get(slot) == b.get(slot) }
+  }
+
+  claim template.shown(a) == template.shown(b)
+
+  prove every count in 0..=template.pieces.size {
+    pieces_shown(template.pieces[..count], a) == pieces_shown(template.pieces[..count], b)
+  }
+}
