@@ -9,7 +9,7 @@ import ./meaning { Ending, State }
 import ./prompt { Prompt }
 import ./template { Template }
 
-part proofs/liveness, proofs/needs
+part proofs/liveness, proofs/needs, proofs/reachable
 
 // What can happen from just before an instruction until its routine returns.
 pub data Outlook {
@@ -115,26 +115,53 @@ pub fn Liveness.on_resuming(self, program: Program, address: Address) -> read Ou
 
 // For each address, whether any path from the start of main gets there.
 pub fn Liveness.find_reachable(self, program: Program) -> List<Bool> {
+  proved require program.is_well_formed() and @is_safe(program)
+
+  claim @covers_all_paths(program, result)
+
   var is_reachable = List.filled(program.code.size, false), pending = [program.main().entry].list()
   while pending.pop() is some(address) {
-    if replace(edit is_reachable[address], true) { continue }
-    match program.code[address] {
-      :say(_, next) | :compute(_, _, _, _, next) | :store(_, _, next) | :again(next) =>
-        pending.push(next)
-      :branch(_, _, _, if_true, if_false) => pending.extend([if_true, if_false])
-      :call(routine, next) => {
-        pending.push(program.routines[routine].entry)
-        if @summaries[routine].can_return() { pending.push(next) }
-      }
-      :prompt(prompt) => match prompt.expects {
-        :anything(next) | :number(_, next) => pending.push(next)
-        :choice(branches) => for branch in branches { pending.push(branch.next) }
-      }
-      :leave | :finish => {}
+    invariant is_reachable.size == program.code.size
+    invariant is_found(is_reachable, pending, program.main().entry)
+    invariant every at: Int {
+      if is_found(is_reachable, pending, at) { @returns_through_entry(program, at) }
     }
+
+    invariant every at in 0..is_reachable.size {
+      if is_reachable[at] {
+        every next: Int {
+          if @leads(program, at, next) { is_found(is_reachable, pending, next) }
+        }
+      }
+    }
+
+    if replace(edit is_reachable[address], true) { continue }
+    proof leads_return_through_entry(self, program, address)
+    @push_next(program, address, edit pending)
   }
 
   is_reachable
+}
+
+fn Liveness.push_next(self, program: Program, address: Address, edit pending: List<Address>) {
+  claim every at: Int {
+    is_in(pending, at) == (is_in(old pending, at) or @leads(program, address, at))
+  }
+
+  match program.code[address] {
+    :say(_, next) | :compute(_, _, _, _, next) | :store(_, _, next) | :again(next) =>
+      pending.push(next)
+    :branch(_, _, _, if_true, if_false) => pending.extend([if_true, if_false])
+    :call(routine, next) => {
+      pending.push(program.routines[routine].entry)
+      if @summaries[routine].can_return() { pending.push(next) }
+    }
+    :prompt(prompt) => match prompt.expects {
+      :anything(next) | :number(_, next) => pending.push(next)
+      :choice(branches) => pending.append(branches.map(branch => branch.next))
+    }
+    :leave | :finish => {}
+  }
 }
 
 fn Liveness.before(self, instruction: Instruction) -> Outlook {

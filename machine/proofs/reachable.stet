@@ -1,0 +1,241 @@
+// Proves that a conversation only gets to reachable addresses, and never returns without a caller.
+
+part of liveness
+
+pub spec fn Liveness.covers_all_paths(self, program: Program, is_reachable: [Bool]) -> Bool {
+  is_reachable.size == program.code.size
+    and is_reachable.get(meaning.start(program).at) == true
+    and every at in 0..is_reachable.size {
+      if is_reachable[at] {
+        @returns_through_entry(program, at) and every next: Int {
+          if @leads(program, at, next) { is_reachable.get(next) == true }
+        }
+      }
+    }
+}
+
+// A call leads into its routine, and on past it if that can return.
+spec fn Liveness.leads(self, program: Program, at: Int, next: Int) -> Bool {
+  instruction = program.code.get(at) else return false
+  if instruction is :call(routine, after) {
+    return program.routines.get(routine)?.entry == next
+      or (next == after and @summary(routine).can_return())
+  }
+
+  any successor in instruction.successors() { successor == next }
+}
+
+// If a routine can return from here, then it can return from its entry.
+spec fn Liveness.returns_through_entry(self, program: Program, at: Int) -> Bool {
+  0 <= at < program.code.size
+    and if @outlook(at).can_return() { @summary(program.routine_of(at)).can_return() }
+}
+
+spec fn is_found(is_reachable: [Bool], pending: [Address], at: Int) -> Bool {
+  is_reachable.get(at) == true or is_in(pending, at)
+}
+
+spec fn is_in(addresses: [Address], at: Int) -> Bool {
+  any address in addresses { address == at }
+}
+
+proof fn leads_return_through_entry(liveness: Liveness, program: Program, at: Int) {
+  require program.is_well_formed()
+    and liveness.is_safe(program)
+    and liveness.returns_through_entry(program, at)
+
+  claim every next: Int {
+    if liveness.leads(program, at, next) { liveness.returns_through_entry(program, next) }
+  }
+
+  code.instruction_is_valid(program, at)
+  prove liveness.is_safe_at(program, at)
+  prove every next: Int {
+    if liveness.leads(program, at, next) { liveness.returns_through_entry(program, next) }
+  } by {
+    if program.code[at] is :call(routine, _) and next == program.routines[routine].entry {
+      code.routine_has(program, routine, next)
+    } else {
+      code.routine_has(program, program.routine_of(at), next)
+    }
+  }
+}
+
+// Whether `at` is reachable, and each routine that can return from there has a call to return to.
+pub spec fn Liveness.can_be_at(
+  self,
+  program: Program,
+  is_reachable: [Bool],
+  at: Int,
+  calls: [Address],
+) -> Bool {
+  if is_reachable.get(at) != true { return false }
+  if not @outlook(at).can_return() { return true }
+  call = calls.last() else return false
+  some(:call(routine, next)) = program.code.get(call) else return false
+  routine == program.routine_of(at)
+    and is_reachable.get(call) == true
+    and @can_be_at(program, is_reachable, next, calls[..calls.size - 1])
+}
+
+// The same, for a conversation that has shown a prompt.
+pub spec fn Liveness.can_wait(self, program: Program, is_reachable: [Bool], state: State) -> Bool {
+  state.fits(program)
+    and program.code[state.at] is :prompt(_)
+    and is_reachable.get(state.at) == true
+    and @can_be_at(program, is_reachable, program.resumes_at(state.at), state.calls)
+}
+
+pub proof fn can_start(liveness: Liveness, program: Program, is_reachable: [Bool]) {
+  require program.is_well_formed()
+    and liveness.is_safe(program)
+    and liveness.covers_all_paths(program, is_reachable)
+
+  spec state = meaning.start(program)
+  claim state.fits(program) and liveness.can_be_at(program, is_reachable, state.at, state.calls)
+
+  code.instruction_is_valid(program, state.at)
+}
+
+pub proof fn never_stuck(
+  liveness: Liveness,
+  program: Program,
+  is_reachable: [Bool],
+  max_work: Int,
+  state: State,
+  work: Int,
+  screen: [u8],
+) {
+  require program.is_well_formed()
+    and liveness.is_safe(program)
+    and liveness.covers_all_paths(program, is_reachable)
+  require state.fits(program) and liveness.can_be_at(program, is_reachable, state.at, state.calls)
+  decreases (max(max_work - work, 0), state.calls.size, max(state.at, 0))
+
+  spec ending = meaning.outcome(program, max_work, state, work, screen).ending
+  claim ending is not :stuck
+  claim if ending is :waiting(last) { liveness.can_wait(program, is_reachable, last) }
+
+  can_step(liveness, program, is_reachable, state)
+  cost = if program.code[state.at] is :again(_) | :call(_, _) { 1 } else { 0 }
+  if work + cost <= max_work and meaning.step(program, state) is :moved(next) {
+    never_stuck(
+      liveness,
+      program,
+      is_reachable,
+      max_work,
+      next,
+      work + cost,
+      screen + meaning.shown(program, state),
+    )
+  }
+}
+
+proof fn can_step(liveness: Liveness, program: Program, is_reachable: [Bool], state: State) {
+  require program.is_well_formed()
+    and liveness.is_safe(program)
+    and liveness.covers_all_paths(program, is_reachable)
+  require state.fits(program) and liveness.can_be_at(program, is_reachable, state.at, state.calls)
+
+  claim match meaning.step(program, state) {
+    :moved(next) =>
+      next.fits(program) and liveness.can_be_at(program, is_reachable, next.at, next.calls)
+    :ended(:waiting(last)) => liveness.can_wait(program, is_reachable, last)
+    :ended(ending) => ending is not :stuck
+  }
+
+  meaning.step_fits(program, state)
+  prove liveness.is_safe_at(program, state.at)
+  match program.code[state.at] {
+    :call(routine, next) => {
+      entry = program.routines[routine].entry
+      code.routine_has(program, routine, entry)
+      prove liveness.leads(program, state.at, entry)
+      prove (state.calls + [state.at])[..state.calls.size] == state.calls
+      if liveness.outlook(entry).can_return() {
+        can_go_on(liveness, program, is_reachable, state.at, next, state.calls)
+      }
+    }
+    :prompt(Prompt { expects: :anything(next), .. }) =>
+      can_go_on(liveness, program, is_reachable, state.at, next, state.calls)
+    :leave => {}
+    else => if meaning.step(program, state) is :moved(next) {
+      can_go_on(liveness, program, is_reachable, state.at, next.at, state.calls)
+    }
+  }
+}
+
+pub proof fn can_answer(
+  liveness: Liveness,
+  program: Program,
+  is_reachable: [Bool],
+  state: State,
+  reply: [u8],
+) {
+  require program.is_well_formed()
+    and liveness.is_safe(program)
+    and liveness.covers_all_paths(program, is_reachable)
+  require liveness.can_wait(program, is_reachable, state)
+
+  claim if meaning.answered(program, state, reply) is some(next) {
+    next.fits(program) and liveness.can_be_at(program, is_reachable, next.at, next.calls)
+  }
+
+  meaning.answer_fits(program, state, reply)
+  if meaning.answered(program, state, reply) is some(next)
+      and program.resumes_at(state.at) == state.at {
+    can_go_on(liveness, program, is_reachable, state.at, next.at, state.calls)
+  }
+}
+
+proof fn can_go_on(
+  liveness: Liveness,
+  program: Program,
+  is_reachable: [Bool],
+  at: Int,
+  next: Int,
+  calls: [Address],
+) {
+  require program.is_well_formed()
+    and liveness.is_safe(program)
+    and liveness.covers_all_paths(program, is_reachable)
+  require program.is_valid_at(at) and liveness.can_be_at(program, is_reachable, at, calls)
+  require any successor in program.code[at].successors() { successor == next }
+  require if program.code[at] is :call(routine, _) { liveness.summary(routine).can_return() }
+
+  claim liveness.can_be_at(program, is_reachable, next, calls)
+
+  prove liveness.is_safe_at(program, at) and liveness.leads(program, at, next)
+
+  code.routine_has(program, program.routine_of(at), next)
+}
+
+// If a routine can return from a reachable address, then a reachable call of it can be returned to.
+pub proof fn can_return_to(
+  liveness: Liveness,
+  program: Program,
+  is_reachable: [Bool],
+  at: Int,
+  call: Int,
+) {
+  require program.is_well_formed()
+    and liveness.is_safe(program)
+    and liveness.covers_all_paths(program, is_reachable)
+  require is_reachable.get(at) == true
+    and is_reachable.get(call) == true
+    and liveness.outlook(at).can_return()
+  require program.code[call] is :call(routine, _) and routine == program.routine_of(at)
+
+  claim is_reachable.get(program.resumes_at(call)) == true
+
+  prove liveness.leads(program, call, program.resumes_at(call))
+}
+
+pub proof fn can_resume(liveness: Liveness, program: Program, is_reachable: [Bool], at: Int) {
+  require program.is_well_formed() and liveness.covers_all_paths(program, is_reachable)
+  require is_reachable.get(at) == true and program.code[at] is :prompt(_)
+
+  claim is_reachable.get(program.resumes_at(at)) == true
+
+  prove program.resumes_at(at) == at or liveness.leads(program, at, program.resumes_at(at))
+}
