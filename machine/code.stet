@@ -78,7 +78,33 @@ pub fn Program.prompt_at(self, address: Address) -> read Prompt {
 }
 
 pub fn Program.globals_in(self, slots: BitSet) -> BitSet {
-  BitSet.of(slots.iter().filter(slot => slot < @global_count))
+  claim every slot: Int {
+    result.has(slot) == (slot < @global_count and slots.has(slot))
+  }
+
+  BitSet.of(slots.list().filter(slot => slot < @global_count))
+}
+
+// The slots that aren't globals, in order.
+pub fn Program.locals_in(self, slots: BitSet) -> List<Slot> {
+  claim every slot: Int {
+    (any local in result { local == slot }) == (slot >= @global_count and slots.has(slot))
+  }
+
+  claim every at in 1..result.size { result[at - 1] < result[at] }
+  claim @can_pack(result)
+
+  locals = slots.list().filter(slot => slot >= @global_count)
+
+  // A scratch slot has too many values for a digit. It's better to find that out now than later.
+  for slot in locals {
+    Variable { low, high, .. } = @variables[slot]
+    if low == Int.min_value() and high == Int.max_value() {
+      panic("no calculation spans a call or a prompt")
+    }
+  }
+
+  locals
 }
 
 // How many values a declared variable can have.
@@ -136,6 +162,10 @@ pub spec fn Program.resumes_at(self, address: Int) -> Int {
     some(:call(_, next) | :prompt(Prompt { expects: :anything(next), .. })) => next
     else => address
   }
+}
+
+pub spec fn Program.can_pack(self, slots: [Slot]) -> Bool {
+  every slot in slots { slot < @variables.size and not is_scratch(@variables[slot]) }
 }
 
 // How much of the code belongs to a routine.

@@ -16,7 +16,10 @@ import ../steps { Variable }
 import ../tokens/radix { Number, Packed, Radix, Writer }
 import ./code { Address, Program, Slot }
 import ./liveness { Liveness }
+import ./meaning { State }
 import ./run { Conversation }
+
+part proofs/sites
 
 pub data Site {
   address: Address,
@@ -39,20 +42,38 @@ pub type Layout {
 
   // For each address, the site that's there.
   positions: List<Position?>,
+
+  // What it was worked out from.
+  pub readonly liveness: ProofOnly<Liveness>,
+  pub readonly is_reachable: ProofOnly<List<Bool>>,
 }
 
 pub fn Layout.new(program: Program) -> Layout {
   proved require program.is_well_formed()
+
+  claim result.describes(program)
 
   liveness = Liveness(program)
   is_reachable = liveness.find_reachable(program)
   var layout = Layout {
     groups: List.filled(program.routines.size, []),
     positions: List.filled(program.code.size, none),
+    liveness: proof_only(liveness),
+    is_reachable: proof_only(is_reachable),
   }
 
   for number, routine in program.routines {
+    invariant layout.describes_up_to(
+      program,
+      if number == 0 { 0 } else { program.routines[number - 1].end },
+    )
+    invariant identical(layout.liveness, liveness) and layout.is_reachable == is_reachable
+
     for address in routine.first..routine.end {
+      invariant layout.describes_up_to(program, address)
+      invariant identical(layout.liveness, liveness) and layout.is_reachable == is_reachable
+
+      proof code.routine_has(program, number, address)
       if not is_reachable[address] { continue }
       callee: Size? = match program.code[address] {
         :prompt(_) => none
@@ -62,14 +83,17 @@ pub fn Layout.new(program: Program) -> Layout {
 
       outlook = liveness.on_resuming(program, address)
       group = if outlook.can_return() { number } else { layout.bases() }
+      spec before = layout
       layout.positions[address] = Position { group, index: layout.groups[group].size }
       layout.groups[group].push(Site {
         address,
         callee,
-        locals: outlook.reads.iter_from(program.global_count).list(),
+        locals: program.locals_in(outlook.reads),
         reads: program.globals_in(outlook.reads),
         overwrites: outlook.overwrites else BitSet.new(),
       })
+
+      proof site_is_added(before, layout, program, group, address)
     }
   }
 
@@ -93,8 +117,15 @@ pub fn Site.update_needed(self, edit globals: BitSet) {
 
 // The sites that a waiting conversation is at, from its innermost base to its prompt.
 pub fn Layout.stack_of(self, conversation: Conversation) -> List<Position> {
+  claim result == @stack_at(conversation.at, conversation.calls)
+
   var stack = [@position_of(conversation.at)].list()
-  for call in reverse conversation.calls {
+  for at, call in reverse conversation.calls {
+    invariant stack.size > 0
+    invariant @stack_to(stack[stack.size - 1], conversation.calls[..at])
+        + stack[..stack.size - 1].reversed()
+      == @stack_at(conversation.at, conversation.calls)
+
     if stack[stack.size - 1].group == @bases() { break }
     stack.push(@position_of(call))
   }

@@ -68,6 +68,7 @@ fn Liveness.add_routine(edit self, program: Program, number: Size) {
   while has_changed {
     invariant @has_only_changed(old self, routine.first, routine.end)
       and @keeps_main_from_returning(program)
+      and @overwrites_only_globals()
       and @is_least(program)
     invariant has_changed or @is_safe_in(program, routine.first, routine.end)
 
@@ -75,6 +76,7 @@ fn Liveness.add_routine(edit self, program: Program, number: Size) {
     for address in routine.first..routine.end {
       invariant @has_only_changed(old self, routine.first, routine.end)
         and @keeps_main_from_returning(program)
+        and @overwrites_only_globals()
         and @is_least(program)
       invariant has_changed or @is_safe_in(program, routine.first, address)
 
@@ -107,6 +109,8 @@ fn Liveness.add_routine(edit self, program: Program, number: Size) {
 // The outlook once a prompt has been shown, or a call has returned. A prompt that can be asked
 // again still needs the variables in its own text, and a pause doesn't.
 pub fn Liveness.on_resuming(self, program: Program, address: Address) -> read Outlook {
+  claim identical(result, @outlook(program.resumes_at(address)))
+
   match program.code[address] {
     :call(_, next) | :prompt(Prompt { expects: :anything(next), .. }) => @outlooks[next]
     else => @outlooks[address]

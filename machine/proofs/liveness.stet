@@ -39,6 +39,7 @@ spec fn Liveness.is_safe_before(self, program: Program, routines: Int) -> Bool {
     and @global_count == program.global_count
     and @has_summaries_of_entries(program)
     and @keeps_main_from_returning(program)
+    and @overwrites_only_globals()
     and @is_safe_in(program, 0, if routines == 0 { 0 } else { program.routines[routines - 1].end })
 }
 
@@ -51,6 +52,14 @@ spec fn Liveness.has_summaries_of_entries(self, program: Program) -> Bool {
 spec fn Liveness.keeps_main_from_returning(self, program: Program) -> Bool {
   every address in (program.routines.last()?.first else 0)..@outlooks.size {
     not @outlooks[address].can_return()
+  }
+}
+
+spec fn Liveness.overwrites_only_globals(self) -> Bool {
+  every outlook in @outlooks {
+    every slot: Int {
+      if outlook.can_return() and not 0 <= slot < @global_count { outlook.keeps(slot) }
+    }
   }
 }
 
