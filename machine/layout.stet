@@ -19,7 +19,7 @@ import ./liveness { Liveness }
 import ./meaning { State }
 import ./run { Conversation }
 
-part proofs/sites
+part proofs/sites, proofs/stacks
 
 pub data Site {
   address: Address,
