@@ -8,6 +8,7 @@ import ./machine/compile { Definition }
 import ./machine/deepest { find_deepest }
 import ./machine/footprint
 import ./machine/layout { Layout }
+import ./machine/liveness
 import ./machine/run { Conversation }
 import ./steps { Step, Subroutine, Variable }
 import ./tokens/token as tokens
@@ -79,7 +80,7 @@ pub type Script {
   // The prompt with the longest token, or none if the script never asks anything.
   pub readonly deepest: Footprint?,
 }
-  claim @program.is_well_formed()
+  claim @layout.describes(@program)
 
 // The text is for the phone, and the token is for the gateway to send back with the next reply.
 // There's no token once the conversation has ended.
@@ -89,6 +90,7 @@ pub data Screen { text: Text, token: Text? }
 pub fn Script.start(self) -> Screen fails Fault {
   claim if succeeds and result.token is some(next) { next.size <= @token_limit }
 
+  proof liveness.can_start(@layout.liveness, @program, @layout.is_reachable)
   @next_screen(Conversation.new(@program))
 }
 
@@ -98,10 +100,16 @@ pub fn Script.resume(self, token: Str, reply: Str) -> Screen fails BadToken | Fa
   claim if succeeds and result.token is some(next) { next.size <= @token_limit }
 
   var conversation = @conversation_in(token) else fail BadToken {}
+  proof liveness.can_answer(
+    @layout.liveness,
+    @program,
+    @layout.is_reachable,
+    conversation.state(),
+    reply,
+  )
   if conversation.answer(@program, reply) { return @next_screen(conversation) }
 
   var text = if @options.retry_text.is_empty() { "" } else { "{@options.retry_text}\n" }
-  proof code.instruction_is_valid(@program, conversation.at)
   @program.prompt_at(conversation.at).add_to(edit text, conversation.values)
   Screen.of_lines(text, token)
 }
@@ -113,13 +121,24 @@ pub fn Script.inspect(self, token: Str) -> Footprint fails BadToken {
 }
 
 fn Script.conversation_in(self, token: Str) -> Conversation? {
+  claim if result is some(conversation) { @layout.can_wait(@program, conversation.state()) }
+
   if token.size > @token_limit { return none }
   @layout.unpack(@program, try tokens.read(token, @fingerprint))
 }
 
 fn Script.next_screen(self, take from: Conversation) -> Screen fails Fault {
-  proved require @program.allows(from.values)
+  proved require @layout.can_run(@program, from.state())
 
+  proof liveness.never_stuck(
+    @layout.liveness,
+    @program,
+    @layout.is_reachable,
+    @options.max_work,
+    from.state(),
+    0,
+    [],
+  )
   var conversation = take from, text = ""
   token: Text? = match conversation.run(@program, @options.max_work, edit text) {
     :waiting => @token_for(conversation)
@@ -130,6 +149,8 @@ fn Script.next_screen(self, take from: Conversation) -> Screen fails Fault {
 }
 
 fn Script.token_for(self, conversation: Conversation) -> Text {
+  proved require @layout.can_wait(@program, conversation.state())
+
   token = tokens.write(@layout.pack(@program, conversation), @fingerprint)
 
   // A gateway might cut a longer one short without a word.

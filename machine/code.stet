@@ -109,6 +109,8 @@ pub fn Program.locals_in(self, slots: BitSet) -> List<Slot> {
 
 // How many values a declared variable can have.
 pub fn Program.radix_of(self, slot: Slot) -> Radix {
+  claim result == @range_size(slot)
+
   Radix(i128(@variables[slot].high) - @variables[slot].low + 1)
 }
 
@@ -162,6 +164,21 @@ pub spec fn Program.resumes_at(self, address: Int) -> Int {
     some(:call(_, next) | :prompt(Prompt { expects: :anything(next), .. })) => next
     else => address
   }
+}
+
+pub spec fn Program.range_size(self, slot: Int) -> Int {
+  claim result >= 1
+
+  variable = @variables.get(slot) else return 1
+  max(variable.high - variable.low + 1, 1)
+}
+
+// How many combinations of values these slots can have.
+pub spec fn Program.combinations(self, slots: [Slot]) -> Int {
+  claim result >= 1
+
+  last = slots.last() else return 1
+  @combinations(slots[..slots.size - 1]) * @range_size(last)
 }
 
 pub spec fn Program.can_pack(self, slots: [Slot]) -> Bool {

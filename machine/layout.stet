@@ -13,13 +13,13 @@
 
 import bitset { BitSet }
 import ../steps { Variable }
-import ../tokens/radix { Number, Packed, Radix, Writer }
+import ../tokens/radix { Number, Packed, Radix, Writer, width_of }
 import ./code { Address, Program, Slot }
 import ./liveness { Liveness }
 import ./meaning { State }
 import ./run { Conversation }
 
-part proofs/sites, proofs/stacks
+part proofs/sites, proofs/stacks, proofs/digits
 
 pub data Site {
   address: Address,
@@ -139,17 +139,40 @@ fn Layout.position_of(self, address: Address) -> Position {
 }
 
 pub fn Layout.globals_needed(self, stack: [Position]) -> List<Slot> {
+  claim @lists_globals(stack, result)
+
   var globals = BitSet.new()
-  for position in stack { @site(position).update_needed(edit globals) }
+  for at, position in stack {
+    invariant every slot: Int { globals.has(slot) == @holds_global(stack[..at], slot) }
+
+    @site(position).update_needed(edit globals)
+  }
+
   globals.list()
 }
 
 // The digits are pushed highest first, which is the reverse of how `unpack` takes them.
 pub fn Layout.pack(self, program: Program, conversation: Conversation) -> Packed {
+  proved require @describes(program) and @can_wait(program, conversation.state())
+
+  spec sites = @stack_at(conversation.at, conversation.calls)
+  spec count = @count_at(program, sites)
+  claim result.number.value() == @number_for(program, sites, conversation.values) < count
+  claim result.bits == width_of(count - 1)
+
   stack = @stack_of(conversation)
+  globals = @globals_needed(stack)
+  proof waits_at_a_stack(self, program, conversation.state())
+  proof globals_are_listed(self, program, stack, globals)
   var writer = Writer.new()
-  push_values(edit writer, @globals_needed(stack), program, conversation.values)
-  for position in reverse stack {
+  push_values(edit writer, globals, program, conversation.values)
+  for at, position in reverse stack {
+    invariant @is_route(stack[..at])
+    invariant @with_frames(program, writer.value(), stack[..at], conversation.values)
+      == @number_for(program, stack, conversation.values)
+    invariant writer.count() * @frame_count(program, stack[..at]) == count
+
+    proof site_is_described(self, program, position)
     push_values(edit writer, @site(position).locals, program, conversation.values)
     writer.push(u64(position.index), @radix_of(position))
   }
@@ -160,14 +183,38 @@ pub fn Layout.pack(self, program: Program, conversation: Conversation) -> Packed
 // Returns none if the script has no prompts, or the number has digits left over. Any other number
 // is a stack that the script can run from, with each variable in its range.
 pub fn Layout.unpack(self, program: Program, take packed: Number) -> Conversation? {
-  proved require program.is_well_formed()
+  proved require @describes(program)
 
-  claim if result is some(unpacked) { program.allows(unpacked.values) }
+  spec meant = @state_in(program, (old packed).value())
+  claim match meant {
+    some(state) => result is some(unpacked) and unpacked.state() == state
+    none => result is none
+  }
+
+  claim if result is some(unpacked) { @can_wait(program, unpacked.state()) } by {
+    any_number_can_wait(self, program, (old packed).value())
+  }
 
   var number = take packed, conversation = Conversation.new(program), globals = BitSet.new()
   var group = @bases()
+  spec var route: [Position] = []
   loop {
-    site = @groups[group][number.pop(try Radix.of(@groups[group].size))]
+    invariant @is_route(route) and @group_after(route) == group and group < @groups.size
+    invariant conversation.calls == @addresses(route) and program.allows(conversation.values)
+    invariant every slot: Int { globals.has(slot) == @holds_global(route, slot) }
+    invariant @read_from(program, route, group, Reading {
+      rest: number.value(),
+      values: conversation.values,
+    }) == meant
+
+    decreases group
+
+    index = number.pop(try Radix.of(@groups[group].size))
+    site = @groups[group][index]
+    proof site_is_described(self, program, Position { group, index: Int(index) })
+    spec outer = route
+    spec route = route + [Position { group, index: Int(index) }]
+    prove route[..outer.size] == outer
     pop_values(edit number, site.locals, program, edit conversation.values)
     site.update_needed(edit globals)
     conversation.at = site.address
@@ -175,20 +222,39 @@ pub fn Layout.unpack(self, program: Program, take packed: Number) -> Conversatio
     conversation.calls.push(site.address)
   }
 
-  pop_values(edit number, globals.list(), program, edit conversation.values)
+  slots = globals.list()
+  proof globals_are_listed(self, program, route, slots)
+  pop_values(edit number, slots, program, edit conversation.values)
   if number.is_zero() { conversation } else { none }
 }
 
 fn push_values(edit writer: Writer, slots: [Slot], program: Program, values: [Int]) {
-  for slot in reverse slots {
+  proved require program.can_pack(slots) and program.allows(values)
+
+  claim writer.value() == with_values(program, (old writer).value(), slots, values)
+  claim writer.count() == (old writer).count() * program.combinations(slots)
+
+  for at, slot in reverse slots {
+    invariant with_values(program, writer.value(), slots[..at], values)
+      == with_values(program, (old writer).value(), slots, values)
+    invariant writer.count() * program.combinations(slots[..at])
+      == (old writer).count() * program.combinations(slots)
+
     writer.push(digit_for(values[slot], program.variables[slot]), program.radix_of(slot))
   }
 }
 
 fn pop_values(edit number: Number, slots: [Slot], program: Program, edit values: [Int]) {
-  claim if program.allows(old values) { program.allows(values) }
+  proved require program.can_pack(slots) and program.allows(values)
 
-  for slot in slots {
+  spec start = Reading { rest: (old number).value(), values: old values }
+  claim program.allows(values)
+  claim Reading { rest: number.value(), values } == start.past(program, slots)
+
+  for at, slot in slots {
+    invariant program.allows(values)
+    invariant Reading { rest: number.value(), values } == start.past(program, slots[..at])
+
     values[slot] = value_for(number.pop(program.radix_of(slot)), program.variables[slot])
   }
 }

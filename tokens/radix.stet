@@ -39,6 +39,7 @@ pub fn Number.push(edit self, digit: u64, radix: Radix) {
 // Removes the number's lowest digit, and returns it.
 pub fn Number.pop(edit self, radix: Radix) -> u64 {
   claim result < radix and @value() * radix + result == (old self).value()
+  claim @value() == (old self).value() / radix and result == (old self).value() % radix
 
   var remainder = u64(0)
   for at in reverse 0..@limbs.size {

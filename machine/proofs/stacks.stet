@@ -7,6 +7,10 @@ pub spec fn Layout.can_wait(self, program: Program, state: State) -> Bool {
   @liveness.can_wait(program, @is_reachable, state)
 }
 
+pub spec fn Layout.can_run(self, program: Program, state: State) -> Bool {
+  state.fits(program) and @liveness.can_be_at(program, @is_reachable, state.at, state.calls)
+}
+
 // Whether a token at the end of this route has a digit for the slot.
 pub spec fn Layout.holds(self, route: [Position], slot: Int) -> Bool {
   @holds_global(route, slot) or @holds_local(route, slot)
