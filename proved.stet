@@ -1,5 +1,8 @@
 // Laws that involve several calls. The package's users can't import this file.
 
+import ./machine/code { Program }
+import ./machine/layout as layouts { Layout }
+import ./machine/run { Conversation }
 import ./tokens/radix { Packed, Radix, Writer, width_of }
 import ./tokens/token
 
@@ -39,4 +42,22 @@ pub fn token_comes_back(packed: Packed, fingerprint: u64) -> ProofOnly<Bool> {
 
   found = token.read(token.write(packed, fingerprint), fingerprint)
   proof_only(found is some(number) and number.value() == packed.number.value())
+}
+
+// Unpacking gives back the prompt, the return points and the needed values that were packed.
+pub fn conversation_comes_back(
+  layout: Layout,
+  program: Program,
+  paused: Conversation,
+) -> ProofOnly<Bool> {
+  proved require layout.describes(program) and layout.can_wait(program, paused.state())
+
+  claim result
+
+  proof layouts.unpacking_undoes_packing(layout, program, paused.state())
+  found = layout.unpack(program, layout.pack(program, paused).number)
+  proof_only(
+    found is some(unpacked)
+      and layout.liveness.wait_alike(program, paused.state(), unpacked.state())
+  )
 }

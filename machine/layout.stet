@@ -19,7 +19,7 @@ import ./liveness { Liveness }
 import ./meaning { State }
 import ./run { Conversation }
 
-part proofs/sites, proofs/stacks, proofs/digits
+part proofs/sites, proofs/stacks, proofs/digits, proofs/round_trip
 
 pub data Site {
   address: Address,
