@@ -7,11 +7,15 @@ import ./machine/code { Program }
 import ./machine/compile { Definition }
 import ./machine/deepest { find_deepest }
 import ./machine/footprint
-import ./machine/layout { Layout }
+import ./machine/layout as layouts { Layout }
 import ./machine/liveness
-import ./machine/run { Conversation }
+import ./machine/meaning { Outcome, State }
+import ./machine/run { Conversation, is_reported_as }
 import ./steps { Step, Subroutine, Variable }
+import ./tokens/radix
 import ./tokens/token as tokens
+
+part proofs/resuming
 
 pub type Footprint = footprint.Footprint
 pub type Held = footprint.Held
@@ -89,6 +93,8 @@ pub data Screen { text: Text, token: Text? }
 // Begins a conversation, and returns its first screen.
 pub fn Script.start(self) -> Screen fails Fault {
   claim if succeeds and result.token is some(next) { next.size <= @token_limit }
+  claim if succeeds { @shows(result, @first_outcome()) }
+  claim if fails Fault(fault) { @reports(fault, @first_outcome()) }
 
   proof liveness.can_start(@layout.liveness, @program, @layout.is_reachable)
   @next_screen(Conversation.new(@program))
@@ -98,20 +104,21 @@ pub fn Script.start(self) -> Screen fails Fault {
 // question, the question is asked again, with the same token.
 pub fn Script.resume(self, token: Str, reply: Str) -> Screen fails BadToken | Fault {
   claim if succeeds and result.token is some(next) { next.size <= @token_limit }
+  claim (fails BadToken) == (@state_in(token) is none)
+
+  // It does just what the conversation would if it had stayed in memory, and its next token stands
+  // for that conversation in turn.
+  claim every paused: State {
+    if @stands_for(token, paused) {
+      (if succeeds { @shows(result, @outcome_after(paused, reply)) })
+        and if fails Fault(fault) { @reports(fault, @outcome_after(paused, reply)) }
+    }
+  }
 
   var conversation = @conversation_in(token) else fail BadToken {}
-  proof liveness.can_answer(
-    @layout.liveness,
-    @program,
-    @layout.is_reachable,
-    conversation.state(),
-    reply,
-  )
+  proof token_is_enough(self, token, conversation.state(), reply)
   if conversation.answer(@program, reply) { return @next_screen(conversation) }
-
-  var text = if @options.retry_text.is_empty() { "" } else { "{@options.retry_text}\n" }
-  @program.prompt_at(conversation.at).add_to(edit text, conversation.values)
-  Screen.of_lines(text, token)
+  @retry_screen(conversation, token)
 }
 
 // Says where a token's conversation is waiting, and which variables the token holds.
@@ -122,6 +129,8 @@ pub fn Script.inspect(self, token: Str) -> Footprint fails BadToken {
 
 fn Script.conversation_in(self, token: Str) -> Conversation? {
   claim if result is some(conversation) { @layout.can_wait(@program, conversation.state()) }
+  claim @state_in(token)
+    == if result is some(conversation) { some(conversation.state()) } else { none }
 
   if token.size > @token_limit { return none }
   @layout.unpack(@program, try tokens.read(token, @fingerprint))
@@ -130,15 +139,10 @@ fn Script.conversation_in(self, token: Str) -> Conversation? {
 fn Script.next_screen(self, take from: Conversation) -> Screen fails Fault {
   proved require @layout.can_run(@program, from.state())
 
-  proof liveness.never_stuck(
-    @layout.liveness,
-    @program,
-    @layout.is_reachable,
-    @options.max_work,
-    from.state(),
-    0,
-    [],
-  )
+  claim if succeeds { @shows(result, @outcome_from((old from).state())) }
+  claim if fails Fault(fault) { @reports(fault, @outcome_from((old from).state())) }
+
+  proof ends_well(self, from.state())
   var conversation = take from, text = ""
   token: Text? = match conversation.run(@program, @options.max_work, edit text) {
     :waiting => @token_for(conversation)
@@ -148,10 +152,26 @@ fn Script.next_screen(self, take from: Conversation) -> Screen fails Fault {
   Screen.of_lines(text, token)
 }
 
+fn Script.retry_screen(self, conversation: Conversation, token: Str) -> Screen {
+  proved require @layout.can_wait(@program, conversation.state())
+    and @stands_for(token, conversation.state())
+
+  claim @shows(result, @retry_outcome(conversation.state()))
+
+  var text = if @options.retry_text.is_empty() { "" } else { "{@options.retry_text}\n" }
+  @program.prompt_at(conversation.at).add_to(edit text, conversation.values)
+  prove text == @retry_outcome(conversation.state()).screen and meaning.is_whole_lines(text)
+  Screen.of_lines(text, token)
+}
+
 fn Script.token_for(self, conversation: Conversation) -> Text {
   proved require @layout.can_wait(@program, conversation.state())
 
-  token = tokens.write(@layout.pack(@program, conversation), @fingerprint)
+  claim @stands_for(result, conversation.state())
+
+  packed = @layout.pack(@program, conversation)
+  proof number_is_enough(self, conversation.state(), packed.number.value())
+  token = tokens.write(packed, @fingerprint)
 
   // A gateway might cut a longer one short without a word.
   if token.size > @token_limit { panic("build measured the longest token") }
@@ -159,6 +179,9 @@ fn Script.token_for(self, conversation: Conversation) -> Text {
 }
 
 fn Screen.of_lines(take lines: Text, take token: Text?) -> Screen {
+  claim result.token == old token
+  claim if (old lines).last() == '\n' { result.text + "\n" == old lines }
+
   var text = take lines
   _ = text.pop()  // The last line needs no newline.
   Screen { text, token }

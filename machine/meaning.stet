@@ -168,3 +168,26 @@ pub proof fn answer_fits(program: Program, state: State, reply: [u8]) {
 
   if answered(program, state, reply) is some(next) { code.instruction_is_valid(program, next.at) }
 }
+
+pub spec fn is_whole_lines(screen: [u8]) -> Bool { screen.size == 0 or screen.last() == '\n' }
+
+pub proof fn shows_whole_lines(
+  program: Program,
+  max_work: Int,
+  state: State,
+  work: Int,
+  screen: [u8],
+) {
+  require is_whole_lines(screen)
+  decreases (max(max_work - work, 0), state.calls.size, max(state.at, 0))
+
+  claim is_whole_lines(outcome(program, max_work, state, work, screen).screen)
+
+  if state.fits(program) {
+    cost = if program.code[state.at] is :again(_) | :call(_, _) { 1 } else { 0 }
+    prove is_whole_lines(shown(program, state))
+    if work + cost <= max_work and step(program, state) is :moved(next) {
+      shows_whole_lines(program, max_work, next, work + cost, screen + shown(program, state))
+    }
+  }
+}

@@ -115,7 +115,7 @@ pub spec fn number_in(token: [u8], fingerprint: u64) -> Int? {
 
   claim if result is some(value) { value >= 0 }
 
-  if token.size < check_size { return none }
+  if not check_size <= token.size <= Size.max_items() { return none }
   digits = token[..token.size - check_size]
   if token[digits.size..] != check_for(digits, fingerprint) { return none }
   if every character in digits { digit_of[character] is not none } { spelled(digits) } else { none }

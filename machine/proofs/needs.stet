@@ -207,6 +207,14 @@ proof fn needs_enter(
   prove (a + [at])[..a.size] == a and (b + [at])[..b.size] == b
 }
 
+pub proof fn waiting_alike_is_symmetric(liveness: Liveness, program: Program, a: State, b: State) {
+  require liveness.wait_alike(program, a, b)
+
+  claim liveness.wait_alike(program, b, a)
+
+  same_returns_same_needs(liveness, program, program.resumes_at(a.at), a.calls, b.calls, [])
+}
+
 pub proof fn waiting_alike_is_transitive(
   liveness: Liveness,
   program: Program,
@@ -214,11 +222,11 @@ pub proof fn waiting_alike_is_transitive(
   b: State,
   c: State,
 ) {
-  require liveness.wait_alike(program, b, a) and liveness.wait_alike(program, b, c)
+  require liveness.wait_alike(program, a, b) and liveness.wait_alike(program, b, c)
 
   claim liveness.wait_alike(program, a, c)
 
-  same_returns_same_needs(liveness, program, program.resumes_at(b.at), a.calls, b.calls, c.calls)
+  same_returns_same_needs(liveness, program, program.resumes_at(a.at), a.calls, b.calls, c.calls)
 }
 
 proof fn same_returns_same_needs(
@@ -229,21 +237,22 @@ proof fn same_returns_same_needs(
   b: [Address],
   c: [Address],
 ) {
-  require liveness.return_alike(program, at, b, a) and liveness.return_alike(program, at, b, c)
+  require liveness.return_alike(program, at, a, b)
 
-  claim liveness.return_alike(program, at, a, c)
+  claim liveness.return_alike(program, at, b, a)
+  claim liveness.return_alike(program, at, a, c) == liveness.return_alike(program, at, b, c)
   claim every slot: Int {
     liveness.needs(program, at, a, slot) == liveness.needs(program, at, b, slot)
   }
 
-  if liveness.outlook(at).can_return() and b.last() is some(call) {
+  if liveness.outlook(at).can_return() and a.last() is some(call) {
     same_returns_same_needs(
       liveness,
       program,
       program.resumes_at(call),
       a[..a.size - 1],
       b[..b.size - 1],
-      c[..c.size - 1],
+      c[..max(c.size - 1, 0)],
     )
   }
 }

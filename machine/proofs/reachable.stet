@@ -239,3 +239,38 @@ pub proof fn can_resume(liveness: Liveness, program: Program, is_reachable: [Boo
 
   prove program.resumes_at(at) == at or liveness.leads(program, at, program.resumes_at(at))
 }
+
+pub proof fn waits_like_itself(
+  liveness: Liveness,
+  program: Program,
+  is_reachable: [Bool],
+  state: State,
+) {
+  require liveness.can_wait(program, is_reachable, state)
+
+  claim liveness.wait_alike(program, state, state)
+
+  returns_like_itself(liveness, program, is_reachable, program.resumes_at(state.at), state.calls)
+}
+
+proof fn returns_like_itself(
+  liveness: Liveness,
+  program: Program,
+  is_reachable: [Bool],
+  at: Int,
+  calls: [Address],
+) {
+  require liveness.can_be_at(program, is_reachable, at, calls)
+
+  claim liveness.return_alike(program, at, calls, calls)
+
+  if liveness.outlook(at).can_return() and calls.last() is some(call) {
+    returns_like_itself(
+      liveness,
+      program,
+      is_reachable,
+      program.resumes_at(call),
+      calls[..calls.size - 1],
+    )
+  }
+}
