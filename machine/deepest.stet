@@ -7,7 +7,9 @@
 import big { Nat }
 import bitset { BitSet }
 import ./code { Program, Slot }
-import ./layout { Layout, Position }
+import ./layout as layouts { Layout, Position }
+
+part proofs/deepest
 
 // The outer part of a stack.
 data Route {
@@ -19,38 +21,119 @@ data Route {
   total: Nat = Nat.from_u64(1),
 }
 
+type Search {
+  mentioned: List<BitSet>,
+
+  // For each group, the largest route into it for each list of the globals that it mentions.
+  entering: List<Map<List<Slot>, Route>>,
+  deepest: Route? = none,
+}
+
 // Returns none if no prompt can be reached.
 pub fn find_deepest(layout: Layout, program: Program) -> List<Position>? {
-  mentioned = globals_mentioned(layout)
-  var entering = List.filled(layout.groups.size, Map<List<u64>, Route>()), deepest: Route? = none
-  entering[layout.bases()].put([], Route {})
+  proved require layout.describes(program)
 
-  // Callers come after their callees, so this has every way into a group by the time it gets there.
-  for group in reverse 0..layout.groups.size {
-    for _, outer in replace(edit entering[group], Map()) {
-      for index, site in layout.groups[group] {
-        route = outer.extended(Position { group, index }, layout, program)
-        if site.callee is some(callee) {
-          var relevant = copy route.globals
-          relevant.retain_all(mentioned[callee])
-          edit largest = entering[callee].get_or_insert(relevant.key(), route)
-          if route.is_larger_than(largest) { largest = route }
-        } else if deepest is not some(largest) or route.is_larger_than(largest) {
-          deepest = route
-        }
-      }
+  claim if result is some(deepest) { layout.is_stack(deepest) }
+  claim every stack: List<Position> {
+    if layout.is_stack(stack) {
+      result is some(deepest)
+        and layout.count_at(program, stack) <= layout.count_at(program, deepest)
     }
   }
 
-  deepest?.stack
+  var search = Search {
+    mentioned: globals_mentioned(layout),
+    entering: List.filled(layout.groups.size, Map()),
+  }
+
+  proof empty_route_has_no_globals(layout, program.global_count)
+  search.offer(Route {}, layout.bases(), layout, program)
+
+  // Callers come after their callees, so this has every way into a group by the time it gets there.
+  for group in reverse 0..layout.groups.size {
+    invariant search.is_valid(layout, program) and search.has_passed(layout, program, group)
+
+    search.follow(group, layout, program)
+  }
+
+  search.deepest?.stack
+}
+
+// Extends each route into this group by each of its sites.
+fn Search.follow(edit self, group: Size, layout: Layout, program: Program) {
+  proved require @is_valid(layout, program)
+    and group < layout.groups.size
+    and @has_passed(layout, program, group + 1)
+
+  claim @is_valid(layout, program) and @has_passed(layout, program, group)
+
+  outers = replace(edit @entering[group], Map()).values()
+  for at, outer in outers {
+    invariant @is_valid(layout, program) and @has_kept(old self, layout, program, group)
+    invariant every done in outers[..at] {
+      @covers_after(layout, program, done.stack, group, layout.groups[group].size)
+    }
+
+    for index, site in layout.groups[group] {
+      invariant @is_valid(layout, program) and @has_kept(old self, layout, program, group)
+      invariant every done in outers[..at] {
+        @covers_after(layout, program, done.stack, group, layout.groups[group].size)
+      }
+
+      invariant @covers_after(layout, program, outer.stack, group, index)
+
+      proof layouts.site_is_described(layout, program, Position { group, index })
+      @offer(
+        outer.extended(Position { group, index }, layout, program),
+        site.callee,
+        layout,
+        program,
+      )
+    }
+  }
+
+  prove @has_passed(layout, program, group) by {
+    group_is_passed(old self, self, layout, program, group)
+  }
+}
+
+// Keeps a route into `callee`, or to a prompt if that's none, unless one like it is as large.
+fn Search.offer(edit self, take route: Route, callee: Size?, layout: Layout, program: Program) {
+  proved require @is_valid(layout, program) and route.is_valid(layout, program)
+  proved require layout.group_after(route.stack) == callee
+    and if callee is some(group) { group < layout.groups.size }
+
+  claim @is_valid(layout, program) and identical(@mentioned, old @mentioned)
+  claim @covers(layout, program, (old route).stack)
+  claim every other: List<Position> {
+    if (old self).covers(layout, program, other) { @covers(layout, program, other) }
+  }
+
+  group = callee else {
+    if @deepest is not some(largest) or route.is_larger_than(largest) { @deepest = route }
+    return
+  }
+
+  var relevant = copy route.globals
+  relevant.retain_all(@mentioned[group])
+  key = relevant.list()
+  if @entering[group].get(key) is not some(largest) or route.is_larger_than(largest) {
+    @entering[group][key] = route
+  }
 }
 
 // For each group, the globals that its sites, or any further in, can add or remove.
 fn globals_mentioned(layout: Layout) -> List<BitSet> {
+  claim result.size == layout.groups.size and are_mentioned(layout, result)
+
   var mentioned = List<BitSet>()
-  for sites in layout.groups {
+  for group, sites in layout.groups {
+    invariant mentioned.size == group and are_mentioned(layout, mentioned)
+
     var globals = BitSet.new()
-    for site in sites {
+    for index, site in sites {
+      invariant every done in sites[..index] { mentions(globals, done, mentioned) }
+
       globals.add_all(site.reads)
       globals.add_all(site.overwrites)
       if site.callee is some(callee) { globals.add_all(mentioned[callee]) }
@@ -63,18 +146,33 @@ fn globals_mentioned(layout: Layout) -> List<BitSet> {
 }
 
 fn Route.extended(self, position: Position, layout: Layout, program: Program) -> Route {
+  proved require layout.describes(program) and @is_valid(layout, program)
+  proved require layout.has(position) and layout.group_after(@stack) == position.group
+
+  claim result.is_valid(layout, program) and result.stack == @stack + [position]
+
   site = layout.site(position)
   var globals = copy @globals
   site.update_needed(edit globals)
   frames = times_ranges(@frames.mul(Nat.from_u64(layout.radix_of(position))), site.locals, program)
-  total = times_ranges(frames, globals.list(), program)
+  prove (@stack + [position])[..@stack.size] == @stack
+  needed = globals.list()
+  proof layouts.globals_are_listed(layout, program, @stack + [position], needed)
+  total = times_ranges(frames, needed, program)
   Route { stack: @stack + [position], globals, frames, total }
 }
 
 fn Route.is_larger_than(self, other: Route) -> Bool { @total.compare(other.total) > 0 }
 
 fn times_ranges(take number: Nat, slots: [Slot], program: Program) -> Nat {
+  claim result.value() == (old number).value() * program.combinations(slots)
+
   var product = take number
-  for slot in slots { product = product.mul(Nat.from_u64(program.radix_of(slot))) }
+  for at, slot in slots {
+    invariant product.value() == (old number).value() * program.combinations(slots[..at])
+
+    product = product.mul(Nat.from_u64(program.radix_of(slot)))
+  }
+
   product
 }
