@@ -7,7 +7,7 @@ import ./machine/code { Program }
 import ./machine/compile { Definition }
 import ./machine/deepest { find_deepest }
 import ./machine/footprint
-import ./machine/layout as layouts { Layout }
+import ./machine/layout as layouts { Layout, Position }
 import ./machine/liveness
 import ./machine/meaning { Outcome, State }
 import ./machine/run { Conversation, is_reported_as }
@@ -15,7 +15,7 @@ import ./steps { Step, Subroutine, Variable }
 import ./tokens/radix
 import ./tokens/token as tokens
 
-part proofs/resuming
+part proofs/limit, proofs/resuming
 
 pub type Footprint = footprint.Footprint
 pub type Held = footprint.Held
@@ -63,14 +63,37 @@ pub fn Builder.subroutine(
 // would have more than `token_limit` characters.
 pub fn Builder.build(self, token_limit: Size, main: [Step], options: Options = Options {}) -> Script
     fails Mistake | TokenTooLong {
+  claim if succeeds {
+    result.token_limit == token_limit and result.options == options
+  }
+
+  claim if fails TokenTooLong(refusal) { refusal.deepest.token_size > refusal.limit == token_limit }
+
   program = compile.compile(@globals, @definitions, main)
   layout = Layout(program)
-  deepest = find_deepest(layout, program).map(stack => footprint.describe(stack, layout, program))
+  deepest = measure(layout, program)
   if deepest is some(worst) and worst.token_size > token_limit {
     fail TokenTooLong { limit: token_limit, deepest: worst }
   }
 
   Script { fingerprint: program.fingerprint(), program, layout, options, token_limit, deepest }
+}
+
+fn measure(layout: Layout, program: Program) -> Footprint? {
+  proved require layout.describes(program)
+
+  claim is_longest(result, layout, program)
+
+  deepest = try find_deepest(layout, program)
+  prove every stack: List<Position> {
+    if layout.is_stack(stack) {
+      footprint.size_at(stack, layout, program) <= footprint.size_at(deepest, layout, program)
+    }
+  } by {
+    radix.width_grows(layout.count_at(program, stack) - 1, layout.count_at(program, deepest) - 1)
+  }
+
+  footprint.describe(deepest, layout, program)
 }
 
 // A script never changes once it's built, so one can serve any number of conversations at once.
@@ -84,7 +107,8 @@ pub type Script {
   // The prompt with the longest token, or none if the script never asks anything.
   pub readonly deepest: Footprint?,
 }
-  claim @layout.describes(@program)
+  claim @layout.describes(@program) and is_longest(@deepest, @layout, @program)
+  claim if @deepest is some(longest) { longest.token_size <= @token_limit }
 
 // The text is for the phone, and the token is for the gateway to send back with the next reply.
 // There's no token once the conversation has ended.
@@ -124,6 +148,7 @@ pub fn Script.resume(self, token: Str, reply: Str) -> Screen fails BadToken | Fa
 // Says where a token's conversation is waiting, and which variables the token holds.
 pub fn Script.inspect(self, token: Str) -> Footprint fails BadToken {
   conversation = @conversation_in(token) else fail BadToken {}
+  proof layouts.waits_at_a_stack(@layout, @program, conversation.state())
   footprint.describe(@layout.stack_of(conversation), @layout, @program)
 }
 
@@ -168,14 +193,12 @@ fn Script.token_for(self, conversation: Conversation) -> Text {
   proved require @layout.can_wait(@program, conversation.state())
 
   claim @stands_for(result, conversation.state())
+  claim result.size == @size_for(conversation.state()) <= @token_limit
 
   packed = @layout.pack(@program, conversation)
   proof number_is_enough(self, conversation.state(), packed.number.value())
-  token = tokens.write(packed, @fingerprint)
-
-  // A gateway might cut a longer one short without a word.
-  if token.size > @token_limit { panic("build measured the longest token") }
-  token
+  proof fits_the_limit(self, conversation.state())
+  tokens.write(packed, @fingerprint)
 }
 
 fn Screen.of_lines(take lines: Text, take token: Text?) -> Screen {

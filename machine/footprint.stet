@@ -3,7 +3,7 @@
 import ../tokens/radix { Writer }
 import ../tokens/token
 import ./code { Program, Slot }
-import ./layout { Layout, Position }
+import ./layout as layouts { Layout, Position }
 
 pub data Footprint {
   // How many characters the token has. That's the same whatever values it holds.
@@ -31,19 +31,28 @@ Footprint is Shown {
 }
 
 pub fn describe(stack: [Position], layout: Layout, program: Program) -> Footprint {
-  proved require program.is_well_formed()
+  proved require layout.describes(program) and layout.is_stack(stack)
 
-  var writer = Writer.new(), names = List<Text>()
-  var variables = layout.globals_needed(stack).map(slot => held("", slot, program))
-  for position in stack {
+  claim result.token_size == size_at(stack, layout, program)
+
+  globals = layout.globals_needed(stack)
+  proof layouts.globals_are_listed(layout, program, stack, globals)
+  var writer = Writer.new()
+  var names = List<Text>()
+  var variables = globals.map(slot => held("", slot, program))
+  make_room(edit writer, globals, program)
+  for at, position in stack {
+    invariant writer.count()
+      == program.combinations(globals) * layout.frame_count(program, stack[..at])
+
     site = layout.site(position)
     routine = program.routine_at(site.address).name
     names.push(routine)
     writer.push(0, layout.radix_of(position))
+    make_room(edit writer, site.locals, program)
     for slot in site.locals { variables.push(held("{routine}.", slot, program)) }
   }
 
-  for variable in variables { writer.push(0, variable.values) }
   variables.retain(variable => variable.values > 1)
   variables.sort_with((a, b) => a.values > b.values)
   Footprint {
@@ -54,6 +63,21 @@ pub fn describe(stack: [Position], layout: Layout, program: Program) -> Footprin
   }
 }
 
+fn make_room(edit writer: Writer, slots: [Slot], program: Program) {
+  claim writer.count() == (old writer).count() * program.combinations(slots)
+
+  for at, slot in slots {
+    invariant writer.count() == (old writer).count() * program.combinations(slots[..at])
+
+    writer.push(0, program.radix_of(slot))
+  }
+}
+
 fn held(prefix: Str, slot: Slot, program: Program) -> Held {
   Held { name: prefix + program.variables[slot].name, values: program.radix_of(slot) }
+}
+
+// How many characters the token at this stack has, for the proofs.
+pub spec fn size_at(stack: [Position], layout: Layout, program: Program) -> Int {
+  token.size_for_count(layout.count_at(program, stack))
 }

@@ -109,6 +109,10 @@ fn check_for(digits: [u8], fingerprint: u64) -> [u8; check_size] {
   check
 }
 
+// How many characters are in a token that has room for this many numbers: six bits go in each, and
+// then there's the check.
+pub spec fn size_for_count(count: Int) -> Int { (width_of(count - 1) + 5) / 6 + 4 }
+
 // What a token means, for the proofs.
 pub spec fn number_in(token: [u8], fingerprint: u64) -> Int? {
   opaque

@@ -203,3 +203,15 @@ proof fn route_can_return(layout: Layout, program: Program, route: [Position]) {
     prove layout.addresses(outer)[..outer.size - 1] == layout.addresses(outer[..outer.size - 1])
   }
 }
+
+// There's no recursion, so a route has at most one site for each routine.
+pub proof fn route_is_short(layout: Layout, program: Program, route: [Position]) {
+  require layout.describes(program) and layout.is_route(route)
+
+  claim route.size + (layout.group_after(route) else -1) < layout.groups.size
+
+  if route.last() is some(last) {
+    site_is_described(layout, program, last)
+    route_is_short(layout, program, route[..route.size - 1])
+  }
+}

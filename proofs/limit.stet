@@ -1,0 +1,34 @@
+// Proves that no token is longer than the one that `build` measured.
+
+part of tinytalk
+
+// Whether this is the size of some stack's token, and no stack has a longer one.
+spec fn is_longest(deepest: Footprint?, layout: Layout, program: Program) -> Bool {
+  longest = deepest else return every stack: List<Position> { not layout.is_stack(stack) }
+  (any stack: List<Position> {
+    layout.is_stack(stack) and footprint.size_at(stack, layout, program) == longest.token_size
+  })
+    and every stack: List<Position> {
+      if layout.is_stack(stack) {
+        footprint.size_at(stack, layout, program) <= longest.token_size
+      }
+    }
+}
+
+// A token's size follows from its prompt and calls, whatever the values are.
+spec fn Script.size_for(self, paused: State) -> Int {
+  footprint.size_at(@layout.stack_at(paused.at, paused.calls), @layout, @program)
+}
+
+proof fn fits_the_limit(script: Script, paused: State) {
+  require script.layout.can_wait(script.program, paused)
+
+  claim script.size_for(paused) <= script.token_limit
+
+  layouts.waits_at_a_stack(script.layout, script.program, paused)
+  layouts.route_is_short(
+    script.layout,
+    script.program,
+    script.layout.stack_at(paused.at, paused.calls),
+  )
+}
