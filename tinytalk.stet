@@ -116,6 +116,8 @@ pub data Screen { text: Text, token: Text? }
 
 // Begins a conversation, and returns its first screen.
 pub fn Script.start(self) -> Screen fails Fault {
+  claim never panics
+  claim terminates
   claim if succeeds and result.token is some(next) { next.size <= @token_limit }
   claim if succeeds { @shows(result, @first_outcome()) }
   claim if fails Fault(fault) { @reports(fault, @first_outcome()) }
@@ -127,6 +129,8 @@ pub fn Script.start(self) -> Screen fails Fault {
 // Goes on from the screen that came with this token. If the reply isn't an answer to that screen's
 // question, the question is asked again, with the same token.
 pub fn Script.resume(self, token: Str, reply: Str) -> Screen fails BadToken | Fault {
+  claim never panics
+  claim terminates
   claim if succeeds and result.token is some(next) { next.size <= @token_limit }
   claim (fails BadToken) == (@state_in(token) is none)
 
@@ -147,6 +151,9 @@ pub fn Script.resume(self, token: Str, reply: Str) -> Screen fails BadToken | Fa
 
 // Says where a token's conversation is waiting, and which variables the token holds.
 pub fn Script.inspect(self, token: Str) -> Footprint fails BadToken {
+  claim never panics
+  claim terminates
+
   conversation = @conversation_in(token) else fail BadToken {}
   proof layouts.waits_at_a_stack(@layout, @program, conversation.state())
   footprint.describe(@layout.stack_of(conversation), @layout, @program)

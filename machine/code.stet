@@ -57,8 +57,9 @@ Program is Json
 pub fn Program.main(self) -> read Routine { @routines[@routines.size - 1] }
 
 pub fn Program.routine_at(self, address: Address) -> read Routine {
-  proved require @is_well_formed()
+  proved require @is_well_formed() and address < @code.size
 
+  claim never panics
   claim result == @routines.get(@routine_of(address))
 
   number = @routines.partition_point(routine => routine.end <= address)

@@ -33,6 +33,7 @@ Footprint is Shown {
 pub fn describe(stack: [Position], layout: Layout, program: Program) -> Footprint {
   proved require layout.describes(program) and layout.is_stack(stack)
 
+  claim never panics
   claim result.token_size == size_at(stack, layout, program)
 
   globals = layout.globals_needed(stack)
@@ -45,6 +46,8 @@ pub fn describe(stack: [Position], layout: Layout, program: Program) -> Footprin
     invariant writer.count()
       == program.combinations(globals) * layout.frame_count(program, stack[..at])
 
+    proof layouts.route_has(layout, stack, at)
+    proof layouts.site_is_described(layout, program, position)
     site = layout.site(position)
     routine = program.routine_at(site.address).name
     names.push(routine)
@@ -53,6 +56,7 @@ pub fn describe(stack: [Position], layout: Layout, program: Program) -> Footprin
     for slot in site.locals { variables.push(held("{routine}.", slot, program)) }
   }
 
+  proof layouts.site_is_described(layout, program, stack[stack.size - 1])
   variables.retain(variable => variable.values > 1)
   variables.sort_with((a, b) => a.values > b.values)
   Footprint {
@@ -64,6 +68,9 @@ pub fn describe(stack: [Position], layout: Layout, program: Program) -> Footprin
 }
 
 fn make_room(edit writer: Writer, slots: [Slot], program: Program) {
+  proved require program.has_valid_ranges() and program.can_pack(slots)
+
+  claim never panics
   claim writer.count() == (old writer).count() * program.combinations(slots)
 
   for at, slot in slots {

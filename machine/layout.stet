@@ -117,11 +117,15 @@ pub fn Site.update_needed(self, edit globals: BitSet) {
 
 // The sites that a waiting conversation is at, from its innermost base to its prompt.
 pub fn Layout.stack_of(self, conversation: Conversation) -> List<Position> {
+  proved require @groups.size > 0 and @has_sites_for(conversation.at, conversation.calls)
+
+  claim never panics
   claim result == @stack_at(conversation.at, conversation.calls)
 
   var stack = [@position_of(conversation.at)].list()
   for at, call in reverse conversation.calls {
     invariant stack.size > 0
+    invariant @has_callers(stack[stack.size - 1], conversation.calls[..at])
     invariant @stack_to(stack[stack.size - 1], conversation.calls[..at])
         + stack[..stack.size - 1].reversed()
       == @stack_at(conversation.at, conversation.calls)
@@ -139,12 +143,16 @@ fn Layout.position_of(self, address: Address) -> Position {
 }
 
 pub fn Layout.globals_needed(self, stack: [Position]) -> List<Slot> {
+  proved require @is_route(stack)
+
+  claim never panics
   claim @lists_globals(stack, result)
 
   var globals = BitSet.new()
   for at, position in stack {
     invariant every slot: Int { globals.has(slot) == @holds_global(stack[..at], slot) }
 
+    proof route_has(self, stack, at)
     @site(position).update_needed(edit globals)
   }
 
@@ -160,9 +168,9 @@ pub fn Layout.pack(self, program: Program, conversation: Conversation) -> Packed
   claim result.number.value() == @number_for(program, sites, conversation.values) < count
   claim result.bits == width_of(count - 1)
 
+  proof waits_at_a_stack(self, program, conversation.state())
   stack = @stack_of(conversation)
   globals = @globals_needed(stack)
-  proof waits_at_a_stack(self, program, conversation.state())
   proof globals_are_listed(self, program, stack, globals)
   var writer = Writer.new()
   push_values(edit writer, globals, program, conversation.values)

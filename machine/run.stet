@@ -30,7 +30,9 @@ pub type Stop = waiting | finished
 // Gives a reply to a conversation that's waiting, and returns whether it was an answer.
 pub fn Conversation.answer(edit self, program: Program, reply: Str) -> Bool {
   proved require program.is_well_formed() and program.allows(@values)
+  proved require program.code.get(@at) is some(:prompt(_))
 
+  claim never panics
   claim program.allows(@values)
   claim result or self == old self
   claim match meaning.answered(program, (old self).state(), reply) {
@@ -38,7 +40,7 @@ pub fn Conversation.answer(edit self, program: Program, reply: Str) -> Bool {
     none => not result
   }
 
-  proof if @at < program.code.size { code.instruction_is_valid(program, @at) }
+  proof code.instruction_is_valid(program, @at)
   @at = program.prompt_at(@at).accept(reply, program.variables, edit @values) else return false
   true
 }
@@ -50,8 +52,11 @@ pub fn Conversation.run(edit self, program: Program, max_work: Size, edit screen
 
   spec meant = meaning.outcome(program, max_work, (old self).state(), 0, old screen)
 
-  claim program.allows(@values)
+  proved require meant.ending is not :stuck
+
+  claim never panics
   claim terminates
+  claim program.allows(@values)
   claim if succeeds {
     screen == meant.screen
       and meant.ending == if result is :waiting { :waiting(@state()) } else { :finished }
@@ -65,7 +70,7 @@ pub fn Conversation.run(edit self, program: Program, max_work: Size, edit screen
     invariant meaning.outcome(program, max_work, @state(), max_work - work_left, screen) == meant
     decreases (work_left, @calls.size, @at)
 
-    proof if @at < program.code.size { code.instruction_is_valid(program, @at) }
+    proof code.instruction_is_valid(program, @at)
     @at = match program.code[@at] {
       :say(line, next) => {
         line.add_to(edit screen, @values)
@@ -118,7 +123,7 @@ fn Conversation.read(self, operand: Operand) -> Int {
 }
 
 fn Conversation.fault(self, program: Program, take cause: Cause) -> Fault {
-  proved require program.is_well_formed()
+  proved require program.is_well_formed() and @at < program.code.size
 
   Fault { subroutine: program.routine_at(@at).name, cause }
 }

@@ -110,6 +110,21 @@ spec fn Layout.stack_to(self, position: Position, calls: [Address]) -> [Position
   @stack_to(@position_at(call), calls[..calls.size - 1]) + [position]
 }
 
+// Whether there's a site at this address, and at each call from there out to a base.
+pub spec fn Layout.has_sites_for(self, address: Int, calls: [Address]) -> Bool {
+  some(some(position)) = @positions.get(address) else return false
+  if position.group == @groups.size - 1 { return true }
+  call = calls.last() else return true
+  @has_sites_for(call, calls[..calls.size - 1])
+}
+
+spec fn Layout.has_callers(self, position: Position, calls: [Address]) -> Bool {
+  @groups.size > 0
+    and if position.group != @groups.size - 1 and calls.last() is some(call) {
+      @has_sites_for(call, calls[..calls.size - 1])
+    }
+}
+
 spec fn Layout.position_at(self, address: Int) -> Position {
   if @positions.get(address) is some(some(position)) {
     position

@@ -114,7 +114,7 @@ proof fn calls_make_a_route(layout: Layout, program: Program, address: Int, call
 
   spec route = layout.stack_at(address, calls)
   spec at = program.resumes_at(address)
-  claim layout.is_route(route)
+  claim layout.is_route(route) and layout.has_sites_for(address, calls)
   claim layout.liveness.return_alike(program, at, calls, layout.addresses(route[..route.size - 1]))
   claim every slot: Int {
     layout.holds(route, slot) == layout.liveness.needs(program, at, calls, slot)
@@ -146,7 +146,9 @@ pub proof fn waits_at_a_stack(layout: Layout, program: Program, state: State) {
   spec stack = layout.stack_at(state.at, state.calls)
   spec at = program.resumes_at(state.at)
   spec kept = layout.state_at(stack, state.values)
-  claim layout.is_stack(stack) and kept.at == state.at
+  claim layout.is_stack(stack)
+    and kept.at == state.at
+    and layout.has_sites_for(state.at, state.calls)
   claim layout.liveness.return_alike(program, at, state.calls, kept.calls)
   claim every slot: Int {
     layout.holds(stack, slot) == layout.liveness.needs(program, at, state.calls, slot)
@@ -214,4 +216,12 @@ pub proof fn route_is_short(layout: Layout, program: Program, route: [Position])
     site_is_described(layout, program, last)
     route_is_short(layout, program, route[..route.size - 1])
   }
+}
+
+pub proof fn route_has(layout: Layout, route: [Position], at: Int) {
+  require layout.is_route(route) and 0 <= at < route.size
+
+  claim layout.has(route[at])
+
+  if at < route.size - 1 { route_has(layout, route[..route.size - 1], at) }
 }
