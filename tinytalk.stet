@@ -119,7 +119,10 @@ pub fn Script.start(self) -> Screen fails Fault {
   claim never panics
   claim terminates
   claim if succeeds and result.token is some(next) { next.size <= @token_limit }
-  claim if succeeds { @shows(result, @first_outcome()) }
+  claim if succeeds {
+    @shows(result, @first_outcome()) and @wastes_no_room(result, @first_outcome())
+  }
+
   claim if fails Fault(fault) { @reports(fault, @first_outcome()) }
 
   proof liveness.can_start(@layout.liveness, @program, @layout.is_reachable)
@@ -133,6 +136,13 @@ pub fn Script.resume(self, token: Str, reply: Str) -> Screen fails BadToken | Fa
   claim terminates
   claim if succeeds and result.token is some(next) { next.size <= @token_limit }
   claim (fails BadToken) == (@state_in(token) is none)
+  claim if succeeds and @state_in(token) is some(kept) {
+    if meaning.answered(@program, kept, reply) is some(next) {
+      @wastes_no_room(result, @outcome_from(next))
+    } else {
+      result.token == token
+    }
+  }
 
   // It does just what the conversation would if it had stayed in memory, and its next token stands
   // for that conversation in turn.
@@ -171,8 +181,9 @@ fn Script.conversation_in(self, token: Str) -> Conversation? {
 fn Script.next_screen(self, take from: Conversation) -> Screen fails Fault {
   proved require @layout.can_run(@program, from.state())
 
-  claim if succeeds { @shows(result, @outcome_from((old from).state())) }
-  claim if fails Fault(fault) { @reports(fault, @outcome_from((old from).state())) }
+  spec meant = @outcome_from((old from).state())
+  claim if succeeds { @shows(result, meant) and @wastes_no_room(result, meant) }
+  claim if fails Fault(fault) { @reports(fault, meant) }
 
   proof ends_well(self, from.state())
   var conversation = take from, text = ""
@@ -188,7 +199,7 @@ fn Script.retry_screen(self, conversation: Conversation, token: Str) -> Screen {
   proved require @layout.can_wait(@program, conversation.state())
     and @stands_for(token, conversation.state())
 
-  claim @shows(result, @retry_outcome(conversation.state()))
+  claim @shows(result, @retry_outcome(conversation.state())) and result.token == token
 
   var text = if @options.retry_text.is_empty() { "" } else { "{@options.retry_text}\n" }
   @program.prompt_at(conversation.at).add_to(edit text, conversation.values)

@@ -1,4 +1,4 @@
-// Proves that no token is longer than the one that `build` measured.
+// How long a token is, and why none is longer than the one that `build` measured.
 
 part of tinytalk
 
@@ -18,6 +18,12 @@ spec fn is_longest(deepest: Footprint?, layout: Layout, program: Program) -> Boo
 // A token's size follows from its prompt and calls, whatever the values are.
 spec fn Script.size_for(self, paused: State) -> Int {
   footprint.size_at(@layout.stack_at(paused.at, paused.calls), @layout, @program)
+}
+
+// Whether the screen's token has room for just its return points and the variables that it holds.
+// `layout.waits_at_a_stack` shows that those are the ones that can be read again.
+spec fn Script.wastes_no_room(self, screen: Screen, outcome: Outcome) -> Bool {
+  if outcome.ending is :waiting(paused) { screen.token?.size == @size_for(paused) }
 }
 
 proof fn fits_the_limit(script: Script, paused: State) {
