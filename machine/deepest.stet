@@ -67,17 +67,17 @@ fn Search.follow(edit self, group: Size, layout: Layout, program: Program) {
 
   claim @is_valid(layout, program) and @has_passed(layout, program, group)
 
-  outers = replace(edit @entering[group], Map()).values()
-  for at, outer in outers {
+  outers = replace(edit @entering[group], Map()).into_list()
+  for at, (_, outer) in outers {
     invariant @is_valid(layout, program) and @has_kept(old self, layout, program, group)
     invariant every done in outers[..at] {
-      @covers_after(layout, program, done.stack, group, layout.groups[group].size)
+      @covers_after(layout, program, done.1.stack, group, layout.groups[group].size)
     }
 
     for index, site in layout.groups[group] {
       invariant @is_valid(layout, program) and @has_kept(old self, layout, program, group)
       invariant every done in outers[..at] {
-        @covers_after(layout, program, done.stack, group, layout.groups[group].size)
+        @covers_after(layout, program, done.1.stack, group, layout.groups[group].size)
       }
 
       invariant @covers_after(layout, program, outer.stack, group, index)
@@ -114,11 +114,12 @@ fn Search.offer(edit self, take route: Route, callee: Size?, layout: Layout, pro
     return
   }
 
-  var relevant = copy route.globals
-  relevant.retain_all(@mentioned[group])
-  key = relevant.list()
-  if @entering[group].get(key) is not some(largest) or route.is_larger_than(largest) {
-    @entering[group][key] = route
+  var key = route.globals.list()
+  key.retain(slot => @mentioned[group].has(slot))
+  if edit @entering[group].get(key) is some(largest) {
+    if route.is_larger_than(largest) { largest = route }
+  } else {
+    @entering[group].put(key, route)
   }
 }
 
@@ -167,12 +168,18 @@ fn Route.is_larger_than(self, other: Route) -> Bool { @total.compare(other.total
 fn times_ranges(take number: Nat, slots: [Slot], program: Program) -> Nat {
   claim result.value() == (old number).value() * program.combinations(slots)
 
-  var product = take number
+  // Radixes are gathered in one word while they fit, since each `mul` allocates.
+  var product = take number, gathered = u64(1)
   for at, slot in slots {
-    invariant product.value() == (old number).value() * program.combinations(slots[..at])
+    invariant product.value() * gathered == (old number).value() * program.combinations(slots[..at])
 
-    product = product.mul(Nat.from_u64(program.radix_of(slot)))
+    radix = program.radix_of(slot)
+    if gathered.checked_mul(radix) is some(more) {
+      gathered = more
+    } else {
+      (product, gathered) = (product.mul(Nat.from_u64(gathered)), radix)
+    }
   }
 
-  product
+  product.mul(Nat.from_u64(gathered))
 }
