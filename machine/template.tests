@@ -23,3 +23,11 @@ expect filled("Reply <number>") fails Unknown { name: "number" }
 test "any text can be shown by doubling each <" (text: Text) {
   expect filled(text.replace("<", "<<")) == text
 }
+
+test "a name is ASCII letters, digits and underscores" {
+  for code in 0..256 {
+    character = Char(u8(code))
+    is_allowed = code < 128 and (u8(code).is_letter() or u8(code).is_digit() or code == '_')
+    expect is_name("{character}") == is_allowed and is_name("a{character}b") == is_allowed
+  }
+}

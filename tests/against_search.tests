@@ -1,7 +1,7 @@
 // Checks what tokens hold against a plain search of every path through the model's agenda.
 
 import random
-import tinytalk { Fault, Footprint }
+import tinytalk { Fault, Footprint, TokenTooLong }
 import tinytalk/steps { Condition, Value }
 import ./model { Agenda, Model, Source, Task, advanced }
 import ./random_scripts { qualified_source, random_reply, random_script }
@@ -129,6 +129,18 @@ fn check_deepest(seed: Int) {
     agenda => question_at(source, agenda) == deepest.question
       and needed(source, agenda) == held(deepest)
   )
+
+  // It's refused just when that prompt is over the limit, and the refusal describes that prompt.
+  size = Size(deepest.token_size)
+  expect random_script(seed, limit: size).deepest == deepest
+  refusal: TokenTooLong? = {
+    _ = random_script(seed, limit: size - 1)
+    none
+  } catch TokenTooLong(found) {
+    some(found)
+  }
+
+  expect refusal == TokenTooLong { limit: size - 1, deepest }
 }
 
 test "a token holds exactly the variables that can be read again" (seed: Int) { check_tokens(seed) }

@@ -53,7 +53,7 @@ fn source_for(seed: Int, is_qualified: Bool) -> Source {
   Source { globals, routines: author.routines, main }
 }
 
-pub fn random_script(seed: Int, options: Options = Options {}) -> Script {
+pub fn random_script(seed: Int, options: Options = Options {}, limit: Size = 1000) -> Script {
   source = random_source(seed)
   var builder = Builder.new()
   for global in source.globals { _ = builder.global(global.name, global.low, global.high) }
@@ -61,7 +61,7 @@ pub fn random_script(seed: Int, options: Options = Options {}) -> Script {
     _ = builder.subroutine(name, routine.parameters, routine.locals, routine.body)
   }
 
-  builder.build(1000, source.main, options)
+  builder.build(limit, source.main, options)
 }
 
 pub fn random_program(seed: Int) -> Program {

@@ -103,6 +103,19 @@ test "so is one from a script that differs only in a range, a number or an opera
   }
 }
 
+test "so is one from a script that differs only in a name" {
+  scripts = [("quiz", "mark"), ("test", "mark"), ("quiz", "score")].map(((routine, name)) => {
+    var builder = Builder.new()
+    mark = local(name, 0, 9)
+    asking = builder.subroutine(routine, locals: [mark], body: [ask(mark, "Mark?")])
+    builder.build(36, [call(asking)])
+  })
+
+  for other in scripts[1..] {
+    expect other.resume(token_of(scripts[0].start()), "1") fails BadToken {}
+  }
+}
+
 test "a made-up token is refused" (token: Text, reply: Text) {
   expect quiz().resume(token, reply) fails BadToken {}
 }

@@ -1,4 +1,4 @@
-import tinytalk { Builder, Footprint, Held, Screen, Script, TokenTooLong }
+import tinytalk { Builder, Footprint, Held, Mistake, Screen, Script, TokenTooLong }
 import tinytalk/steps { Numeric, Step, ask, call, choice, finish, local, menu, pause, say, set }
 
 // Every token has four check characters, and each other character holds six bits.
@@ -114,4 +114,12 @@ test "a prompt that can't be reached doesn't count" {
   _ = builder.subroutine("never_called", body: wide)
   quit = builder.subroutine("quit", body: [finish()])
   expect builder.build(0, [call(quit)] + wide).deepest is none
+}
+
+test "but a mistake there is still refused" {
+  wrong = [pause("<nobody>")]
+  var builder = Builder.new()
+  expect builder.build(36, [finish()] + wrong) fails Mistake { subroutine: "main", .. }
+  _ = builder.subroutine("never_called", body: wrong)
+  expect builder.build(36, []) fails Mistake { subroutine: "never_called", .. }
 }

@@ -82,3 +82,13 @@ test "a variable that wasn't declared is refused" {
     each(set(stranger, 1), set(age, stranger.plus(1)), say("<ward>")),
   ]) fails Mistake { problem: :unknown_variable(_), .. }
 }
+
+test "so is one whose range differs at only one end" {
+  var builder = Builder.new()
+  age = builder.global("age", 0, 9)
+  stranger = each(Variable { ..age, low: 1 }, Variable { ..age, high: 8 })
+  expect builder.build(36, [set(stranger, 5)]) fails Mistake {
+    problem: :unknown_variable("age"),
+    ..,
+  }
+}

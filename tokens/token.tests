@@ -46,3 +46,26 @@ test "a token is refused under another fingerprint" {
 test "a character outside the alphabet is refused, even with the right check" {
   expect read(concat(["a!", check_for("a!", 7)]), 7) is none
 }
+
+test "the digits are those of base 64 for URLs" {
+  for digit in 0..64 {
+    token = write(Packed { number: Number { limbs: [u64(digit)] }, bits: 6 }, 0)
+    expect token[0] == match digit {
+      0..=25 => u8('A' + digit)
+      26..=51 => u8('a' + digit - 26)
+      52..=61 => u8('0' + digit - 52)
+      62 => '-'
+      else => '_'
+    }
+  }
+}
+
+// The proofs share check_for with the code, so they'd hold even if it let every bad token through.
+test "the check is a whole 24 bits of the hash" (digits: List<u8>, fingerprint: u64) {
+  var check = 0
+  for character in reverse check_for(digits, fingerprint) {
+    check = 64 * check + (alphabet.bytes.find(character) else panic("it isn't in the alphabet"))
+  }
+
+  expect check == xxh.xxh64(digits, fingerprint) % (1 << 24)
+}
