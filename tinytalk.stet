@@ -125,7 +125,6 @@ pub fn Script.start(self) -> Screen fails Fault {
 
   claim if fails Fault(fault) { @reports(fault, @first_outcome()) }
 
-  proof liveness.can_start(@layout.liveness, @program, @layout.is_reachable)
   @next_screen(Conversation.new(@program))
 }
 
@@ -203,7 +202,6 @@ fn Script.retry_screen(self, conversation: Conversation, token: Str) -> Screen {
 
   var text = if @options.retry_text.is_empty() { "" } else { "{@options.retry_text}\n" }
   @program.prompt_at(conversation.at).add_to(edit text, conversation.values)
-  prove text == @retry_outcome(conversation.state()).screen and meaning.is_whole_lines(text)
   Screen.of_lines(text, token)
 }
 

@@ -63,7 +63,6 @@ pub fn Program.routine_at(self, address: Address) -> read Routine {
   claim result == @routines.get(@routine_of(address))
 
   number = @routines.partition_point(routine => routine.end <= address)
-  proof if number < @routines.size { routine_has(self, number, address) }
   @routines[number]
 }
 

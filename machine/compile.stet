@@ -52,17 +52,12 @@ pub fn compile(globals: [Variable], definitions: [Definition], main: [Step]) -> 
   var compiler = Compiler {}
   for at, global in globals {
     invariant compiler.is_between_routines() and compiler.program.variables.size == at
-    invariant every variable in compiler.program.variables { not is_scratch(variable) }
 
     _ = compiler.declare(global)
   }
 
   compiler.program.global_count = globals.size
-  for definition in definitions {
-    invariant compiler.is_between_routines()
-
-    compiler.add_subroutine(definition)
-  }
+  for definition in definitions { compiler.add_subroutine(definition) }
 
   compiler.add_main(main)
   take compiler.program

@@ -51,6 +51,7 @@ pub fn find_deepest(layout: Layout, program: Program) -> List<Position>? {
 
   // Callers come after their callees, so this has every way into a group by the time it gets there.
   for group in reverse 0..layout.groups.size {
+    // Each route out of the groups that are done is kept, or is outweighed by one that's kept.
     invariant search.is_valid(layout, program) and search.has_passed(layout, program, group)
 
     search.follow(group, layout, program)
@@ -75,12 +76,9 @@ fn Search.follow(edit self, group: Size, layout: Layout, program: Program) {
     }
 
     for index, site in layout.groups[group] {
-      invariant @is_valid(layout, program) and @has_kept(old self, layout, program, group)
       invariant every done in outers[..at] {
         @covers_after(layout, program, done.1.stack, group, layout.groups[group].size)
       }
-
-      invariant @covers_after(layout, program, outer.stack, group, index)
 
       proof layouts.site_is_described(layout, program, Position { group, index })
       @offer(
@@ -128,9 +126,7 @@ fn globals_mentioned(layout: Layout) -> List<BitSet> {
   claim result.size == layout.groups.size and are_mentioned(layout, result)
 
   var mentioned = List<BitSet>()
-  for group, sites in layout.groups {
-    invariant mentioned.size == group and are_mentioned(layout, mentioned)
-
+  for sites in layout.groups {
     var globals = BitSet.new()
     for index, site in sites {
       invariant every done in sites[..index] { mentions(globals, done, mentioned) }
@@ -170,9 +166,7 @@ fn times_ranges(take number: Nat, slots: [Slot], program: Program) -> Nat {
 
   // Radixes are gathered in one word while they fit, since each `mul` allocates.
   var product = take number, gathered = u64(1)
-  for at, slot in slots {
-    invariant product.value() * gathered == (old number).value() * program.combinations(slots[..at])
-
+  for slot in slots {
     radix = program.radix_of(slot)
     if gathered.checked_mul(radix) is some(more) {
       gathered = more

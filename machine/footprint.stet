@@ -73,11 +73,7 @@ fn make_room(edit writer: Writer, slots: [Slot], program: Program) {
   claim never panics
   claim writer.count() == (old writer).count() * program.combinations(slots)
 
-  for at, slot in slots {
-    invariant writer.count() == (old writer).count() * program.combinations(slots[..at])
-
-    writer.push(0, program.radix_of(slot))
-  }
+  for slot in slots { writer.push(0, program.radix_of(slot)) }
 }
 
 fn held(prefix: Str, slot: Slot, program: Program) -> Held {

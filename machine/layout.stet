@@ -67,11 +67,9 @@ pub fn Layout.new(program: Program) -> Layout {
       program,
       if number == 0 { 0 } else { program.routines[number - 1].end },
     )
-    invariant identical(layout.liveness, liveness) and layout.is_reachable == is_reachable
 
     for address in routine.first..routine.end {
       invariant layout.describes_up_to(program, address)
-      invariant identical(layout.liveness, liveness) and layout.is_reachable == is_reachable
 
       proof code.routine_has(program, number, address)
       if not is_reachable[address] { continue }
@@ -124,7 +122,6 @@ pub fn Layout.stack_of(self, conversation: Conversation) -> List<Position> {
 
   var stack = [@position_of(conversation.at)].list()
   for at, call in reverse conversation.calls {
-    invariant stack.size > 0
     invariant @has_callers(stack[stack.size - 1], conversation.calls[..at])
     invariant @stack_to(stack[stack.size - 1], conversation.calls[..at])
         + stack[..stack.size - 1].reversed()
@@ -152,7 +149,6 @@ pub fn Layout.globals_needed(self, stack: [Position]) -> List<Slot> {
   for at, position in stack {
     invariant every slot: Int { globals.has(slot) == @holds_global(stack[..at], slot) }
 
-    proof route_has(self, stack, at)
     @site(position).update_needed(edit globals)
   }
 
@@ -260,7 +256,6 @@ fn pop_values(edit number: Number, slots: [Slot], program: Program, edit values:
   claim Reading { rest: number.value(), values } == start.past(program, slots)
 
   for at, slot in slots {
-    invariant program.allows(values)
     invariant Reading { rest: number.value(), values } == start.past(program, slots[..at])
 
     values[slot] = value_for(number.pop(program.radix_of(slot)), program.variables[slot])

@@ -66,10 +66,6 @@ fn Liveness.add_routine(edit self, program: Program, number: Size) {
   routine = program.routines[number]
   var has_changed = true
   while has_changed {
-    invariant @has_only_changed(old self, routine.first, routine.end)
-      and @keeps_main_from_returning(program)
-      and @overwrites_only_globals()
-      and @is_least(program)
     invariant has_changed or @is_safe_in(program, routine.first, routine.end)
 
     has_changed = false
@@ -95,14 +91,9 @@ fn Liveness.add_routine(edit self, program: Program, number: Size) {
     }
   }
 
-  spec settled = self
   @summaries.push(@outlooks[routine.entry])
   prove every address in 0..routine.end { @is_safe_at(program, address) } by {
-    if address < routine.first {
-      stays_safe(old self, self, program, number, address)
-    } else {
-      stays_safe(settled, self, program, number + 1, address)
-    }
+    if address < routine.first { stays_safe(old self, self, program, number, address) }
   }
 }
 
@@ -125,7 +116,6 @@ pub fn Liveness.find_reachable(self, program: Program) -> List<Bool> {
 
   var is_reachable = List.filled(program.code.size, false), pending = [program.main().entry].list()
   while pending.pop() is some(address) {
-    invariant is_reachable.size == program.code.size
     invariant is_found(is_reachable, pending, program.main().entry)
     invariant every at: Int {
       if is_found(is_reachable, pending, at) { @returns_through_entry(program, at) }

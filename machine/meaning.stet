@@ -157,16 +157,12 @@ pub proof fn step_fits(program: Program, state: State) {
   if state.calls.last() is some(call) and call < program.code.size {
     code.instruction_is_valid(program, call)
   }
-
-  if step(program, state) is :moved(next) { code.instruction_is_valid(program, next.at) }
 }
 
 pub proof fn answer_fits(program: Program, state: State, reply: [u8]) {
   require program.is_well_formed()
 
   claim if answered(program, state, reply) is some(next) { next.fits(program) }
-
-  if answered(program, state, reply) is some(next) { code.instruction_is_valid(program, next.at) }
 }
 
 pub spec fn is_whole_lines(screen: [u8]) -> Bool { screen.size == 0 or screen.last() == '\n' }
@@ -185,7 +181,6 @@ pub proof fn shows_whole_lines(
 
   if state.fits(program) {
     cost = if program.code[state.at] is :again(_) | :call(_, _) { 1 } else { 0 }
-    prove is_whole_lines(shown(program, state))
     if work + cost <= max_work and step(program, state) is :moved(next) {
       shows_whole_lines(program, max_work, next, work + cost, screen + shown(program, state))
     }

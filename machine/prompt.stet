@@ -27,10 +27,7 @@ pub fn Prompt.add_to(self, edit screen: Text, values: [Int]) {
   }
 
   :choice(branches) = @expects else return
-  spec heading = screen
   for index, branch in branches {
-    invariant screen == heading + choices_shown(branches[..index], values)
-
     screen.add("{index + 1}. ")
     branch.label.add_to(edit screen, values)
     screen.push('\n')
@@ -159,10 +156,6 @@ pub proof fn shows_the_same(prompt: Prompt, a: [Int], b: [Int], reply: [u8]) {
   if prompt.expects is :choice(branches) {
     prove every branch in branches { branch.label.shown(a) == branch.label.shown(b) } by {
       template.shows_the_same(branch.label, a, b)
-    }
-
-    prove every count in 0..=branches.size {
-      choices_shown(branches[..count], a) == choices_shown(branches[..count], b)
     }
   }
 }

@@ -38,9 +38,7 @@ pub fn Template.add_to(self, edit screen: Text, values: [Int]) {
   claim never panics
   claim screen == old screen + @shown(values)
 
-  for at, piece in @pieces {
-    invariant screen == old screen + pieces_shown(@pieces[..at], values)
-
+  for piece in @pieces {
     screen.add(piece.before)
     screen.add_int(values[piece.slot])
   }
@@ -73,8 +71,4 @@ pub proof fn shows_the_same(template: Template, a: [Int], b: [Int]) {
   }
 
   claim template.shown(a) == template.shown(b)
-
-  prove every count in 0..=template.pieces.size {
-    pieces_shown(template.pieces[..count], a) == pieces_shown(template.pieces[..count], b)
-  }
 }

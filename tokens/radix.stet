@@ -43,7 +43,6 @@ pub fn Number.pop(edit self, radix: Radix) -> u64 {
 
   var remainder = u64(0)
   for at in reverse 0..@limbs.size {
-    invariant @limbs.size == old @limbs.size and @limbs[..at] == (old @limbs)[..at]
     invariant value_of(@limbs[at..]) * radix + remainder == value_of((old @limbs)[at..])
 
     (@limbs[at], remainder) = remainder.div_wide(@limbs[at], radix)

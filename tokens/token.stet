@@ -30,7 +30,6 @@ pub fn write(packed: Packed, fingerprint: u64) -> Text {
   var token = List<u8>()
   token.reserve(size_for(packed.bits))
   for bit in 0..packed.bits by 6 {
-    invariant bit == 6 * token.size
     invariant every at in 0..token.size {
       token[at] == alphabet[six_bits_at(packed.number.limbs, 6 * at)]
     }
@@ -42,10 +41,7 @@ pub fn write(packed: Packed, fingerprint: u64) -> Text {
     digits_spell_number(token, packed.number)
   }
 
-  spec digits = token
   token.extend(check_for(token, fingerprint))
-  prove token[..token.size - check_size] == digits
-  proof utf8_ascii(token)
   token.into_text() else panic("the alphabet is ASCII")
 }
 
@@ -62,8 +58,6 @@ pub fn read(token: [u8], fingerprint: u64) -> Number? {
 
   var limbs = List.filled((6 * digits.size).ceil_div(64), u64(0))
   for at, character in digits {
-    invariant limbs.size == (6 * digits.size).ceil_div(64)
-    invariant every done in 0..at { digit_of[digits[done]] is not none }
     invariant every bit in 0..64 * limbs.size {
       bit_of(limbs, bit) == (bit < 6 * at and spelled_bit(digits, bit))
     }

@@ -132,8 +132,6 @@ proof fn group_is_passed(
   } by {
     (inner, last) = (route[..route.size - 1], route[route.size - 1])
     if inner.last() is some(caller) { layouts.site_is_described(layout, program, caller) }
-    prove before.covers(layout, program, inner)
-    prove inner + [last] == route
     prove every _, outer in before.entering[group] {
       if outweighs(layout, program, before.mentioned[group], outer.stack, inner) {
         after.covers(layout, program, route)
@@ -223,9 +221,6 @@ proof fn one_more_global(layout: Layout, program: Program, route: [Position], sl
   claim globals_count(layout, program, route, slot + 1)
     == globals_count(layout, program, route, slot)
       * if layout.holds_global(route, slot) { program.range_size(slot) } else { 1 }
-
-  lower = layout.globals_below(route, slot)
-  prove (lower + [slot])[..lower.size] == lower
 }
 
 // Each tuple has a route's count of globals, that count after the site, and its count of frames.
@@ -234,10 +229,6 @@ proof fn order_is_kept(one: (Int, Int, Int), other: (Int, Int, Int), factor: Int
   require one.0 * one.2 >= other.0 * other.2 and one.1 * other.0 == one.0 * other.1
 
   claim one.1 * (one.2 * factor) >= other.1 * (other.2 * factor)
-
-  prove one.0 * one.2 * other.1 >= other.0 * other.2 * other.1
-  prove one.1 * one.2 * other.0 >= other.1 * other.2 * other.0
-  prove one.1 * one.2 >= other.1 * other.2
 }
 
 proof fn empty_route_has_no_globals(layout: Layout, count: Size) {

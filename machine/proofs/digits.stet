@@ -120,7 +120,6 @@ pub proof fn globals_are_listed(
   claim slots == layout.globals_below(route, program.global_count) and program.can_pack(slots)
 
   prove every slot in slots { slot < program.global_count } by {
-    prove is_in(slots, slot)
     held_global_is_global(layout, program, route, slot)
   }
 
@@ -139,7 +138,6 @@ proof fn only_one_order(layout: Layout, route: [Position], slots: [Slot], count:
   claim slots == layout.globals_below(route, count)
 
   if count > 0 {
-    prove every at in 0..slots.size - 1 { slots[at] < slots[slots.size - 1] }
     lower = if slots.last() == count - 1 { slots[..slots.size - 1] } else { slots }
     only_one_order(layout, route, lower, count - 1)
   }
@@ -179,8 +177,6 @@ proof fn reads_a_stack(
   if choices > 0 and reading.rest >= 0 {
     position = Position { group, index: reading.rest % choices }
     (site, longer) = (layout.site_at(position), route + [position])
-    site_is_described(layout, program, position)
-    prove longer[..route.size] == route
     after_site = Reading { ..reading, rest: reading.rest / choices }
     reads_in_range(program, after_site, site.locals)
     later = after_site.past(program, site.locals)
@@ -188,7 +184,6 @@ proof fn reads_a_stack(
       reads_a_stack(layout, program, longer, callee, later)
     } else {
       globals = layout.globals_below(longer, program.global_count)
-      reads_in_range(program, later, globals)
       stack_can_wait(layout, program, longer, later.past(program, globals).values)
     }
   }

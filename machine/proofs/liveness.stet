@@ -149,19 +149,9 @@ proof fn stays_safe(
   claim after.is_safe_at(program, address)
 
   code.instruction_is_valid(program, address)
-  prove program.routine_of(address) < routines
   instruction = program.code[address]
   prove every next in instruction.successors() {
     identical(after.outlook(next), before.outlook(next))
-  }
-
-  prove after.returns_from(instruction) == before.returns_from(instruction)
-  prove every slot: Int {
-    after.reads_from(instruction, slot) == before.reads_from(instruction, slot)
-  }
-
-  prove every slot: Int {
-    after.keeps_from(instruction, slot) == before.keeps_from(instruction, slot)
   }
 }
 
@@ -180,14 +170,11 @@ proof fn rules_are_monotonic(
   claim outlook.is_within(other.outlook(address))
 
   instruction = program.code[address]
-  code.instruction_is_valid(program, address)
-  prove other.is_safe_at(program, address)
   prove every next in instruction.successors() { own.outlook(next).is_within(other.outlook(next)) }
   if instruction is :call(routine, _) {
     prove own.summary(routine).is_within(other.summary(routine))
   }
 
-  prove if own.returns_from(instruction) { other.returns_from(instruction) }
   prove every slot: Int {
     if own.reads_from(instruction, slot) { other.reads_from(instruction, slot) }
   }

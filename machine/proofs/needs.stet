@@ -134,10 +134,7 @@ pub proof fn answers_agree(liveness: Liveness, program: Program, a: State, b: St
       and meaning.shown(program, a) == meaning.shown(program, b)
   }
 
-  meaning.answer_fits(program, a, reply)
-  meaning.answer_fits(program, b, reply)
   if program.code[a.at] is :prompt(asked) and asked.expects is not :anything(_) {
-    reads_agree(liveness, program, a, b)
     prompt.shows_the_same(asked, a.values, b.values, reply)
     if meaning.answered(program, a, reply) is some(next) {
       needs_follow(liveness, program, a.at, next.at, a.calls, b.calls)
@@ -152,11 +149,6 @@ proof fn reads_agree(liveness: Liveness, program: Program, a: State, b: State) {
 
   claim every slot: Int {
     if program.code[a.at].reads(slot) { a.values.get(slot) == b.values.get(slot) }
-  }
-
-  prove liveness.is_safe_at(program, a.at)
-  prove every slot: Int {
-    if program.code[a.at].reads(slot) { liveness.needs(program, a.at, a.calls, slot) }
   }
 }
 
@@ -179,8 +171,6 @@ proof fn needs_follow(
       liveness.needs(program, at, a, slot)
     }
   }
-
-  prove liveness.is_safe_at(program, at)
 }
 
 // What's needed at the start of a routine was needed before the call.

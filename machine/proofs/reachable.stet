@@ -50,15 +50,6 @@ proof fn leads_return_through_entry(liveness: Liveness, program: Program, at: In
 
   code.instruction_is_valid(program, at)
   prove liveness.is_safe_at(program, at)
-  prove every next: Int {
-    if liveness.leads(program, at, next) { liveness.returns_through_entry(program, next) }
-  } by {
-    if program.code[at] is :call(routine, _) and next == program.routines[routine].entry {
-      code.routine_has(program, routine, next)
-    } else {
-      code.routine_has(program, program.routine_of(at), next)
-    }
-  }
 }
 
 // Whether `at` is reachable, and each routine that can return from there has a call to return to.
@@ -84,17 +75,6 @@ pub spec fn Liveness.can_wait(self, program: Program, is_reachable: [Bool], stat
     and program.code[state.at] is :prompt(_)
     and is_reachable.get(state.at) == true
     and @can_be_at(program, is_reachable, program.resumes_at(state.at), state.calls)
-}
-
-pub proof fn can_start(liveness: Liveness, program: Program, is_reachable: [Bool]) {
-  require program.is_well_formed()
-    and liveness.is_safe(program)
-    and liveness.covers_all_paths(program, is_reachable)
-
-  spec state = meaning.start(program)
-  claim state.fits(program) and liveness.can_be_at(program, is_reachable, state.at, state.calls)
-
-  code.instruction_is_valid(program, state.at)
 }
 
 pub proof fn never_stuck(
@@ -156,8 +136,6 @@ proof fn can_step(liveness: Liveness, program: Program, is_reachable: [Bool], st
         can_go_on(liveness, program, is_reachable, state.at, next, state.calls)
       }
     }
-    :prompt(Prompt { expects: :anything(next), .. }) =>
-      can_go_on(liveness, program, is_reachable, state.at, next, state.calls)
     :leave => {}
     else => if meaning.step(program, state) is :moved(next) {
       can_go_on(liveness, program, is_reachable, state.at, next.at, state.calls)
@@ -181,7 +159,6 @@ pub proof fn can_answer(
     next.fits(program) and liveness.can_be_at(program, is_reachable, next.at, next.calls)
   }
 
-  meaning.answer_fits(program, state, reply)
   if meaning.answered(program, state, reply) is some(next)
       and program.resumes_at(state.at) == state.at {
     can_go_on(liveness, program, is_reachable, state.at, next.at, state.calls)
@@ -204,10 +181,6 @@ proof fn can_go_on(
   require if program.code[at] is :call(routine, _) { liveness.summary(routine).can_return() }
 
   claim liveness.can_be_at(program, is_reachable, next, calls)
-
-  prove liveness.is_safe_at(program, at) and liveness.leads(program, at, next)
-
-  code.routine_has(program, program.routine_of(at), next)
 }
 
 // If a routine can return from a reachable address, then a reachable call of it can be returned to.
@@ -229,15 +202,6 @@ pub proof fn can_return_to(
   claim is_reachable.get(program.resumes_at(call)) == true
 
   prove liveness.leads(program, call, program.resumes_at(call))
-}
-
-pub proof fn can_resume(liveness: Liveness, program: Program, is_reachable: [Bool], at: Int) {
-  require program.is_well_formed() and liveness.covers_all_paths(program, is_reachable)
-  require is_reachable.get(at) == true and program.code[at] is :prompt(_)
-
-  claim is_reachable.get(program.resumes_at(at)) == true
-
-  prove program.resumes_at(at) == at or liveness.leads(program, at, program.resumes_at(at))
 }
 
 pub proof fn waits_like_itself(

@@ -66,11 +66,9 @@ proof fn frames_come_back(
     outer_values = layout.locals_only(program, outer, values)
     values_come_back(program, high, site.locals, values, outer_values)
     middle = with_values(program, high, site.locals, values)
-    digit_comes_back(middle, last.index, choices)
     frames_come_back(layout, program, middle * choices + last.index, outer, values)
     prove Reading { rest: middle, values: outer_values }.past(program, site.locals).values
       == reading.values
-    prove outer + [last] == route
   } else {
     prove reading.values == meaning.start(program).values
   }
@@ -97,17 +95,8 @@ proof fn values_come_back(
 
   if slots.last() is some(last) {
     (digit, size) = (values[last] - program.variables[last].low, program.range_size(last))
-    digit_comes_back(high, digit, size)
     values_come_back(program, high * size + digit, slots[..slots.size - 1], values, others)
   }
-}
-
-proof fn digit_comes_back(high: Int, digit: Int, radix: Int) {
-  require high >= 0 and 0 <= digit < radix
-
-  claim high * radix + digit >= 0
-    and (high * radix + digit) / radix == high
-    and (high * radix + digit) % radix == digit
 }
 
 pub proof fn globals_below_are_held(layout: Layout, route: [Position], count: Size) {

@@ -161,11 +161,9 @@ proof fn site_is_added(
 
   claim after.describes_up_to(program, address + 1)
 
-  code.instruction_is_valid(program, address)
   prove every earlier in 0..=address {
     after.can_wait_at(program, earlier) == before.can_wait_at(program, earlier)
   } by {
     code.instruction_is_valid(program, earlier)
-    prove program.routine_of(earlier) <= program.routine_of(address)
   }
 }

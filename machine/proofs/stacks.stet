@@ -64,7 +64,6 @@ pub proof fn held_global_is_global(layout: Layout, program: Program, route: [Pos
   claim if layout.holds_local(route, slot) { slot >= program.global_count }
 
   if route.last() is some(last) {
-    site_is_described(layout, program, last)
     held_global_is_global(layout, program, route[..route.size - 1], slot)
   }
 }
@@ -98,7 +97,6 @@ proof fn caller_is_at_a_site(layout: Layout, program: Program, address: Int, cal
   site_is_described(layout, program, position)
   code.routine_has(program, program.routine_of(address), program.resumes_at(address))
   if position.group != layout.groups.size - 1 and calls.last() is some(call) {
-    prove layout.can_wait_at(program, call)
     site_is_described(layout, program, layout.position_at(call))
   }
 }
@@ -122,20 +120,14 @@ proof fn calls_make_a_route(layout: Layout, program: Program, address: Int, call
 
   position = layout.position_at(address)
   caller_is_at_a_site(layout, program, address, calls)
-  site_is_described(layout, program, position)
   if position.group != layout.groups.size - 1 and calls.last() is some(call) {
     outer = layout.stack_at(call, calls[..calls.size - 1])
     calls_make_a_route(layout, program, call, calls[..calls.size - 1])
-    caller_is_at_a_site(layout, program, call, calls[..calls.size - 1])
-    prove route[..route.size - 1] == outer
-    prove layout.addresses(outer)[..outer.size - 1] == layout.addresses(outer[..outer.size - 1])
     prove every slot: Int {
       layout.holds(route, slot) == layout.liveness.needs(program, at, calls, slot)
     } by {
       held_global_is_global(layout, program, outer, slot)
     }
-  } else {
-    prove route[..route.size - 1] == []
   }
 }
 
@@ -155,8 +147,6 @@ pub proof fn waits_at_a_stack(layout: Layout, program: Program, state: State) {
   }
 
   calls_make_a_route(layout, program, state.at, state.calls)
-  caller_is_at_a_site(layout, program, state.at, state.calls)
-  site_is_described(layout, program, layout.position_at(state.at))
 }
 
 // Any stack is one that a conversation can go on from, even if its token was forged.
@@ -166,12 +156,6 @@ pub proof fn stack_can_wait(layout: Layout, program: Program, stack: [Position],
   claim layout.can_wait(program, layout.state_at(stack, values))
 
   site_is_described(layout, program, stack[stack.size - 1])
-  liveness.can_resume(
-    layout.liveness,
-    program,
-    layout.is_reachable,
-    layout.site_at(stack[stack.size - 1]).address,
-  )
   route_can_return(layout, program, stack)
 }
 
@@ -191,7 +175,6 @@ proof fn route_can_return(layout: Layout, program: Program, route: [Position]) {
   )
 
   site_is_described(layout, program, route[route.size - 1])
-  code.routine_has(program, program.routine_of(address), program.resumes_at(address))
   if outer.last() is some(caller) {
     site_is_described(layout, program, caller)
     liveness.can_return_to(
@@ -202,7 +185,6 @@ proof fn route_can_return(layout: Layout, program: Program, route: [Position]) {
       layout.site_at(caller).address,
     )
     route_can_return(layout, program, outer)
-    prove layout.addresses(outer)[..outer.size - 1] == layout.addresses(outer[..outer.size - 1])
   }
 }
 
@@ -212,10 +194,7 @@ pub proof fn route_is_short(layout: Layout, program: Program, route: [Position])
 
   claim route.size + (layout.group_after(route) else -1) < layout.groups.size
 
-  if route.last() is some(last) {
-    site_is_described(layout, program, last)
-    route_is_short(layout, program, route[..route.size - 1])
-  }
+  if route.last() is some(last) { route_is_short(layout, program, route[..route.size - 1]) }
 }
 
 pub proof fn route_has(layout: Layout, route: [Position], at: Int) {

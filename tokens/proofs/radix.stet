@@ -21,17 +21,13 @@ proof fn width_by_top_limb(limbs: [u64], top: Int) {
   } else {
     width_by_top_limb(limbs[1..], top - 1)
     width_of_shifted(value_of(limbs[1..]), limbs[0], 64)
-    pow2_is_shift(64)
   }
 }
 
 proof fn width_of_word(word: u64) {
   claim width_of(word) == word.bit_width()
 
-  if word > 0 {
-    width_of_word(word / 2)
-    prove word.bit_width() == 1 + u64(word / 2).bit_width() by bits
-  }
+  if word > 0 { width_of_word(word / 2) }
 }
 
 proof fn width_of_shifted(high: Int, low: Int, shift: Int) {
@@ -66,7 +62,6 @@ pub proof fn limbs_have_its_bits(limbs: [u64], at: Int) {
   if limbs.size == 0 {
     no_bit_beyond_width(0, at)
   } else {
-    pow2_is_shift(64)
     bit_of_shifted(value_of(limbs[1..]), limbs[0], 64, at)
     if at < 64 { bit_of_word(limbs[0], at) } else { limbs_have_its_bits(limbs[1..], at - 64) }
   }
@@ -77,10 +72,7 @@ pub proof fn bit_of_word(word: u64, at: Int) {
 
   claim has_bit(word, at) == is_bit_set(word, at)
 
-  if at > 0 {
-    bit_of_word(word / 2, at - 1)
-    prove has_bit(word, at) == has_bit(word / 2, at - 1) by bits
-  }
+  if at > 0 { bit_of_word(word / 2, at - 1) }
 }
 
 pub proof fn bit_of_shifted(high: Int, low: Int, shift: Int, at: Int) {
@@ -110,7 +102,6 @@ pub proof fn same_bits_same_number(a: Int, b: Int) {
   claim a == b
 
   if a + b > 0 {
-    prove is_bit_set(a, 0) == is_bit_set(b, 0)
     prove every at in 0..max(width_of(a / 2), width_of(b / 2)) {
       is_bit_set(a / 2, at) == is_bit_set(b / 2, at)
     } by {

@@ -17,7 +17,6 @@ proof fn digits_have_its_bits(digits: [u8], at: Int) {
     radix.no_bit_beyond_width(0, at)
   } else {
     digit = digit_of[digits[0]] else 0
-    pow2_is_shift(6)
     radix.bit_of_shifted(spelled(digits[1..]), digit, 6, at)
     if at < 6 { radix.bit_of_word(digit, at) } else { digits_have_its_bits(digits[1..], at - 6) }
   }
@@ -56,9 +55,7 @@ proof fn digits_spell_number(digits: [u8], number: Number) {
   prove every bit in 0..max(width_of(spelled(digits)), width_of(number.value())) {
     bit_of(number.limbs, bit) == spelled_bit(digits, bit)
   } by {
-    if bit < 6 * digits.size {
-      prove has_bit(six_bits_at(number.limbs, 6 * (bit / 6)), bit % 6) == bit_of(number.limbs, bit)
-    } else {
+    if bit >= 6 * digits.size {
       radix.limbs_have_its_bits(number.limbs, bit)
       radix.no_bit_beyond_width(number.value(), bit)
     }
@@ -70,7 +67,7 @@ proof fn digits_spell_number(digits: [u8], number: Number) {
 proof fn alphabet_reads_back(digit: u64) {
   require digit < 64
 
-  claim digit_of[alphabet[digit]] is some(found) and found == digit by { cases digit }
+  claim digit_of[alphabet[digit]] is some(found) and found == digit
 }
 
 proof fn shifts_move_bits(word: u64, digit: u64, shift: Int) {
