@@ -90,7 +90,8 @@ fn Branch.has_label(self, reply: Str, values: [Int]) -> Bool {
 // The rest of this file is only for the proofs.
 
 pub spec fn Prompt.shown(self, values: [Int]) -> [u8] {
-  heading = if @question.is_empty() { [] } else { @question.shown(values) + "\n" }
+  is_blank = @question.pieces.size == 0 and @question.ending.size == 0
+  heading = if is_blank { [] } else { @question.shown(values) + "\n" }
   if @expects is :choice(branches) { heading + choices_shown(branches, values) } else { heading }
 }
 
