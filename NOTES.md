@@ -6,7 +6,7 @@
 - **Is "the range it requires" the declared range?** It's taken to be. A variable from 0 to 100
   takes 101 values of room even at a prompt where it could only be 0 or 1.
 - **How closely is "can't be read again" judged?** By the paths through the script, from the prompt
-  and the calls that led to it. Each condition is taken to be able to go either way.
+  and the calls that led to it. Each comparison is taken to be able to go either way.
 - **What is the token limit?** The spec says only "a few dozen characters", so whoever builds a
   script gives the limit.
 
@@ -24,7 +24,7 @@
 ## Other rules
 - A reply is trimmed of ASCII whitespace. A number may have a sign or leading zeros.
 - A menu takes a reply as a choice's number first, and then as the first label that matches. Labels
-  ignore the case of ASCII letters only.
+  are trimmed too, and ignore the case of ASCII letters only.
 - A retry shows the question and its choices again, but not the lines that were said before it.
 - The variables in a question or a label are held in its token, since a retry reads them. Those in
   a `pause` or a `say` aren't.

@@ -82,20 +82,36 @@ Finding the longest token exactly takes time for each different set of globals t
 callers need. A contrived script can double that at each level of calls: 18 such levels took 0.6 s.
 
 ## What's proved
-- Any digits that are packed into a mixed-radix number come back unchanged, however many there are.
-- A value in its range becomes its distance from the low end, and that becomes the value again.
-- No reply, step or token puts a variable outside its range, given a well-formed compiled script.
-  That the compiler makes one is only tested.
-- A reply that isn't accepted changes nothing in the conversation.
-- Each arithmetic operation gives the exact answer, and fails just when there's none that fits.
-- Writing a number as a token's text, and reading any text as a number, can't index out of range.
+These hold for every script that `build` returns. They're about its compiled instructions, and
+machine/meaning.stet says what those do, as a plain machine that keeps everything in memory.
 
-That no screen's token is over the limit is checked on every call.
+- **Resuming is like never having paused.** `start` and `resume` give the plain machine's text, end
+  where it ends and report its faults, for any replies. A script never refuses a token that it handed
+  out. On the way, a token reads back as the number that was written, and that number unpacks to the
+  same prompt, return points and needed values.
+- **A variable that can't be read again takes no room.** A token holds a variable just when some
+  path from its prompt and calls reads it before writing it, by the three rules in
+  machine/proofs/liveness.stet. Before its check, a new token has the fewest characters that can
+  hold those variables' ranges and each frame's choice of places to wait.
+- **No token is over the limit.** `script.deepest` has exactly the size of the longest token, out of
+  every chain of calls that leads to a prompt, and `build` never returns a script in which that's
+  too long. No check at run time is needed for this.
+- **No variable leaves its range,** whatever the reply or the token, even a forged one.
+- **No token or reply makes `start`, `resume` or `inspect` panic or run for ever.** That doesn't
+  cover running out of memory, or say how long a call takes.
+- A menu takes a choice's number first, and then the first label that matches. A reply that isn't an
+  answer gets the question again, with the same token.
+- Each arithmetic operation gives the exact answer, and fails just when there's none that fits.
+
+The proofs stop short of `build` itself ending without a panic. It checks, each time, that no partial
+result of a calculation would have to go in a token, and would panic if one did.
 
 ## What's only tested
-- Resuming is like never having paused. Random scripts are compared with a plain interpreter that
-  keeps everything in memory.
-- A token holds exactly the variables that can be read again, as a plain search of every path finds.
-- `build` finds the longest token, as listing every stack does, and names its variables.
-- A token's text reads back as its number, and damaged tokens are refused.
-- Made-up tokens, forged numbers and odd replies cause no panic, and endless loops are stopped.
+- The compiler's instructions do what the steps say, and its mistakes are the right ones. Only that
+  they're well formed is proved. Random scripts are compared with an interpreter of the steps.
+- The paths through the instructions are those through the steps, and no local is held by two
+  frames. A plain search of every path through the steps finds the same variables and stack.
+- `TokenTooLong` is only for a prompt that some path really gets to, and it and `inspect` name the
+  right prompt, calls and variables.
+- A damaged token, or one from another script, is refused. That rests on 24 bits of XXH64.
+- A token stays good when the limit or the options change, and from one build to the next.
