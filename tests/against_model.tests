@@ -3,12 +3,10 @@ import tinytalk { Cause, Fault, Options }
 import ./model { Model }
 import ./random_scripts { qualified_source, random_reply, random_script }
 
-const max_work = 12
-
 type Outcome = waiting(Text) | ended(Text) | fault(Cause)
 
 // Holds one conversation with both the machine and the model, and returns how many replies it took.
-fn compare_conversation(seed: Int) -> Size {
+fn compare_conversation(seed: Int, max_work: Size = 12) -> Size {
   (source, script) = (qualified_source(seed), random_script(seed, Options { max_work }))
   var rng = random.new(seed), plain = Model.new(source), token = "", reply = ""
   for turn in 0..30 {
@@ -49,4 +47,9 @@ test "the same holds for a thousand fixed scripts, whose conversations last" {
   var turns = 0
   for seed in 0..1000 { turns += compare_conversation(seed) }
   expect turns > 5000
+}
+
+test "a conversation runs out of work at the same point as the model's" {
+  set_time_limit(120s)
+  for seed in 0..4000 { _ = compare_conversation(seed, seed % 4) }
 }

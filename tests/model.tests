@@ -20,7 +20,7 @@ pub fn Source.unqualified(self, text: Str) -> Text {
 }
 
 // An agenda is all that's left to do, with the next thing last.
-pub type Task = run(Step) | go_round(List<Step>) | end_call(Text)
+pub type Task = run(Step) | go_round(List<Step>) | begin_call | end_call(Text)
 pub type Agenda = List<Task>
 
 pub fn with_steps(take agenda: Agenda, body: [Step]) -> Agenda {
@@ -47,9 +47,10 @@ pub fn advanced(source: Source, take agenda: Agenda, way: Size) -> Agenda {
       routine = source.routines.get(subroutine.name) else panic("it isn't defined")
       copies = List.filled_by(arguments.size, at => Step.set(routine.parameters[at], arguments[at]))
       resets = routine.locals.map(local => Step.set(local, :constant(local.low)))
-      with_steps(rest + [Task.end_call(subroutine.name)], copies + resets + routine.body)
+      inside = with_steps(rest + [Task.end_call(subroutine.name)], resets + routine.body)
+      with_steps(inside + [Task.begin_call], copies)
     }
-    :run(:say(_) | :set(_, _) | :pause(_) | :ask(_, _)) | :end_call(_) => rest
+    :run(:say(_) | :set(_, _) | :pause(_) | :ask(_, _)) | :begin_call | :end_call(_) => rest
   }
 }
 
@@ -77,7 +78,7 @@ pub fn Model.run(edit self, source: Source, max_work: Size) -> Text fails Cause 
       }
       :run(:when(condition, _, _)) => way = if @holds(condition) { 0 } else { 1 }
       :run(:pause(_) | :ask(_, _) | :menu(_, _)) => return (lines + @question()).join("\n")
-      :run(:call(_, _)) | :go_round(_) => work += 1
+      :begin_call | :go_round(_) => work += 1
       else => {}
     }
 
