@@ -1,5 +1,5 @@
-import ../failures { Mistake }
-import ../steps { Step, Variable, ask, choice, menu, pause, say }
+import ../failures { Fault, Mistake }
+import ../steps { Step, Variable, ask, choice, menu, pause, repeat, say }
 import ./compile
 
 const age = Variable { name: "age", low: -5, high: 120 }
@@ -85,6 +85,13 @@ test "a menu numbers its choices, and an empty question takes no line" {
   var conversation = Conversation.new(program), screen = ""
   expect conversation.run(program, 0, edit screen) == :waiting
   expect screen == if question == "" { "Hi\n1. A\n2. -5\n" } else { "Hi\nPick\n1. A\n2. -5\n" }
+}
+
+test "a loop that keeps adding to the screen is stopped before it fills the memory" {
+  program = compile.compile([], [], [repeat([say("x".repeat(159))])])
+  var conversation = Conversation.new(program), screen = ""
+  expect conversation.run(program, 1000, edit screen) fails Fault { cause: :too_much_work(_), .. }
+  expect screen.size <= 1000 + 160
 }
 
 expect compile.compile([], [], [menu("Pick", [])]) fails Mistake {

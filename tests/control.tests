@@ -1,7 +1,7 @@
 import tinytalk { Builder, Fault, Mistake, Options }
 import tinytalk/steps {
-  Condition, Numeric, all_of, any_of, exit_loop, finish, none_of, repeat, repeat_while, say, set,
-  when,
+  Condition, Numeric, all_of, any_of, ask, exit_loop, finish, none_of, repeat, repeat_while, say,
+  set, when,
 }
 
 fn is_true(condition: Condition) -> Bool {
@@ -66,4 +66,15 @@ test "a loop can't hang the service" {
     cause: :too_much_work(9),
     ..,
   }
+}
+
+// The question should be inside the loop. As it is, a reply that's no ward's is looked up for ever.
+test "nor can a long loop, which is stopped after fewer rounds" {
+  var builder = Builder.new()
+  (ward, rounds) = (builder.global("ward", 1, 9999), builder.global("rounds", 0, 10_000))
+  lookup = List.filled_by(5000, at => when(ward.equals(at + 1), [say("Hall {at + 1}"), finish()]))
+  script = builder.build(36, [ask(ward, "Ward?"), repeat(lookup + [set(rounds, rounds.plus(1))])])
+  token = script.start().token else panic("it asks for a ward")
+  expect script.resume(token, "5000").text == "Hall 5000"
+  expect script.resume(token, "5001") fails Fault { cause: :too_much_work(_), .. }
 }
