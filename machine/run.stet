@@ -64,11 +64,17 @@ pub fn Conversation.run(edit self, program: Program, max_work: Size, edit screen
 
   claim if fails Fault(fault) { is_reported_as(program, meant.ending, fault) }
 
+  // However the run ends, only the last instruction's text can take the screen past max_work.
+  claim screen.size - (old screen).size <= max_work + meaning.shown(program, @state()).size
+
   var work_left = max_work
   loop {
     invariant program.allows(@values)
     invariant meaning.outcome(program, max_work, @state(), max_work - work_left, screen) == meant
-    decreases (work_left, @calls.size, @at)
+    invariant screen.size - (old screen).size <= max_work - work_left
+
+    // Each instruction uses up some work, so max_work limits how many are run.
+    decreases work_left
 
     proof code.instruction_is_valid(program, @at)
     @at = match program.code[@at] {
