@@ -58,7 +58,7 @@ the question are shown, with the same token.
 | `Mistake` | `build` found something with no meaning, such as an unknown variable. |
 | `TokenTooLong` | `build` found a prompt over the limit. It names the prompt, its calls and its variables, widest first. |
 | `BadToken` | `resume` got a token that's damaged, or from another script. Start again. |
-| `Fault` | The script left a variable's range, overflowed, divided by zero, or went past `Options.max_work` (a million calls and repeats) without a prompt. |
+| `Fault` | The script left a variable's range, overflowed, divided by zero, or went past `Options.max_work` (ten million operations and bytes of text) without a prompt. |
 
 ## Tokens
 A token has the characters `A-Z a-z 0-9 - _`. Each holds six bits, apart from the last four, which

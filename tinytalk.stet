@@ -30,9 +30,11 @@ pub data Options {
   // The line that's shown above a question that has to be asked again. It may be empty.
   retry_text: Text = "Sorry, please try again.",
 
-  // How many calls and repeats of a loop it may take to make one screen. It keeps a loop that never
-  // reaches a prompt from hanging the service.
-  max_work: Size = 1_000_000,
+  // How much work it may take to get to the next prompt, which keeps a loop that never does from
+  // hanging the service or filling its memory. Each byte that's said counts as one, and so does
+  // each arithmetic operation, comparison, setting of a variable, call, return and repeat of a
+  // loop.
+  max_work: Size = 10_000_000,
 }
 
 // Collects a script's declarations.

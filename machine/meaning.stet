@@ -51,20 +51,19 @@ pub spec fn outcome(
   work: Int,
   screen: [u8],
 ) -> Outcome {
-  decreases (max(max_work - work, 0), state.calls.size, max(state.at, 0))
+  decreases max(max_work - work, 0)
 
   if not state.fits(program) { return Outcome { screen, ending: :stuck } }
-  cost = if program.code[state.at] is :again(_) | :call(_, _) { 1 } else { 0 }
-  if work + cost > max_work {
-    return Outcome { screen, ending: :faulted(state.at, :too_much_work(max_work)) }
-  }
-
-  longer = screen + shown(program, state)
+  (longer, done) = (screen + shown(program, state), work + cost(program, state))
   match step(program, state) {
-    :moved(next) => outcome(program, max_work, next, work + cost, longer)
+    :moved(next) if done <= max_work => outcome(program, max_work, next, done, longer)
+    :moved(_) => Outcome { screen: longer, ending: :faulted(state.at, :too_much_work(max_work)) }
     :ended(ending) => Outcome { screen: longer, ending }
   }
 }
+
+// The work that it takes to get past the next instruction.
+pub spec fn cost(program: Program, state: State) -> Int { max(shown(program, state).size, 1) }
 
 // What the next instruction adds to the screen.
 pub spec fn shown(program: Program, state: State) -> [u8] {
@@ -175,14 +174,14 @@ pub proof fn shows_whole_lines(
   screen: [u8],
 ) {
   require is_whole_lines(screen)
-  decreases (max(max_work - work, 0), state.calls.size, max(state.at, 0))
+  decreases max(max_work - work, 0)
 
   claim is_whole_lines(outcome(program, max_work, state, work, screen).screen)
 
   if state.fits(program) {
-    cost = if program.code[state.at] is :again(_) | :call(_, _) { 1 } else { 0 }
-    if work + cost <= max_work and step(program, state) is :moved(next) {
-      shows_whole_lines(program, max_work, next, work + cost, screen + shown(program, state))
+    done = work + cost(program, state)
+    if done <= max_work and step(program, state) is :moved(next) {
+      shows_whole_lines(program, max_work, next, done, screen + shown(program, state))
     }
   }
 }

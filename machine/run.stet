@@ -77,7 +77,8 @@ pub fn Conversation.run(edit self, program: Program, max_work: Size, edit screen
     decreases work_left
 
     proof code.instruction_is_valid(program, @at)
-    @at = match program.code[@at] {
+    earlier_size = screen.size
+    following = match program.code[@at] {
       :say(line, next) => {
         line.add_to(edit screen, @values)
         screen.push('\n')
@@ -102,12 +103,8 @@ pub fn Conversation.run(edit self, program: Program, max_work: Size, edit screen
       :branch(comparison, left, right, if_true, if_false) => {
         if holds(comparison, @read(left), @read(right)) { if_true } else { if_false }
       }
-      :again(top) => {
-        work_left = Size.of(work_left - 1) else fail @fault(program, :too_much_work(max_work))
-        top
-      }
+      :again(top) => top
       :call(routine, _) => {
-        work_left = Size.of(work_left - 1) else fail @fault(program, :too_much_work(max_work))
         @calls.push(@at)
         program.routines[routine].entry
       }
@@ -118,6 +115,10 @@ pub fn Conversation.run(edit self, program: Program, max_work: Size, edit screen
       :leave => program.call_at(@calls.pop() else panic("main has no leave instruction")).1
       :finish => return :finished
     }
+
+    work = max(screen.size - earlier_size, 1)
+    work_left = Size.of(work_left - work) else fail @fault(program, :too_much_work(max_work))
+    @at = following
   }
 }
 

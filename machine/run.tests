@@ -8,7 +8,7 @@ const age = Variable { name: "age", low: -5, high: 120 }
 fn screen_after(main: [Step], reply: Str) -> Text? {
   program = compile.compile([age], [], main)
   var conversation = Conversation.new(program), screen = ""
-  expect conversation.run(program, 0, edit screen) == :waiting
+  expect conversation.run(program, 100, edit screen) == :waiting
   before = copy conversation
   if not conversation.answer(program, reply) {
     expect conversation == before
@@ -16,7 +16,7 @@ fn screen_after(main: [Step], reply: Str) -> Text? {
   }
 
   screen.clear()
-  expect conversation.run(program, 0, edit screen) == :finished
+  expect conversation.run(program, 100, edit screen) == :finished
   screen.trim()
 }
 
@@ -83,7 +83,7 @@ test "a menu numbers its choices, and an empty question takes no line" {
   question = each("", "Pick")
   program = compile.compile([age], [], [say("Hi"), menu(question, [choice("A"), choice("<age>")])])
   var conversation = Conversation.new(program), screen = ""
-  expect conversation.run(program, 0, edit screen) == :waiting
+  expect conversation.run(program, 100, edit screen) == :waiting
   expect screen == if question == "" { "Hi\n1. A\n2. -5\n" } else { "Hi\nPick\n1. A\n2. -5\n" }
 }
 

@@ -6,17 +6,12 @@ import ./random_scripts { qualified_source, random_reply, random_script }
 type Outcome = waiting(Text) | ended(Text) | fault(Cause)
 
 // Holds one conversation with both the machine and the model, and returns how many replies it took.
-fn compare_conversation(seed: Int, max_work: Size = 12) -> Size {
+fn compare_conversation(seed: Int, max_work: Size = 1000) -> Size {
   (source, script) = (qualified_source(seed), random_script(seed, Options { max_work }))
-  var rng = random.new(seed), plain = Model.new(source), token = "", reply = ""
+  var rng = random.new(seed), plain = Model.new(source, max_work), token = "", reply = ""
   for turn in 0..30 {
     expected: Outcome = {
-      text = if turn == 0 {
-        plain.run(source, max_work)
-      } else {
-        plain.reply(source, max_work, reply)
-      }
-
+      text = if turn == 0 { plain.run(source) } else { plain.reply(source, reply) }
       if plain.agenda.is_empty() { Outcome.ended(text) } else { :waiting(text) }
     } catch cause {
       :fault(cause)
@@ -51,5 +46,5 @@ test "the same holds for a thousand fixed scripts, whose conversations last" {
 
 test "a conversation runs out of work at the same point as the model's" {
   set_time_limit(120s)
-  for seed in 0..4000 { _ = compare_conversation(seed, seed % 4) }
+  for seed in 0..4000 { _ = compare_conversation(seed, seed % 60) }
 }

@@ -101,7 +101,7 @@ fn check_tokens(seed: Int) {
   (source, script) = (qualified_source(seed), random_script(seed))
   var rng = random.new(seed), plain = Model.new(source)
   var screen = script.start() catch Fault(_) { return }
-  _ = plain.run(source, 1_000_000)
+  _ = plain.run(source)
   for _ in 0..6 {
     token = screen.token else return
     footprint = script.inspect(token)
@@ -113,7 +113,7 @@ fn check_tokens(seed: Int) {
 
     reply = random_reply(edit rng, plain)
     screen = script.resume(token, reply) catch Fault(_) { return }
-    _ = plain.reply(source, 1_000_000, reply)
+    _ = plain.reply(source, reply)
   }
 }
 

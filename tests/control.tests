@@ -54,16 +54,18 @@ test "exit_loop outside a loop is refused" {
 
 test "a loop can't hang the service" {
   expect Builder.new().build(36, [repeat([])]).start() fails Fault {
-    cause: :too_much_work(1_000_000),
+    cause: :too_much_work(10_000_000),
     ..,
   }
 
   var builder = Builder.new()
   count = builder.global("count", 0, 10)
   main = [repeat_while(count.is_below(10), [set(count, count.plus(1))]), say("<count>")]
-  expect builder.build(36, main, Options { max_work: 10 }).start().text == "10"
-  expect builder.build(36, main, Options { max_work: 9 }).start() fails Fault {
-    cause: :too_much_work(9),
+
+  // Each round compares, adds, sets and repeats. Then come a last comparison and a line of 3 bytes.
+  expect builder.build(36, main, Options { max_work: 44 }).start().text == "10"
+  expect builder.build(36, main, Options { max_work: 43 }).start() fails Fault {
+    cause: :too_much_work(43),
     ..,
   }
 }

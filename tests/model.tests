@@ -2,7 +2,7 @@
 // memory, so it has no compiler, no liveness and no tokens. It needs each variable of a script to
 // have a different name, so a local's has its subroutine's in front, as in quiz.answer.
 
-import tinytalk { Cause }
+import tinytalk { Cause, Options }
 import tinytalk/steps { Condition, Step, Value, Variable }
 
 pub data Routine { parameters: List<Variable>, locals: List<Variable>, body: List<Step> }
@@ -54,20 +54,25 @@ pub fn advanced(source: Source, take agenda: Agenda, way: Size) -> Agenda {
   }
 }
 
-pub data Model { agenda: Agenda, values: Map<Text, Int> }
+pub data Model { agenda: Agenda, values: Map<Text, Int>, max_work: Size, work: Int = 0 }
 
-pub fn Model.new(source: Source) -> Model {
+pub fn Model.new(source: Source, max_work: Size = Options {}.max_work) -> Model {
   values = Map.of(source.variables(), variable => (variable.name, variable.low))
-  Model { agenda: with_steps([], source.main), values }
+  Model { agenda: with_steps([], source.main), values, max_work }
 }
 
 // Runs to the next prompt or the end, and returns the screen.
-pub fn Model.run(edit self, source: Source, max_work: Size) -> Text fails Cause {
-  var lines = List<Text>(), work = 0
-  while @agenda.last() is some(task) {
+pub fn Model.run(edit self, source: Source) -> Text fails Cause {
+  var lines = List<Text>()
+  @work = 0
+  while copy @agenda.last() is some(task) {
     var way = 0
     match task {
-      :run(:say(text)) => lines.push(@filled(text))
+      :run(:say(text)) => {
+        line = @filled(text)
+        @spend(line.size + 1)
+        lines.push(line)
+      }
       :run(:set(variable, value)) => {
         number = @evaluate(value)
         if number < variable.low or number > variable.high {
@@ -75,14 +80,14 @@ pub fn Model.run(edit self, source: Source, max_work: Size) -> Text fails Cause 
         }
 
         @values[variable.name] = number
+        @spend(1)
       }
       :run(:when(condition, _, _)) => way = if @holds(condition) { 0 } else { 1 }
       :run(:pause(_) | :ask(_, _) | :menu(_, _)) => return (lines + @question()).join("\n")
-      :begin_call | :go_round(_) => work += 1
+      :begin_call | :end_call(_) | :go_round(_) => @spend(1)
       else => {}
     }
 
-    if work > max_work { fail :too_much_work(max_work) }
     @agenda = advanced(source, replace(edit @agenda, []), way)
   }
 
@@ -90,7 +95,7 @@ pub fn Model.run(edit self, source: Source, max_work: Size) -> Text fails Cause 
 }
 
 // Returns the next screen.
-pub fn Model.reply(edit self, source: Source, max_work: Size, reply: Str) -> Text fails Cause {
+pub fn Model.reply(edit self, source: Source, reply: Str) -> Text fails Cause {
   var way = 0
   match (@agenda[@agenda.size - 1], reply.trim().to_int()) {
     (:run(:pause(_)), _) => {}
@@ -106,7 +111,12 @@ pub fn Model.reply(edit self, source: Source, max_work: Size, reply: Str) -> Tex
   }
 
   @agenda = advanced(source, replace(edit @agenda, []), way)
-  @run(source, max_work)
+  @run(source)
+}
+
+fn Model.spend(edit self, work: Int) fails Cause {
+  @work += work
+  if @work > @max_work { fail :too_much_work(@max_work) }
 }
 
 fn Model.retry(self) -> Text { "Sorry, please try again.\n" + @question().join("\n") }
@@ -127,7 +137,7 @@ pub fn Model.filled(self, text: Str) -> Text {
   filled
 }
 
-fn Model.evaluate(self, value: Value) -> Int fails Cause {
+fn Model.evaluate(edit self, value: Value) -> Int fails Cause {
   match value {
     :constant(number) => number
     :variable(variable) => @values.get(variable.name) else panic("it isn't declared")
@@ -142,19 +152,27 @@ fn Model.evaluate(self, value: Value) -> Int fails Cause {
         :remainder => a % b
       }
 
-      Int.of(exact) else fail :overflow
+      answer = Int.of(exact) else fail :overflow
+      @spend(1)
+      answer
     }
   }
 }
 
-fn Model.holds(self, condition: Condition) -> Bool fails Cause {
+fn Model.holds(edit self, condition: Condition) -> Bool fails Cause {
   match condition {
-    :compare(:equal, a, b) => @evaluate(a) == @evaluate(b)
-    :compare(:unequal, a, b) => @evaluate(a) != @evaluate(b)
-    :compare(:below, a, b) => @evaluate(a) < @evaluate(b)
-    :compare(:at_most, a, b) => @evaluate(a) <= @evaluate(b)
-    :compare(:above, a, b) => @evaluate(a) > @evaluate(b)
-    :compare(:at_least, a, b) => @evaluate(a) >= @evaluate(b)
+    :compare(comparison, left, right) => {
+      (a, b) = (@evaluate(left), @evaluate(right))
+      @spend(1)
+      match comparison {
+        :equal => a == b
+        :unequal => a != b
+        :below => a < b
+        :at_most => a <= b
+        :above => a > b
+        :at_least => a >= b
+      }
+    }
     :all_of(parts) => parts.all(part => @holds(part))
     :any_of(parts) => parts.any(part => @holds(part))
     :none_of(parts) => not parts.any(part => @holds(part))

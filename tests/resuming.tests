@@ -69,7 +69,7 @@ test "a token is still good after the limit or the options change" (
   more_work: u32,
 ) {
   limit = (quiz().deepest?.token_size else 0) + spare
-  changed = quiz(options: Options { retry_text, max_work: 2 + Int(more_work) }, limit: limit)
+  changed = quiz(options: Options { retry_text, max_work: 14 + Int(more_work) }, limit: limit)
   var screen = quiz().start()
   expect changed.start() == screen
   for reply in ["1", "2", "1", "2"] {

@@ -59,14 +59,14 @@ pub proof fn outcomes_agree(
   require program.is_well_formed()
     and liveness.is_safe(program)
     and liveness.agree_from(program, a.at, a, b)
-  decreases (max(max_work - work, 0), a.calls.size, max(a.at, 0))
+  decreases max(max_work - work, 0)
 
   spec one = meaning.outcome(program, max_work, a, work, screen)
   spec other = meaning.outcome(program, max_work, b, work, screen)
   claim one.screen == other.screen and liveness.end_alike(program, one.ending, other.ending)
 
   steps_agree(liveness, program, a, b)
-  cost = if program.code[a.at] is :again(_) | :call(_, _) { 1 } else { 0 }
+  cost = meaning.cost(program, a)
   if work + cost <= max_work
       and meaning.step(program, a) is :moved(next_a)
       and meaning.step(program, b) is :moved(next_b) {

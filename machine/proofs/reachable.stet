@@ -90,14 +90,14 @@ pub proof fn never_stuck(
     and liveness.is_safe(program)
     and liveness.covers_all_paths(program, is_reachable)
   require state.fits(program) and liveness.can_be_at(program, is_reachable, state.at, state.calls)
-  decreases (max(max_work - work, 0), state.calls.size, max(state.at, 0))
+  decreases max(max_work - work, 0)
 
   spec ending = meaning.outcome(program, max_work, state, work, screen).ending
   claim ending is not :stuck
   claim if ending is :waiting(last) { liveness.can_wait(program, is_reachable, last) }
 
   can_step(liveness, program, is_reachable, state)
-  cost = if program.code[state.at] is :again(_) | :call(_, _) { 1 } else { 0 }
+  cost = meaning.cost(program, state)
   if work + cost <= max_work and meaning.step(program, state) is :moved(next) {
     never_stuck(
       liveness,
