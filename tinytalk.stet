@@ -164,6 +164,8 @@ pub fn Script.resume(self, token: Str, reply: Str) -> Screen fails BadToken | Fa
 pub fn Script.inspect(self, token: Str) -> Footprint fails BadToken {
   claim never panics
   claim terminates
+  claim (fails BadToken) == (@state_in(token) is none)
+  claim if succeeds and @state_in(token) is some(kept) { result.token_size == @size_for(kept) }
 
   conversation = @conversation_in(token) else fail BadToken {}
   proof layouts.waits_at_a_stack(@layout, @program, conversation.state())
