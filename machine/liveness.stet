@@ -112,13 +112,21 @@ pub fn Liveness.on_resuming(self, program: Program, address: Address) -> read Ou
 pub fn Liveness.find_reachable(self, program: Program) -> List<Bool> {
   proved require program.is_well_formed() and @is_safe(program)
 
-  claim @covers_all_paths(program, result)
+  claim @covers_all_paths(program, result) and @covers_only_paths(program, result)
 
   var is_reachable = List.filled(program.code.size, false), pending = [program.main().entry].list()
   while pending.pop() is some(address) {
     invariant is_found(is_reachable, pending, program.main().entry)
     invariant every at: Int {
       if is_found(is_reachable, pending, at) { @returns_through_entry(program, at) }
+    }
+
+    invariant every other: List<Bool> {
+      if @covers_all_paths(program, other) {
+        every at: Int {
+          if is_found(is_reachable, pending, at) { other.get(at) == true }
+        }
+      }
     }
 
     invariant every at in 0..is_reachable.size {

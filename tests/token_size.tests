@@ -1,5 +1,7 @@
 import tinytalk { Builder, Footprint, Held, Mistake, Screen, Script, TokenTooLong }
-import tinytalk/steps { Numeric, Step, ask, call, choice, finish, local, menu, pause, say, set }
+import tinytalk/steps {
+  Numeric, Step, ask, call, choice, finish, leave, local, menu, pause, say, set,
+}
 
 // Every token has four check characters, and each other character holds six bits.
 const thirty_bits = (1 << 30) - 1
@@ -111,7 +113,7 @@ test "a prompt that can't be reached doesn't count" {
   var builder = Builder.new()
   id = builder.global("id", 0, thirty_bits)
   wide = [pause(""), say("<id>")]
-  _ = builder.subroutine("never_called", body: wide)
+  _ = builder.subroutine("never_called", body: wide + [each(leave(), finish())])
   quit = builder.subroutine("quit", body: [finish()])
   expect builder.build(0, [call(quit)] + wide).deepest is none
 }

@@ -14,6 +14,19 @@ pub spec fn Liveness.covers_all_paths(self, program: Program, is_reachable: [Boo
     }
 }
 
+// Whether it has no address that could be left out, and still cover all the paths.
+pub spec fn Liveness.covers_only_paths(self, program: Program, is_reachable: [Bool]) -> Bool {
+  opaque
+
+  every other: List<Bool> {
+    if @covers_all_paths(program, other) {
+      every at in 0..is_reachable.size {
+        if is_reachable[at] { other.get(at) == true }
+      }
+    }
+  }
+}
+
 // A call leads into its routine, and on past it if that can return.
 spec fn Liveness.leads(self, program: Program, at: Int, next: Int) -> Bool {
   instruction = program.code.get(at) else return false

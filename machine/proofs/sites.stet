@@ -11,6 +11,7 @@ spec fn Layout.describes_up_to(self, program: Program, end: Int) -> Bool {
     and @liveness.is_safe(program)
     and @liveness.is_least(program)
     and @liveness.covers_all_paths(program, @is_reachable)
+    and @liveness.covers_only_paths(program, @is_reachable)
     and @groups.size == program.routines.size
     and @positions.size == program.code.size
     and 0 <= end <= program.code.size
