@@ -1,6 +1,18 @@
 # Notes
 
 ## Open questions about the spec
+- **May `build` give up on a script that's too hard to measure?** Today it never does, so it can run
+  out of memory on a script whose tokens would fit (README.md, Speed). No exact search is fast for
+  every script. It could refuse after a set amount of work, or go by an upper bound, but either
+  would refuse some scripts that fit, against rule 4.
+- **When a reply is one choice's number and another's label, which is meant?** The number is taken.
+  So in a menu of "0", "1" and "2", a voter who texts 1 gets "0", with no warning. `build` could
+  refuse such a menu instead.
+- **Is the gateway trusted with what's in a token?** It's taken to be. Anyone who sees one of the
+  demo's tokens can work out the card number in it, and anyone who has the script can forge one.
+  Preventing that would take a secret key and a longer token.
+- **Are scripts only in English?** Only ASCII letters lose their case, and only ASCII digits make a
+  number, so "SÍ" for "Sí" or "١" for 1 gets the question again.
 - **May a subroutine call itself?** The spec doesn't say. No token could hold a stack of any depth,
   so a subroutine can call only those that were defined before it.
 - **Is "the range it requires" the declared range?** It's taken to be. A variable from 0 to 100
@@ -36,4 +48,4 @@
 - Locals start afresh in each call, and can't have a global's name. Names are ASCII letters, digits
   and underscores, and no subroutine can be named main.
 - A range can be anything but empty or all 2^64 Ints.
-- Screens aren't limited or split to fit a text message.
+- Screens aren't cut or split to fit a text message.

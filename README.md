@@ -78,8 +78,10 @@ From bench/, on one core. Another run on the same machine took up to twice as lo
 | 14 calls deep, with 28 variables held | 46 | 0.1 ms | 1.4 µs |
 | 100,000 prompts in 5,000 subroutines | 22 | 0.35 s | 3.5 µs |
 
-Finding the longest token exactly takes time for each different set of globals that a subroutine's
-callers need. A contrived script can double that at each level of calls: 18 such levels took 0.6 s.
+Finding the longest token exactly takes time and memory for each different set of globals that a
+subroutine's callers need, and nothing limits that. It doubles with each question of a form in which
+each question calls the next, only one of its answers reads its global after that call, and the last
+shows them all. With 16 such questions `build` took 0.2 s, and with 22 it took 15 s and 6.7 GB.
 
 ## What's proved
 These hold for every script that `build` returns. They're about its compiled instructions, and
@@ -97,14 +99,16 @@ machine/meaning.stet says what those do, as a plain machine that keeps everythin
   every chain of calls that leads to a prompt, and `build` never returns a script in which that's
   too long. No check at run time is needed for this.
 - **No variable leaves its range,** whatever the reply or the token, even a forged one.
-- **No token or reply makes `start`, `resume` or `inspect` panic or run for ever.** That doesn't
-  cover running out of memory, or say how long a call takes.
+- **No token or reply makes `start`, `resume` or `inspect` panic or run for ever.** A call stops at
+  the first instruction that takes it past `max_work` instructions, or that many bytes of text.
+  Nothing else is proved about time or memory.
 - A menu takes a choice's number first, and then the first label that matches. A reply that isn't an
   answer gets the question again, with the same token.
 - Each arithmetic operation gives the exact answer, and fails just when there's none that fits.
 
 The proofs stop short of `build` itself ending without a panic. It checks, each time, that no partial
-result of a calculation would have to go in a token, and would panic if one did.
+result of a calculation would have to go in a token, and would panic if one did. It also runs out of
+stack on steps that are nested some hundreds of thousands deep.
 
 ## What's only tested
 - The compiler's instructions do what the steps say, and its mistakes are the right ones. Only that
