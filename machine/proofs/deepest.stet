@@ -138,7 +138,6 @@ proof fn group_is_passed(
       }
     } by {
       grow_alike(layout, program, before.mentioned[group], outer.stack, inner, last)
-      prove mentions(before.mentioned[group], layout.site_at(last), before.mentioned)
       prove after.covers(layout, program, outer.stack + [Position { group, index: last.index }])
     }
   }

@@ -175,6 +175,7 @@ proof fn rules_are_monotonic(
     prove own.summary(routine).is_within(other.summary(routine))
   }
 
+  // So whatever the rules give from these outlooks, they give from the other's too.
   prove every slot: Int {
     if own.reads_from(instruction, slot) { other.reads_from(instruction, slot) }
   }

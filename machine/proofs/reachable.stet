@@ -138,13 +138,10 @@ proof fn can_step(liveness: Liveness, program: Program, is_reachable: [Bool], st
   }
 
   meaning.step_fits(program, state)
-  prove liveness.is_safe_at(program, state.at)
   match program.code[state.at] {
     :call(routine, next) => {
       entry = program.routines[routine].entry
-      code.routine_has(program, routine, entry)
       prove liveness.leads(program, state.at, entry)
-      prove (state.calls + [state.at])[..state.calls.size] == state.calls
       if liveness.outlook(entry).can_return() {
         can_go_on(liveness, program, is_reachable, state.at, next, state.calls)
       }
