@@ -99,8 +99,8 @@ machine/meaning.stet says what those do, as a plain machine that keeps everythin
   every chain of calls that leads to a prompt, and `build` never returns a script in which that's
   too long. No check at run time is needed for this.
 - **No variable leaves its range,** whatever the reply or the token, even a forged one.
-- **No token or reply makes `start`, `resume` or `inspect` panic or run for ever.** A call stops at
-  the first instruction that takes it past `max_work` instructions, or that many bytes of text.
+- **No token or reply makes `start`, `resume` or `inspect` panic or run for ever.** Before its last
+  instruction, a call runs at most `max_work` of them, and makes at most that many bytes of text.
   Nothing else is proved about time or memory.
 - A menu takes a choice's number first, and then the first label that matches. A reply that isn't an
   answer gets the question again, with the same token.
