@@ -1,6 +1,6 @@
-// Scripts of any depth or width, for the benchmark and for test/large.stet.
+// Scripts of any depth or width, for the benchmark and the tests.
 
-import tinytalk { Builder, Script }
+import tinytalk { Builder, Options, Script }
 import tinytalk/steps { Numeric, Step, Variable, call, choice, local, menu, pause, say, set }
 
 fn shown(variables: [Variable]) -> Step { say(variables.map(each => "<{each.name}>").join(" ")) }
@@ -40,4 +40,22 @@ pub fn wide(quizzes: Size) -> Script {
   })
 
   builder.build(36, [menu("Pick a quiz", choices), shown(totals)])
+}
+
+// Each question calls the next, and only its "Yes" reads its global afterward. So every set of
+// answers needs different globals, and each question doubles the search for the longest token.
+pub fn form(questions: Size, token_limit: Size = 36, options: Options = Options {}) -> Script {
+  var builder = Builder.new()
+  answers = List.filled_by(questions, at => builder.global("a{at + 1}", 0, 1))
+  var next = builder.subroutine("summary", body: [pause("Ready?"), shown(answers), pause("Done")])
+  for at, answer in reverse answers {
+    next = builder.subroutine("question_{at + 1}", body: [
+      menu("Question {at + 1}", [
+        choice("Yes", [set(answer, 1), call(next), shown([answer])]),
+        choice("No", [set(answer, 0), call(next)]),
+      ]),
+    ])
+  }
+
+  builder.build(token_limit, [call(next)], options)
 }
