@@ -1,16 +1,86 @@
 // Builds scripts whose longest token is very hard to find. At the default options, `build` has to
 // end within 10 seconds and 1 GB.
 
+import random { Rng }
 import tasks
-import tinytalk
+import tinytalk { Builder, Script }
+import tinytalk/steps { Step, Variable, ask, call, choice, local, menu, pause, say }
 import ../bench/large_scripts { form }
 
 const limits = tasks.Limits { cpu: :total(10s), memory: 1_000_000_000 }
+
+// A form, with each of the things that can make one step of measuring it take more.
+data Shape {
+  questions: Size = 40,
+  answers: Size = 2,
+  high: Int = 1,
+  calls_before_form: Size = 0,
+  locals_before_form: Size = 0,
+  globals_always_needed: Size = 0,
+  globals_never_used: Size = 0,
+  pauses_in_summary: Size = 1,
+}
+
+const extremes = [
+  Shape { questions: 1000 },
+  Shape { questions: 15_000 },
+  Shape { questions: 100_000 },
+  Shape { answers: 1000 },
+  Shape { questions: 5000, high: Int.max_value() },
+  Shape { calls_before_form: 20_000 },
+  Shape { locals_before_form: 20_000, high: Int.max_value() },
+  Shape { globals_always_needed: 20_000 },
+  Shape { globals_never_used: 100_000 },
+  Shape { pauses_in_summary: 100_000 },
+  Shape { pauses_in_summary: 100_000, globals_always_needed: 10_000 },
+]
+
+fn random_shape(edit rng: Rng) -> Shape {
+  Shape {
+    questions: 24 + rng.below(1 << rng.below(13)),
+    answers: 2 + rng.below(4),
+    high: 1 << rng.below(63),
+    calls_before_form: rng.below(1 << rng.below(13)),
+    locals_before_form: rng.below(1 << rng.below(13)),
+    globals_always_needed: rng.below(1 << rng.below(13)),
+    globals_never_used: rng.below(1 << rng.below(13)),
+    pauses_in_summary: 1 + rng.below(1 << rng.below(13)),
+  }
+}
+
+fn shown(variables: [Variable]) -> Step { say(variables.map(each => "<{each.name}>").join(" ")) }
+
+fn Shape.build(self) -> Script {
+  var builder = Builder.new()
+  for at in 0..@globals_never_used { _ = builder.global("unused_{at}", 0, @high) }
+  needed = List.filled_by(@globals_always_needed, at => builder.global("needed_{at}", 0, @high))
+  answers = List.filled_by(@questions, at => builder.global("answer_{at}", 0, @high))
+  pauses = List.filled(@pauses_in_summary, pause("Ready?"))
+  var next = builder.subroutine("summary", body: pauses + [shown(needed + answers), pause("Done")])
+  for at, answer in answers {
+    choices = [choice("Yes", [call(next), shown([answer])])]
+      + List.filled(@answers - 1, choice("No", [call(next)]))
+    next = builder.subroutine("question_{at}", body: [ask(answer, "How many?"), menu("", choices)])
+  }
+
+  for at in 0..@calls_before_form { next = builder.subroutine("caller_{at}", body: [call(next)]) }
+  locals = List.filled_by(@locals_before_form, at => local("local_{at}", 0, @high))
+  first = builder.subroutine("first", locals: locals, body: [call(next), shown(locals)])
+  builder.build(36, [call(first)])
+}
 
 fn main() {
   for questions in [24, 40] {
     tasks.isolated(limits: limits, () => {
       _ = form(questions) catch _ { return }
+    })
+  }
+
+  var rng = random.new(1)
+  for shape in extremes.list() + List.filled_by(10, _ => random_shape(edit rng)) {
+    Log.line("building {shape}")
+    tasks.isolated(limits: limits, () => {
+      _ = shape.build() catch _ { return }
     })
   }
 }
