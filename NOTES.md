@@ -1,10 +1,6 @@
 # Notes
 
 ## Open questions about the spec
-- **May `build` give up on a script that's too hard to measure?** Today it never does, so it can run
-  out of memory on a script whose tokens would fit (README.md, Speed). No exact search is fast for
-  every script. It could refuse after a set amount of work, or go by an upper bound, but either
-  would refuse some scripts that fit, against rule 4.
 - **When a reply is one choice's number and another's label, which is meant?** The number is taken.
   So in a menu of "0", "1" and "2", a voter who texts 1 gets "0", with no warning. `build` could
   refuse such a menu instead.
@@ -32,6 +28,9 @@
 5. A variable never holds a value outside its declared range.
 6. No reply and no token can crash or hang the service, and a token that was damaged or came from
    another script isn't mistaken for a good one, bar one in about 16 million.
+7. `build` never gets a token's size wrong: it gives the exact longest token, or says that it gave
+   up. A script that wasn't measured is never returned.
+8. A script that still builds has the same tokens as before, so conversations in progress go on.
 
 ## Other rules
 - A reply is trimmed of ASCII whitespace. A number may have a sign or leading zeros.
@@ -43,7 +42,9 @@
 - Where a subroutine can't return, the token holds nothing of its callers, not even return points.
 - A token's size depends on its prompt and calls, and never on the values that it holds.
 - Changing the token limit or the options leaves tokens good, if they fit the new limit.
-- A prompt that no path reaches doesn't count against the limit, but mistakes there are refused.
+- A prompt that no path reaches doesn't count against the token limit, but mistakes there are
+  refused, and steps there count against `max_build_work`.
+- A script that has a mistake is refused for that, however hard it would be to measure.
 - Setting a variable to a plain number outside its range is refused when the script is built.
 - Locals start afresh in each call, and can't have a global's name. Names are ASCII letters, digits
   and underscores, and no subroutine can be named main.

@@ -57,6 +57,7 @@ the question are shown, with the same token.
 |-|-|
 | `Mistake` | `build` found something with no meaning, such as an unknown variable. |
 | `TokenTooLong` | `build` found a prompt over the limit. It names the prompt, its calls and its variables, widest first. |
+| `TooHardToMeasure` | `build` gave up on finding the longest token, after `Options.max_build_work`. It names the subroutine that took the most work. |
 | `BadToken` | `resume` got a token that's damaged, or from another script. Start again. |
 | `Fault` | The script left a variable's range, overflowed, divided by zero, or went past `Options.max_work` (ten million operations and bytes of text) without a prompt. |
 
@@ -79,9 +80,16 @@ From bench/, on one core. Another run on the same machine took up to twice as lo
 | 100,000 prompts in 5,000 subroutines | 22 | 0.35 s | 3.5 µs |
 
 Finding the longest token exactly takes time and memory for each different set of globals that a
-subroutine's callers need, and nothing limits that. It doubles with each question of a form in which
-each question calls the next, only one of its answers reads its global after that call, and the last
-shows them all. With 16 such questions `build` took 0.2 s, and with 22 it took 15 s and 6.7 GB.
+subroutine's callers need. That doubles with each question of a form in which each question calls
+the next, only one of its answers reads its global after that call, and the last shows them all.
+
+So `build` gives up after `Options.max_build_work`, which is **80 million** by default. The work is
+counted, in about a unit for each word of memory that's handled, so a script gets the same answer on
+every machine. The default is enough for 16 such questions, or for the table's largest script, but
+not for 17, or for a script half as large again. Giving up has taken at most 0.6 s and 700 MB.
+
+Holding and compiling the steps isn't counted, and takes about 3 KB more for each question of that
+form. Nor is the extra pass over a subroutine for each level of its nested loops.
 
 ## What's proved
 These hold for every script that `build` returns. They're about its compiled instructions, and
@@ -97,7 +105,7 @@ machine/meaning.stet says what those do, as a plain machine that keeps everythin
   hold those variables' ranges and each frame's choice of places to wait.
 - **No token is over the limit.** `script.deepest` has exactly the size of the longest token, out of
   every chain of calls that leads to a prompt, and `build` never returns a script in which that's
-  too long. No check at run time is needed for this.
+  too long, or that it gave up on measuring. No check at run time is needed for this.
 - **No variable leaves its range,** whatever the reply or the token, even a forged one.
 - **No token or reply makes `start`, `resume` or `inspect` panic or run for ever.** Before its last
   instruction, a call runs at most `max_work` of them, and makes at most that many bytes of text.
@@ -117,5 +125,7 @@ stack on steps that are nested some hundreds of thousands deep.
   frames. A plain search of every path through the steps finds the same variables and stack.
 - `TokenTooLong` is only for a prompt that some path really gets to, and it and `inspect` name the
   right prompt, calls and variables.
+- `build` gives up within 10 s and 1 GB at the default, on forms of many shapes and up to 100,000
+  questions, and names the subroutine that took the work.
 - A damaged token, or one from another script, is refused. That rests on 24 bits of XXH64.
 - A token stays good when the limit or the options change, and from one build to the next.

@@ -43,6 +43,17 @@ TokenTooLong is Shown {
   }
 }
 
+// `build` gave up on finding the longest token, so the script may or may not fit its limit.
+// `subroutine` is the one that had taken the most work, and may be "main".
+pub data TooHardToMeasure { max_build_work: Size, subroutine: Text }
+
+TooHardToMeasure is Shown {
+  fn text(self) -> Text {
+    "the script is too hard to measure within max_build_work, which is {@max_build_work}, "
+      + "and the most work went to {@subroutine}"
+  }
+}
+
 // Something that a script did as it ran, and that it can't go on from.
 pub data Fault { subroutine: Text, cause: Cause }
 

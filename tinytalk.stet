@@ -3,6 +3,7 @@
 pub module
 
 import ./failures
+import ./machine/budget { Budget }
 import ./machine/code { Program }
 import ./machine/compile { Definition }
 import ./machine/deepest { find_deepest }
@@ -20,6 +21,7 @@ part proofs/limit, proofs/resuming
 pub type Footprint = footprint.Footprint
 pub type Held = footprint.Held
 pub type TokenTooLong = failures.TokenTooLong
+pub type TooHardToMeasure = failures.TooHardToMeasure
 pub type Mistake = failures.Mistake
 pub type Problem = failures.Problem
 pub type Fault = failures.Fault
@@ -35,6 +37,10 @@ pub data Options {
   // each arithmetic operation, comparison, setting of a variable, call, return and repeat of a
   // loop.
   max_work: Size = 10_000_000,
+
+  // How much work `build` may do to find the longest token, before it gives up. It's counted and
+  // not timed. At the default, giving up takes a few seconds at most, and less than 1 GB.
+  max_build_work: Size = 80_000_000,
 }
 
 // Collects a script's declarations.
@@ -62,9 +68,9 @@ pub fn Builder.subroutine(
 }
 
 // Checks the script whose conversations run the steps in `main`. It's refused if any prompt's token
-// would have more than `token_limit` characters.
+// would have more than `token_limit` characters, or if it takes too much work to find that out.
 pub fn Builder.build(self, token_limit: Size, main: [Step], options: Options = Options {}) -> Script
-    fails Mistake | TokenTooLong {
+    fails Mistake | TokenTooLong | TooHardToMeasure {
   claim if succeeds {
     result.token_limit == token_limit and result.options == options
   }
@@ -72,8 +78,9 @@ pub fn Builder.build(self, token_limit: Size, main: [Step], options: Options = O
   claim if fails TokenTooLong(refusal) { refusal.deepest.token_size > refusal.limit == token_limit }
 
   program = compile.compile(@globals, @definitions, main)
-  layout = Layout(program)
-  deepest = measure(layout, program)
+  var budget = Budget(options.max_build_work, program)
+  layout = Layout(program, edit budget)
+  deepest = measure(layout, program, edit budget)
   if deepest is some(worst) and worst.token_size > token_limit {
     fail TokenTooLong { limit: token_limit, deepest: worst }
   }
@@ -81,12 +88,13 @@ pub fn Builder.build(self, token_limit: Size, main: [Step], options: Options = O
   Script { fingerprint: program.fingerprint(), program, layout, options, token_limit, deepest }
 }
 
-fn measure(layout: Layout, program: Program) -> Footprint? {
+fn measure(layout: Layout, program: Program, edit budget: Budget) -> Footprint?
+    fails TooHardToMeasure {
   proved require layout.describes(program)
 
-  claim is_longest(result, layout, program)
+  claim if succeeds { is_longest(result, layout, program) }
 
-  deepest = try find_deepest(layout, program)
+  deepest = try find_deepest(layout, program, edit budget)
   prove every stack: List<Position> {
     if layout.is_stack(stack) {
       footprint.size_at(stack, layout, program) <= footprint.size_at(deepest, layout, program)

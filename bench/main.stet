@@ -19,7 +19,7 @@ fn turns(script: Script, replies: [Str]) -> timing.Inputs<(Text, Text)> {
 
 fn built(
   name: Str,
-  build: fn() -> Script fails tinytalk.Mistake | tinytalk.TokenTooLong,
+  build: fn() -> Script fails tinytalk.Mistake | tinytalk.TokenTooLong | tinytalk.TooHardToMeasure,
 ) -> Script {
   start = Clock.monotonic()
   script = build()

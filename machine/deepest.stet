@@ -2,14 +2,20 @@
 //
 // A script can have exponentially many stacks, so they aren't listed. Two stacks that enter a
 // routine grow alike from there if they need the same globals, out of those that the routine's
-// sites mention. Of such stacks, only the larger is followed.
+// sites mention. Of such stacks, only the larger is followed. That can still leave exponentially
+// many, so the search gives up when its budget runs out.
 
 import big { Nat }
 import bitset { BitSet }
+import ../failures { TooHardToMeasure }
+import ./budget { Budget, words_for }
 import ./code { Program, Slot }
 import ./layout as layouts { Layout, Position }
 
 part proofs/deepest
+
+// About how many words a route takes when its lists are short.
+const route_words = 64
 
 // The outer part of a stack.
 data Route {
@@ -30,12 +36,13 @@ type Search {
 }
 
 // Returns none if no prompt can be reached.
-pub fn find_deepest(layout: Layout, program: Program) -> List<Position>? {
+pub fn find_deepest(layout: Layout, program: Program, edit budget: Budget) -> List<Position>?
+    fails TooHardToMeasure {
   proved require layout.describes(program)
 
-  claim if result is some(deepest) { layout.is_stack(deepest) }
+  claim if succeeds and result is some(deepest) { layout.is_stack(deepest) }
   claim every stack: List<Position> {
-    if layout.is_stack(stack) {
+    if succeeds and layout.is_stack(stack) {
       result is some(deepest)
         and layout.count_at(program, stack) <= layout.count_at(program, deepest)
     }
@@ -54,19 +61,22 @@ pub fn find_deepest(layout: Layout, program: Program) -> List<Position>? {
     // Each route out of the groups that are done is kept, or is outweighed by one that's kept.
     invariant search.is_valid(layout, program) and search.has_passed(layout, program, group)
 
-    search.follow(group, layout, program)
+    search.follow(group, layout, program, edit budget)
   }
 
   search.deepest?.stack
 }
 
 // Extends each route into this group by each of its sites.
-fn Search.follow(edit self, group: Size, layout: Layout, program: Program) {
+fn Search.follow(edit self, group: Size, layout: Layout, program: Program, edit budget: Budget)
+    fails TooHardToMeasure {
   proved require @is_valid(layout, program)
     and group < layout.groups.size
     and @has_passed(layout, program, group + 1)
 
-  claim @is_valid(layout, program) and @has_passed(layout, program, group)
+  claim if succeeds {
+    @is_valid(layout, program) and @has_passed(layout, program, group)
+  }
 
   outers = replace(edit @entering[group], Map()).into_list()
   for at, (_, outer) in outers {
@@ -81,12 +91,9 @@ fn Search.follow(edit self, group: Size, layout: Layout, program: Program) {
       }
 
       proof layouts.site_is_described(layout, program, Position { group, index })
-      @offer(
-        outer.extended(Position { group, index }, layout, program),
-        site.callee,
-        layout,
-        program,
-      )
+      route = outer.extended(Position { group, index }, layout, program)
+      budget.spend(route.work_from(outer, site, program), site.address, program)
+      @offer(route, site.callee, layout, program)
     }
   }
 
@@ -157,6 +164,16 @@ fn Route.extended(self, position: Position, layout: Layout, program: Program) ->
   proof layouts.globals_are_listed(layout, program, @stack + [position], needed)
   total = times_ranges(frames, needed, program)
   Route { stack: @stack + [position], globals, frames, total }
+}
+
+// The work of making this route from `outer`, and of keeping it.
+fn Route.work_from(self, outer: Route, site: layouts.Site, program: Program) -> Int {
+  lists =
+    2 * @stack.size + site.locals.size + 2 * @globals.count() + words_for(program.global_count)
+
+  // Its two numbers are copied, and then multiplied once for each word that they grow by.
+  words = words_for(@total.bit_length())
+  route_words + lists + words * (2 + words - words_for(outer.frames.bit_length()))
 }
 
 fn Route.is_larger_than(self, other: Route) -> Bool { @total.compare(other.total) > 0 }

@@ -30,8 +30,10 @@ test "no stack of a script takes more bits than the one that's found" {
   set_time_limit(120s)
   for seed in 0..3000 {
     program = random_program(seed)
-    layout = Layout(program)
+    var budget = Budget(Size.largest(), program)
+    layout = Layout(program, edit budget)
     most = all_stacks(layout, layout.bases()).map(stack => bits_at(stack, layout, program)).max()
-    expect find_deepest(layout, program).map(stack => bits_at(stack, layout, program)) == most
+    expect find_deepest(layout, program, edit budget).map(stack => bits_at(stack, layout, program))
+      == most
   }
 }

@@ -12,8 +12,10 @@
 // again, so the packed stack starts there. All of main's sites are bases.
 
 import bitset { BitSet }
+import ../failures { TooHardToMeasure }
 import ../steps { Variable }
 import ../tokens/radix { Number, Packed, Radix, Writer, width_of }
+import ./budget { Budget, words_for }
 import ./code { Address, Program, Slot }
 import ./liveness { Liveness }
 import ./meaning { State }
@@ -48,10 +50,15 @@ pub type Layout {
   pub readonly is_reachable: ProofOnly<List<Bool>>,
 }
 
-pub fn Layout.new(program: Program) -> Layout {
+pub fn Layout.new(program: Program, edit budget: Budget) -> Layout fails TooHardToMeasure {
   proved require program.is_well_formed()
 
-  claim result.describes(program)
+  claim if succeeds { result.describes(program) }
+
+  // Each instruction gets a set of slots and a set of globals, and each site gets two more. With
+  // many variables they could fill the memory, so they're paid for before they're made.
+  set_words = words_for(program.variables.size) + words_for(program.global_count)
+  for address in 0..program.code.size { budget.spend(set_words, address, program) }
 
   liveness = Liveness(program)
   is_reachable = liveness.find_reachable(program)
@@ -80,6 +87,7 @@ pub fn Layout.new(program: Program) -> Layout {
       }
 
       outlook = liveness.on_resuming(program, address)
+      budget.spend(set_words + outlook.reads.count(), address, program)
       group = if outlook.can_return() { number } else { layout.bases() }
       spec before = layout
       layout.positions[address] = Position { group, index: layout.groups[group].size }

@@ -5,7 +5,8 @@ import ../tests/random_scripts { random_program }
 // The check characters don't stop a forger, so any number at all might arrive.
 test "any number that's accepted is a conversation that can go on" (seed: Int) {
   program = random_program(seed)
-  layout = Layout(program)
+  var budget = Budget(Size.largest(), program)
+  layout = Layout(program, edit budget)
   var rng = random.new(seed)
   for bits in 0..200 {
     limbs = List.filled_by(bits / 64, _ => rng.next()) + [rng.next() >> (63 - bits % 64)]

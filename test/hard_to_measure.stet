@@ -1,13 +1,15 @@
 // Builds scripts whose longest token is very hard to find. At the default options, `build` has to
-// end within 10 seconds and 1 GB.
+// give up within 10 seconds and 1 GB.
 
 import random { Rng }
 import tasks
-import tinytalk { Builder, Script }
+import tinytalk { Builder, Mistake, Script, TokenTooLong, TooHardToMeasure }
 import tinytalk/steps { Step, Variable, ask, call, choice, local, menu, pause, say }
 import ../bench/large_scripts { form }
 
 const limits = tasks.Limits { cpu: :total(10s), memory: 1_000_000_000 }
+
+data WrongSubroutine { subroutine: Text }
 
 // A form, with each of the things that can make one step of measuring it take more.
 data Shape {
@@ -69,18 +71,26 @@ fn Shape.build(self) -> Script {
   builder.build(36, [call(first)])
 }
 
+// Returns the subroutine that's named when the script is given up.
+fn given_up_in(
+  build: concurrent fn() -> Script fails Mistake | TokenTooLong | TooHardToMeasure,
+) -> Text {
+  _ = tasks.isolated(limits: limits, () => build().token_limit) catch TooHardToMeasure(failure) {
+    return failure.subroutine
+  }
+
+  panic("it was measured, so this test needs a harder script")
+}
+
 fn main() {
-  for questions in [24, 40] {
-    tasks.isolated(limits: limits, () => {
-      _ = form(questions) catch _ { return }
-    })
+  for questions in [24, 40, 19_000] {
+    subroutine = given_up_in(() => form(questions))
+    if not subroutine.starts_with("question_") { fail WrongSubroutine { subroutine } }
   }
 
   var rng = random.new(1)
   for shape in extremes.list() + List.filled_by(10, _ => random_shape(edit rng)) {
     Log.line("building {shape}")
-    tasks.isolated(limits: limits, () => {
-      _ = shape.build() catch _ { return }
-    })
+    _ = given_up_in(() => shape.build())
   }
 }

@@ -1,4 +1,4 @@
-import tinytalk { BadToken, Builder }
+import tinytalk { BadToken, Builder, TooHardToMeasure }
 import tinytalk/steps { Numeric, Step, exit_loop, pause, say, set }
 
 // What a log would show for the failure of this script.
@@ -18,6 +18,10 @@ test "a failure says what's wrong, and where" {
   expect message(36, [set(score, score.minus(1))]) == "in main, score can't hold -1"
   expect message(3, [pause("Hi")])
     == `the token limit is 3, but a token would be 4 characters at "Hi" in main, holding no variables`
+
+  expect "{TooHardToMeasure { max_build_work: 10, subroutine: "quiz" }}"
+    == "the script is too hard to measure within max_build_work, which is 10, "
+      + "and the most work went to quiz"
 }
 
 test "a subroutine needs a plain name" {

@@ -1,0 +1,76 @@
+// What `build` does when it runs out of work. test/hard_to_measure.stet has the largest scripts.
+
+import tinytalk { Builder, Options, Script, TokenTooLong, TooHardToMeasure }
+import tinytalk/steps { call, finish, pause, say }
+import ../bench/large_scripts { form }
+import ./random_scripts { random_script }
+
+test "a form of 16 questions is measured exactly, and more work leaves its tokens good" {
+  set_time_limit(120s)
+  script = form(16, 12)
+  expect script.deepest?.token_size == 12
+  expect form(16, 11) fails TokenTooLong { limit: 11, .. }
+
+  patient = form(16, 12, Options { max_build_work: 2 * Options {}.max_build_work })
+  var screen = script.start()
+  while screen.token is some(token) {
+    next = script.resume(token, "Yes")
+    expect patient.resume(token, "Yes") == next
+    screen = next
+  }
+
+  expect screen.text == List.filled(16, "1").join("\n")
+}
+
+test "with too little work it's given up, whether or not its tokens would fit" {
+  expect form(16, each(12, 11, 0), Options { max_build_work: 10 }) fails TooHardToMeasure {
+    max_build_work: 10,
+    ..,
+  }
+}
+
+// The script, unless it's given up.
+fn built_within(seed: Int, max_build_work: Size) -> Script? {
+  some(random_script(seed, Options { max_build_work })) catch TooHardToMeasure(_) { none }
+}
+
+test "any amount of work gives the same longest token or none, and more never does worse" (
+  seed: Int,
+) {
+  deepest = random_script(seed).deepest
+  var has_built = false
+  for power in 0..20 {
+    script = built_within(seed, (1 << power) - 1) else {
+      expect not has_built
+      continue
+    }
+
+    expect power > 0 and script.deepest == deepest
+    has_built = true
+  }
+
+  expect has_built
+}
+
+// The work runs out at a different point for each amount, and may do so in any of the routines.
+test "the subroutine that's named is the one that took the work" {
+  var builder = Builder.new()
+  _ = builder.global("score", 0, 9)
+  last = builder.subroutine("last", body: [pause("Bye")])
+  ending = each(say("<score>"), finish())
+  long = builder.subroutine("long", body: List.filled(100, pause("More")) + [call(last), ending])
+  var named = Set<Text>()
+  for max_build_work in 100..10_000 by 23 {
+    _ = builder.build(36, [call(long)], Options {
+      max_build_work,
+    }) catch TooHardToMeasure(failure) {
+      named.add(failure.subroutine)
+      continue
+    }
+
+    expect named.keys() == ["long"]
+    return
+  }
+
+  panic("it was never built")
+}
