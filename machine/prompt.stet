@@ -1,5 +1,6 @@
 // The places where a conversation waits for a reply: what they show, and what they accept.
 
+import unicode
 import ../steps { Variable }
 import ./code { Address, Slot }
 import ./template { Template }
@@ -104,8 +105,22 @@ spec fn choices_shown(branches: [Branch], values: [Int]) -> [u8] {
     + "\n"
 }
 
+// What a reply or a label is read as: it's trimmed, and a decimal digit of any script is its ASCII
+// digit.
+spec fn as_read(text: [u8]) -> [u8] {
+  opaque
+
+  unicode.utf8_of_chars(utf8_chars(text.trim()).map(code => code_as_read(code)))
+}
+
+spec fn code_as_read(code: Int) -> Int {
+  bits = u32.of(code) else return code
+  character = Char.of(bits) else return code
+  if unicode.digit_value(character) is some(digit) { '0' + digit } else { code }
+}
+
 pub spec fn number_meant(reply: [u8], low: Int, high: Int) -> Int? {
-  if parsed_int(reply.trim()) is some(number) and low <= number <= high { number } else { none }
+  if parsed_int(as_read(reply)) is some(number) and low <= number <= high { number } else { none }
 }
 
 // A reply means a choice's number if it can, and otherwise the first label that matches.
@@ -117,7 +132,7 @@ pub spec fn choice_meant(reply: [u8], branches: [Branch], values: [Int]) -> Int?
 }
 
 spec fn Branch.is_named_by(self, reply: [u8], values: [Int]) -> Bool {
-  @label.shown(values).trim().equals_no_case_ascii(reply.trim())
+  unicode.folded(as_read(@label.shown(values))) == unicode.folded(as_read(reply))
 }
 
 pub spec fn Prompt.shows(self, slot: Int) -> Bool {

@@ -1,6 +1,7 @@
 // Replies in other alphabets, and in other scripts of digits.
 
 import tinytalk { Builder, Screen }
+import unicode
 import tinytalk/steps { Step, Variable, ask, choice, menu, say }
 
 const age = Variable { name: "age", low: 1, high: 120 }
@@ -67,6 +68,50 @@ test picked_by_digits {
   "WARD ७" => "choice 4"
   "٠١٨"    => none
   "²"      => none
+}
+
+fn characters_in(category: Str) -> List<Char> {
+  ranges = unicode.category_ranges(category) else panic("it's a category")
+  var found = List<Char>()
+  for range in ranges.chunks(2) {
+    for code in range[0]..=range[1] {
+      found.push(Char.of(u32(code)) else panic("it's a character"))
+    }
+  }
+
+  found
+}
+
+// Unicode has each script's digits in order, from 0 to 9.
+test "every decimal digit counts as its ASCII digit, in a number, a choice and a label" {
+  digits = characters_in("Nd")
+  expect digits.size >= 770
+  for at, character in digits {
+    digit = at % 10
+    expect asked("1{character}") == "1{digit}"
+    expect picked_from(
+      List.filled(10, "A"),
+      if digit == 0 { "1{character}" } else { "{character}" },
+    ) == "choice {if digit == 0 { 10 } else { digit }}"
+
+    expect picked_from(["Ward {digit}"], "Ward {character}") == "choice 1"
+    expect picked_from(["Ward {character}"], "Ward {digit}") == "choice 1"
+  }
+}
+
+test "no other numeral counts as a digit" {
+  for character in characters_in("No") + characters_in("Nl") {
+    expect asked("1{character}") is none
+  }
+}
+
+// Turkish has its own rule for İ, which simple folding leaves out.
+test "every capital letter matches its small letter" {
+  for capital in characters_in("Lu").filter(letter => letter != 'İ') {
+    small = unicode.lower_char(capital)
+    expect picked_from(["{capital}"], "{small}") == "choice 1"
+    expect picked_from(["{small}"], "{capital}") == "choice 1"
+  }
 }
 
 test "a screen shows labels as they were written, and numbers in ASCII digits" {

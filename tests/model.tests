@@ -3,6 +3,7 @@
 // have a different name, so a local's has its subroutine's in front, as in quiz.answer.
 
 import tinytalk { Cause, Options }
+import unicode
 import tinytalk/steps { Condition, Step, Value, Variable }
 
 pub data Routine { parameters: List<Variable>, locals: List<Variable>, body: List<Step> }
@@ -94,18 +95,35 @@ pub fn Model.run(edit self, source: Source) -> Text fails Cause {
   lines.join("\n")
 }
 
+// Unicode has each script's digits in order, from 0 to 9. These are pairs of first and last codes.
+pub const digit_ranges: List<Int> = unicode.category_ranges("Nd") else panic("Nd is a category")
+
+// A reply or a label with no difference left that doesn't count.
+pub fn plain_form(text: Str) -> Text {
+  var plain = ""
+  for character in text.trim().chars {
+    code = Int(character)
+    match digit_ranges.chunks(2).first_where(range => range[0] <= code <= range[1]) {
+      some(range) => plain.add_int((code - range[0]) % 10)
+      none => plain.push_char(unicode.fold_char(character))
+    }
+  }
+
+  plain
+}
+
 // Returns the next screen.
 pub fn Model.reply(edit self, source: Source, reply: Str) -> Text fails Cause {
   var way = 0
-  match (@agenda[@agenda.size - 1], reply.trim().to_int()) {
+  match (@agenda[@agenda.size - 1], plain_form(reply).to_int()) {
     (:run(:pause(_)), _) => {}
     (:run(:ask(variable, _)), some(number)) if variable.low <= number <= variable.high => {
       @values[variable.name] = number
     }
     (:run(:menu(_, choices)), some(number)) if 1 <= number <= choices.size => way = number - 1
     (:run(:menu(_, choices)), _) => {
-      labels = choices.map(choice => @filled(choice.label).trim().lower_ascii())
-      way = labels.find(reply.trim().lower_ascii()) else return @retry()
+      labels = choices.map(choice => plain_form(@filled(choice.label)))
+      way = labels.find(plain_form(reply)) else return @retry()
     }
     else => return @retry()
   }

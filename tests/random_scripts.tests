@@ -2,12 +2,13 @@
 
 import random { Rng }
 import tinytalk { Builder, Options, Script }
+import unicode
 import tinytalk/steps {
   Choice, Comparison, Condition, Numeric, Operator, Step, Subroutine, Value, Variable,
 }
 import ../machine/code { Program }
 import ../machine/compile { Definition }
-import ./model { Model, Routine, Source }
+import ./model { Model, Routine, Source, digit_ranges }
 
 const ranges = [
   (0, 1),
@@ -20,7 +21,7 @@ const ranges = [
 ]
 
 // Some of these match each other, and one is also a choice's number.
-const labels: List<Text> = ["yes", " Yes ", "no", "2"]
+const labels: List<Text> = ["yes", " Yes ", "no", "2", "sí", "Нет", "Ίσως ٧", "१८"]
 
 type Author {
   rng: Rng,
@@ -78,6 +79,23 @@ pub fn random_program(seed: Int) -> Program {
 
 // It's usually an answer to the prompt that the model is at.
 pub fn random_reply(edit rng: Rng, model: Model) -> Text {
+  reply = random_wording(edit rng, model)
+  if rng.chance(0.7) { return reply }
+
+  var respelled = ""
+  for character in reply.chars {
+    if unicode.digit_value(character) is some(digit) {
+      zero = digit_ranges[2 * rng.below(digit_ranges.size / 2)]
+      respelled.push_char(Char.of(u32(zero + digit)) else panic("a digit is a character"))
+    } else {
+      respelled.push_char(if rng.chance(0.5) { unicode.upper_char(character) } else { character })
+    }
+  }
+
+  respelled
+}
+
+fn random_wording(edit rng: Rng, model: Model) -> Text {
   if rng.chance(0.1) { return ["what?", "", "0", "100"][rng.below(4)] }
   match model.agenda[model.agenda.size - 1] {
     :run(:ask(variable, _)) => "{within(edit rng, variable)}"
