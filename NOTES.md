@@ -7,8 +7,6 @@
 - **Is the gateway trusted with what's in a token?** It's taken to be. Anyone who sees one of the
   demo's tokens can work out the card number in it, and anyone who has the script can forge one.
   Preventing that would take a secret key and a longer token.
-- **Are scripts only in English?** Only ASCII letters lose their case, and only ASCII digits make a
-  number, so "SÍ" for "Sí" or "١" for 1 gets the question again.
 - **May a subroutine call itself?** The spec doesn't say. No token could hold a stack of any depth,
   so a subroutine can call only those that were defined before it.
 - **Is "the range it requires" the declared range?** It's taken to be. A variable from 0 to 100
@@ -33,9 +31,10 @@
 8. A script that still builds has the same tokens as before, so conversations in progress go on.
 
 ## Other rules
-- A reply is trimmed of ASCII whitespace. A number may have a sign or leading zeros.
-- A menu takes a reply as a choice's number first, and then as the first label that matches. Labels
-  are trimmed too, and ignore the case of ASCII letters only.
+- A reply or a label is trimmed of ASCII whitespace. A number may have an ASCII sign or leading
+  zeros, and may mix scripts of digits. ² and ① aren't digits.
+- Case is folded one character at a time, so "SS" doesn't match "ß", nor "İ" "i". A letter and a
+  separate accent don't match the accented letter.
 - A retry shows the question and its choices again, but not the lines that were said before it.
 - The variables in a question or a label are held in its token, since a retry reads them. Those in
   a `pause` or a `say` aren't.

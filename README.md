@@ -53,6 +53,11 @@ demo/ is a larger script, in a program that exits after each message. Build it w
 A variable starts at the low end of its range. If a reply isn't an answer, `Options.retry_text` and
 the question are shown, with the same token.
 
+A menu takes a reply as a choice's number first, and then as the first label that matches. Labels
+ignore case in every alphabet, by Unicode's simple case folding, but accents count: "SÍ" is "Sí", and
+"si" isn't. In a reply or a label, a decimal digit of any script counts as its ASCII digit, so "١٨"
+is 18. Screens show labels as they were written, and numbers in ASCII digits.
+
 | Failure | When |
 |-|-|
 | `Mistake` | `build` found something with no meaning, such as an unknown variable. |
@@ -110,8 +115,9 @@ machine/meaning.stet says what those do, as a plain machine that keeps everythin
 - **No token or reply makes `start`, `resume` or `inspect` panic or run for ever.** Before its last
   instruction, a call runs at most `max_work` of them, and makes at most that many bytes of text.
   Nothing else is proved about time or memory.
-- A menu takes a choice's number first, and then the first label that matches. A reply that isn't an
-  answer gets the question again, with the same token.
+- A menu takes a choice's number first, and then the first label that matches, ignoring case and the
+  script of any digits. A reply that isn't an answer gets the question again, with the same token.
+  Which characters are digits, and how they fold, is taken from Stet's `unicode` package.
 - Each arithmetic operation gives the exact answer, and fails just when there's none that fits.
 
 The proofs stop short of `build` itself ending without a panic. It checks, each time, that no partial

@@ -66,7 +66,8 @@ pub fn Prompt.accept(self, reply: Str, variables: [Variable], edit values: [Int]
     }
     :choice(branches) => {
       if number_in(reply, 1, branches.size) is some(number) { return branches[number - 1].next }
-      branches.first_where(branch => branch.has_label(reply, values))?.next
+      wording = plain_form(reply)
+      branches.first_where(branch => branch.has_label(wording, values))?.next
     }
   }
 }
@@ -74,18 +75,31 @@ pub fn Prompt.accept(self, reply: Str, variables: [Variable], edit values: [Int]
 fn number_in(reply: Str, low: Int, high: Int) -> Int? {
   claim result == number_meant(reply, low, high)
 
-  number = try reply.trim().to_int()
+  number = try plain_form(reply).to_int()
   if low <= number <= high { number } else { none }
 }
 
-fn Branch.has_label(self, reply: Str, values: [Int]) -> Bool {
+fn Branch.has_label(self, wording: Str, values: [Int]) -> Bool {
   proved require @label.shows_only_below(values.size)
 
-  claim result == @is_named_by(reply, values)
+  claim result == @is_named_by(wording, values)
 
   var label = ""
   @label.add_to(edit label, values)
-  label.trim().equals_no_case_ascii(reply.trim())
+  unicode.equals_no_case(plain_form(label), wording)
+}
+
+// Trims a reply or a label, and puts its digits in ASCII.
+fn plain_form(text: Str) -> Text {
+  claim result == as_read(text)
+
+  var plain = ""
+  for character in text.trim().chars {
+    digit = unicode.digit_value(character)
+    plain.push_char(if digit is some(value) { Char(u8('0' + value)) } else { character })
+  }
+
+  plain
 }
 
 // The rest of this file is only for the proofs.
@@ -128,11 +142,11 @@ pub spec fn choice_meant(reply: [u8], branches: [Branch], values: [Int]) -> Int?
   claim if result is some(index) { 0 <= index < branches.size }
 
   if number_meant(reply, 1, branches.size) is some(number) { return number - 1 }
-  branches.find_where(branch => branch.is_named_by(reply, values))
+  branches.find_where(branch => branch.is_named_by(as_read(reply), values))
 }
 
-spec fn Branch.is_named_by(self, reply: [u8], values: [Int]) -> Bool {
-  unicode.folded(as_read(@label.shown(values))) == unicode.folded(as_read(reply))
+spec fn Branch.is_named_by(self, wording: [u8], values: [Int]) -> Bool {
+  unicode.folded(as_read(@label.shown(values))) == unicode.folded(wording)
 }
 
 pub spec fn Prompt.shows(self, slot: Int) -> Bool {

@@ -58,8 +58,8 @@ fn picked_by_label(reply: Str) -> Text? {
   screen_after([menu("Pick", choices)], reply)
 }
 
-// The first label that matches is taken, both sides are trimmed, and only ASCII letters lose their
-// case. A number that's no choice's can still be a label.
+// The first label that matches is taken, both sides are trimmed, and letters lose their case. A
+// number that's no choice's can still be a label.
 test picked_by_label {
   "back"        => "choice 1"
   " back"       => "choice 1"
@@ -70,7 +70,7 @@ test picked_by_label {
   "back again"  => none
   "-5"          => "choice 4"
   "ÉIRE"        => "choice 6"
-  "éire"        => none
+  "éire"        => "choice 6"
   "99"          => "choice 7"
   "099"         => none
 }
