@@ -2,6 +2,8 @@
 
 import ./machine/code { Program }
 import ./machine/layout as layouts { Layout }
+import ./machine/meaning { State }
+import ./machine/prompt { Branch, Prompt, as_read }
 import ./machine/run { Conversation }
 import ./tokens/radix { Packed, Radix, Writer, width_of }
 import ./tokens/token
@@ -60,4 +62,24 @@ pub fn conversation_comes_back(
     found is some(unpacked)
       and layout.liveness.wait_alike(program, paused.state(), unpacked.state())
   )
+}
+
+// A voter who sends back a label that shows no variable gets a choice that has that label. It's
+// the label's own, or an earlier one that reads the same.
+pub proof fn label_picks_its_choice(
+  program: Program,
+  paused: State,
+  branches: [Branch],
+  index: Size,
+) {
+  require program.is_well_formed() and paused.fits(program)
+  require program.code[paused.at] is :prompt(Prompt { expects: :choice(shown), .. })
+    and shown == branches
+  require index < branches.size and branches[index].label.pieces.size == 0
+
+  spec reply = branches[index].label.shown(paused.values)
+  claim meaning.answered(program, paused, reply) is some(next)
+    and any picked in branches[..=index] {
+      next.at == picked.next and picked.is_named_by(as_read(reply), paused.values)
+    }
 }

@@ -121,7 +121,7 @@ spec fn choices_shown(branches: [Branch], values: [Int]) -> [u8] {
 
 // What a reply or a label is read as: it's trimmed, and a decimal digit of any script is its ASCII
 // digit.
-spec fn as_read(text: [u8]) -> [u8] {
+pub spec fn as_read(text: [u8]) -> [u8] {
   opaque
 
   unicode.utf8_of_chars(utf8_chars(text.trim()).map(code => code_as_read(code)))
@@ -145,7 +145,7 @@ pub spec fn choice_meant(reply: [u8], branches: [Branch], values: [Int]) -> Int?
   branches.find_where(branch => branch.is_named_by(as_read(reply), values))
 }
 
-spec fn Branch.is_named_by(self, wording: [u8], values: [Int]) -> Bool {
+pub spec fn Branch.is_named_by(self, wording: [u8], values: [Int]) -> Bool {
   unicode.folded(as_read(@label.shown(values))) == unicode.folded(wording)
 }
 
@@ -161,12 +161,26 @@ pub spec fn Prompt.shows_only_below(self, slots: Int) -> Bool {
     }
 }
 
-// Whether each answer leads to an address in `first..end`, and uses only this many slots.
+// Whether each label that shows no variable is its own choice's number, or no choice's.
+pub spec fn has_no_misread_label(branches: [Branch]) -> Bool {
+  opaque
+
+  every index, branch in branches {
+    if branch.label.pieces.size == 0
+        and number_meant(branch.label.ending, 1, branches.size) is some(number) {
+      number == index + 1
+    }
+  }
+}
+
+// Whether each answer leads to an address in `first..end`, and uses only this many slots, and a
+// menu's labels can't be misread.
 pub spec fn Expected.is_valid(self, first: Int, end: Int, slots: Int) -> Bool {
   match self {
     :anything(next) => first <= next < end
     :number(target, next) => target < slots and first <= next < end
-    :choice(branches) => every branch in branches { first <= branch.next < end }
+    :choice(branches) => has_no_misread_label(branches)
+      and every branch in branches { first <= branch.next < end }
   }
 }
 

@@ -2,6 +2,7 @@
 
 import tinytalk { Builder, Mistake, Script }
 import tinytalk/steps { Step, choice, menu, say }
+import ./model { plain_form }
 
 const question = "How many ballots may you cast?"
 
@@ -42,4 +43,16 @@ test "a label that shows a variable is allowed, and the choice's number wins" {
   script = script_of(["<n>", "None"])
   expect script.start().text == "{question}\n1. 2\n2. None"
   expect picked(script, "2") == "2"
+}
+
+const odd_labels: List<Text> = ["Yes", "0", "1", "2", "3", "+1", "-1", " 02\n", "٣", "2.", "²"]
+
+test "in every menu of three of these that builds, each label picks a choice that has it" {
+  picks = [each(0..odd_labels.size), each(0..odd_labels.size), each(0..odd_labels.size)]
+  shown = picks.map(at => odd_labels[at])
+  script = script_of(shown) catch Mistake(_) { return }
+  for label in shown {
+    number = picked(script, label).to_int() else panic("it was asked again")
+    expect plain_form(shown[number - 1]) == plain_form(label)
+  }
 }
