@@ -1,9 +1,6 @@
 # Notes
 
 ## Open questions about the spec
-- **When a reply is one choice's number and another's label, which is meant?** The number is taken.
-  So in a menu of "0", "1" and "2", a voter who texts 1 gets "0", with no warning. `build` could
-  refuse such a menu instead.
 - **Is the gateway trusted with what's in a token?** It's taken to be. Anyone who sees one of the
   demo's tokens can work out the card number in it, and anyone who has the script can forge one.
   Preventing that would take a secret key and a longer token.
@@ -29,6 +26,8 @@
 7. `build` never gets a token's size wrong: it gives the exact longest token, or says that it gave
    up. A script that wasn't measured is never returned.
 8. A script that still builds has the same tokens as before, so conversations in progress go on.
+9. In a script that builds, sending a label that shows no variable never picks another choice by its
+   number.
 
 ## Other rules
 - A reply or a label is trimmed of ASCII whitespace. A number may have an ASCII sign or leading

@@ -58,9 +58,14 @@ ignore case in every alphabet, by Unicode's simple case folding, but accents cou
 "si" isn't. In a reply or a label, a decimal digit of any script counts as its ASCII digit, so "١٨"
 is 18. Screens show labels as they were written, and numbers in ASCII digits.
 
+`build` refuses a menu such as "0", "1" and "2", where sending a label would pick a different choice
+by its number. A label may be its own choice's number, or no choice's. One that shows a variable
+can't be judged when it's built, so it's allowed, and the choice's number still wins: if `<n>` and
+"None" are shown as "1. 2" and "2. None", the reply 2 picks "None".
+
 | Failure | When |
 |-|-|
-| `Mistake` | `build` found something with no meaning, such as an unknown variable. |
+| `Mistake` | `build` found something with no meaning, such as an unknown variable, or a label that's another choice's number. |
 | `TokenTooLong` | `build` found a prompt over the limit. It names the prompt, its calls and its variables, widest first. |
 | `TooHardToMeasure` | `build` gave up on finding the longest token, after `Options.max_build_work`. It names the subroutine that took the most work. |
 | `BadToken` | `resume` got a token that's damaged, or from another script. Start again. |
@@ -118,6 +123,8 @@ machine/meaning.stet says what those do, as a plain machine that keeps everythin
 - A menu takes a choice's number first, and then the first label that matches, ignoring case and the
   script of any digits. A reply that isn't an answer gets the question again, with the same token.
   Which characters are digits, and how they fold, is taken from Stet's `unicode` package.
+- **Sending a label that shows no variable picks a choice that has that label,** and never another
+  one by its number. If two labels read the same, it may be the earlier one.
 - Each arithmetic operation gives the exact answer, and fails just when there's none that fits.
 
 The proofs stop short of `build` itself ending without a panic. It checks, each time, that no partial

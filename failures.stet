@@ -12,6 +12,7 @@ pub type Problem =
   | unknown_variable(Text)
   | out_of_range(variable: Text, value: Int)
   | empty_menu(question: Text)
+  | misread_label(question: Text, label: Text)
   | exit_outside_loop
   | unknown_subroutine(Text)
   | wrong_argument_count(subroutine: Text)
@@ -25,6 +26,8 @@ Mistake is Shown {
       :unknown_variable(name) => "{name} isn't declared here, or is declared with another range"
       :out_of_range(name, value) => "{name} can't hold {value}"
       :empty_menu(question) => "the menu \"{question}\" has no choices"
+      :misread_label(question, label) =>
+        "the menu \"{question}\" has the label \"{label}\", which is another choice's number"
       :exit_outside_loop => "there's an exit_loop that isn't inside a loop"
       :unknown_subroutine(name) => "{name} is called, but isn't defined before its caller"
       :wrong_argument_count(name) => "{name} is called with the wrong number of arguments"

@@ -123,7 +123,8 @@ pub fn pause(text: Str) -> Step { :pause(text) }
 pub fn ask(variable: Variable, question: Str) -> Step { :ask(variable, question) }
 
 // Sends the screen with the choices numbered from 1, and runs the one that's picked. The menu is
-// shown again until the reply is a choice's number or its label.
+// shown again until the reply is a choice's number or its label. The number comes first, so a label
+// can't be another choice's number.
 pub fn menu(question: Str, take choices: List<Choice>) -> Step { :menu(question, choices) }
 
 pub fn choice(label: Str, take body: List<Step> = []) -> Choice { Choice { label, body } }

@@ -6,7 +6,7 @@
 import ../failures { Mistake, Problem }
 import ../steps { Condition, Step, Subroutine, Value, Variable }
 import ./code { Address, Instruction, Operand, Program, Routine, Slot, is_scratch }
-import ./prompt { Branch, Expected, Prompt }
+import ./prompt { Branch, Expected, Prompt, find_misread_label }
 import ./template { Template }
 
 pub data Definition {
@@ -147,6 +147,10 @@ fn Compiler.step(edit self, step: Step, next: Address) -> Address fails Mistake 
       branches = choices.map(choice => {
         Branch { label: @template(choice.label), next: @block(choice.body, next) }
       })
+
+      if find_misread_label(branches) is some(index) {
+        fail @mistake(:misread_label(question, choices[index].label))
+      }
 
       @prompt(question, :choice(branches))
     }

@@ -72,6 +72,23 @@ pub fn Prompt.accept(self, reply: Str, variables: [Variable], edit values: [Int]
   }
 }
 
+// The first label that, if it were sent as a reply, would be read as another choice's number. One
+// that shows a variable can't be judged until it's shown.
+pub fn find_misread_label(branches: [Branch]) -> Size? {
+  claim (result is none) == has_no_misread_label(branches)
+  claim if result is some(index) { index < branches.size }
+
+  for index, branch in branches {
+    if branch.label.pieces.is_empty()
+        and number_in(branch.label.ending, 1, branches.size) is some(number)
+        and number != index + 1 {
+      return index
+    }
+  }
+
+  none
+}
+
 fn number_in(reply: Str, low: Int, high: Int) -> Int? {
   claim result == number_meant(reply, low, high)
 

@@ -3,10 +3,11 @@ import ../steps { Step, Variable, ask, choice, menu, pause, repeat, say }
 import ./compile
 
 const age = Variable { name: "age", low: -5, high: 120 }
+const one = Variable { name: "one", low: 1, high: 1 }
 
 // The screen that follows a reply to the first prompt, or none if the reply isn't accepted.
 fn screen_after(main: [Step], reply: Str) -> Text? {
-  program = compile.compile([age], [], main)
+  program = compile.compile([age, one], [], main)
   var conversation = Conversation.new(program), screen = ""
   expect conversation.run(program, 100, edit screen) == :waiting
   before = copy conversation
@@ -36,7 +37,11 @@ test asked {
 }
 
 fn picked(reply: Str) -> Text? {
-  choices = [choice("Yes", [say("a")]), choice("1", [say("b")]), choice("Age <age>", [say("c")])]
+  choices = [
+    choice("Yes", [say("a")]),
+    choice("<one>", [say("b")]),
+    choice("Age <age>", [say("c")]),
+  ]
   screen_after([menu("Pick", choices)], reply)
 }
 

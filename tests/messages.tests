@@ -1,5 +1,5 @@
 import tinytalk { BadToken, Builder, TooHardToMeasure }
-import tinytalk/steps { Numeric, Step, exit_loop, pause, say, set }
+import tinytalk/steps { Numeric, Step, choice, exit_loop, menu, pause, say, set }
 
 // What a log would show for the failure of this script.
 fn message(token_limit: Size, main: [Step]) -> Text {
@@ -13,6 +13,9 @@ test "a failure says what's wrong, and where" {
   score = steps.local("score", 0, 3)
   expect message(36, [say("<scor>")])
     == "in main, scor isn't declared here, or is declared with another range"
+
+  expect message(36, [menu("How many?", [choice("0"), choice("1")])])
+    == `in main, the menu "How many?" has the label "1", which is another choice's number`
 
   expect message(36, [exit_loop()]) == "in main, there's an exit_loop that isn't inside a loop"
   expect message(36, [set(score, score.minus(1))]) == "in main, score can't hold -1"

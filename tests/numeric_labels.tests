@@ -21,20 +21,37 @@ fn picked(script: Script, reply: Str) -> Text {
   script.resume(script.start().token else panic("it shows a menu"), reply).text
 }
 
-test "a menu is refused if a label would be read as another choice's number" {
-  expect script_of(["0", "1", "2"]) fails Mistake { subroutine: "main", .. }
-  expect script_of(["Yes", "1"]) fails Mistake { subroutine: "main", .. }
-  expect script_of([" 02", "No"]) fails Mistake { subroutine: "main", .. }
-  expect script_of(["٢", "No"]) fails Mistake { subroutine: "main", .. }
+// The label that the menu is refused for, or none if it builds.
+fn refused_label(labels: [Text]) -> Text? {
+  _ = script_of(labels) catch Mistake(mistake) {
+    :misread_label(named, label) = mistake.problem else panic("it has no other mistake")
+    expect mistake.subroutine == "main" and named == question
+    return label
+  }
+
+  none
+}
+
+test "a menu is refused for the first label that would be read as another choice's number" {
+  expect refused_label(["0", "1", "2"]) == "1"
+  expect refused_label(["Yes", "1"]) == "1"
+  expect refused_label([" 02", "No"]) == " 02"
+  expect refused_label(["٢", "No"]) == "٢"
+  expect refused_label(["1", "1"]) == "1"
+  expect refused_label(["+3", "1", "No"]) == "+3"
 }
 
 test "even in a subroutine that nothing calls" {
   var builder = Builder.new()
   _ = builder.subroutine("never_called", body: [menu_of(["Yes", "1"])])
-  expect builder.build(36, []) fails Mistake { subroutine: "never_called", .. }
+  expect builder.build(36, []) fails Mistake {
+    subroutine: "never_called",
+    problem: :misread_label(_, "1"),
+  }
 }
 
 test "a label may be its own choice's number, or no choice's" {
+  expect refused_label(["0", "-1", "4"]) is none
   expect picked(script_of(["1", "2", "3"]), "2") == "2"
   expect picked(script_of(["16", "18", "21"]), each("18", "2", "١٨", "٢")) == "2"
 }
@@ -43,6 +60,7 @@ test "a label that shows a variable is allowed, and the choice's number wins" {
   script = script_of(["<n>", "None"])
   expect script.start().text == "{question}\n1. 2\n2. None"
   expect picked(script, "2") == "2"
+  expect refused_label(["Yes", "<n>1"]) is none
 }
 
 const odd_labels: List<Text> = ["Yes", "0", "1", "2", "3", "+1", "-1", " 02\n", "٣", "2.", "²"]

@@ -161,12 +161,17 @@ fn Author.step(edit self, depth: Size, is_in_loop: Bool) -> Step {
 }
 
 fn Author.menu(edit self, depth: Size, is_in_loop: Bool) -> Step {
-  choices = List.filled_by(1 + @rng.below(3), _ => Choice {
-    label: @text(labels[@rng.below(labels.size)]),
-    body: @branch(depth, is_in_loop),
-  })
+  size = 1 + @rng.below(3)
+  choices =
+    List.filled_by(size, at => Choice { label: @label(at, size), body: @branch(depth, is_in_loop) })
 
   :menu(@question(), choices)
+}
+
+// A label can be another choice's number only by showing a variable, or `build` would refuse it.
+fn Author.label(edit self, at: Size, choices: Size) -> Text {
+  label = @text(labels[@rng.below(labels.size)])
+  if label == "2" and choices >= 2 and at != 1 { "<{@variable().name}>" } else { label }
 }
 
 // Each question is different, so its text says which prompt it is.
