@@ -1,17 +1,7 @@
 # Notes
 
 ## Open questions about the spec
-- **Is the gateway trusted with what's in a token?** It's taken to be. Anyone who sees one of the
-  demo's tokens can work out the card number in it, and anyone who has the script can forge one.
-  Preventing that would take a secret key and a longer token.
-- **May a subroutine call itself?** The spec doesn't say. No token could hold a stack of any depth,
-  so a subroutine can call only those that were defined before it.
-- **Is "the range it requires" the declared range?** It's taken to be. A variable from 0 to 100
-  takes 101 values of room even at a prompt where it could only be 0 or 1.
-- **How closely is "can't be read again" judged?** By the paths through the script, from the prompt
-  and the calls that led to it. Each comparison is taken to be able to go either way.
-- **What is the token limit?** The spec says only "a few dozen characters", so whoever builds a
-  script gives the limit.
+None.
 
 ## Rules that must always hold
 1. A conversation that's resumed from its token goes on exactly as if it had never paused.
@@ -30,6 +20,12 @@
    number.
 
 ## Other rules
+- The gateway is trusted, so tokens are neither secret nor signed.
+- No subroutine calls itself. It can call only those that were defined before it.
+- A variable takes its declared range, even at a prompt where it could have fewer values.
+- Whether a variable can be read again goes by the script's paths, from the prompt and the calls
+  that led to it. Each comparison is taken to be able to go either way.
+- Whoever builds a script gives the token limit.
 - A reply or a label is trimmed of ASCII whitespace. A number may have an ASCII sign or leading
   zeros, and may mix scripts of digits. ² and ① aren't digits.
 - Case is folded one character at a time, so "SS" doesn't match "ß", nor "İ" "i". A letter and a

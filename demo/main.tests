@@ -39,6 +39,7 @@ test "a voter has to be 18" {
 // If these change while the script hasn't, an upgrade would end every conversation in progress.
 test "tokens stay the same from one build to the next" {
   expect run([]).printed.contains("token: DAXhK\n")
+  expect run(["DAXhK", "quiz"]).printed.contains("token: 8B0ATP\n")
   expect run(["JA1teF", "45678901"]).printed.contains("token: BlRf8tAwItC\n")
 }
 
