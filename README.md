@@ -54,9 +54,9 @@ A variable starts at the low end of its range. If a reply isn't an answer, `Opti
 the question are shown, with the same token.
 
 A menu takes a reply as a choice's number first, and then as the first label that matches. Labels
-ignore case in every alphabet, by Unicode's simple case folding, but accents count: "SÍ" is "Sí", and
-"si" isn't. In a reply or a label, a decimal digit of any script counts as its ASCII digit, so "١٨"
-is 18. Screens show labels as they were written, and numbers in ASCII digits.
+ignore case in every alphabet, by Unicode's simple case folding, but accents count: "SÍ" is "Sí",
+and "si" isn't. In a reply or a label, a decimal digit of any script counts as its ASCII digit, so
+"١٨" is 18. Screens show labels as they were written, and numbers in ASCII digits.
 
 `build` refuses a menu such as "0", "1" and "2", where sending a label would pick a different choice
 by its number. A label may be its own choice's number, or no choice's. One that shows a variable
@@ -106,9 +106,9 @@ These hold for every script that `build` returns. They're about its compiled ins
 machine/meaning.stet says what those do, as a plain machine that keeps everything in memory.
 
 - **Resuming is like never having paused.** `start` and `resume` give the plain machine's text, end
-  where it ends and report its faults, for any replies. A script never refuses a token that it handed
-  out. On the way, a token reads back as the number that was written, and that number unpacks to the
-  same prompt, return points and needed values.
+  where it ends and report its faults, for any replies. A script never refuses a token that it
+  handed out. On the way, a token reads back as the number that was written, and that number unpacks
+  to the same prompt, return points and needed values.
 - **A variable that can't be read again takes no room.** A token holds a variable just when some
   path from its prompt and calls reads it before writing it, by the three rules in
   machine/proofs/liveness.stet. Before its check, a new token has the fewest characters that can
@@ -127,9 +127,9 @@ machine/meaning.stet says what those do, as a plain machine that keeps everythin
   one by its number. If two labels read the same, it may be the earlier one.
 - Each arithmetic operation gives the exact answer, and fails just when there's none that fits.
 
-The proofs stop short of `build` itself ending without a panic. It checks, each time, that no partial
-result of a calculation would have to go in a token, and would panic if one did. It also runs out of
-stack on steps that are nested some hundreds of thousands deep.
+The proofs stop short of `build` itself ending without a panic. It checks, each time, that no
+partial result of a calculation would have to go in a token, and would panic if one did. It also
+runs out of stack on steps that are nested some hundreds of thousands deep.
 
 ## What's only tested
 - The compiler's instructions do what the steps say, and its mistakes are the right ones. Only that
