@@ -96,7 +96,8 @@ the next, only one of its answers reads its global after that call, and the last
 So `build` gives up after `Options.max_build_work`, which is **80 million** by default. The work is
 counted, in about a unit for each word of memory that's handled, so a script gets the same answer on
 every machine. The default is enough for 16 such questions, or for the table's largest script, but
-not for 17, or for a script half as large again. Giving up has taken at most 0.6 s and 700 MB.
+not for 17, or for a script half as large again. On forms of up to 100,000 questions, giving up
+has taken at most 0.6 s and 700 MB.
 
 Holding and compiling the steps isn't counted, and takes about 3 KB more for each question of that
 form. Nor is the extra pass over a subroutine for each level of its nested loops.
