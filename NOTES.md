@@ -9,7 +9,8 @@ None.
    declared range.
 3. The gateway is never handed a token that's longer than its limit.
 4. A script is refused for its tokens only if a prompt is really over the limit, and the refusal
-   names the variables that are held there.
+   names the variables that are held there. With a screen limit, a screen is taken to be able to
+   break before any line or prompt.
 5. A variable never holds a value outside its declared range.
 6. No reply and no token can crash or hang the service, and a token that was damaged or came from
    another script isn't mistaken for a good one, bar one in about 16 million.
@@ -18,6 +19,10 @@ None.
 8. A script that still builds has the same tokens as before, so conversations in progress go on.
 9. In a script that builds, sending a label that shows no variable never picks another choice by its
    number.
+10. No screen is longer than the screen limit, whatever the reply or the token.
+11. Breaking loses nothing. A voter who asks for more sees every line and choice in order, and the
+    same answers have the same results as with no screen limit.
+12. A token at a break or a page keeps every rule of tokens.
 
 ## Other rules
 - The gateway is trusted, so tokens are neither secret nor signed.
@@ -32,10 +37,11 @@ None.
   separate accent don't match the accented letter.
 - A retry shows the question and its choices again, but not the lines that were said before it.
 - The variables in a question or a label are held in its token, since a retry reads them. Those in
-  a `pause` or a `say` aren't.
+  a `pause` or a `say` aren't, once it's been shown. Every page holds those of all its menu's labels.
 - Where a subroutine can't return, the token holds nothing of its callers, not even return points.
 - A token's size depends on its prompt and calls, and never on the values that it holds.
-- Changing the token limit or the options leaves tokens good, if they fit the new limit.
+- Changing the token limit or the options leaves tokens good, if they fit the new limit. But a screen
+  limit is part of the script, and so are the More label and the retry line when there is one.
 - A prompt that no path reaches doesn't count against the token limit, but mistakes there are
   refused, and steps there count against `max_build_work`.
 - A script that has a mistake is refused for that, however hard it would be to measure.
@@ -43,4 +49,10 @@ None.
 - Locals start afresh in each call, and can't have a global's name. Names are ASCII letters, digits
   and underscores, and no subroutine can be named main.
 - A range can be anything but empty or all 2^64 Ints.
-- Screens aren't cut or split to fit a text message.
+- Said text is cut only at U+0020 and U+000A. If it fits with the More line, it's one line, whatever
+  line breaks it has. Empty said text, or an empty piece of it, takes a line. An empty question or
+  retry line takes none.
+- A break is named by the line that waits there, as it's written. For text that was cut, that's the
+  piece. A mistake names the whole text.
+- Any More label is allowed. If it's a choice's number, it picks that choice, and 0 turns the page.
+- Breaks and pages don't count against `max_work`, which starts afresh with each reply.
