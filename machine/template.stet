@@ -1,5 +1,8 @@
 // Text with variables in it, such as "You scored <score>".
 
+import ../steps { Variable }
+import ./width { widest_value, width_of }
+
 // Each piece is some plain text and then a variable's value. `ending` follows the last of them.
 pub data Template { pieces: List<Piece>, ending: Text }
 pub data Piece { before: Text, slot: Size }
@@ -31,6 +34,16 @@ pub fn parse<E>(text: Str, slot_of: fn(Str) -> Size fails E) -> Template fails E
 }
 
 pub fn Template.is_empty(self) -> Bool { @pieces.is_empty() and @ending.is_empty() }
+
+// How much it counts toward a screen limit, with each variable at its widest.
+pub fn Template.width(self, variables: [Variable]) -> Int {
+  var total = 0
+  for piece in @pieces {
+    total += width_of(piece.before) + widest_value(variables[piece.slot])
+  }
+
+  total + width_of(@ending)
+}
 
 pub fn Template.add_to(self, edit screen: Text, values: [Int]) {
   proved require @shows_only_below(values.size)

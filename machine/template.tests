@@ -31,3 +31,14 @@ test "a name is ASCII letters, digits and underscores" {
     expect is_name("{character}") == is_allowed and is_name("a{character}b") == is_allowed
   }
 }
+
+fn width_with_fee(text: Str) -> Int {
+  template = parse(text, name => ["fee"].find(name) else fail Unknown { name })
+  template.width([Variable { name: "fee", low: 0, high: 1000 }])
+}
+
+test width_with_fee {
+  "€<fee>"      => 6
+  "<fee> <fee>" => 9
+  "<<fee>"      => 5
+}
