@@ -2,7 +2,8 @@
 
 import ./machine/footprint { Footprint }
 
-// Something in a script that has no meaning. Outside any subroutine, `subroutine` is "main".
+// Something in a script that has no meaning, or can't fit on a screen. Outside any subroutine,
+// `subroutine` is "main".
 pub data Mistake { subroutine: Text, problem: Problem }
 
 pub type Problem =
@@ -16,6 +17,8 @@ pub type Problem =
   | exit_outside_loop
   | unknown_subroutine(Text)
   | wrong_argument_count(subroutine: Text)
+  | text_too_long(Text)
+  | prompt_too_long(question: Text)
 
 Mistake is Shown {
   fn text(self) -> Text {
@@ -31,6 +34,8 @@ Mistake is Shown {
       :exit_outside_loop => "there's an exit_loop that isn't inside a loop"
       :unknown_subroutine(name) => "{name} is called, but isn't defined before its caller"
       :wrong_argument_count(name) => "{name} is called with the wrong number of arguments"
+      :text_too_long(text) => "the text \"{text}\" can't be cut to fit the screen limit"
+      :prompt_too_long(question) => "the prompt \"{question}\" can't fit the screen limit"
     }
 
     "in {@subroutine}, {reason}"

@@ -12,6 +12,7 @@ import ./machine/layout as layouts { Layout, Position }
 import ./machine/liveness
 import ./machine/meaning { Outcome, State }
 import ./machine/run { Conversation, is_reported_as }
+import ./machine/screen_limit { ScreenLimit }
 import ./steps { Step, Subroutine, Variable }
 import ./tokens/radix
 import ./tokens/token as tokens
@@ -41,6 +42,14 @@ pub data Options {
   // How much work `build` may do to find the longest token, before it gives up. It's counted and
   // not timed. At the default, giving up takes a few seconds at most, and less than 1 GB.
   max_build_work: Size = 80_000_000,
+
+  // The most characters that a screen may have, where each of ^ { } [ ] \ | ~ € and any character
+  // past U+FFFF counts as two. What doesn't fit waits for the next reply. If there's a limit, then
+  // changing it, `more_label` or `retry_text` makes old tokens bad.
+  screen_limit: Size? = none,
+
+  // A screen that has more to come ends with "0. " and this label, which is shown as it's written.
+  more_label: Text = "More",
 }
 
 // Collects a script's declarations.
@@ -77,7 +86,11 @@ pub fn Builder.build(self, token_limit: Size, main: [Step], options: Options = O
 
   claim if fails TokenTooLong(refusal) { refusal.deepest.token_size > refusal.limit == token_limit }
 
-  program = compile.compile(@globals, @definitions, main)
+  limit = options.screen_limit.map(max_width => {
+    ScreenLimit { max_width, more_label: options.more_label, retry_text: options.retry_text }
+  })
+
+  program = compile.compile(@globals, @definitions, main, limit)
   var budget = Budget(options.max_build_work, program)
   layout = Layout(program, edit budget)
   deepest = measure(layout, program, edit budget)
@@ -114,7 +127,7 @@ pub type Script {
   options: Options,
   pub readonly token_limit: Size,
 
-  // The prompt with the longest token, or none if the script never asks anything.
+  // The prompt, break or page with the longest token, or none if the script can never wait.
   pub readonly deepest: Footprint?,
 }
   claim @layout.describes(@program) and is_longest(@deepest, @layout, @program)

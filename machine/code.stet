@@ -5,7 +5,8 @@ import json { Json }
 import xxh
 import ../steps { Comparison, Operator, Variable }
 import ../tokens/radix { Radix }
-import ./prompt { Prompt }
+import ./prompt { Break, Prompt }
+import ./screen_limit { ScreenLimit }
 import ./template { Template }
 
 // Raise this when the same program would be packed differently, so that old tokens are refused.
@@ -49,6 +50,9 @@ pub data Program {
   global_count: Size = 0,
   code: List<Instruction> = [],
   routines: List<Routine> = [],
+
+  // JSON leaves out a none, so this changes the fingerprint only of a script that has a limit.
+  screen_limit: ScreenLimit? = none,
 }
 
 // A program is never saved. It's written out only to be hashed.
@@ -233,7 +237,7 @@ pub spec fn Instruction.successors(self) -> [Address] {
       | :call(_, next) => [next]
     :branch(_, _, _, if_true, if_false) => [if_true, if_false]
     :prompt(prompt) => match prompt.expects {
-      :anything(next) | :number(_, next) => [next]
+      :anything(next) | :number(_, next) | :more(Break { next, .. }) => [next]
       :choice(branches) => branches.map(branch => branch.next)
     }
     :leave | :finish => []

@@ -7,6 +7,7 @@ import ../failures { Mistake, Problem }
 import ../steps { Condition, Step, Subroutine, Value, Variable }
 import ./code { Address, Instruction, Operand, Program, Routine, Slot, is_scratch }
 import ./prompt { Branch, Expected, Prompt, find_misread_label }
+import ./screen_limit { ScreenLimit }
 import ./template { Template }
 
 pub data Definition {
@@ -45,11 +46,15 @@ type Compiler {
     slot < @program.variables.size and is_scratch(@program.variables[slot])
   }
 
-pub fn compile(globals: [Variable], definitions: [Definition], main: [Step]) -> Program
-    fails Mistake {
+pub fn compile(
+  globals: [Variable],
+  definitions: [Definition],
+  main: [Step],
+  take limit: ScreenLimit? = none,
+) -> Program fails Mistake {
   claim if succeeds { result.is_well_formed() }
 
-  var compiler = Compiler {}
+  var compiler = Compiler { program: Program { screen_limit: limit } }
   for at, global in globals {
     invariant compiler.is_between_routines() and compiler.program.variables.size == at
 
@@ -138,7 +143,7 @@ fn Compiler.step(edit self, step: Step, next: Address) -> Address fails Mistake 
   claim if succeeds { @has_grown_from(old self) and @can_go_to(result) }
 
   match step {
-    :say(text) => @emit(:say(@template(text), next))
+    :say(text) => @say(text, next)
     :set(variable, value) => @assign(@slot_of(variable), value, next)
     :pause(text) => @prompt(text, :anything(next))
     :ask(variable, question) => @prompt(question, :number(@slot_of(variable), next))
@@ -167,6 +172,19 @@ fn Compiler.step(edit self, step: Step, next: Address) -> Address fails Mistake 
   }
 }
 
+fn Compiler.say(edit self, text: Str, next: Address) -> Address fails Mistake {
+  proved require @can_go_to(next)
+
+  claim if succeeds { @has_grown_from(old self) and @can_go_to(result) }
+
+  line = @template(text)
+  limit = @program.screen_limit else return @emit(:say(line, next))
+  size = line.width(@program.variables) + 1
+  if not limit.has_room_for(size + limit.more_size()) { fail @mistake(:text_too_long(text)) }
+  said = @emit(:say(line, next))
+  @emit(:prompt(limit.break_before(text, size, limit.more_size(), said)))
+}
+
 fn Compiler.prompt(edit self, question: Str, take expects: Expected) -> Address fails Mistake {
   proved require expects.is_valid(
     @program.finished_size(),
@@ -177,7 +195,13 @@ fn Compiler.prompt(edit self, question: Str, take expects: Expected) -> Address 
     every branch in branches { branch.label.shows_only_below(@program.variables.size) }
   }
 
-  @emit(:prompt(Prompt { source: question, question: @template(question), expects }))
+  asked = Prompt { source: question, question: @template(question), expects }
+  limit = @program.screen_limit else return @emit(:prompt(asked))
+  size = asked.size(@program.variables)
+  retry_size = if asked.expects is :anything(_) { 0 } else { limit.retry_size() }
+  if not limit.has_room_for(retry_size + size) { fail @mistake(:prompt_too_long(question)) }
+  address = @emit(:prompt(asked))
+  @emit(:prompt(limit.break_before(question, size, 0, address)))
 }
 
 fn Compiler.call(edit self, callee: Subroutine, arguments: [Value], next: Address) -> Address

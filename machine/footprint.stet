@@ -9,7 +9,8 @@ pub data Footprint {
   // How many characters the token has. That's the same whatever values it holds.
   token_size: Int,
 
-  // The prompt's text, as it's written in the script.
+  // The prompt's text, as it's written in the script. At a break, it's the line or question that's
+  // waiting to be shown.
   question: Text,
 
   // The routines that are waiting, outermost first. Those that can't be returned to are left out.

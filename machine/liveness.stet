@@ -6,7 +6,7 @@
 import bitset { BitSet }
 import ./code { Address, Instruction, Operand, Program, Slot }
 import ./meaning { Ending, State }
-import ./prompt { Prompt }
+import ./prompt { Break, Prompt }
 import ./template { Template }
 
 part proofs/liveness, proofs/needs, proofs/reachable
@@ -159,7 +159,7 @@ fn Liveness.push_next(self, program: Program, address: Address, edit pending: Li
       if @summaries[routine].can_return() { pending.push(next) }
     }
     :prompt(prompt) => match prompt.expects {
-      :anything(next) | :number(_, next) => pending.push(next)
+      :anything(next) | :number(_, next) | :more(Break { next, .. }) => pending.push(next)
       :choice(branches) => pending.append(branches.map(branch => branch.next))
     }
     :leave | :finish => {}
@@ -190,7 +190,7 @@ fn Liveness.before_prompt(self, prompt: Prompt) -> Outlook {
   claim @is_exactly(result, :prompt(prompt))
 
   match prompt.expects {
-    :anything(next) => @outlooks[next].with_shown(prompt.question)
+    :anything(next) | :more(Break { next, .. }) => @outlooks[next].with_shown(prompt.question)
     :number(target, next) => @before_writing(target, @outlooks[next]).with_shown(prompt.question)
     :choice(branches) => {
       var outlook = Outlook {}

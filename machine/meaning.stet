@@ -3,7 +3,7 @@
 
 import ../steps { Comparison, Operator }
 import ./code { Address, Operand, Program }
-import ./prompt { choice_meant, number_meant }
+import ./prompt { Break, choice_meant, number_meant }
 
 pub spec data State { at: Int, calls: List<Address>, values: List<Int> }
 
@@ -40,26 +40,40 @@ pub spec fn answered(program: Program, state: State, reply: [u8]) -> State? {
       ..state,
       at: branches[try choice_meant(reply, branches, state.values)].next,
     }
+    :more(_) => state
   }
 }
 
 // Runs to the next prompt or the end, once `screen` has been shown and `work` has been done.
+// `used` is how much of the screen limit those lines count for.
 pub spec fn outcome(
   program: Program,
   max_work: Int,
   state: State,
   work: Int,
+  used: Int,
   screen: [u8],
 ) -> Outcome {
-  decreases max(max_work - work, 0)
+  decreases (max(max_work - work, 0), max(state.at, 0))
 
   if not state.fits(program) { return Outcome { screen, ending: :stuck } }
+  if needless_break(program, state, used) is some(Break { size, next, .. }) {
+    return outcome(program, max_work, State { ..state, at: next }, work, used + size, screen)
+  }
+
   (longer, done) = (screen + shown(program, state), work + cost(program, state))
   match step(program, state) {
-    :moved(next) if done <= max_work => outcome(program, max_work, next, done, longer)
+    :moved(next) if done <= max_work => outcome(program, max_work, next, done, used, longer)
     :moved(_) => Outcome { screen: longer, ending: :faulted(state.at, :too_much_work(max_work)) }
     :ended(ending) => Outcome { screen: longer, ending }
   }
+}
+
+// The break that's next, if the screen has room for what follows it.
+pub spec fn needless_break(program: Program, state: State, used: Int) -> Break? {
+  some(:prompt(prompt)) = program.code.get(state.at) else return none
+  :more(found) = prompt.expects else return none
+  if used + found.size - 1 <= found.max_width { found } else { none }
 }
 
 // The work that it takes to get past the next instruction.
@@ -171,17 +185,20 @@ pub proof fn shows_whole_lines(
   max_work: Int,
   state: State,
   work: Int,
+  used: Int,
   screen: [u8],
 ) {
   require is_whole_lines(screen)
-  decreases max(max_work - work, 0)
+  decreases (max(max_work - work, 0), max(state.at, 0))
 
-  claim is_whole_lines(outcome(program, max_work, state, work, screen).screen)
+  claim is_whole_lines(outcome(program, max_work, state, work, used, screen).screen)
 
   if state.fits(program) {
     done = work + cost(program, state)
-    if done <= max_work and step(program, state) is :moved(next) {
-      shows_whole_lines(program, max_work, next, done, screen + shown(program, state))
+    if needless_break(program, state, used) is some(Break { size, next, .. }) {
+      shows_whole_lines(program, max_work, State { ..state, at: next }, work, used + size, screen)
+    } else if done <= max_work and step(program, state) is :moved(next) {
+      shows_whole_lines(program, max_work, next, done, used, screen + shown(program, state))
     }
   }
 }

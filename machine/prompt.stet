@@ -5,15 +5,34 @@ import ../steps { Variable }
 import ./code { Address, Slot }
 import ./template { Template }
 
-// `source` is the question as it was written, for messages about the prompt.
+// `source` is the question as it was written, for messages about the prompt. For a break, it's the
+// line or question that's waiting.
 pub data Prompt { source: Text, question: Template, expects: Expected }
 
 pub type Expected =
   | anything(next: Address)
   | number(target: Slot, next: Address)
   | choice(List<Branch>)
+  | more(Break)
 
 pub data Branch { label: Template, next: Address }
+
+// With a screen limit, each line and prompt has a break before it, whose question is the More line.
+// It's passed over if the screen can take `size` more and stay within `max_width`. Otherwise it
+// waits for any reply, and is then tried again on the new screen.
+pub data Break { size: Size, max_width: Size, next: Address }
+
+// The width of the question and any choices, with a line break after each.
+pub fn Prompt.size(self, variables: [Variable]) -> Int {
+  var total = if @question.is_empty() { 0 } else { @question.width(variables) + 1 }
+  :choice(branches) = @expects else return total
+  for index, branch in branches { total += branch.size(index + 1, variables) }
+  total
+}
+
+pub fn Branch.size(self, number: Int, variables: [Variable]) -> Int {
+  "{number}. ".size + @label.width(variables) + 1
+}
 
 // Adds the question and any choices to the screen. Each line ends in a newline.
 pub fn Prompt.add_to(self, edit screen: Text, values: [Int]) {
@@ -36,8 +55,14 @@ pub fn Prompt.add_to(self, edit screen: Text, values: [Int]) {
 }
 
 // Stores the answer, and returns where to go on. If the reply isn't an answer to this prompt, it
-// changes nothing and returns none.
-pub fn Prompt.accept(self, reply: Str, variables: [Variable], edit values: [Int]) -> Address? {
+// changes nothing and returns none. `at` is the prompt's own address.
+pub fn Prompt.accept(
+  self,
+  reply: Str,
+  at: Address,
+  variables: [Variable],
+  edit values: [Int],
+) -> Address? {
   proved require @shows_only_below(values.size) and values.size == variables.size
   proved require if @expects is :number(target, _) { target < values.size }
 
@@ -56,6 +81,7 @@ pub fn Prompt.accept(self, reply: Str, variables: [Variable], edit values: [Int]
       some(index) => result == branches[index].next
       none => result is none
     }
+    :more(_) => result == at and values == old values
   }
 
   match @expects {
@@ -69,6 +95,7 @@ pub fn Prompt.accept(self, reply: Str, variables: [Variable], edit values: [Int]
       wording = plain_form(reply)
       branches.first_where(branch => branch.has_label(wording, values))?.next
     }
+    :more(_) => at
   }
 }
 
@@ -194,7 +221,7 @@ pub spec fn has_no_misread_label(branches: [Branch]) -> Bool {
 // menu's labels can't be misread.
 pub spec fn Expected.is_valid(self, first: Int, end: Int, slots: Int) -> Bool {
   match self {
-    :anything(next) => first <= next < end
+    :anything(next) | :more(Break { next, .. }) => first <= next < end
     :number(target, next) => target < slots and first <= next < end
     :choice(branches) => has_no_misread_label(branches)
       and every branch in branches { first <= branch.next < end }

@@ -4,6 +4,7 @@ import ../failures { Cause, Fault }
 import ../steps { Comparison, Operator }
 import ./code { Address, Operand, Program }
 import ./meaning { Ending, State, Trouble, exact_answer }
+import ./prompt { Break }
 
 pub data Conversation {
   // The next instruction to run.
@@ -41,7 +42,7 @@ pub fn Conversation.answer(edit self, program: Program, reply: Str) -> Bool {
   }
 
   proof code.instruction_is_valid(program, @at)
-  @at = program.prompt_at(@at).accept(reply, program.variables, edit @values) else return false
+  @at = program.prompt_at(@at).accept(reply, @at, program.variables, edit @values) else return false
   true
 }
 
@@ -50,7 +51,7 @@ pub fn Conversation.run(edit self, program: Program, max_work: Size, edit screen
     fails Fault {
   proved require program.is_well_formed() and program.allows(@values)
 
-  spec meant = meaning.outcome(program, max_work, (old self).state(), 0, old screen)
+  spec meant = meaning.outcome(program, max_work, (old self).state(), 0, 0, old screen)
 
   proved require meant.ending is not :stuck
 
@@ -67,14 +68,17 @@ pub fn Conversation.run(edit self, program: Program, max_work: Size, edit screen
   // However the run ends, only the last instruction's text can take the screen past max_work.
   claim screen.size - (old screen).size <= max_work + meaning.shown(program, @state()).size
 
-  var work_left = max_work
+  // `used` is the size of the screen's lines, with their variables at their widest.
+  var work_left = max_work, used = 0
   loop {
     invariant program.allows(@values)
-    invariant meaning.outcome(program, max_work, @state(), max_work - work_left, screen) == meant
+    invariant meaning.outcome(program, max_work, @state(), max_work - work_left, used, screen)
+      == meant
     invariant screen.size - (old screen).size <= max_work - work_left
 
-    // Each instruction uses up some work, so max_work limits how many are run.
-    decreases work_left
+    // Each instruction uses up some work, so max_work limits how many are run. Passing over a break
+    // is free, or a screen limit could make a script run out of work.
+    decreases (work_left, @at)
 
     proof code.instruction_is_valid(program, @at)
     earlier_size = screen.size
@@ -109,6 +113,13 @@ pub fn Conversation.run(edit self, program: Program, max_work: Size, edit screen
         program.routines[routine].entry
       }
       :prompt(prompt) => {
+        if prompt.expects is :more(Break { size, max_width, next })
+            and used <= max_width + 1 - size {
+          used += size
+          @at = next
+          continue
+        }
+
         prompt.add_to(edit screen, @values)
         return :waiting
       }

@@ -11,7 +11,7 @@ spec fn Script.outcome_after(self, paused: State, reply: [u8]) -> Outcome {
 }
 
 spec fn Script.outcome_from(self, state: State) -> Outcome {
-  meaning.outcome(@program, @options.max_work, state, 0, [])
+  meaning.outcome(@program, @options.max_work, state, 0, 0, [])
 }
 
 spec fn Script.retry_outcome(self, paused: State) -> Outcome {
@@ -85,7 +85,7 @@ proof fn pausing_changes_nothing(script: Script, kept: State, paused: State, rep
   liveness.answers_agree(paths, program, kept, paused, reply)
   if meaning.answered(program, kept, reply) is some(a)
       and meaning.answered(program, paused, reply) is some(b) {
-    liveness.outcomes_agree(paths, program, script.options.max_work, a, b, 0, [])
+    liveness.outcomes_agree(paths, program, script.options.max_work, a, b, 0, 0, [])
   }
 
   prove every screen: Screen {
@@ -108,8 +108,17 @@ proof fn ends_well(script: Script, state: State) {
   claim if outcome.ending is :waiting(paused) { script.layout.can_wait(script.program, paused) }
 
   (layout, max_work) = (script.layout, script.options.max_work)
-  liveness.never_stuck(layout.liveness, script.program, layout.is_reachable, max_work, state, 0, [])
-  meaning.shows_whole_lines(script.program, max_work, state, 0, [])
+  liveness.never_stuck(
+    layout.liveness,
+    script.program,
+    layout.is_reachable,
+    max_work,
+    state,
+    0,
+    0,
+    [],
+  )
+  meaning.shows_whole_lines(script.program, max_work, state, 0, 0, [])
 }
 
 proof fn number_is_enough(script: Script, paused: State, number: Int) {

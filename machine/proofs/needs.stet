@@ -54,20 +54,25 @@ pub proof fn outcomes_agree(
   a: State,
   b: State,
   work: Int,
+  used: Int,
   screen: [u8],
 ) {
   require program.is_well_formed()
     and liveness.is_safe(program)
     and liveness.agree_from(program, a.at, a, b)
-  decreases max(max_work - work, 0)
+  decreases (max(max_work - work, 0), a.at)
 
-  spec one = meaning.outcome(program, max_work, a, work, screen)
-  spec other = meaning.outcome(program, max_work, b, work, screen)
+  spec one = meaning.outcome(program, max_work, a, work, used, screen)
+  spec other = meaning.outcome(program, max_work, b, work, used, screen)
   claim one.screen == other.screen and liveness.end_alike(program, one.ending, other.ending)
 
   steps_agree(liveness, program, a, b)
   cost = meaning.cost(program, a)
-  if work + cost <= max_work
+  if meaning.needless_break(program, a, used) is some(Break { size, next, .. }) {
+    needs_follow(liveness, program, a.at, next, a.calls, b.calls)
+    (next_a, next_b) = (State { ..a, at: next }, State { ..b, at: next })
+    outcomes_agree(liveness, program, max_work, next_a, next_b, work, used + size, screen)
+  } else if work + cost <= max_work
       and meaning.step(program, a) is :moved(next_a)
       and meaning.step(program, b) is :moved(next_b) {
     outcomes_agree(
@@ -77,6 +82,7 @@ pub proof fn outcomes_agree(
       next_a,
       next_b,
       work + cost,
+      used,
       screen + meaning.shown(program, a),
     )
   }
@@ -136,7 +142,7 @@ pub proof fn answers_agree(liveness: Liveness, program: Program, a: State, b: St
 
   if program.code[a.at] is :prompt(asked) and asked.expects is not :anything(_) {
     prompt.shows_the_same(asked, a.values, b.values, reply)
-    if meaning.answered(program, a, reply) is some(next) {
+    if meaning.answered(program, a, reply) is some(next) and asked.expects is not :more(_) {
       needs_follow(liveness, program, a.at, next.at, a.calls, b.calls)
     }
   }

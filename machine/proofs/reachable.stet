@@ -97,21 +97,26 @@ pub proof fn never_stuck(
   max_work: Int,
   state: State,
   work: Int,
+  used: Int,
   screen: [u8],
 ) {
   require program.is_well_formed()
     and liveness.is_safe(program)
     and liveness.covers_all_paths(program, is_reachable)
   require state.fits(program) and liveness.can_be_at(program, is_reachable, state.at, state.calls)
-  decreases max(max_work - work, 0)
+  decreases (max(max_work - work, 0), state.at)
 
-  spec ending = meaning.outcome(program, max_work, state, work, screen).ending
+  spec ending = meaning.outcome(program, max_work, state, work, used, screen).ending
   claim ending is not :stuck
   claim if ending is :waiting(last) { liveness.can_wait(program, is_reachable, last) }
 
   can_step(liveness, program, is_reachable, state)
   cost = meaning.cost(program, state)
-  if work + cost <= max_work and meaning.step(program, state) is :moved(next) {
+  if meaning.needless_break(program, state, used) is some(Break { size, next, .. }) {
+    can_go_on(liveness, program, is_reachable, state.at, next, state.calls)
+    passed = State { ..state, at: next }
+    never_stuck(liveness, program, is_reachable, max_work, passed, work, used + size, screen)
+  } else if work + cost <= max_work and meaning.step(program, state) is :moved(next) {
     never_stuck(
       liveness,
       program,
@@ -119,6 +124,7 @@ pub proof fn never_stuck(
       max_work,
       next,
       work + cost,
+      used,
       screen + meaning.shown(program, state),
     )
   }
@@ -170,7 +176,8 @@ pub proof fn can_answer(
   }
 
   if meaning.answered(program, state, reply) is some(next)
-      and program.resumes_at(state.at) == state.at {
+      and program.resumes_at(state.at) == state.at
+      and next.at != state.at {
     can_go_on(liveness, program, is_reachable, state.at, next.at, state.calls)
   }
 }
