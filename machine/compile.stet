@@ -177,12 +177,17 @@ fn Compiler.say(edit self, text: Str, next: Address) -> Address fails Mistake {
 
   claim if succeeds { @has_grown_from(old self) and @can_go_to(result) }
 
-  line = @template(text)
-  limit = @program.screen_limit else return @emit(:say(line, next))
-  size = line.width(@program.variables) + 1
-  if not limit.has_room_for(size + limit.more_size()) { fail @mistake(:text_too_long(text)) }
-  said = @emit(:say(line, next))
-  @emit(:prompt(limit.break_before(text, size, limit.more_size(), said)))
+  limit = @program.screen_limit else return @emit(:say(@template(text), next))
+  var start = next
+  for source in reverse limit.cut(text, word => @template(word).width(@program.variables)) {
+    line = @template(source)
+    size = line.width(@program.variables) + 1
+    if not limit.has_room_for(size + limit.more_size()) { fail @mistake(:text_too_long(text)) }
+    said = @emit(:say(line, start))
+    start = @emit(:prompt(limit.break_before(source, size, limit.more_size(), said)))
+  }
+
+  start
 }
 
 fn Compiler.prompt(edit self, question: Str, take expects: Expected) -> Address fails Mistake {

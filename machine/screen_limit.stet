@@ -9,6 +9,8 @@ import ./prompt { Break, Prompt }
 import ./template { Template }
 import ./width { width_of }
 
+const cut_points = ascii_set(" \n")
+
 pub data ScreenLimit { max_width: Size, more_label: Text, retry_text: Text }
 
 // A screen's last line needs no line break.
@@ -19,6 +21,27 @@ pub fn ScreenLimit.more_size(self) -> Int { width_of(@more_line()) + 1 }
 
 pub fn ScreenLimit.retry_size(self) -> Int {
   if @retry_text.is_empty() { 0 } else { width_of(@retry_text) + 1 }
+}
+
+// Cuts said text into lines, each with as many words as fit above the More line. A word that's too
+// long gets a line to itself. No <name> has a space in it, so the text is cut as it's written.
+pub fn ScreenLimit.cut<E>(self, text: Str, word_width: fn(Str) -> Int fails E) -> List<Text>
+    fails E {
+  more_size = @more_size()
+  var lines = List<Text>(), line_start = 0, word_start = 0, size = 0
+  for word in text.split_in(cut_points) {
+    word_size = word_width(word) + 1
+    if size > 0 and not @has_room_for(size + word_size + more_size) {
+      lines.push(text[line_start..word_start - 1])
+      (line_start, size) = (word_start, 0)
+    }
+
+    size += word_size
+    word_start += word.size + 1
+  }
+
+  lines.push(text[line_start..])
+  lines
 }
 
 // The break before the line or prompt at `next`, which needs `spare` room to be left below it.

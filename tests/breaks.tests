@@ -94,6 +94,43 @@ test "a break takes no work, and the work starts afresh after it" {
   expect endless.resume(token_of(endless.start()), "0") == endless.start()
 }
 
+test "text that's too long is cut at the last space or line break that lets it fit" {
+  expect screens(script_of(30, [say("You may vote if you are in the line when the polls close.")]))
+    == ["You may vote if you/0. More", "are in the line when/0. More", "the polls close."]
+  expect screens(script_of(13, [say("a b\ncd\nef g")])) == ["a b/0. More", "cd/ef/0. More", "g"]
+  expect screens(script_of(13, [say("abcd   e")])) == ["abcd /0. More", " e"]
+  expect screens(script_of(13, [say(" abcde ")])) == ["/0. More", "abcde/0. More", ""]
+}
+
+test "each piece is a line, and text that fits is one line" {
+  expect screens(script_of(13, [say("a"), say("b ccc d"), say("e")]))
+    == ["a/0. More", "b ccc/0. More", "d/e"]
+  expect screens(script_of(13, [say("a"), say("b cccc")])) == ["a/b/0. More", "cccc"]
+  expect screens(script_of(13, [say("a"), say("b\nccc")])) == ["a/0. More", "b/ccc"]
+}
+
+test "a break inside a text names the piece that's waiting, and holds what's left to show" {
+  script = script_of(14, [say("Fee: <<<fee>> today")])
+  expect screens(script) == ["Fee:/0. More", "<0>/0. More", "today"]
+  first = token_of(script.start())
+  expect script.inspect(first).question == "<<<fee>>"
+  expect script.inspect(first).variables == [Held { name: "fee", values: 1001 }]
+  expect script.inspect(token_of(script.resume(first, "0"))).variables.is_empty()
+}
+
+test "a word that can't fit is a mistake, even in a subroutine that nothing calls" {
+  _ = script_of(30, [say("x".repeat(22))])
+  text = each("x".repeat(23), "a {"x".repeat(23)} b", "{"x".repeat(19)}<fee>", "x\t".repeat(12))
+  var builder = Builder.new()
+  _ = builder.subroutine("unused", locals: [fee], body: [say(text)])
+  _ = builder.build(36, [], Options { screen_limit: 30 }) catch Mistake(mistake) {
+    expect mistake == Mistake { subroutine: "unused", problem: :text_too_long(text) }
+    return
+  }
+
+  panic("it was built")
+}
+
 fn card_check(token_limit: Size, options: Options = Options { screen_limit: 40 }) -> Script {
   var builder = Builder.new()
   card = builder.global("card", 0, 99_999_999)
