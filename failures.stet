@@ -19,6 +19,8 @@ pub type Problem =
   | wrong_argument_count(subroutine: Text)
   | text_too_long(Text)
   | prompt_too_long(question: Text)
+  | choice_too_long(question: Text, label: Text)
+  | label_read_as_more(question: Text, label: Text)
 
 Mistake is Shown {
   fn text(self) -> Text {
@@ -36,6 +38,10 @@ Mistake is Shown {
       :wrong_argument_count(name) => "{name} is called with the wrong number of arguments"
       :text_too_long(text) => "the text \"{text}\" can't be cut to fit the screen limit"
       :prompt_too_long(question) => "the prompt \"{question}\" can't fit the screen limit"
+      :choice_too_long(question, label) =>
+        "the menu \"{question}\" has the choice \"{label}\", which fits on no page"
+      :label_read_as_more(question, label) =>
+        "the menu \"{question}\" has the label \"{label}\", which would turn its page"
     }
 
     "in {@subroutine}, {reason}"

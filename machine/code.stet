@@ -5,7 +5,7 @@ import json { Json }
 import xxh
 import ../steps { Comparison, Operator, Variable }
 import ../tokens/radix { Radix }
-import ./prompt { Break, Prompt }
+import ./prompt { Break, Prompt, SplitMenu }
 import ./screen_limit { ScreenLimit }
 import ./template { Template }
 
@@ -28,7 +28,7 @@ pub type Instruction =
   | store(Operand, target: Slot, next: Address)
   | branch(Comparison, left: Operand, right: Operand, if_true: Address, if_false: Address)
 
-  // Goes back to the top of a loop. No other instruction leads to a higher address.
+  // Goes back to the top of a loop. Only this and a menu's last page lead to a higher address.
   | again(top: Address)
   | call(routine: Size, next: Address)
   | prompt(Prompt)
@@ -79,6 +79,12 @@ pub fn Program.call_at(self, address: Address) -> (Size, Address) {
 pub fn Program.prompt_at(self, address: Address) -> read Prompt {
   :prompt(prompt) = @code[address] else panic("only a prompt's address is given")
   prompt
+}
+
+pub fn Program.split_menu_at(self, last_page: Address) -> read SplitMenu {
+  :last_page(_, menu) =
+    @prompt_at(last_page).expects else panic("only a last page's address is given")
+  menu.value
 }
 
 pub fn Program.globals_in(self, slots: BitSet) -> BitSet {
@@ -170,6 +176,14 @@ pub spec fn Program.resumes_at(self, address: Int) -> Int {
   }
 }
 
+// The menu that has a page at this address.
+pub spec fn Program.menu_of_page(self, address: Int) -> SplitMenu? {
+  some(:prompt(page)) = @code.get(address) else return none
+  holder = if page.expects is :page(_, last_page) { last_page } else { address }
+  some(:prompt(Prompt { expects: :last_page(_, menu), .. })) = @code.get(holder) else return none
+  menu.value
+}
+
 pub spec fn Program.range_size(self, slot: Int) -> Int {
   claim result >= 1
 
@@ -222,12 +236,14 @@ pub spec fn Instruction.is_valid(
     }
     :again(top) => first <= top < end
     :call(routine, next) => routine < number and first <= next < at
-    :prompt(prompt) => prompt.shows_only_below(slots) and prompt.expects.is_valid(first, at, slots)
+    :prompt(prompt) =>
+      prompt.shows_only_below(slots) and prompt.expects.is_valid(first, at, end, slots)
     :leave | :finish => true
   }
 }
 
-// The instructions of the same routine that can come next.
+// The instructions of the same routine that can come next. A page gets to its menu's choices by way
+// of the last page.
 pub spec fn Instruction.successors(self) -> [Address] {
   match self {
     :say(_, next)
@@ -239,6 +255,8 @@ pub spec fn Instruction.successors(self) -> [Address] {
     :prompt(prompt) => match prompt.expects {
       :anything(next) | :number(_, next) | :more(Break { next, .. }) => [next]
       :choice(branches) => branches.map(branch => branch.next)
+      :page(next_page, last_page) => [next_page, last_page]
+      :last_page(first_page, menu) => menu.value.branches.map(branch => branch.next) + [first_page]
     }
     :leave | :finish => []
   }

@@ -4,10 +4,10 @@
 // returns the address at which its own code starts.
 
 import ../failures { Mistake, Problem }
-import ../steps { Condition, Step, Subroutine, Value, Variable }
+import ../steps { Choice, Condition, Step, Subroutine, Value, Variable }
 import ./code { Address, Instruction, Operand, Program, Routine, Slot, is_scratch }
-import ./prompt { Branch, Expected, Prompt, find_misread_label }
-import ./screen_limit { ScreenLimit }
+import ./prompt { Branch, Expected, Prompt, SplitMenu, find_misread_label, question_size }
+import ./screen_limit { Page, ScreenLimit }
 import ./template { Template }
 
 pub data Definition {
@@ -147,18 +147,7 @@ fn Compiler.step(edit self, step: Step, next: Address) -> Address fails Mistake 
     :set(variable, value) => @assign(@slot_of(variable), value, next)
     :pause(text) => @prompt(text, :anything(next))
     :ask(variable, question) => @prompt(question, :number(@slot_of(variable), next))
-    :menu(question, choices) => {
-      if choices.is_empty() { fail @mistake(:empty_menu(question)) }
-      branches = choices.map(choice => {
-        Branch { label: @template(choice.label), next: @block(choice.body, next) }
-      })
-
-      if find_misread_label(branches) is some(index) {
-        fail @mistake(:misread_label(question, choices[index].label))
-      }
-
-      @prompt(question, :choice(branches))
-    }
+    :menu(question, choices) => @menu(question, choices, next)
     :when(condition, then, otherwise) => {
       if_false = @block(otherwise, next)
       if_true = @block(then, next)
@@ -194,6 +183,7 @@ fn Compiler.prompt(edit self, question: Str, take expects: Expected) -> Address 
   proved require expects.is_valid(
     @program.finished_size(),
     @program.code.size,
+    @program.code.size,
     @program.variables.size,
   )
   proved require if expects is :choice(branches) {
@@ -207,6 +197,67 @@ fn Compiler.prompt(edit self, question: Str, take expects: Expected) -> Address 
   if not limit.has_room_for(retry_size + size) { fail @mistake(:prompt_too_long(question)) }
   address = @emit(:prompt(asked))
   @emit(:prompt(limit.break_before(question, size, 0, address)))
+}
+
+fn Compiler.menu(edit self, question: Str, choices: [Choice], next: Address) -> Address
+    fails Mistake {
+  proved require @can_go_to(next)
+
+  claim if succeeds { @has_grown_from(old self) and @can_go_to(result) }
+
+  if choices.is_empty() { fail @mistake(:empty_menu(question)) }
+  branches = choices.map(choice => {
+    Branch { label: @template(choice.label), next: @block(choice.body, next) }
+  })
+
+  if find_misread_label(branches) is some(index) {
+    fail @mistake(:misread_label(question, choices[index].label))
+  }
+
+  limit = @program.screen_limit else return @prompt(question, :choice(branches))
+  sizes = List.filled_by(branches.size, at => branches[at].size(at + 1, @program.variables))
+  pages = limit.split(question_size(@template(question), @program.variables), sizes)
+  if pages.size == 1 { return @prompt(question, :choice(branches)) }
+
+  menu = SplitMenu { branches, more_label: limit.more_label }
+  if menu.find_label_read_as_more() is some(index) {
+    fail @mistake(:label_read_as_more(question, choices[index].label))
+  }
+
+  @split_menu(question, menu, pages.map(page => @page(question, choices, page, limit)), limit)
+}
+
+fn Compiler.page(self, question: Str, choices: [Choice], page: Page, limit: ScreenLimit) -> Template
+    fails Mistake {
+  shown = @template(limit.page_text(question, choices, page))
+  if not limit.has_room_for(limit.retry_size() + question_size(shown, @program.variables)) {
+    fail @mistake(:choice_too_long(question, choices[page.first].label))
+  }
+
+  shown
+}
+
+// Only the first page has a break before it, since turning a page starts a new screen.
+fn Compiler.split_menu(
+  edit self,
+  source: Str,
+  take menu: SplitMenu,
+  pages: [Template],
+  limit: ScreenLimit,
+) -> Address {
+  // The exit stands in for the first page, until that has an address.
+  expects = Expected.last_page(@exit, Box.of(menu))
+  last_page = @emit(:prompt(Prompt { source, question: pages[pages.size - 1], expects }))
+  var start = last_page
+  for page in reverse pages[..pages.size - 1] {
+    start = @emit(:prompt(Prompt { source, question: page, expects: :page(start, last_page) }))
+  }
+
+  if edit @program.code[last_page] is :prompt(Prompt { expects: :last_page(first_page, _), .. }) {
+    first_page = start
+  }
+
+  @emit(:prompt(limit.break_before(source, question_size(pages[0], @program.variables), 0, start)))
 }
 
 fn Compiler.call(edit self, callee: Subroutine, arguments: [Value], next: Address) -> Address

@@ -6,7 +6,7 @@
 import bitset { BitSet }
 import ./code { Address, Instruction, Operand, Program, Slot }
 import ./meaning { Ending, State }
-import ./prompt { Break, Prompt }
+import ./prompt { Branch, Break, Prompt }
 import ./template { Template }
 
 part proofs/liveness, proofs/needs, proofs/reachable
@@ -61,8 +61,8 @@ fn Liveness.add_routine(edit self, program: Program, number: Size) {
 
   claim @is_safe_before(program, number + 1) and @is_least(program)
 
-  // An instruction comes after those that follow it, apart from the bottom of a loop. So this takes
-  // about one pass for each level of nested loops. An outlook only ever grows.
+  // An instruction comes after those that follow it, apart from the bottom of a loop and a last
+  // page. So this takes about one pass for each level of nested loops. An outlook only ever grows.
   routine = program.routines[number]
   var has_changed = true
   while has_changed {
@@ -161,6 +161,10 @@ fn Liveness.push_next(self, program: Program, address: Address, edit pending: Li
     :prompt(prompt) => match prompt.expects {
       :anything(next) | :number(_, next) | :more(Break { next, .. }) => pending.push(next)
       :choice(branches) => pending.append(branches.map(branch => branch.next))
+      :page(next_page, last_page) => pending.extend([next_page, last_page])
+      :last_page(first_page, menu) => {
+        pending.append(menu.value.branches.map(branch => branch.next) + [first_page])
+      }
     }
     :leave | :finish => {}
   }
@@ -192,27 +196,36 @@ fn Liveness.before_prompt(self, prompt: Prompt) -> Outlook {
   match prompt.expects {
     :anything(next) | :more(Break { next, .. }) => @outlooks[next].with_shown(prompt.question)
     :number(target, next) => @before_writing(target, @outlooks[next]).with_shown(prompt.question)
-    :choice(branches) => {
-      var outlook = Outlook {}
-      for at, branch in branches {
-        invariant outlook.can_return()
-          == any done in branches[..at] { @outlook(done.next).can_return() }
-        invariant every slot: Int {
-          outlook.reads.has(slot) == any done in branches[..at] {
-            done.label.shows(slot) or @outlook(done.next).reads.has(slot)
-          }
-        }
-
-        invariant every slot: Int {
-          outlook.keeps(slot) == any done in branches[..at] { @outlook(done.next).keeps(slot) }
-        }
-
-        outlook = either(outlook, @outlooks[branch.next]).with_shown(branch.label)
-      }
-
-      outlook.with_shown(prompt.question)
+    :choice(branches) => @before_choosing(branches).with_shown(prompt.question)
+    :page(next_page, last_page) => {
+      either(@outlooks[next_page], @outlooks[last_page]).with_shown(prompt.question)
+    }
+    :last_page(first_page, menu) => {
+      either(@before_choosing(menu.value.branches), @outlooks[first_page])
+        .with_shown(prompt.question)
     }
   }
+}
+
+fn Liveness.before_choosing(self, branches: [Branch]) -> Outlook {
+  var outlook = Outlook {}
+  for at, branch in branches {
+    invariant outlook.can_return()
+      == any done in branches[..at] { @outlook(done.next).can_return() }
+    invariant every slot: Int {
+      outlook.reads.has(slot) == any done in branches[..at] {
+        done.label.shows(slot) or @outlook(done.next).reads.has(slot)
+      }
+    }
+
+    invariant every slot: Int {
+      outlook.keeps(slot) == any done in branches[..at] { @outlook(done.next).keeps(slot) }
+    }
+
+    outlook = either(outlook, @outlooks[branch.next]).with_shown(branch.label)
+  }
+
+  outlook
 }
 
 fn Liveness.before_writing(self, slot: Slot, take later: Outlook) -> Outlook {

@@ -41,6 +41,10 @@ pub spec fn answered(program: Program, state: State, reply: [u8]) -> State? {
       at: branches[try choice_meant(reply, branches, state.values)].next,
     }
     :more(_) => state
+    :page(next_page, _) | :last_page(next_page, _) => {
+      menu = try program.menu_of_page(state.at)
+      State { ..state, at: try menu.address_meant(reply, next_page, state.values) }
+    }
   }
 }
 

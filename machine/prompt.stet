@@ -2,7 +2,7 @@
 
 import unicode
 import ../steps { Variable }
-import ./code { Address, Slot }
+import ./code { Address, Program, Slot }
 import ./template { Template }
 
 // `source` is the question as it was written, for messages about the prompt. For a break, it's the
@@ -15,7 +15,14 @@ pub type Expected =
   | choice(List<Branch>)
   | more(Break)
 
+  // Each page of a split menu is a prompt, whose question is all that the page shows. Any page
+  // takes any choice. Only the last one holds them, or a menu would cost its pages times its
+  // choices.
+  | page(next_page: Address, last_page: Address)
+  | last_page(first_page: Address, Box<SplitMenu>)
+
 pub data Branch { label: Template, next: Address }
+pub data SplitMenu { branches: List<Branch>, more_label: Text }
 
 // With a screen limit, each line and prompt has a break before it, whose question is the More line.
 // It's passed over if the screen can take `size` more and stay within `max_width`. Otherwise it
@@ -24,10 +31,14 @@ pub data Break { size: Size, max_width: Size, next: Address }
 
 // The width of the question and any choices, with a line break after each.
 pub fn Prompt.size(self, variables: [Variable]) -> Int {
-  var total = if @question.is_empty() { 0 } else { @question.width(variables) + 1 }
+  var total = question_size(@question, variables)
   :choice(branches) = @expects else return total
   for index, branch in branches { total += branch.size(index + 1, variables) }
   total
+}
+
+pub fn question_size(question: Template, variables: [Variable]) -> Int {
+  if question.is_empty() { 0 } else { question.width(variables) + 1 }
 }
 
 pub fn Branch.size(self, number: Int, variables: [Variable]) -> Int {
@@ -60,10 +71,10 @@ pub fn Prompt.accept(
   self,
   reply: Str,
   at: Address,
-  variables: [Variable],
+  program: Program,
   edit values: [Int],
 ) -> Address? {
-  proved require @shows_only_below(values.size) and values.size == variables.size
+  proved require @shows_only_below(values.size) and values.size == program.variables.size
   proved require if @expects is :number(target, _) { target < values.size }
 
   claim never panics
@@ -71,8 +82,8 @@ pub fn Prompt.accept(
     :anything(next) => result == next and values == old values
     :number(target, next) => match number_meant(
       reply,
-      variables[target].low,
-      variables[target].high,
+      program.variables[target].low,
+      program.variables[target].high,
     ) {
       some(number) => result == next and values == (old values).with_item_at(target, number)
       none => result is none and values == old values
@@ -82,12 +93,16 @@ pub fn Prompt.accept(
       none => result is none
     }
     :more(_) => result == at and values == old values
+    :page(next_page, _) | :last_page(next_page, _) => values == old values
+      and program.menu_of_page(at) is some(menu)
+      and result == menu.address_meant(reply, next_page, values)
   }
 
   match @expects {
     :anything(next) => next
     :number(target, next) => {
-      values[target] = try number_in(reply, variables[target].low, variables[target].high)
+      variable = program.variables[target]
+      values[target] = try number_in(reply, variable.low, variable.high)
       next
     }
     :choice(branches) => {
@@ -96,7 +111,34 @@ pub fn Prompt.accept(
       branches.first_where(branch => branch.has_label(wording, values))?.next
     }
     :more(_) => at
+    :page(next_page, last_page) => program.split_menu_at(last_page).accept(reply, next_page, values)
+    :last_page(first_page, menu) => menu.value.accept(reply, first_page, values)
   }
+}
+
+fn SplitMenu.accept(self, reply: Str, next_page: Address, values: [Int]) -> Address? {
+  proved require every branch in @branches { branch.label.shows_only_below(values.size) }
+
+  claim result == @address_meant(reply, next_page, values)
+
+  if number_in(reply, 1, @branches.size) is some(number) { return @branches[number - 1].next }
+  if @reads_as_more(reply) { return next_page }
+  wording = plain_form(reply)
+  @branches.first_where(branch => branch.has_label(wording, values))?.next
+}
+
+fn SplitMenu.reads_as_more(self, reply: Str) -> Bool {
+  claim result == @is_turned_by(reply)
+
+  number_in(reply, 0, 0) is not none
+    or unicode.equals_no_case(plain_form(@more_label), plain_form(reply))
+}
+
+// The first label that shows no variable, and would turn the page if it were sent as a reply.
+pub fn SplitMenu.find_label_read_as_more(self) -> Size? {
+  @branches.find_where(
+    branch => branch.label.pieces.is_empty() and @reads_as_more(branch.label.ending)
+  )
 }
 
 // The first label that, if it were sent as a reply, would be read as another choice's number. One
@@ -189,20 +231,43 @@ pub spec fn choice_meant(reply: [u8], branches: [Branch], values: [Int]) -> Int?
   branches.find_where(branch => branch.is_named_by(as_read(reply), values))
 }
 
+// On a page, a reply is a choice's number first, then 0 or the More label, and then a choice's
+// label.
+pub spec fn SplitMenu.address_meant(
+  self,
+  reply: [u8],
+  next_page: Address,
+  values: [Int],
+) -> Address? {
+  if number_meant(reply, 1, @branches.size) is none and @is_turned_by(reply) { return next_page }
+  @branches[try choice_meant(reply, @branches, values)].next
+}
+
+pub spec fn SplitMenu.is_turned_by(self, reply: [u8]) -> Bool {
+  parsed_int(as_read(reply)) == 0
+    or unicode.folded(as_read(reply)) == unicode.folded(as_read(@more_label))
+}
+
 pub spec fn Branch.is_named_by(self, wording: [u8], values: [Int]) -> Bool {
   unicode.folded(as_read(@label.shown(values))) == unicode.folded(wording)
 }
 
+// The choices that it holds.
+pub spec fn Expected.branches(self) -> [Branch] {
+  match self {
+    :choice(branches) => branches
+    :last_page(_, menu) => menu.value.branches
+    else => []
+  }
+}
+
 pub spec fn Prompt.shows(self, slot: Int) -> Bool {
-  @question.shows(slot)
-    or (@expects is :choice(branches) and any branch in branches { branch.label.shows(slot) })
+  @question.shows(slot) or any branch in @expects.branches() { branch.label.shows(slot) }
 }
 
 pub spec fn Prompt.shows_only_below(self, slots: Int) -> Bool {
   @question.shows_only_below(slots)
-    and if @expects is :choice(branches) {
-      every branch in branches { branch.label.shows_only_below(slots) }
-    }
+    and every branch in @expects.branches() { branch.label.shows_only_below(slots) }
 }
 
 // Whether each label that shows no variable is its own choice's number, or no choice's.
@@ -217,14 +282,18 @@ pub spec fn has_no_misread_label(branches: [Branch]) -> Bool {
   }
 }
 
-// Whether each answer leads to an address in `first..end`, and uses only this many slots, and a
-// menu's labels can't be misread.
-pub spec fn Expected.is_valid(self, first: Int, end: Int, slots: Int) -> Bool {
+// Whether each answer leads to an address in `first..at`, and uses only this many slots, and a
+// menu's labels can't be misread. A last page may turn to any address below `end`.
+pub spec fn Expected.is_valid(self, first: Int, at: Int, end: Int, slots: Int) -> Bool {
   match self {
-    :anything(next) | :more(Break { next, .. }) => first <= next < end
-    :number(target, next) => target < slots and first <= next < end
+    :anything(next) | :more(Break { next, .. }) => first <= next < at
+    :number(target, next) => target < slots and first <= next < at
     :choice(branches) => has_no_misread_label(branches)
-      and every branch in branches { first <= branch.next < end }
+      and every branch in branches { first <= branch.next < at }
+    :page(next_page, last_page) => first <= last_page <= next_page < at
+    :last_page(first_page, menu) => first <= first_page < end
+      and has_no_misread_label(menu.value.branches)
+      and every branch in menu.value.branches { first <= branch.next < at }
   }
 }
 

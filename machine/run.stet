@@ -42,7 +42,7 @@ pub fn Conversation.answer(edit self, program: Program, reply: Str) -> Bool {
   }
 
   proof code.instruction_is_valid(program, @at)
-  @at = program.prompt_at(@at).accept(reply, @at, program.variables, edit @values) else return false
+  @at = program.prompt_at(@at).accept(reply, @at, program, edit @values) else return false
   true
 }
 

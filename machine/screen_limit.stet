@@ -4,6 +4,7 @@
 // The *size* of some lines is their width with a line break after each. So sizes add up, and no
 // lines at all have a size of 0.
 
+import ../steps { Choice }
 import ./code { Address }
 import ./prompt { Break, Prompt }
 import ./template { Template }
@@ -12,6 +13,9 @@ import ./width { width_of }
 const cut_points = ascii_set(" \n")
 
 pub data ScreenLimit { max_width: Size, more_label: Text, retry_text: Text }
+
+// A page shows a menu's choices from `first` up to `end`.
+pub data Page { first: Size, end: Size }
 
 // A screen's last line needs no line break.
 pub fn ScreenLimit.has_room_for(self, size: Int) -> Bool { size <= @max_width + 1 }
@@ -42,6 +46,34 @@ pub fn ScreenLimit.cut<E>(self, text: Str, word_width: fn(Str) -> Int fails E) -
 
   lines.push(text[line_start..])
   lines
+}
+
+// Splits a menu into pages, or gives one page if it all fits. A choice that's too long gets a page
+// to itself.
+pub fn ScreenLimit.split(self, question_size: Int, choice_sizes: [Int]) -> List<Page> {
+  (heading_size, more_size) = (@retry_size() + question_size, @more_size())
+  var pages = List<Page>(), first = 0, size = 0, remaining_size = choice_sizes.sum()
+  for index, choice_size in choice_sizes {
+    if @has_room_for(heading_size + remaining_size) { break }
+    if index > first and not @has_room_for(heading_size + size + choice_size + more_size) {
+      pages.push(Page { first, end: index })
+      (first, size, remaining_size) = (index, 0, remaining_size - size)
+    }
+
+    size += choice_size
+  }
+
+  pages.push(Page { first, end: choice_sizes.size })
+  pages
+}
+
+// All that a page shows, as a script would write it.
+pub fn ScreenLimit.page_text(self, question: Str, choices: [Choice], page: Page) -> Text {
+  var lines = List<Text>()
+  if not question.is_empty() { lines.push(question) }
+  for index in page.first..page.end { lines.push("{index + 1}. {choices[index].label}") }
+  if page.end < choices.size { lines.push(@more_line().replace("<", "<<")) }
+  lines.join("\n")
 }
 
 // The break before the line or prompt at `next`, which needs `spare` room to be left below it.

@@ -1,11 +1,11 @@
-import tinytalk { BadToken, Builder, TooHardToMeasure }
+import tinytalk { BadToken, Builder, Options, TooHardToMeasure }
 import tinytalk/steps { Numeric, Step, choice, exit_loop, menu, pause, say, set }
 
 // What a log would show for the failure of this script.
-fn message(token_limit: Size, main: [Step]) -> Text {
+fn message(token_limit: Size, main: [Step], options: Options = Options {}) -> Text {
   var builder = Builder.new()
   _ = builder.global("score", 0, 3)
-  _ = builder.build(token_limit, main).start() catch failure { return "{failure}" }
+  _ = builder.build(token_limit, main, options).start() catch failure { return "{failure}" }
   "no failure"
 }
 
@@ -25,6 +25,21 @@ test "a failure says what's wrong, and where" {
   expect "{TooHardToMeasure { max_build_work: 10, subroutine: "quiz" }}"
     == "the script is too hard to measure within max_build_work, which is 10, "
       + "and the most work went to quiz"
+}
+
+test "so does one for the screen limit" {
+  options = Options { screen_limit: 20, retry_text: "" }
+  expect message(36, [say("Go to Uasin-Gishu-East")], options)
+    == `in main, the text "Go to Uasin-Gishu-East" can't be cut to fit the screen limit`
+
+  expect message(36, [pause("Send anything to go on")], options)
+    == `in main, the prompt "Send anything to go on" can't fit the screen limit`
+
+  expect message(36, [menu("Ward?", [choice("Mombasa"), choice("Lamu")])], options)
+    == `in main, the menu "Ward?" has the choice "Mombasa", which fits on no page`
+
+  expect message(36, [menu("Ward?", [choice("0"), choice("Mombasa")])], options)
+    == `in main, the menu "Ward?" has the label "0", which would turn its page`
 }
 
 test "a subroutine needs a plain name" {
