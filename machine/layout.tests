@@ -1,10 +1,17 @@
 import big { Nat }
 import random
-import ../tests/random_scripts { random_program }
+import ../tests/model_screens { length_of }
+import ../tests/random_scripts { limited_options, random_program }
+import ./screen_limit { ScreenLimit }
 
 // The check characters don't stop a forger, so any number at all might arrive.
 test "any number that's accepted is a conversation that can go on" (seed: Int) {
-  program = random_program(seed)
+  options = limited_options(seed)
+  limit = each(none, options.screen_limit).map(max_width => {
+    ScreenLimit { max_width, more_label: options.more_label, retry_text: options.retry_text }
+  })
+
+  program = random_program(seed, limit)
   var budget = Budget(Size.largest(), program)
   layout = Layout(program, edit budget)
   var rng = random.new(seed)
@@ -22,5 +29,8 @@ test "any number that's accepted is a conversation that can go on" (seed: Int) {
     _ = conversation.answer(program, "1")
     stop = conversation.run(program, 100, edit screen) catch _ { continue }
     if stop is :waiting { _ = layout.pack(program, conversation) }
+    if limit is some(ScreenLimit { max_width, .. }) {
+      expect length_of(screen.trim_suffix("\n")) <= max_width
+    }
   }
 }

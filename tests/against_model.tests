@@ -1,14 +1,16 @@
 import random
-import tinytalk { Cause, Fault, Options }
+import tinytalk { Cause, Fault, Mistake, Options }
 import ./model { Model }
-import ./random_scripts { qualified_source, random_reply, random_script }
+import ./random_scripts {
+  limited_options, qualified_source, random_reply, random_script, tightest_options,
+}
 
 type Outcome = waiting(Text) | ended(Text) | fault(Cause)
 
 // Holds one conversation with both the machine and the model, and returns how many replies it took.
-fn compare_conversation(seed: Int, max_work: Size = 1000) -> Size {
-  (source, script) = (qualified_source(seed), random_script(seed, Options { max_work }))
-  var rng = random.new(seed), plain = Model.new(source, max_work), token = "", reply = ""
+fn compare_conversation(seed: Int, options: Options = Options { max_work: 1000 }) -> Size {
+  (source, script) = (qualified_source(seed, options), random_script(seed, options))
+  var rng = random.new(seed), plain = Model.new(source, options), token = "", reply = ""
   for turn in 0..30 {
     expected: Outcome = {
       text = if turn == 0 { plain.run(source) } else { plain.reply(source, reply) }
@@ -46,5 +48,28 @@ test "the same holds for a thousand fixed scripts, whose conversations last" {
 
 test "a conversation runs out of work at the same point as the model's" {
   set_time_limit(120s)
-  for seed in 0..4000 { _ = compare_conversation(seed, seed % 60) }
+  for seed in 0..4000 {
+    _ = compare_conversation(seed, Options { max_work: seed % 60 })
+  }
+}
+
+fn compare_with_screen_limit(seed: Int) {
+  options = limited_options(seed)
+  _ = compare_conversation(seed, options)
+  _ = compare_conversation(seed, Options { ..options, max_work: seed.floor_mod(60) })
+
+  tightest = tightest_options(seed)
+  _ = compare_conversation(seed, tightest)
+  if tightest.screen_limit is some(limit) and limit > 0 {
+    expect random_script(seed, Options { ..tightest, screen_limit: limit - 1 }) fails Mistake { .. }
+  }
+}
+
+test "screens break, menus split and scripts are refused just where the model's are" (seed: Int) {
+  compare_with_screen_limit(seed)
+}
+
+test "that holds for some fixed scripts too" {
+  set_time_limit(120s)
+  for seed in 0..300 { compare_with_screen_limit(seed) }
 }

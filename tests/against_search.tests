@@ -1,10 +1,10 @@
 // Checks what tokens hold against a plain search of every path through the model's agenda.
 
 import random
-import tinytalk { Fault, Footprint, TokenTooLong }
+import tinytalk { Fault, Footprint, Options, TokenTooLong }
 import tinytalk/steps { Condition, Value }
 import ./model { Agenda, Model, Source, Task, advanced }
-import ./random_scripts { qualified_source, random_reply, random_script }
+import ./random_scripts { limited_options, qualified_source, random_reply, random_script }
 
 // Every agenda that can follow from this one, without going on past any for which `stops` is true.
 fn reachable(source: Source, start: Agenda, stops: fn(Task) -> Bool) -> Set<Agenda> {
@@ -57,10 +57,11 @@ fn is_in_condition(name: Str, condition: Condition) -> Bool {
   }
 }
 
-// The variables that can be read again once this agenda's prompt has been shown, and that have more
-// than one value. Each comes with its number of values.
-fn needed(source: Source, agenda: Agenda) -> Map<Text, u64> {
-  start = if agenda.last() is some(:run(:pause(_))) { advanced(source, agenda, 0) } else { agenda }
+// The variables that can be read again once this agenda's prompt has been shown, or at a break
+// before it, and that have more than one value. Each comes with its number of values.
+fn needed(source: Source, agenda: Agenda, is_at_break: Bool) -> Map<Text, u64> {
+  has_paused = agenda.last() is some(:run(:pause(_))) and not is_at_break
+  start = if has_paused { advanced(source, agenda, 0) } else { agenda }
   var found = Map<Text, u64>()
   for variable in source.variables() {
     name = variable.name
@@ -86,7 +87,8 @@ fn waiting(source: Source, agenda: Agenda) -> List<Text> {
   ["main"] + names
 }
 
-fn question_at(source: Source, agenda: Agenda) -> Text? {
+fn question_at(source: Source, agenda: Agenda, is_at_break: Bool) -> Text? {
+  if is_at_break and agenda.last() is some(:run(:say(line))) { return source.unqualified(line) }
   :run(:pause(text) | :ask(_, text) | :menu(text, _)) = try agenda.last() else return none
   source.unqualified(text)
 }
@@ -97,16 +99,16 @@ fn held(footprint: Footprint) -> Map<Text, u64> {
   found
 }
 
-fn check_tokens(seed: Int) {
-  (source, script) = (qualified_source(seed), random_script(seed))
-  var rng = random.new(seed), plain = Model.new(source)
+fn check_tokens(seed: Int, options: Options = Options {}) {
+  (source, script) = (qualified_source(seed, options), random_script(seed, options))
+  var rng = random.new(seed), plain = Model.new(source, options)
   var screen = script.start() catch Fault(_) { return }
   _ = plain.run(source)
   for _ in 0..6 {
     token = screen.token else return
     footprint = script.inspect(token)
-    expect footprint.question == question_at(source, plain.agenda)
-    expect held(footprint) == needed(source, plain.agenda)
+    expect footprint.question == question_at(source, plain.agenda, plain.is_at_break)
+    expect held(footprint) == needed(source, plain.agenda, plain.is_at_break)
     expect footprint.stack == waiting(source, plain.agenda)
     expect token.size == footprint.token_size
     expect token.size <= (script.deepest?.token_size else 0)
@@ -117,24 +119,26 @@ fn check_tokens(seed: Int) {
   }
 }
 
-fn check_deepest(seed: Int) {
-  source = qualified_source(seed)
+fn check_deepest(seed: Int, options: Options = Options {}) {
+  (source, can_break) = (qualified_source(seed, options), options.screen_limit is not none)
   agendas = reachable(source, Model.new(source).agenda, _ => false)
-  deepest = random_script(seed).deepest else {
-    expect agendas.all(agenda => question_at(source, agenda) is none)
+  deepest = random_script(seed, options).deepest else {
+    expect agendas.all(agenda => question_at(source, agenda, can_break) is none)
     return
   }
 
-  expect agendas.any(
-    agenda => question_at(source, agenda) == deepest.question
-      and needed(source, agenda) == held(deepest)
+  expect [false, can_break].any(
+    is_at_break => agendas.any(
+      agenda => question_at(source, agenda, is_at_break) == deepest.question
+        and needed(source, agenda, is_at_break) == held(deepest)
+    )
   )
 
   // It's refused just when that prompt is over the limit, and the refusal describes that prompt.
   size = Size(deepest.token_size)
-  expect random_script(seed, limit: size).deepest == deepest
+  expect random_script(seed, options, size).deepest == deepest
   refusal: TokenTooLong? = {
-    _ = random_script(seed, limit: size - 1)
+    _ = random_script(seed, options, size - 1)
     none
   } catch TokenTooLong(found) {
     some(found)
@@ -154,5 +158,13 @@ test "both hold for some fixed scripts" {
   for seed in 0..200 {
     check_tokens(seed)
     check_deepest(seed)
+  }
+}
+
+test "and at breaks and pages" {
+  set_time_limit(120s)
+  for seed in 0..60 {
+    check_tokens(seed, limited_options(seed))
+    check_deepest(seed, limited_options(seed))
   }
 }

@@ -5,6 +5,7 @@
 import tinytalk { Cause, Options }
 import unicode
 import tinytalk/steps { Condition, Step, Value, Variable }
+import ./model_screens { Screens }
 
 pub data Routine { parameters: List<Variable>, locals: List<Variable>, body: List<Step> }
 pub data Source { globals: List<Variable>, routines: Map<Text, Routine>, main: List<Step> }
@@ -55,24 +56,37 @@ pub fn advanced(source: Source, take agenda: Agenda, way: Size) -> Agenda {
   }
 }
 
-pub data Model { agenda: Agenda, values: Map<Text, Int>, max_work: Size, work: Int = 0 }
+pub data Model {
+  agenda: Agenda,
+  values: Map<Text, Int>,
+  screens: Screens,
+  max_work: Size,
+  work: Int = 0,
+  is_at_break: Bool = false,
+  page: Size = 0,
+}
 
-pub fn Model.new(source: Source, max_work: Size = Options {}.max_work) -> Model {
+// With a screen limit, the source's said text has to have been cut.
+pub fn Model.new(source: Source, options: Options = Options {}) -> Model {
   values = Map.of(source.variables(), variable => (variable.name, variable.low))
-  Model { agenda: with_steps([], source.main), values, max_work }
+  screens = Screens { options, variables: source.variables() }
+  Model { agenda: with_steps([], source.main), values, screens, max_work: options.max_work }
 }
 
 // Runs to the next prompt or the end, and returns the screen.
 pub fn Model.run(edit self, source: Source) -> Text fails Cause {
-  var lines = List<Text>()
-  @work = 0
+  // What fits goes by the lines as they're written, before their variables are filled in.
+  var lines = List<Text>(), written = List<Text>()
+  (@work, @is_at_break, @page) = (0, false, 0)
   while copy @agenda.last() is some(task) {
     var way = 0
     match task {
       :run(:say(text)) => {
+        if not @screens.fit(written + [text] + @screens.more()) { return @break_after(lines) }
         line = @filled(text)
         @spend(line.size + 1)
         lines.push(line)
+        written.push(text)
       }
       :run(:set(variable, value)) => {
         number = @evaluate(value)
@@ -84,7 +98,10 @@ pub fn Model.run(edit self, source: Source) -> Text fails Cause {
         @spend(1)
       }
       :run(:when(condition, _, _)) => way = if @holds(condition) { 0 } else { 1 }
-      :run(:pause(_) | :ask(_, _) | :menu(_, _)) => return (lines + @question()).join("\n")
+      :run(:pause(_) | :ask(_, _) | :menu(_, _)) => {
+        if not @screens.fit(written + @question()) { return @break_after(lines) }
+        return (lines + [@shown(@question())]).join("\n")
+      }
       :begin_call | :end_call(_) | :go_round(_) => @spend(1)
       else => {}
     }
@@ -92,7 +109,12 @@ pub fn Model.run(edit self, source: Source) -> Text fails Cause {
     @agenda = advanced(source, replace(edit @agenda, []), way)
   }
 
-  lines.join("\n")
+  @shown(lines)
+}
+
+fn Model.break_after(edit self, lines: [Text]) -> Text {
+  @is_at_break = true
+  (lines + @screens.more()).join("\n")
 }
 
 // Unicode has each script's digits in order, from 0 to 9. These are pairs of first and last codes.
@@ -114,6 +136,8 @@ pub fn plain_form(text: Str) -> Text {
 
 // Returns the next screen.
 pub fn Model.reply(edit self, source: Source, reply: Str) -> Text fails Cause {
+  if @is_at_break { return @run(source) }
+
   var way = 0
   match (@agenda[@agenda.size - 1], plain_form(reply).to_int()) {
     (:run(:pause(_)), _) => {}
@@ -121,7 +145,13 @@ pub fn Model.reply(edit self, source: Source, reply: Str) -> Text fails Cause {
       @values[variable.name] = number
     }
     (:run(:menu(_, choices)), some(number)) if 1 <= number <= choices.size => way = number - 1
-    (:run(:menu(_, choices)), _) => {
+    (:run(:menu(_, choices)), number) => {
+      is_more = number == 0 or plain_form(reply) == plain_form(@screens.options.more_label)
+      if is_more and @pages().size > 1 {
+        @page = (@page + 1) % @pages().size
+        return @shown(@question())
+      }
+
       labels = choices.map(choice => plain_form(@filled(choice.label)))
       way = labels.find(plain_form(reply)) else return @retry()
     }
@@ -137,14 +167,14 @@ fn Model.spend(edit self, work: Int) fails Cause {
   if @work > @max_work { fail :too_much_work(@max_work) }
 }
 
-fn Model.retry(self) -> Text { "Sorry, please try again.\n" + @question().join("\n") }
+fn Model.retry(self) -> Text { @shown(@screens.retry() + @question()) }
+fn Model.shown(self, lines: [Text]) -> Text { @filled(lines.join("\n")) }
+fn Model.question(self) -> List<Text> { @pages()[@page] }
 
-fn Model.question(self) -> List<Text> {
+fn Model.pages(self) -> List<List<Text>> {
   match @agenda[@agenda.size - 1] {
-    :run(:pause(text) | :ask(_, text)) => [@filled(text)]
-    :run(:menu(text, choices)) => {
-      [@filled(text)] + List.filled_by(choices.size, at => "{at + 1}. {@filled(choices[at].label)}")
-    }
+    :run(:pause(text) | :ask(_, text)) => [[text]]
+    :run(:menu(text, choices)) => @screens.pages(text, choices) else panic("it wouldn't build")
     else => panic("it isn't at a prompt")
   }
 }

@@ -8,7 +8,9 @@ import tinytalk/steps {
 }
 import ../machine/code { Program }
 import ../machine/compile { Definition }
+import ../machine/screen_limit { ScreenLimit }
 import ./model { Model, Routine, Source, digit_ranges }
+import ./model_screens { Refused, Screens }
 
 const ranges = [
   (0, 1),
@@ -23,21 +25,52 @@ const ranges = [
 // Some of these match each other, and one is also a choice's number.
 const labels: List<Text> = ["yes", " Yes ", "no", "2", "sí", "Нет", "Ίσως ٧", "१८"]
 
+const words: List<Text> = ["", "a", "vote", "[€]", "голос", "🗳", "registration"]
+
+// A wordy author has longer texts and menus, for a screen limit to cut and split.
 type Author {
   rng: Rng,
+  is_wordy: Bool,
   scope: List<Variable> = [],
   routines: Map<Text, Routine> = Map(),
   prompts: Size = 0,
 }
 
 // Every subroutine calls its parameters and locals v0, v1 and so on, so their names clash.
-fn random_source(seed: Int) -> Source { source_for(seed, false) }
+fn random_source(seed: Int, is_wordy: Bool) -> Source { source_for(seed, false, is_wordy) }
 
 // The same script for the model, with names such as s2.v0, which is how a Footprint gives them.
-pub fn qualified_source(seed: Int) -> Source { source_for(seed, true) }
+pub fn qualified_source(seed: Int, options: Options = Options {}) -> Source fails Refused {
+  var source = source_for(seed, true, options.screen_limit is not none)
+  screens = Screens { options, variables: source.variables() }
+  source.main = screens.cut(source.main)
+  for _, edit routine in source.routines { routine.body = screens.cut(routine.body) }
+  source
+}
 
-fn source_for(seed: Int, is_qualified: Bool) -> Source {
-  var author = Author { rng: random.new(seed) }
+// The options with the lowest screen limit at which the model takes this seed's script.
+pub fn tightest_options(seed: Int) -> Options {
+  var rng = random.new(seed)
+  more_label = ["More", "Ещё ~", "3", "Read the next part"][rng.below(4)]
+  retry_text = ["Sorry, please try again.", "", "\{?}"][rng.below(3)]
+  candidates = List.filled_by(200, limit => Options { screen_limit: limit, more_label, retry_text })
+  candidates[candidates.partition_point(options => is_refused(seed, options))]
+}
+
+fn is_refused(seed: Int, options: Options) -> Bool {
+  _ = qualified_source(seed, options) catch _ { return true }
+  false
+}
+
+// The same with some room to spare, which is usually little.
+pub fn limited_options(seed: Int) -> Options {
+  var rng = random.new(~seed)
+  (options, spare) = (tightest_options(seed), rng.below(1 << rng.below(8)))
+  Options { ..options, screen_limit: options.screen_limit.map(limit => Size(limit + spare)) }
+}
+
+fn source_for(seed: Int, is_qualified: Bool, is_wordy: Bool) -> Source {
+  var author = Author { rng: random.new(seed), is_wordy }
   globals = author.variables("g", 1 + author.rng.below(4))
   for number in 0..author.rng.below(5) {
     (parameter_count, local_count) = (author.rng.below(3), author.rng.below(3))
@@ -54,8 +87,13 @@ fn source_for(seed: Int, is_qualified: Bool) -> Source {
   Source { globals, routines: author.routines, main }
 }
 
-pub fn random_script(seed: Int, options: Options = Options {}, limit: Size = 1000) -> Script {
-  source = random_source(seed)
+pub fn random_script(
+  seed: Int,
+  options: Options = Options {},
+  limit: Size = 1000,
+  is_wordy: Bool = false,
+) -> Script {
+  source = random_source(seed, is_wordy or options.screen_limit is not none)
   var builder = Builder.new()
   for global in source.globals { _ = builder.global(global.name, global.low, global.high) }
   for name, routine in source.routines {
@@ -65,8 +103,8 @@ pub fn random_script(seed: Int, options: Options = Options {}, limit: Size = 100
   builder.build(limit, source.main, options)
 }
 
-pub fn random_program(seed: Int) -> Program {
-  source = random_source(seed)
+pub fn random_program(seed: Int, limit: ScreenLimit? = none) -> Program {
+  source = random_source(seed, limit is not none)
   definitions = source.routines.map((name, routine) => Definition {
     name,
     parameters: routine.parameters,
@@ -74,7 +112,7 @@ pub fn random_program(seed: Int) -> Program {
     body: routine.body,
   })
 
-  compile.compile(source.globals, definitions, source.main)
+  compile.compile(source.globals, definitions, source.main, limit)
 }
 
 // It's usually an answer to the prompt that the model is at.
@@ -97,6 +135,11 @@ pub fn random_reply(edit rng: Rng, model: Model) -> Text {
 
 fn random_wording(edit rng: Rng, model: Model) -> Text {
   if rng.chance(0.1) { return ["what?", "", "0", "100"][rng.below(4)] }
+  options = model.screens.options
+  if options.screen_limit is not none and rng.chance(0.4) {
+    return ["0", options.more_label[..], "5"][rng.below(3)]
+  }
+
   match model.agenda[model.agenda.size - 1] {
     :run(:ask(variable, _)) => "{within(edit rng, variable)}"
     :run(:menu(_, choices)) if rng.chance(0.4) => {
@@ -147,7 +190,7 @@ fn Author.step(edit self, depth: Size, is_in_loop: Bool) -> Step {
       at = @rng.below(name.size)
       :call(Subroutine { name: name[at] }, routine[at].parameters.map(each => @value_for(each)))
     }
-    0..=5 => :say("is <{@variable().name}>")
+    0..=5 => :say(@said())
     6 | 7 => {
       variable = @variable()
       :set(variable, @value_for(variable))
@@ -161,7 +204,7 @@ fn Author.step(edit self, depth: Size, is_in_loop: Bool) -> Step {
 }
 
 fn Author.menu(edit self, depth: Size, is_in_loop: Bool) -> Step {
-  size = 1 + @rng.below(3)
+  size = 1 + @rng.below(if @is_wordy { 7 } else { 3 })
   choices =
     List.filled_by(size, at => Choice { label: @label(at, size), body: @branch(depth, is_in_loop) })
 
@@ -172,6 +215,16 @@ fn Author.menu(edit self, depth: Size, is_in_loop: Bool) -> Step {
 fn Author.label(edit self, at: Size, choices: Size) -> Text {
   label = @text(labels[@rng.below(labels.size)])
   if label == "2" and choices >= 2 and at != 1 { "<{@variable().name}>" } else { label }
+}
+
+fn Author.said(edit self) -> Text {
+  var text = "is <{@variable().name}>"
+  while @is_wordy and @rng.chance(0.8) {
+    text.add(if @rng.chance(0.2) { "\n" } else { " " })
+    text.add(@text(words[@rng.below(words.size)]))
+  }
+
+  text
 }
 
 // Each question is different, so its text says which prompt it is.
