@@ -24,7 +24,7 @@ pub fn deep(levels: Size) -> Script {
 }
 
 // A menu of quizzes, each with its own locals and 20 questions.
-pub fn wide(quizzes: Size) -> Script {
+pub fn wide(quizzes: Size, options: Options = Options {}) -> Script {
   var builder = Builder.new()
   totals = List.filled_by(20, number => builder.global("total_{number}", 0, 20))
   score = local("score", 0, 20)
@@ -39,7 +39,13 @@ pub fn wide(quizzes: Size) -> Script {
     ])
   })
 
-  builder.build(36, [menu("Pick a quiz", choices), shown(totals)])
+  builder.build(36, [menu("Pick a quiz", choices), shown(totals)], options)
+}
+
+// One menu, which is split into pages of 160 characters. Each choice says its own number.
+pub fn wards(count: Size) -> Script {
+  choices = List.filled_by(count, at => choice("Ward {at + 1}", [say("{at + 1}")]))
+  Builder.new().build(36, [menu("Ward?", choices)], Options { screen_limit: 160 })
 }
 
 // Each question calls the next, and only its "Yes" reads its global afterward. So every set of

@@ -1,7 +1,9 @@
 // Holds whole conversations with scripts that are far larger than a real one.
 
-import tinytalk { Script }
-import ../bench/large_scripts { deep, wide }
+import tasks
+import tinytalk { Builder, Options, Script }
+import tinytalk/steps { say }
+import ../bench/large_scripts { deep, wards, wide }
 
 data WrongScreen { text: Text }
 
@@ -19,7 +21,21 @@ fn main() {
   // Of 100,000 prompts, this answers the 20 in the last quiz, and gets 15 of them right.
   replies: List<Str> = ["5000"] + List.filled(15, "yes") + List.filled(5, "2")
   check_last_screen(wide(5000), replies, "0 ".repeat(19) + "15")
+  check_last_screen(wide(5000, Options { screen_limit: 70 }), replies, "0 ".repeat(19) + "15")
 
   // After 1,024 replies, the innermost nine of the 1,000 levels all return at once.
   check_last_screen(deep(1000), List.filled(1024, "ok"), "987 65\n".repeat(9) + "One")
+
+  // Building takes time and memory for each choice, and not for each choice on each page.
+  limits = tasks.Limits { cpu: :total(10s), memory: 1_000_000_000 }
+  for count in [1450, 100_000] {
+    tasks.isolated(limits: limits, () => {
+      check_last_screen(wards(count), ["0", "more", "ward {count}"], "{count}")
+    })
+  }
+
+  // Each screen has 30 of this text's 300,001 words.
+  speech =
+    Builder.new().build(36, [say("vote ".repeat(300_000) + "today")], Options { screen_limit: 160 })
+  check_last_screen(speech, List.filled(10_000, "0"), "today")
 }
