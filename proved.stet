@@ -65,7 +65,8 @@ pub fn conversation_comes_back(
 }
 
 // A voter who sends back a label that shows no variable gets a choice that has that label. It's
-// the label's own, or an earlier one that reads the same.
+// the label's own, or an earlier one that reads the same. That holds on any page of a split menu
+// too.
 pub proof fn label_picks_its_choice(
   program: Program,
   paused: State,
@@ -73,8 +74,9 @@ pub proof fn label_picks_its_choice(
   index: Size,
 ) {
   require program.is_well_formed() and paused.fits(program)
-  require program.code[paused.at] is :prompt(Prompt { expects: :choice(shown), .. })
-    and shown == branches
+  require (program.code[paused.at] is :prompt(Prompt { expects: :choice(shown), .. })
+      and shown == branches)
+    or (program.menu_of_page(paused.at) is some(menu) and menu.branches == branches)
   require index < branches.size and branches[index].label.pieces.size == 0
 
   spec reply = branches[index].label.shown(paused.values)

@@ -137,6 +137,7 @@ pub spec fn Program.allows(self, values: [Int]) -> Bool {
 pub spec fn Program.is_well_formed(self) -> Bool {
   @has_valid_ranges()
     and @has_valid_routines()
+    and (every instruction in @code { @has_menu_for(instruction) })
     and @routines.size > 0
     and @finished_size() == @code.size
     and every address in @routines[@routines.size - 1].first..@code.size {
@@ -173,6 +174,13 @@ pub spec fn Program.resumes_at(self, address: Int) -> Int {
   match @code.get(address) {
     some(:call(_, next) | :prompt(Prompt { expects: :anything(next), .. })) => next
     else => address
+  }
+}
+
+// Whether this instruction, if it's a page, can find its menu.
+pub spec fn Program.has_menu_for(self, instruction: Instruction) -> Bool {
+  if instruction is :prompt(Prompt { expects: :page(_, last_page), .. }) {
+    @code.get(last_page) is some(:prompt(Prompt { expects: :last_page(_, _), .. }))
   }
 }
 
@@ -302,6 +310,18 @@ pub proof fn instruction_is_valid(program: Program, address: Int) {
   require program.is_well_formed() and 0 <= address < program.code.size
 
   claim program.is_valid_at(address)
+}
+
+pub proof fn page_has_its_menu(program: Program, address: Int) {
+  require program.is_well_formed() and 0 <= address < program.code.size
+
+  claim if program.code[address] is :prompt(Prompt { expects: :page(_, last_page), .. }) {
+    program.has_menu_for(program.code[address]) and program.is_valid_at(last_page)
+  }
+
+  if program.code[address] is :prompt(Prompt { expects: :page(_, last_page), .. }) {
+    instruction_is_valid(program, last_page)
+  }
 }
 
 // A routine's addresses are its alone.

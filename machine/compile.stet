@@ -6,7 +6,9 @@
 import ../failures { Mistake, Problem }
 import ../steps { Choice, Condition, Step, Subroutine, Value, Variable }
 import ./code { Address, Instruction, Operand, Program, Routine, Slot, is_scratch }
-import ./prompt { Branch, Expected, Prompt, SplitMenu, find_misread_label, question_size }
+import ./prompt {
+  Branch, Expected, Prompt, SplitMenu, find_misread_label, has_no_misread_label, question_size,
+}
 import ./screen_limit { Page, ScreenLimit }
 import ./template { Template }
 
@@ -40,6 +42,7 @@ type Compiler {
   claim every address in @program.finished_size()..@program.code.size {
     @can_place(@program.code[address], address)
   }
+  claim every instruction in @program.code { @program.has_menu_for(instruction) }
   claim every _, routine in @subroutines { routine < @program.routines.size }
   claim every _, slot in @scope { slot < @program.variables.size }
   claim every slot in @scratch {
@@ -186,6 +189,7 @@ fn Compiler.prompt(edit self, question: Str, take expects: Expected) -> Address 
     @program.code.size,
     @program.variables.size,
   )
+  proved require expects is :anything(_) | :number(_, _) | :choice(_)
   proved require if expects is :choice(branches) {
     every branch in branches { branch.label.shows_only_below(@program.variables.size) }
   }
@@ -229,6 +233,8 @@ fn Compiler.menu(edit self, question: Str, choices: [Choice], next: Address) -> 
 
 fn Compiler.page(self, question: Str, choices: [Choice], page: Page, limit: ScreenLimit) -> Template
     fails Mistake {
+  claim if succeeds { result.shows_only_below(@program.variables.size) }
+
   shown = @template(limit.page_text(question, choices, page))
   if not limit.has_room_for(limit.retry_size() + question_size(shown, @program.variables)) {
     fail @mistake(:choice_too_long(question, choices[page.first].label))
@@ -245,6 +251,16 @@ fn Compiler.split_menu(
   pages: [Template],
   limit: ScreenLimit,
 ) -> Address {
+  proved require @can_go_to(@exit)
+  proved require has_no_misread_label(menu.branches) and menu.has_no_label_read_as_more()
+  proved require every branch in menu.branches {
+    @can_go_to(branch.next) and branch.label.shows_only_below(@program.variables.size)
+  }
+
+  proved require every page in pages { page.shows_only_below(@program.variables.size) }
+
+  claim @has_grown_from(old self) and @can_go_to(result)
+
   // The exit stands in for the first page, until that has an address.
   expects = Expected.last_page(@exit, Box.of(menu))
   last_page = @emit(:prompt(Prompt { source, question: pages[pages.size - 1], expects }))
@@ -395,7 +411,7 @@ fn Compiler.add_slot(edit self, take variable: Variable) -> Slot {
 }
 
 fn Compiler.emit(edit self, take instruction: Instruction) -> Address {
-  proved require @can_place(instruction, @program.code.size)
+  proved require @can_place(instruction, @program.code.size) and @program.has_menu_for(instruction)
 
   @program.code.push(instruction)
   @program.code.size - 1

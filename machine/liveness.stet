@@ -208,19 +208,11 @@ fn Liveness.before_prompt(self, prompt: Prompt) -> Outlook {
 }
 
 fn Liveness.before_choosing(self, branches: [Branch]) -> Outlook {
+  claim @is_choice_of(result, branches)
+
   var outlook = Outlook {}
   for at, branch in branches {
-    invariant outlook.can_return()
-      == any done in branches[..at] { @outlook(done.next).can_return() }
-    invariant every slot: Int {
-      outlook.reads.has(slot) == any done in branches[..at] {
-        done.label.shows(slot) or @outlook(done.next).reads.has(slot)
-      }
-    }
-
-    invariant every slot: Int {
-      outlook.keeps(slot) == any done in branches[..at] { @outlook(done.next).keeps(slot) }
-    }
+    invariant @is_choice_of(outlook, branches[..at])
 
     outlook = either(outlook, @outlooks[branch.next]).with_shown(branch.label)
   }

@@ -74,8 +74,8 @@ pub fn Prompt.accept(
   program: Program,
   edit values: [Int],
 ) -> Address? {
-  proved require @shows_only_below(values.size) and values.size == program.variables.size
-  proved require if @expects is :number(target, _) { target < values.size }
+  proved require program.is_well_formed() and values.size == program.variables.size
+  proved require program.code.get(at) is some(:prompt(own)) and own == self
 
   claim never panics
   claim match @expects {
@@ -98,6 +98,8 @@ pub fn Prompt.accept(
       and result == menu.address_meant(reply, next_page, values)
   }
 
+  proof code.instruction_is_valid(program, at)
+  proof code.page_has_its_menu(program, at)
   match @expects {
     :anything(next) => next
     :number(target, next) => {
@@ -136,6 +138,8 @@ fn SplitMenu.reads_as_more(self, reply: Str) -> Bool {
 
 // The first label that shows no variable, and would turn the page if it were sent as a reply.
 pub fn SplitMenu.find_label_read_as_more(self) -> Size? {
+  claim (result is none) == @has_no_label_read_as_more()
+
   @branches.find_where(
     branch => branch.label.pieces.is_empty() and @reads_as_more(branch.label.ending)
   )
@@ -282,6 +286,14 @@ pub spec fn has_no_misread_label(branches: [Branch]) -> Bool {
   }
 }
 
+pub spec fn SplitMenu.has_no_label_read_as_more(self) -> Bool {
+  opaque
+
+  every branch in @branches {
+    if branch.label.pieces.size == 0 { not @is_turned_by(branch.label.ending) }
+  }
+}
+
 // Whether each answer leads to an address in `first..at`, and uses only this many slots, and a
 // menu's labels can't be misread. A last page may turn to any address below `end`.
 pub spec fn Expected.is_valid(self, first: Int, at: Int, end: Int, slots: Int) -> Bool {
@@ -293,6 +305,7 @@ pub spec fn Expected.is_valid(self, first: Int, at: Int, end: Int, slots: Int) -
     :page(next_page, last_page) => first <= last_page <= next_page < at
     :last_page(first_page, menu) => first <= first_page < end
       and has_no_misread_label(menu.value.branches)
+      and menu.value.has_no_label_read_as_more()
       and every branch in menu.value.branches { first <= branch.next < at }
   }
 }
@@ -304,15 +317,12 @@ pub proof fn shows_the_same(prompt: Prompt, a: [Int], b: [Int], reply: [u8]) {
     if prompt.shows(slot) { a.get(slot) == b.get(slot) }
   }
 
+  spec branches = prompt.expects.branches()
   claim prompt.shown(a) == prompt.shown(b)
-  claim if prompt.expects is :choice(branches) {
-    choice_meant(reply, branches, a) == choice_meant(reply, branches, b)
-  }
+  claim choice_meant(reply, branches, a) == choice_meant(reply, branches, b)
 
   template.shows_the_same(prompt.question, a, b)
-  if prompt.expects is :choice(branches) {
-    prove every branch in branches { branch.label.shown(a) == branch.label.shown(b) } by {
-      template.shows_the_same(branch.label, a, b)
-    }
+  prove every branch in branches { branch.label.shown(a) == branch.label.shown(b) } by {
+    template.shows_the_same(branch.label, a, b)
   }
 }

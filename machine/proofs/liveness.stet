@@ -121,6 +121,19 @@ spec fn Liveness.is_exactly(self, outlook: Outlook, instruction: Instruction) ->
     and every slot: Int { outlook.keeps(slot) == @keeps_from(instruction, slot) }
 }
 
+// Whether this is the outlook before reading these labels and taking one of their branches.
+spec fn Liveness.is_choice_of(self, outlook: Outlook, branches: [Branch]) -> Bool {
+  outlook.can_return() == (any branch in branches { @outlook(branch.next).can_return() })
+    and (every slot: Int {
+      outlook.reads.has(slot) == any branch in branches {
+        branch.label.shows(slot) or @outlook(branch.next).reads.has(slot)
+      }
+    })
+    and every slot: Int {
+      outlook.keeps(slot) == any branch in branches { @outlook(branch.next).keeps(slot) }
+    }
+}
+
 pub spec fn Liveness.outlook(self, address: Int) -> Outlook {
   @outlooks.get(address) else Outlook {}
 }

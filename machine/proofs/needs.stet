@@ -132,6 +132,7 @@ pub proof fn answers_agree(liveness: Liveness, program: Program, a: State, b: St
     and liveness.is_safe(program)
     and liveness.wait_alike(program, a, b)
   require program.code[a.at] is :prompt(_)
+  decreases a.at
 
   claim match meaning.answered(program, a, reply) {
     some(one) => meaning.answered(program, b, reply) is some(other)
@@ -142,7 +143,18 @@ pub proof fn answers_agree(liveness: Liveness, program: Program, a: State, b: St
 
   if program.code[a.at] is :prompt(asked) and asked.expects is not :anything(_) {
     prompt.shows_the_same(asked, a.values, b.values, reply)
-    if meaning.answered(program, a, reply) is some(next) and asked.expects is not :more(_) {
+    if asked.expects is :page(next_page, last_page) {
+      code.page_has_its_menu(program, a.at)
+      needs_follow(liveness, program, a.at, next_page, a.calls, b.calls)
+      needs_follow(liveness, program, a.at, last_page, a.calls, b.calls)
+      answers_agree(
+        liveness,
+        program,
+        State { ..a, at: last_page },
+        State { ..b, at: last_page },
+        reply,
+      )
+    } else if meaning.answered(program, a, reply) is some(next) and asked.expects is not :more(_) {
       needs_follow(liveness, program, a.at, next.at, a.calls, b.calls)
     }
   }

@@ -170,12 +170,18 @@ pub proof fn can_answer(
     and liveness.is_safe(program)
     and liveness.covers_all_paths(program, is_reachable)
   require liveness.can_wait(program, is_reachable, state)
+  decreases state.at
 
   claim if meaning.answered(program, state, reply) is some(next) {
     next.fits(program) and liveness.can_be_at(program, is_reachable, next.at, next.calls)
   }
 
-  if meaning.answered(program, state, reply) is some(next)
+  if program.code[state.at] is :prompt(Prompt { expects: :page(next_page, last_page), .. }) {
+    code.page_has_its_menu(program, state.at)
+    can_go_on(liveness, program, is_reachable, state.at, next_page, state.calls)
+    can_go_on(liveness, program, is_reachable, state.at, last_page, state.calls)
+    can_answer(liveness, program, is_reachable, State { ..state, at: last_page }, reply)
+  } else if meaning.answered(program, state, reply) is some(next)
       and program.resumes_at(state.at) == state.at
       and next.at != state.at {
     can_go_on(liveness, program, is_reachable, state.at, next.at, state.calls)
