@@ -129,8 +129,7 @@ pub fn Program.fingerprint(self) -> u64 { xxh.xxh64(json.encode(self), token_for
 
 // Whether each slot's value is in its range.
 pub spec fn Program.allows(self, values: [Int]) -> Bool {
-  values.size == @variables.size
-    and every slot, variable in @variables { variable.low <= values[slot] <= variable.high }
+  template.are_in_range(values, @variables)
 }
 
 // What the compiler guarantees, and the rest of the machine relies on.

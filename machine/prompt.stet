@@ -3,7 +3,10 @@
 import unicode
 import ../steps { Variable }
 import ./code { Address, Program, Slot }
-import ./template { Template }
+import ./template { Template, are_in_range }
+import ./width { counts_add, is_within, line_break_counts_once, plain_bytes_count_once }
+
+part proofs/sizes
 
 // `source` is the question as it was written, for messages about the prompt. For a break, it's the
 // line or question that's waiting.
@@ -31,6 +34,8 @@ pub data Break { size: Size, max_width: Size, next: Address }
 
 // The width of the question and any choices, with a line break after each.
 pub fn Prompt.size(self, variables: [Variable]) -> Int {
+  claim result == @largest(variables)
+
   var total = question_size(@question, variables)
   :choice(branches) = @expects else return total
   for index, branch in branches { total += branch.size(index + 1, variables) }
@@ -38,6 +43,8 @@ pub fn Prompt.size(self, variables: [Variable]) -> Int {
 }
 
 pub fn question_size(question: Template, variables: [Variable]) -> Int {
+  claim result == question_largest(question, variables)
+
   if question.is_empty() { 0 } else { question.width(variables) + 1 }
 }
 

@@ -1,7 +1,7 @@
 // Text with variables in it, such as "You scored <score>".
 
 import ../steps { Variable }
-import ./width { widest_value, width_of }
+import ./width as widths { counted, counts_add, is_within, most_counted, widest_value, width_of }
 
 // Each piece is some plain text and then a variable's value. `ending` follows the last of them.
 pub data Template { pieces: List<Piece>, ending: Text }
@@ -37,6 +37,8 @@ pub fn Template.is_empty(self) -> Bool { @pieces.is_empty() and @ending.is_empty
 
 // How much it counts toward a screen limit, with each variable at its widest.
 pub fn Template.width(self, variables: [Variable]) -> Int {
+  claim result == @widest(variables)
+
   var total = 0
   for piece in @pieces {
     total += width_of(piece.before) + widest_value(variables[piece.slot])
@@ -70,6 +72,26 @@ spec fn pieces_shown(pieces: [Piece], values: [Int]) -> [u8] {
     + signed_decimal(values.get(last.slot) else 0)
 }
 
+pub spec fn Template.widest(self, variables: [Variable]) -> Int {
+  claim result >= 0
+
+  pieces_widest(@pieces, variables) + counted(@ending)
+}
+
+spec fn pieces_widest(pieces: [Piece], variables: [Variable]) -> Int {
+  claim result >= 0
+
+  last = pieces.last() else return 0
+  pieces_widest(pieces[..pieces.size - 1], variables)
+    + counted(last.before)
+    + if variables.get(last.slot) is some(variable) { most_counted(variable) } else { 0 }
+}
+
+pub spec fn are_in_range(values: [Int], variables: [Variable]) -> Bool {
+  values.size == variables.size
+    and every slot, variable in variables { variable.low <= values[slot] <= variable.high }
+}
+
 pub spec fn Template.shows_only_below(self, slots: Int) -> Bool {
   every piece in @pieces { piece.slot < slots }
 }
@@ -84,4 +106,28 @@ pub proof fn shows_the_same(template: Template, a: [Int], b: [Int]) {
   }
 
   claim template.shown(a) == template.shown(b)
+}
+
+// No values make a template wider than it was taken to be.
+pub proof fn is_never_wider(template: Template, variables: [Variable], values: [Int]) {
+  require template.shows_only_below(variables.size) and are_in_range(values, variables)
+
+  claim is_within(template.shown(values), template.widest(variables))
+
+  pieces_are_never_wider(template.pieces, variables, values)
+  counts_add(pieces_shown(template.pieces, values), template.ending)
+}
+
+proof fn pieces_are_never_wider(pieces: [Piece], variables: [Variable], values: [Int]) {
+  require are_in_range(values, variables) and every piece in pieces { piece.slot < variables.size }
+
+  claim is_within(pieces_shown(pieces, values), pieces_widest(pieces, variables))
+
+  if pieces.last() is some(last) {
+    earlier = pieces_shown(pieces[..pieces.size - 1], values)
+    pieces_are_never_wider(pieces[..pieces.size - 1], variables, values)
+    widths.value_is_within(variables[last.slot], values[last.slot])
+    counts_add(earlier, last.before)
+    counts_add(earlier + last.before, signed_decimal(values[last.slot]))
+  }
 }

@@ -4,6 +4,8 @@ import ../steps { Variable }
 
 // A text message needs an escape for a few characters, and two units for any past U+FFFF.
 pub fn width_of(text: Str) -> Int {
+  claim result == counted(text)
+
   var total = 0
   for character in text.chars {
     is_escaped = character is '^' | '{' | '}' | '[' | ']' | '\\' | '|' | '~' | '€'
@@ -15,5 +17,75 @@ pub fn width_of(text: Str) -> Int {
 
 // The width of the variable's widest value, which is at one end of its range.
 pub fn widest_value(variable: Variable) -> Int {
+  claim result == most_counted(variable)
+
   max("{variable.low}".size, "{variable.high}".size)
+}
+
+// The rest of this file is only for the proofs.
+
+// What a text counts for against a screen limit.
+pub spec fn counted(text: [u8]) -> Int {
+  opaque
+
+  claim result >= 0
+
+  utf8_chars(text).sum(code => if counts_twice(code) { 2 } else { 1 })
+}
+
+spec fn counts_twice(code: Int) -> Bool {
+  code >= 0x1_0000
+    or any each in ['^', '{', '}', '[', ']', '\\', '|', '~', '€'] { Int(each) == code }
+}
+
+pub spec fn most_counted(variable: Variable) -> Int {
+  max(signed_decimal(variable.low).size, signed_decimal(variable.high).size)
+}
+
+// Bytes that aren't UTF-8 wouldn't all be counted.
+pub spec fn is_within(text: [u8], most: Int) -> Bool { is_utf8(text) and counted(text) <= most }
+
+pub proof fn counts_add(a: [u8], b: [u8]) {
+  require is_utf8(a) and is_utf8(b)
+
+  claim is_utf8(a + b) and counted(a + b) == counted(a) + counted(b)
+
+  utf8_chars_join(a, b)
+}
+
+pub proof fn line_break_counts_once(line: [u8]) {
+  require is_utf8(line)
+
+  claim is_utf8(line + "\n") and counted(line + "\n") == counted(line) + 1
+
+  counts_add(line, "\n")
+  plain_bytes_count_once("\n")
+}
+
+// No character below A counts twice.
+pub proof fn plain_bytes_count_once(text: [u8]) {
+  require every byte in text { byte < 'A' }
+
+  claim is_utf8(text) and counted(text) == text.size
+
+  utf8_ascii(text)
+  if text.size > 0 { plain_bytes_count_once(text[1..]) }
+}
+
+pub proof fn value_is_within(variable: Variable, value: Int) {
+  require variable.low <= value <= variable.high
+
+  claim is_within(signed_decimal(value), most_counted(variable))
+
+  plain_bytes_count_once(signed_decimal(value))
+  if value < 0 { digits_grow(-value, -variable.low) } else { digits_grow(value, variable.high) }
+}
+
+proof fn digits_grow(small: Int, large: Int) {
+  require 0 <= small <= large
+  decreases small
+
+  claim decimal(small).size <= decimal(large).size
+
+  if small >= 10 { digits_grow(small / 10, large / 10) }
 }
