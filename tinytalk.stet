@@ -13,11 +13,12 @@ import ./machine/liveness
 import ./machine/meaning { Outcome, State }
 import ./machine/run { Conversation, is_reported_as }
 import ./machine/screen_limit { ScreenLimit }
+import ./machine/width
 import ./steps { Step, Subroutine, Variable }
 import ./tokens/radix
 import ./tokens/token as tokens
 
-part proofs/limit, proofs/resuming
+part proofs/limit, proofs/resuming, proofs/screens
 
 pub type Footprint = footprint.Footprint
 pub type Held = footprint.Held
@@ -132,6 +133,7 @@ pub type Script {
 }
   claim @layout.describes(@program) and is_longest(@deepest, @layout, @program)
   claim if @deepest is some(longest) { longest.token_size <= @token_limit }
+  claim is_fitted_to(@options, @program)
 
 // The text is for the phone, and the token is for the gateway to send back with the next reply.
 // There's no token once the conversation has ended.
@@ -142,12 +144,14 @@ pub fn Script.start(self) -> Screen fails Fault {
   claim never panics
   claim terminates
   claim if succeeds and result.token is some(next) { next.size <= @token_limit }
+  claim if succeeds { @has_room_for(result) }
   claim if succeeds {
     @shows(result, @first_outcome()) and @wastes_no_room(result, @first_outcome())
   }
 
   claim if fails Fault(fault) { @reports(fault, @first_outcome()) }
 
+  proof first_screen_fits(self)
   @next_screen(Conversation.new(@program))
 }
 
@@ -157,6 +161,7 @@ pub fn Script.resume(self, token: Str, reply: Str) -> Screen fails BadToken | Fa
   claim never panics
   claim terminates
   claim if succeeds and result.token is some(next) { next.size <= @token_limit }
+  claim if succeeds { @has_room_for(result) }
   claim (fails BadToken) == (@state_in(token) is none)
   claim if succeeds and @state_in(token) is some(kept) {
     if meaning.answered(@program, kept, reply) is some(next) {
@@ -177,6 +182,7 @@ pub fn Script.resume(self, token: Str, reply: Str) -> Screen fails BadToken | Fa
 
   var conversation = @conversation_in(token) else fail BadToken {}
   proof token_is_enough(self, token, conversation.state(), reply)
+  proof next_screen_fits(self, conversation.state(), reply)
   if conversation.answer(@program, reply) { return @next_screen(conversation) }
   @retry_screen(conversation, token)
 }

@@ -9,7 +9,7 @@ import ./code { Address, Instruction, Operand, Program, Routine, Slot, is_scratc
 import ./prompt {
   Branch, Expected, Prompt, SplitMenu, find_misread_label, has_no_misread_label, question_size,
 }
-import ./screen_limit { Page, ScreenLimit }
+import ./screen_limit { Page, ScreenLimit, can_follow_lines, keeps_to_its_limit }
 import ./template { Template }
 
 pub data Definition {
@@ -43,6 +43,7 @@ type Compiler {
     @can_place(@program.code[address], address)
   }
   claim every instruction in @program.code { @program.has_menu_for(instruction) }
+  claim keeps_to_its_limit(@program)
   claim every _, routine in @subroutines { routine < @program.routines.size }
   claim every _, slot in @scope { slot < @program.variables.size }
   claim every slot in @scratch {
@@ -56,6 +57,9 @@ pub fn compile(
   take limit: ScreenLimit? = none,
 ) -> Program fails Mistake {
   claim if succeeds { result.is_well_formed() }
+  claim if succeeds {
+    result.screen_limit == old limit and keeps_to_its_limit(result)
+  }
 
   var compiler = Compiler { program: Program { screen_limit: limit } }
   for at, global in globals {
@@ -189,10 +193,13 @@ fn Compiler.prompt(edit self, question: Str, take expects: Expected) -> Address 
     @program.code.size,
     @program.variables.size,
   )
-  proved require expects is :anything(_) | :number(_, _) | :choice(_)
-  proved require if expects is :choice(branches) {
-    every branch in branches { branch.label.shows_only_below(@program.variables.size) }
+  proved require match expects {
+    :anything(next) | :number(_, next) => @can_go_to(next)
+    :choice(branches) => @can_offer(branches)
+    else => false
   }
+
+  claim if succeeds { @has_grown_from(old self) and @is_entry(result) }
 
   asked = Prompt { source: question, question: @template(question), expects }
   limit = @program.screen_limit else return @emit(:prompt(asked))
@@ -233,7 +240,7 @@ fn Compiler.menu(edit self, question: Str, choices: [Choice], next: Address) -> 
 
 fn Compiler.page(self, question: Str, choices: [Choice], page: Page, limit: ScreenLimit) -> Template
     fails Mistake {
-  claim if succeeds { result.shows_only_below(@program.variables.size) }
+  claim if succeeds { @can_be_page(result, limit) }
 
   shown = @template(limit.page_text(question, choices, page))
   if not limit.has_room_for(limit.retry_size() + question_size(shown, @program.variables)) {
@@ -251,28 +258,38 @@ fn Compiler.split_menu(
   pages: [Template],
   limit: ScreenLimit,
 ) -> Address {
-  proved require @can_go_to(@exit)
+  proved require @can_go_to(@exit) and @can_offer(menu.branches) and @program.screen_limit == limit
   proved require has_no_misread_label(menu.branches) and menu.has_no_label_read_as_more()
-  proved require every branch in menu.branches {
-    @can_go_to(branch.next) and branch.label.shows_only_below(@program.variables.size)
-  }
-
-  proved require every page in pages { page.shows_only_below(@program.variables.size) }
+  proved require every page in pages { @can_be_page(page, limit) }
 
   claim @has_grown_from(old self) and @can_go_to(result)
 
   // The exit stands in for the first page, until that has an address.
   expects = Expected.last_page(@exit, Box.of(menu))
   last_page = @emit(:prompt(Prompt { source, question: pages[pages.size - 1], expects }))
+  spec with_last_page = self
   var start = last_page
-  for page in reverse pages[..pages.size - 1] {
-    start = @emit(:prompt(Prompt { source, question: page, expects: :page(start, last_page) }))
+  for at in reverse 0..pages.size - 1 {
+    invariant @has_grown_from(with_last_page) and last_page <= start
+    invariant @program.code.get(start) is some(:prompt(page))
+      and page.question == pages[at]
+      and page.expects is :page(_, _) | :last_page(_, _)
+
+    start = @emit(:prompt(Prompt { source, question: pages[at], expects: :page(start, last_page) }))
   }
 
+  spec unfinished = @program.code
   if edit @program.code[last_page] is :prompt(Prompt { expects: :last_page(first_page, _), .. }) {
     first_page = start
   }
 
+  proof screen_limit.can_finish_instruction(
+    limit,
+    unfinished,
+    @program.variables,
+    last_page,
+    @program.code[last_page],
+  )
   @emit(:prompt(limit.break_before(source, question_size(pages[0], @program.variables), 0, start)))
 }
 
@@ -299,6 +316,16 @@ fn Compiler.repeat(edit self, body: [Step], next: Address) -> Address fails Mist
   outer = replace(edit @after_loop, next)
   bottom = @emit(:finish)  // This keeps a place until the top of the loop is known.
   top = @block(body, bottom)
+  proof if @program.screen_limit is some(limit) {
+    screen_limit.can_finish_instruction(
+      limit,
+      @program.code,
+      @program.variables,
+      bottom,
+      :again(top),
+    )
+  }
+
   @program.code[bottom] = :again(top)
   @after_loop = outer
   top
@@ -406,12 +433,23 @@ fn Compiler.slot_named(self, name: Str) -> Slot fails Mistake {
 fn Compiler.add_slot(edit self, take variable: Variable) -> Slot {
   proved require variable.low <= variable.high
 
+  proof if @program.screen_limit is some(limit) {
+    screen_limit.can_add_variable(limit, @program.code, @program.variables, variable)
+  }
+
   @program.variables.push(variable)
   @program.variables.size - 1
 }
 
 fn Compiler.emit(edit self, take instruction: Instruction) -> Address {
   proved require @can_place(instruction, @program.code.size) and @program.has_menu_for(instruction)
+  proved require if @program.screen_limit is some(limit) {
+    limit.allows(instruction, @program.code, @program.variables)
+  }
+
+  proof if @program.screen_limit is some(limit) {
+    screen_limit.can_add_instruction(limit, @program.code, @program.variables, instruction)
+  }
 
   @program.code.push(instruction)
   @program.code.size - 1
@@ -427,11 +465,31 @@ spec fn Compiler.is_between_routines(self) -> Bool {
   @program.finished_size() == @program.code.size and @after_loop is none
 }
 
-// Whether this address, and those that `leave` and `exit_loop` go to, are in the current routine.
+// Whether this address, and those that `leave` and `exit_loop` go to, are places where a step can
+// start.
 spec fn Compiler.can_go_to(self, address: Int) -> Bool {
   @exit == @program.finished_size()
-    and @exit <= address < @program.code.size
-    and if @after_loop is some(next) { @exit <= next < @program.code.size }
+    and @is_entry(@exit)
+    and @is_entry(address)
+    and if @after_loop is some(next) { @is_entry(next) }
+}
+
+// Whether it's in the current routine, and doesn't come just after a break.
+spec fn Compiler.is_entry(self, address: Int) -> Bool {
+  @program.finished_size() <= address < @program.code.size
+    and (@program.screen_limit is none or can_follow_lines(@program.code, address))
+}
+
+spec fn Compiler.can_offer(self, branches: [Branch]) -> Bool {
+  every branch in branches {
+    @is_entry(branch.next) and branch.label.shows_only_below(@program.variables.size)
+  }
+}
+
+spec fn Compiler.can_be_page(self, page: Template, limit: ScreenLimit) -> Bool {
+  page.shows_only_below(@program.variables.size)
+    and limit.retry_counted() + prompt.question_largest(page, @program.variables)
+      <= limit.max_width + 1
 }
 
 spec fn Compiler.can_place(self, instruction: Instruction, address: Int) -> Bool {
@@ -446,6 +504,7 @@ spec fn Compiler.has_grown_from(self, earlier: Compiler) -> Bool {
   earlier.program.code.is_prefix_of(@program.code)
     and earlier.program.variables.size <= @program.variables.size
     and @program.routines == earlier.program.routines
+    and @program.screen_limit == earlier.program.screen_limit
     and @exit == earlier.exit
     and @after_loop == earlier.after_loop
 }

@@ -4,11 +4,16 @@
 // The *size* of some lines is their width with a line break after each. So sizes add up, and no
 // lines at all have a size of 0.
 
-import ../steps { Choice }
-import ./code { Address }
+import ../steps { Choice, Variable }
+import ./code as codes { Address, Instruction, Program }
+import ./meaning { State }
 import ./prompt { Break, Prompt }
 import ./template { Template }
-import ./width { width_of }
+import ./width {
+  counted, counts_add, is_within, line_break_counts_once, plain_bytes_count_once, width_of,
+}
+
+part proofs/fitting, proofs/screens
 
 const cut_points = ascii_set(" \n")
 

@@ -131,3 +131,9 @@ proof fn pieces_are_never_wider(pieces: [Piece], variables: [Variable], values: 
     counts_add(earlier + last.before, signed_decimal(values[last.slot]))
   }
 }
+
+pub proof fn ignores_new_variable(template: Template, variables: [Variable], added: Variable) {
+  require template.shows_only_below(variables.size)
+
+  claim template.widest(variables + [added]) == template.widest(variables)
+}
