@@ -317,10 +317,6 @@ pub proof fn page_has_its_menu(program: Program, address: Int) {
   claim if program.code[address] is :prompt(Prompt { expects: :page(_, last_page), .. }) {
     program.has_menu_for(program.code[address]) and program.is_valid_at(last_page)
   }
-
-  if program.code[address] is :prompt(Prompt { expects: :page(_, last_page), .. }) {
-    instruction_is_valid(program, last_page)
-  }
 }
 
 // A routine's addresses are its alone.

@@ -283,7 +283,7 @@ fn Compiler.split_menu(
     first_page = start
   }
 
-  proof screen_limit.can_finish_instruction(
+  proof screen_limit.can_finish_last_page(
     limit,
     unfinished,
     @program.variables,
@@ -316,16 +316,6 @@ fn Compiler.repeat(edit self, body: [Step], next: Address) -> Address fails Mist
   outer = replace(edit @after_loop, next)
   bottom = @emit(:finish)  // This keeps a place until the top of the loop is known.
   top = @block(body, bottom)
-  proof if @program.screen_limit is some(limit) {
-    screen_limit.can_finish_instruction(
-      limit,
-      @program.code,
-      @program.variables,
-      bottom,
-      :again(top),
-    )
-  }
-
   @program.code[bottom] = :again(top)
   @after_loop = outer
   top

@@ -211,9 +211,7 @@ fn Liveness.before_choosing(self, branches: [Branch]) -> Outlook {
   claim @is_choice_of(result, branches)
 
   var outlook = Outlook {}
-  for at, branch in branches {
-    invariant @is_choice_of(outlook, branches[..at])
-
+  for branch in branches {
     outlook = either(outlook, @outlooks[branch.next]).with_shown(branch.label)
   }
 

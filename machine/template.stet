@@ -128,12 +128,5 @@ proof fn pieces_are_never_wider(pieces: [Piece], variables: [Variable], values: 
     pieces_are_never_wider(pieces[..pieces.size - 1], variables, values)
     widths.value_is_within(variables[last.slot], values[last.slot])
     counts_add(earlier, last.before)
-    counts_add(earlier + last.before, signed_decimal(values[last.slot]))
   }
-}
-
-pub proof fn ignores_new_variable(template: Template, variables: [Variable], added: Variable) {
-  require template.shows_only_below(variables.size)
-
-  claim template.widest(variables + [added]) == template.widest(variables)
 }

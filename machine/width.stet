@@ -49,8 +49,6 @@ pub proof fn counts_add(a: [u8], b: [u8]) {
   require is_utf8(a) and is_utf8(b)
 
   claim is_utf8(a + b) and counted(a + b) == counted(a) + counted(b)
-
-  utf8_chars_join(a, b)
 }
 
 pub proof fn line_break_counts_once(line: [u8]) {
@@ -58,7 +56,6 @@ pub proof fn line_break_counts_once(line: [u8]) {
 
   claim is_utf8(line + "\n") and counted(line + "\n") == counted(line) + 1
 
-  counts_add(line, "\n")
   plain_bytes_count_once("\n")
 }
 
@@ -68,7 +65,6 @@ pub proof fn plain_bytes_count_once(text: [u8]) {
 
   claim is_utf8(text) and counted(text) == text.size
 
-  utf8_ascii(text)
   if text.size > 0 { plain_bytes_count_once(text[1..]) }
 }
 

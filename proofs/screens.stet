@@ -30,11 +30,8 @@ proof fn first_screen_fits(script: Script) {
 
   program = script.program
   if script.options.screen_limit is not none and program.screen_limit is some(limit) {
-    code.instruction_is_valid(program, meaning.start(program).at)
     screen_limit.new_screen_fits(program, limit, script.options.max_work, meaning.start(program))
   }
-
-  last_line_break_is_dropped(script, script.first_outcome())
 }
 
 proof fn next_screen_fits(script: Script, paused: State, reply: [u8]) {
@@ -45,29 +42,11 @@ proof fn next_screen_fits(script: Script, paused: State, reply: [u8]) {
   program = script.program
   if script.options.screen_limit is not none and program.screen_limit is some(limit) {
     screen_limit.reply_has_room(program, limit, paused, reply)
-    meaning.answer_fits(program, paused, reply)
     if meaning.answered(program, paused, reply) is some(next) {
       screen_limit.new_screen_fits(program, limit, script.options.max_work, next)
     } else {
       width.line_break_counts_once(limit.retry_text)
       width.counts_add(limit.retry_text + "\n", meaning.shown(program, paused))
     }
-  }
-
-  last_line_break_is_dropped(script, script.outcome_after(paused, reply))
-}
-
-proof fn last_line_break_is_dropped(script: Script, outcome: Outcome) {
-  require if script.options.screen_limit is some(limit) {
-    width.is_within(outcome.screen, limit + 1)
-  }
-
-  claim script.has_room_to_show(outcome)
-
-  width.plain_bytes_count_once([])
-  prove every screen: Screen {
-    if script.shows(screen, outcome) { script.has_room_for(screen) }
-  } by {
-    width.line_break_counts_once(screen.text)
   }
 }

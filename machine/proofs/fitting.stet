@@ -81,20 +81,10 @@ pub proof fn can_add_variable(
 
   claim limit.allows_all(code, variables + [added])
 
-  prove every line: Template {
-    if line.shows_only_below(variables.size) {
-      line.widest(variables + [added]) == line.widest(variables)
-    }
-  } by {
-    template.ignores_new_variable(line, variables, added)
-  }
-
   prove every asked: Prompt {
     if asked.shows_only_below(variables.size) {
       asked.largest(variables + [added]) == asked.largest(variables)
     }
-  } by {
-    prompt.ignores_new_variable(asked, variables, added)
   }
 }
 
@@ -109,8 +99,8 @@ pub proof fn can_add_instruction(
   claim limit.allows_all(code + [added], variables)
 }
 
-// A loop's bottom and a menu's last page are finished once it's known where they lead.
-pub proof fn can_finish_instruction(
+// A menu's last page is finished once its first page has an address.
+pub proof fn can_finish_last_page(
   limit: ScreenLimit,
   code: [Instruction],
   variables: [Variable],
@@ -118,15 +108,13 @@ pub proof fn can_finish_instruction(
   finished: Instruction,
 ) {
   require limit.allows_all(code, variables) and address < code.size
-  require match (code[address], finished) {
-    (:finish, :again(top)) => can_follow_lines(code, top)
-    (:prompt(before), :prompt(after)) => before.question == after.question
-      and before.expects is :last_page(_, menu)
-      and after.expects is :last_page(first_page, same)
-      and same == menu
-      and code.get(first_page) is some(:prompt(_))
-    else => false
-  }
+  require code[address] is :prompt(before)
+    and finished is :prompt(after)
+    and before.question == after.question
+    and before.expects is :last_page(_, menu)
+    and after.expects is :last_page(first_page, same)
+    and same == menu
+    and code.get(first_page) is some(:prompt(_))
 
   claim limit.allows_all(code.with_item_at(address, finished), variables)
 }

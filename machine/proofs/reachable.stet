@@ -177,7 +177,6 @@ pub proof fn can_answer(
   }
 
   if program.code[state.at] is :prompt(Prompt { expects: :page(next_page, last_page), .. }) {
-    code.page_has_its_menu(program, state.at)
     can_go_on(liveness, program, is_reachable, state.at, next_page, state.calls)
     can_go_on(liveness, program, is_reachable, state.at, last_page, state.calls)
     can_answer(liveness, program, is_reachable, State { ..state, at: last_page }, reply)

@@ -22,8 +22,6 @@ pub proof fn new_screen_fits(program: Program, limit: ScreenLimit, max_work: Int
 
   claim is_within(meaning.outcome(program, max_work, state, 0, 0, []).screen, limit.max_width + 1)
 
-  plain_bytes_count_once([])
-  prove limit.allows(program.code[state.at], program.code, program.variables)
   outcome_fits(program, limit, max_work, state, 0, 0, [])
 }
 
@@ -46,8 +44,6 @@ proof fn outcome_fits(
   )
 
   if meaning.needless_break(program, state, used) is some(Break { size, next, .. }) {
-    prove limit.allows(program.code[state.at], program.code, program.variables)
-    codes.instruction_is_valid(program, next)
     outcome_fits(program, limit, max_work, State { ..state, at: next }, work, used + size, screen)
   } else {
     step_has_room(program, limit, state, used, screen)
@@ -84,7 +80,6 @@ proof fn step_has_room(
     limit.can_reach(program, next.at, used, longer)
   }
 
-  prove limit.allows(program.code[state.at], program.code, program.variables)
   match program.code[state.at] {
     :say(line, _) => {
       template.is_never_wider(line, program.variables, state.values)
@@ -94,11 +89,8 @@ proof fn step_has_room(
     else => plain_bytes_count_once([])
   }
 
+  // The screen grows by just what's added, and the next instruction can't add a line unchecked.
   counts_add(screen, meaning.shown(program, state))
-  if state.calls.last() is some(call) and call < program.code.size {
-    prove limit.allows(program.code[call], program.code, program.variables)
-  }
-
   prove if meaning.step(program, state) is :moved(next) { can_follow_lines(program.code, next.at) }
 }
 

@@ -36,7 +36,6 @@ pub proof fn is_never_larger(prompt: Prompt, variables: [Variable], values: [Int
 
   template.is_never_wider(prompt.question, variables, values)
   line_break_counts_once(prompt.question.shown(values))
-  plain_bytes_count_once([])
   if prompt.expects is :choice(branches) {
     choices_are_never_larger(branches, variables, values)
     counts_add(prompt.question.shown(values) + "\n", choices_shown(branches, values))
@@ -56,27 +55,6 @@ proof fn choices_are_never_larger(branches: [Branch], variables: [Variable], val
     template.is_never_wider(last.label, variables, values)
     plain_bytes_count_once(number)
     counts_add(earlier, number)
-    counts_add(earlier + number, label)
     line_break_counts_once(earlier + number + label)
-  }
-}
-
-pub proof fn ignores_new_variable(prompt: Prompt, variables: [Variable], added: Variable) {
-  require prompt.shows_only_below(variables.size)
-
-  claim prompt.largest(variables + [added]) == prompt.largest(variables)
-
-  template.ignores_new_variable(prompt.question, variables, added)
-  choices_ignore_new_variable(prompt.expects.branches(), variables, added)
-}
-
-proof fn choices_ignore_new_variable(branches: [Branch], variables: [Variable], added: Variable) {
-  require every branch in branches { branch.label.shows_only_below(variables.size) }
-
-  claim choices_largest(branches, variables + [added]) == choices_largest(branches, variables)
-
-  if branches.last() is some(last) {
-    template.ignores_new_variable(last.label, variables, added)
-    choices_ignore_new_variable(branches[..branches.size - 1], variables, added)
   }
 }
