@@ -65,18 +65,61 @@ can't be judged when it's built, so it's allowed, and the choice's number still 
 
 | Failure | When |
 |-|-|
-| `Mistake` | `build` found something with no meaning, such as an unknown variable, or a label that's another choice's number. |
-| `TokenTooLong` | `build` found a prompt over the limit. It names the prompt, its calls and its variables, widest first. |
+| `Mistake` | `build` found something with no meaning, such as an unknown variable, or a label that's another choice's number, or something that can't fit the screen limit. |
+| `TokenTooLong` | `build` found a prompt, a break or a page over the token limit. It names the question or line, its calls and its variables, widest first. |
 | `TooHardToMeasure` | `build` gave up on finding the longest token, after `Options.max_build_work`. It names the subroutine that took the most work. |
 | `BadToken` | `resume` got a token that's damaged, or from another script. Start again. |
 | `Fault` | The script left a variable's range, overflowed, divided by zero, or went past `Options.max_work` (ten million operations and bytes of text) without a prompt. |
+
+## Fitting screens in a text message
+Give `build` a screen limit, and no screen will be longer. Without one, nothing is cut or split.
+
+```stet
+options = tinytalk.Options { screen_limit: 70, more_label: "Zaidi" }  // The default label is "More".
+script = builder.build(token_limit: 24, main: [menu("County?", counties)], options: options)
+```
+```
+County?          County?          County?
+1. Mombasa       3. Kilifi        6. Wajir
+2. Kwale         4. Lamu          7. Mandera
+0. Zaidi         5. Garissa
+                 0. Zaidi
+```
+
+**Choose 160** if all your text, with the retry line and the More label, is in the GSM 7-bit
+alphabet, as plain English and Swahili are. **Otherwise choose 70.** One character outside that
+alphabet is enough, such as a Cyrillic letter, an í, an emoji or a curly quote, and `build` doesn't
+look for them. If your gateway adds anything to a message, take that off the limit.
+
+- **Counting.** A character or a line break counts one. Each of `^ { } [ ] \ | ~ €`, and any
+  character past U+FFFF, counts two. A variable counts as its widest value.
+- **A said line** joins the screen if the More line would still fit after it. Otherwise the screen
+  *breaks*: it ends with the More line, and no later step runs until the next reply, which can be
+  anything. Text that's too long for any screen is cut into lines, at spaces and line breaks.
+- **A prompt** joins the screen if it fits, and otherwise the screen breaks before it.
+- **A menu** that doesn't fit with the retry line is split into pages. On any page, a reply is read as
+  any choice's number, then as 0 or the More label, and then as any choice's label. The last page
+  turns to the first, and a retry repeats the same page.
+
+These are each a `Mistake`, even where no path reaches:
+
+| Problem | When |
+|-|-|
+| `text_too_long` | A said word doesn't fit with the More line. |
+| `prompt_too_long` | A pause doesn't fit alone, or an `ask` or a menu of one choice doesn't fit with the retry line. |
+| `choice_too_long` | A choice fits on no page, with its question and the retry line. |
+| `label_read_as_more` | In a split menu, a label that shows no variable reads as 0 or the More label. |
 
 ## Tokens
 A token has the characters `A-Z a-z 0-9 - _`. Each holds six bits, apart from the last four, which
 are a check that lets through about one bad token in 16 million. `script.deepest` describes the
 longest token, and `script.inspect(token)` any one.
 
-- Any change to a script, even to its wording, makes its old tokens bad.
+- Any change to a script, even to its wording, makes its old tokens bad. A screen limit is part of
+  the script, and with one, so are the More label and the retry line.
+- Breaks and pages live in the token, so a screen limit can make tokens longer. A break holds the
+  variables that lines not yet shown can read. `build` takes it that a screen can break before any
+  line or prompt, so `script.deepest` may be a break that never happens.
 - A token is neither secret nor signed. Whoever holds one can read it, replay it or forge another,
   so let only a gateway that you trust hold them.
 
@@ -97,7 +140,9 @@ So `build` gives up after `Options.max_build_work`, which is **80 million** by d
 counted, in about a unit for each word of memory that's handled, so a script gets the same answer on
 every machine. The default is enough for 16 such questions, or for the table's largest script, but
 not for 17, or for a script half as large again. On forms of up to 100,000 questions, giving up
-has taken at most 0.6 s and 700 MB.
+has taken at most 0.6 s and 700 MB. With a screen limit, breaks and pages are measured too, and the
+default is enough for 15 such questions, or the table's largest script. A menu of 100,000 choices is
+split and built in 0.12 s.
 
 Holding and compiling the steps isn't counted, and takes about 3 KB more for each question of that
 form. Nor is the extra pass over a subroutine for each level of its nested loops.
@@ -105,11 +150,14 @@ form. Nor is the extra pass over a subroutine for each level of its nested loops
 ## What's proved
 These hold for every script that `build` returns. They're about its compiled instructions, and
 machine/meaning.stet says what those do, as a plain machine that keeps everything in memory.
+Here a break or a page is a prompt like any other.
 
 - **Resuming is like never having paused.** `start` and `resume` give the plain machine's text, end
   where it ends and report its faults, for any replies. A script never refuses a token that it
   handed out. On the way, a token reads back as the number that was written, and that number unpacks
   to the same prompt, return points and needed values.
+- **No screen is longer than the screen limit,** counted as above, whatever the reply or the token,
+  even a forged one. That includes retries, and needs no check of a finished screen.
 - **A variable that can't be read again takes no room.** A token holds a variable just when some
   path from its prompt and calls reads it before writing it, by the three rules in
   machine/proofs/liveness.stet. Before its check, a new token has the fewest characters that can
@@ -119,13 +167,15 @@ machine/meaning.stet says what those do, as a plain machine that keeps everythin
   too long, or that it gave up on measuring. No check at run time is needed for this.
 - **No variable leaves its range,** whatever the reply or the token, even a forged one.
 - **No token or reply makes `start`, `resume` or `inspect` panic or run for ever.** Before its last
-  instruction, a call runs at most `max_work` of them, and makes at most that many bytes of text.
-  Nothing else is proved about time or memory.
+  instruction, a call runs at most `max_work` of them, besides the breaks that it passes over, and
+  makes at most that many bytes of text. Nothing else is proved about time or memory.
 - A menu takes a choice's number first, and then the first label that matches, ignoring case and the
-  script of any digits. A reply that isn't an answer gets the question again, with the same token.
-  Which characters are digits, and how they fold, is taken from Stet's `unicode` package.
-- **Sending a label that shows no variable picks a choice that has that label,** and never another
-  one by its number. If two labels read the same, it may be the earlier one.
+  script of any digits. On a page, 0 and the More label come between those. A reply that isn't an
+  answer gets the question again, with the same token. Which characters are digits, and how they
+  fold, is taken from Stet's `unicode` package.
+- **Sending a label that shows no variable picks a choice that has that label,** on any page. It
+  never picks another by its number, or turns the page. If two labels read the same, it may be the
+  earlier one.
 - Each arithmetic operation gives the exact answer, and fails just when there's none that fits.
 
 The proofs stop short of `build` itself ending without a panic. It checks, each time, that no
@@ -135,11 +185,14 @@ runs out of stack on steps that are nested some hundreds of thousands deep.
 ## What's only tested
 - The compiler's instructions do what the steps say, and its mistakes are the right ones. Only that
   they're well formed is proved. Random scripts are compared with an interpreter of the steps.
+- Screens break, text is cut and menus are split at the right places, and breaking loses nothing.
+  Random scripts are compared with that interpreter, and with themselves at no screen limit.
 - The paths through the instructions are those through the steps, and no local is held by two
   frames. A plain search of every path through the steps finds the same variables and stack.
-- `TokenTooLong` is only for a prompt that some path really gets to, and it and `inspect` name the
-  right prompt, calls and variables.
+- `TokenTooLong` is only for a prompt or line that some path really gets to, and it and `inspect`
+  name the right one, with its calls and variables.
 - `build` gives up within 10 s and 1 GB at the default, on forms of many shapes and up to 100,000
   questions, and names the subroutine that took the work.
 - A damaged token, or one from another script, is refused. That rests on 24 bits of XXH64.
-- A token stays good when the limit or the options change, and from one build to the next.
+- A token stays good from one build to the next, and when the token limit changes, or an option
+  that isn't part of the script.
