@@ -37,11 +37,12 @@ None.
   separate accent don't match the accented letter.
 - A retry shows the question and its choices again, but not the lines that were said before it.
 - The variables in a question or a label are held in its token, since a retry reads them. Those in
-  a `pause` or a `say` aren't, once it's been shown. Every page holds those of all its menu's labels.
+  a `pause` or a `say` aren't, once it's been shown. Every page holds those of all its menu's
+  labels.
 - Where a subroutine can't return, the token holds nothing of its callers, not even return points.
 - A token's size depends on its prompt and calls, and never on the values that it holds.
-- Changing the token limit or the options leaves tokens good, if they fit the new limit. But a screen
-  limit is part of the script, and so are the More label and the retry line when there is one.
+- Changing the token limit or the options leaves tokens good, if they fit the new limit. But a
+  screen limit is part of the script, and so are the More label and the retry line when there is one.
 - A prompt that no path reaches doesn't count against the token limit, but mistakes there are
   refused, and steps there count against `max_build_work`.
 - A script that has a mistake is refused for that, however hard it would be to measure.

@@ -72,10 +72,11 @@ can't be judged when it's built, so it's allowed, and the choice's number still 
 | `Fault` | The script left a variable's range, overflowed, divided by zero, or went past `Options.max_work` (ten million operations and bytes of text) without a prompt. |
 
 ## Fitting screens in a text message
-Give `build` a screen limit, and no screen will be longer. Without one, nothing is cut or split.
+Give `build` a screen limit, and no screen will be longer. Without one, nothing is cut or split. A
+screen that has more to come ends with the *More line*, which is "0. More" unless you give a label.
 
 ```stet
-options = tinytalk.Options { screen_limit: 70, more_label: "Zaidi" }  // The default label is "More".
+options = tinytalk.Options { screen_limit: 70, more_label: "Zaidi" }
 script = builder.build(token_limit: 24, main: [menu("County?", counties)], options: options)
 ```
 ```
@@ -97,8 +98,8 @@ look for them. If your gateway adds anything to a message, take that off the lim
   *breaks*: it ends with the More line, and no later step runs until the next reply, which can be
   anything. Text that's too long for any screen is cut into lines, at spaces and line breaks.
 - **A prompt** joins the screen if it fits, and otherwise the screen breaks before it.
-- **A menu** that doesn't fit with the retry line is split into pages. On any page, a reply is read as
-  any choice's number, then as 0 or the More label, and then as any choice's label. The last page
+- **A menu** that doesn't fit with the retry line is split into pages. On any page, a reply is read
+  as any choice's number, then as 0 or the More label, and then as any choice's label. The last page
   turns to the first, and a retry repeats the same page.
 
 These are each a `Mistake`, even where no path reaches:
