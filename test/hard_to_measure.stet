@@ -3,7 +3,7 @@
 
 import random { Rng }
 import tasks
-import tinytalk { Builder, Mistake, Script, TokenTooLong, TooHardToMeasure }
+import tinytalk { Builder, Mistake, Options, Script, TokenTooLong, TooHardToMeasure }
 import tinytalk/steps { Step, Variable, ask, call, choice, local, menu, pause, say }
 import ../bench/large_scripts { form }
 
@@ -21,6 +21,7 @@ data Shape {
   globals_always_needed: Size = 0,
   globals_never_used: Size = 0,
   pauses_in_summary: Size = 1,
+  screen_limit: Size? = none,
 }
 
 const extremes = [
@@ -35,6 +36,10 @@ const extremes = [
   Shape { globals_never_used: 100_000 },
   Shape { pauses_in_summary: 100_000 },
   Shape { pauses_in_summary: 100_000, globals_always_needed: 10_000 },
+  Shape { questions: 100_000, screen_limit: 70 },
+  Shape { answers: 1000, screen_limit: 70 },
+  Shape { globals_always_needed: 20_000, screen_limit: 70 },
+  Shape { pauses_in_summary: 100_000, globals_always_needed: 10_000, screen_limit: 70 },
 ]
 
 fn random_shape(edit rng: Rng) -> Shape {
@@ -68,7 +73,7 @@ fn Shape.build(self) -> Script {
   for at in 0..@calls_before_form { next = builder.subroutine("caller_{at}", body: [call(next)]) }
   locals = List.filled_by(@locals_before_form, at => local("local_{at}", 0, @high))
   first = builder.subroutine("first", locals: locals, body: [call(next), shown(locals)])
-  builder.build(36, [call(first)])
+  builder.build(36, [call(first)], Options { screen_limit: @screen_limit })
 }
 
 // Returns the subroutine that's named when the script is given up.
