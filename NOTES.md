@@ -1,7 +1,11 @@
 # Notes
 
 ## Open questions about the spec
-None.
+- Should `build` refuse a label that's another choice's number, 0 or the More label once its closing
+  marks are ignored, as in a menu of "2." and "No"? The ticket on closing marks has the same scripts
+  build as before, and reads a number first, which would break rule 9. So for now the label wins
+  when it's sent with its marks: "2." picks the first choice, while "2" and "2)" pick "No". Likewise
+  on a page, "More?" picks a choice with that label (rule 11), while "more" and "More." turn it.
 
 ## Rules that must always hold
 1. A conversation that's resumed from its token goes on exactly as if it had never paused.
@@ -23,6 +27,8 @@ None.
 11. Breaking loses nothing. A voter who asks for more sees every line and choice in order, and the
     same answers have the same results as with no screen limit.
 12. A token at a break or a page keeps every rule of tokens.
+13. Adding closing marks to a number or a word never turns an answer into a retry.
+14. A number is never misread: "1.5" and "1,000" are no answer.
 
 ## Other rules
 - The gateway is trusted, so tokens are neither secret nor signed.
@@ -31,8 +37,13 @@ None.
 - Whether a variable can be read again goes by the script's paths, from the prompt and the calls
   that led to it. Each comparison is taken to be able to go either way.
 - Whoever builds a script gives the token limit.
-- A reply or a label is trimmed of ASCII whitespace. A number may have an ASCII sign or leading
-  zeros, and may mix scripts of digits. ² and ① aren't digits.
+- A reply or a label is trimmed of ASCII whitespace, which is spaces, tabs, line feeds, carriage
+  returns and form feeds. Only those are ignored before or among closing marks.
+- A number may have an ASCII sign or leading zeros, and may mix scripts of digits. ² and ① aren't
+  digits.
+- A label matches with its marks only if they're the same, and so is any whitespace before or among
+  them. So "vote !" matches "Vote!" only without them.
+- `build` judges labels with their closing marks.
 - Case is folded one character at a time, so "SS" doesn't match "ß", nor "İ" "i". A letter and a
   separate accent don't match the accented letter.
 - A retry shows the question and its choices again, but not the lines that were said before it.
@@ -55,5 +66,6 @@ None.
   retry line takes none.
 - A break is named by the line that waits there, as it's written. For text that was cut, that's the
   piece. A mistake names the whole text.
-- Any More label is allowed. If it's a choice's number, it picks that choice, and 0 turns the page.
+- Any More label is allowed. If it's a choice's number, with or without closing marks, it picks that
+  choice, and 0 turns the page.
 - Breaks and pages don't count against `max_work`, which starts afresh with each reply.
