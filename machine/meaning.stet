@@ -3,6 +3,7 @@
 
 import ../steps { Comparison, Operator }
 import ./code { Address, Operand, Program }
+import ./marks { unmarked }
 import ./prompt { Break, choice_meant, number_meant }
 
 pub spec data State { at: Int, calls: List<Address>, values: List<Int> }
@@ -34,7 +35,7 @@ pub spec fn answered(program: Program, state: State, reply: [u8]) -> State? {
     :anything(next) => State { ..state, at: next }
     :number(target, next) => {
       variable = program.variables[target]
-      state.writing(target, try number_meant(reply, variable.low, variable.high), next)
+      state.writing(target, try number_meant(unmarked(reply), variable.low, variable.high), next)
     }
     :choice(branches) => State {
       ..state,

@@ -3,6 +3,7 @@
 import unicode
 import ../steps { Variable }
 import ./code { Address, Program, Slot }
+import ./marks { unmarked, without_marks }
 import ./template { Template, are_in_range }
 import ./width { counts_add, is_within, line_break_counts_once, plain_bytes_count_once }
 
@@ -88,7 +89,7 @@ pub fn Prompt.accept(
   claim match @expects {
     :anything(next) => result == next and values == old values
     :number(target, next) => match number_meant(
-      reply,
+      unmarked(reply),
       program.variables[target].low,
       program.variables[target].high,
     ) {
@@ -111,7 +112,7 @@ pub fn Prompt.accept(
     :anything(next) => next
     :number(target, next) => {
       variable = program.variables[target]
-      values[target] = try number_in(reply, variable.low, variable.high)
+      values[target] = try number_in(without_marks(reply), variable.low, variable.high)
       next
     }
     :choice(branches) => {

@@ -134,6 +134,13 @@ pub fn plain_form(text: Str) -> Text {
   plain
 }
 
+// The same without its closing marks, unless they're all that it has.
+pub fn bare_form(text: Str) -> Text {
+  plain = plain_form(text).char_list()
+  last = plain.find_last_where(each => not ".,!?)।۔。 \t\n\r\u{C}".contains("{each}"))
+  plain[..if last is some(at) { at + 1 } else { plain.size }].map(each => "{each}").join("")
+}
+
 // Returns the next screen.
 pub fn Model.reply(edit self, source: Source, reply: Str) -> Text fails Cause {
   if @is_at_break { return @run(source) }
@@ -141,7 +148,9 @@ pub fn Model.reply(edit self, source: Source, reply: Str) -> Text fails Cause {
   var way = 0
   match (@agenda[@agenda.size - 1], plain_form(reply).to_int()) {
     (:run(:pause(_)), _) => {}
-    (:run(:ask(variable, _)), some(number)) if variable.low <= number <= variable.high => {
+    (:run(:ask(variable, _)), _) => {
+      number = bare_form(reply).to_int() else return @retry()
+      if number < variable.low or number > variable.high { return @retry() }
       @values[variable.name] = number
     }
     (:run(:menu(_, choices)), some(number)) if 1 <= number <= choices.size => way = number - 1
