@@ -3,7 +3,7 @@
 import ./machine/code { Program }
 import ./machine/layout as layouts { Layout }
 import ./machine/meaning { State }
-import ./machine/prompt { Branch, Prompt, as_read }
+import ./machine/prompt { Branch, Prompt, reads_the_same }
 import ./machine/run { Conversation }
 import ./tokens/radix { Packed, Radix, Writer, width_of }
 import ./tokens/token
@@ -65,8 +65,8 @@ pub fn conversation_comes_back(
 }
 
 // A voter who sends back a label that shows no variable gets a choice that has that label. It's
-// the label's own, or an earlier one that reads the same. That holds on any page of a split menu
-// too.
+// the label's own, or an earlier one that reads the same, closing marks and all. That holds on any
+// page of a split menu too.
 pub proof fn label_picks_its_choice(
   program: Program,
   paused: State,
@@ -82,6 +82,6 @@ pub proof fn label_picks_its_choice(
   spec reply = branches[index].label.shown(paused.values)
   claim meaning.answered(program, paused, reply) is some(next)
     and any picked in branches[..=index] {
-      next.at == picked.next and picked.is_named_by(as_read(reply), paused.values)
+      next.at == picked.next and reads_the_same(reply, picked.label.shown(paused.values))
     }
 }

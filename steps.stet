@@ -119,12 +119,12 @@ pub fn set(variable: Variable, take value: any Numeric) -> Step { :set(variable,
 pub fn pause(text: Str) -> Step { :pause(text) }
 
 // Sends the screen, and stores the reply in the variable. The question is asked again until the
-// reply is a number in the variable's range.
+// reply is a number in the variable's range. Closing marks, as in "18.", are ignored.
 pub fn ask(variable: Variable, question: Str) -> Step { :ask(variable, question) }
 
 // Sends the screen with the choices numbered from 1, and runs the one that's picked. The menu is
 // shown again until the reply is a choice's number or its label. The number comes first, so a label
-// can't be another choice's number.
+// can't be another choice's number. Closing marks, as in "1." or "Yes!", are ignored.
 pub fn menu(question: Str, take choices: List<Choice>) -> Step { :menu(question, choices) }
 
 pub fn choice(label: Str, take body: List<Step> = []) -> Choice { Choice { label, body } }

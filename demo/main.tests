@@ -43,6 +43,11 @@ test "tokens stay the same from one build to the next" {
   expect run(["JA1teF", "45678901"]).printed.contains("token: BlRf8tAwItC\n")
 }
 
+test "a conversation in progress takes closing marks" {
+  printed = run(["DAXhK", each("quiz", "Quiz.", "1)")]).printed
+  expect printed.contains("Who may see how you voted?") and printed.contains("token: 8B0ATP\n")
+}
+
 test "a bad token or command line is an error" {
   expect run(["DAXhL", "1"]) == Run { code: 1, printed: "" }
   expect run(["DAXhK"]) == Run { code: 2, printed: "" }

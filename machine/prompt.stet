@@ -116,9 +116,8 @@ pub fn Prompt.accept(
       next
     }
     :choice(branches) => {
-      if number_in(reply, 1, branches.size) is some(number) { return branches[number - 1].next }
-      wording = plain_form(reply)
-      branches.first_where(branch => branch.has_label(wording, values))?.next
+      if find_by_number(reply, branches) is some(index) { return branches[index].next }
+      branches[try find_by_label(reply, branches, values)].next
     }
     :more(_) => at
     :page(next_page, last_page) => program.split_menu_at(last_page).accept(reply, next_page, values)
@@ -131,10 +130,47 @@ fn SplitMenu.accept(self, reply: Str, next_page: Address, values: [Int]) -> Addr
 
   claim result == @address_meant(reply, next_page, values)
 
-  if number_in(reply, 1, @branches.size) is some(number) { return @branches[number - 1].next }
+  if find_by_number(reply, @branches) is some(index) { return @branches[index].next }
   if @reads_as_more(reply) { return next_page }
-  wording = plain_form(reply)
-  @branches.first_where(branch => branch.has_label(wording, values))?.next
+  @branches[try find_by_label(reply, @branches, values)].next
+}
+
+// The choice whose number the reply is. `build` allows a label such as "2." for any choice, and
+// sending that label mustn't pick the second one by its number.
+fn find_by_number(reply: Str, branches: [Branch]) -> Size? {
+  claim result == number_picked(reply, branches)
+
+  bare = without_marks(reply)
+  index = (try number_in(bare, 1, branches.size)) - 1
+  if bare.trim() == reply.trim() { return index }  // `build` refuses such a label without marks.
+
+  wording = Wording(reply)
+  for other, branch in branches {
+    if other != index and branch.has_fixed_label(wording) { return none }
+  }
+
+  index
+}
+
+// The first label that matches with its marks, or else the first that matches without them.
+fn find_by_label(reply: Str, branches: [Branch], values: [Int]) -> Size? {
+  proved require every branch in branches { branch.label.shows_only_below(values.size) }
+
+  claim result == label_picked(reply, branches, values)
+
+  wording = Wording(reply)
+  var first: Size? = none
+  for index, branch in branches {
+    var label = ""
+    branch.label.add_to(edit label, values)
+    match wording.compare(label) {
+      :with_marks => return index
+      :without_marks => first = first else index
+      :different => {}
+    }
+  }
+
+  first
 }
 
 fn SplitMenu.reads_as_more(self, reply: Str) -> Bool {
@@ -177,14 +213,28 @@ fn number_in(reply: Str, low: Int, high: Int) -> Int? {
   if low <= number <= high { number } else { none }
 }
 
-fn Branch.has_label(self, wording: Str, values: [Int]) -> Bool {
-  proved require @label.shows_only_below(values.size)
+// Whether its label shows no variable, and matches with its marks.
+fn Branch.has_fixed_label(self, wording: Wording) -> Bool {
+  claim result == @is_always_named_by(wording.reply)
 
-  claim result == @is_named_by(wording, values)
+  @label.pieces.is_empty() and wording.compare(@label.ending) is :with_marks
+}
 
-  var label = ""
-  @label.add_to(edit label, values)
-  unicode.equals_no_case(plain_form(label), wording)
+pub type Match = with_marks | without_marks | different
+
+// A reply that's been read once, so that it can be compared with many labels.
+type Wording { reply: Str, whole: Text, bare: Text }
+  claim @whole == as_read(@reply) and @bare == as_read(unmarked(@reply))
+
+fn Wording.new(reply: Str) -> Wording {
+  Wording { reply, whole: plain_form(reply), bare: plain_form(without_marks(reply)) }
+}
+
+fn Wording.compare(self, label: Str) -> Match {
+  claim result == match_of(@reply, label)
+
+  if not unicode.equals_no_case(plain_form(without_marks(label)), @bare) { return :different }
+  if unicode.equals_no_case(plain_form(label), @whole) { :with_marks } else { :without_marks }
 }
 
 // Trims a reply or a label, and puts its digits in ASCII.
@@ -235,12 +285,24 @@ pub spec fn number_meant(reply: [u8], low: Int, high: Int) -> Int? {
   if parsed_int(as_read(reply)) is some(number) and low <= number <= high { number } else { none }
 }
 
-// A reply means a choice's number if it can, and otherwise the first label that matches.
+// A reply means a choice's number if it can, and otherwise a label that matches.
 pub spec fn choice_meant(reply: [u8], branches: [Branch], values: [Int]) -> Int? {
   claim if result is some(index) { 0 <= index < branches.size }
 
-  if number_meant(reply, 1, branches.size) is some(number) { return number - 1 }
-  branches.find_where(branch => branch.is_named_by(as_read(reply), values))
+  number_picked(reply, branches) else label_picked(reply, branches, values)
+}
+
+// A number with closing marks isn't taken as one if it's another choice's label.
+spec fn number_picked(reply: [u8], branches: [Branch]) -> Int? {
+  number = try number_meant(unmarked(reply), 1, branches.size)
+  is_label = unmarked(reply).trim() != reply.trim()
+    and any other, branch in branches { other != number - 1 and branch.is_always_named_by(reply) }
+  if is_label { none } else { number - 1 }
+}
+
+spec fn label_picked(reply: [u8], branches: [Branch], values: [Int]) -> Int? {
+  branches.find_where(branch => branch.match_for(reply, values) is :with_marks)
+    else branches.find_where(branch => branch.match_for(reply, values) is :without_marks)
 }
 
 // On a page, a reply is a choice's number first, then 0 or the More label, and then a choice's
@@ -251,17 +313,29 @@ pub spec fn SplitMenu.address_meant(
   next_page: Address,
   values: [Int],
 ) -> Address? {
-  if number_meant(reply, 1, @branches.size) is none and @is_turned_by(reply) { return next_page }
+  if number_picked(reply, @branches) is none and @is_turned_by(reply) { return next_page }
   @branches[try choice_meant(reply, @branches, values)].next
 }
 
 pub spec fn SplitMenu.is_turned_by(self, reply: [u8]) -> Bool {
-  parsed_int(as_read(reply)) == 0
-    or unicode.folded(as_read(reply)) == unicode.folded(as_read(@more_label))
+  parsed_int(as_read(reply)) == 0 or reads_the_same(reply, @more_label)
 }
 
-pub spec fn Branch.is_named_by(self, wording: [u8], values: [Int]) -> Bool {
-  unicode.folded(as_read(@label.shown(values))) == unicode.folded(wording)
+pub spec fn reads_the_same(a: [u8], b: [u8]) -> Bool {
+  unicode.folded(as_read(a)) == unicode.folded(as_read(b))
+}
+
+spec fn match_of(reply: [u8], label: [u8]) -> Match {
+  if not reads_the_same(unmarked(reply), unmarked(label)) { return :different }
+  if reads_the_same(reply, label) { :with_marks } else { :without_marks }
+}
+
+spec fn Branch.match_for(self, reply: [u8], values: [Int]) -> Match {
+  match_of(reply, @label.shown(values))
+}
+
+spec fn Branch.is_always_named_by(self, reply: [u8]) -> Bool {
+  @label.pieces.size == 0 and match_of(reply, @label.ending) is :with_marks
 }
 
 // The choices that it holds.

@@ -1,7 +1,7 @@
 // Replies and labels that end in a full stop, or another closing mark.
 
-import tinytalk { Builder, Screen, Script }
-import tinytalk/steps { ask, say }
+import tinytalk { Builder, Options, Screen, Script }
+import tinytalk/steps { ask, choice, menu, say }
 
 const retry = "Sorry, please try again.\n"
 
@@ -39,4 +39,65 @@ test "a number is never misread" (number: Int, other: u16) {
   expect answer(script, "{number}{ending}{other}{each("", ".")}") is none
   expected: Text? = if number == Int.min_value() { none } else { "You are {number}." }
   expect answer(script, "{number}{ending}") == expected
+}
+
+// Each choice says its own number.
+fn menu_of(asked: Str, labels: [Text], options: Options = Options {}) -> Script {
+  var builder = Builder.new()
+  _ = builder.global("n", 2, 9)
+  choices = List.filled_by(labels.size, at => choice(labels[at], [say("{at + 1}")]))
+  builder.build(36, [menu(asked, choices)], options)
+}
+
+test "a choice's number or label may end in closing marks" {
+  script = menu_of("Is your ballot secret?", ["Yes", "No"])
+  for reply in ["1.", "1)", "1 .", "yes.", "YES!!!"] { expect answer(script, reply) == "1" }
+  for reply in ["2).", "no, ", "No ! ?"] { expect answer(script, reply) == "2" }
+  for reply in ["3.", "0.", ".1", "(1)", "1. Yes", "yes;", "y.es", "."] {
+    expect answer(script, reply) is none
+  }
+}
+
+test "a label's own marks are ignored too, but still shown" {
+  script = menu_of("Pick", ["Where do I vote?", "Nairobi (West)", "हाँ", "是"])
+  expect script.start().text == "Pick\n1. Where do I vote?\n2. Nairobi (West)\n3. हाँ\n4. 是"
+  for reply in ["where do i vote", "Where do I vote."] { expect answer(script, reply) == "1" }
+  expect answer(script, "nairobi (west).") == "2"
+  for reply in ["हाँ।", "३।"] { expect answer(script, reply) == "3" }
+  expect answer(script, "是。") == "4"
+  expect answer(script, "Nairobi West") is none
+}
+
+fn vote_picked(reply: Str) -> Text? { answer(menu_of("Pick", ["Vote?", "Vote!", "?"]), reply) }
+
+// A label that matches with its marks comes first. One that's only marks has to.
+test vote_picked {
+  "VOTE!"  => "2"
+  "vote?"  => "1"
+  "vote"   => "1"
+  "vote."  => "1"
+  "vote!!" => "1"
+  "vote !" => "1"
+  " ? "    => "3"
+  "??"     => none
+  "!"      => none
+  ""       => none
+}
+
+test "an empty label isn't picked by a reply that's only marks" {
+  script = menu_of("Pick", ["Yes", ""])
+  expect answer(script, " ") == "2"
+  expect answer(script, ".") is none
+}
+
+test "a label that's another choice's number with marks still builds, and picks its own choice" {
+  script = menu_of("Pick", ["2.", "No"])
+  for reply in ["2.", " ٢.\n", "1."] { expect answer(script, reply) == "1" }
+  for reply in ["2", "2)", "2..", "02."] { expect answer(script, reply) == "2" }
+  expect answer(menu_of("Pick", ["2.", "2."]), "2.") == "1"
+}
+
+test "a choice's number still wins over a label that shows a variable" {
+  expect answer(menu_of("Pick", ["<n>.", each("None", "2.")]), "2.") == "2"
+  expect answer(menu_of("Pick", ["Ward <n>?", "None"]), "ward 2!") == "1"
 }

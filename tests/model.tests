@@ -4,7 +4,7 @@
 
 import tinytalk { Cause, Options }
 import unicode
-import tinytalk/steps { Condition, Step, Value, Variable }
+import tinytalk/steps { Choice, Condition, Step, Value, Variable }
 import ./model_screens { Screens }
 
 pub data Routine { parameters: List<Variable>, locals: List<Variable>, body: List<Step> }
@@ -141,28 +141,40 @@ pub fn bare_form(text: Str) -> Text {
   plain[..if last is some(at) { at + 1 } else { plain.size }].map(each => "{each}").join("")
 }
 
+// Where the reply is a label that shows no variable, marks and all.
+fn fixed_labels(choices: [Choice], reply: Str) -> List<Int> {
+  List.filled_by(choices.size, at => at).filter(at => {
+    not choices[at].label.has('<') and plain_form(choices[at].label) == plain_form(reply)
+  })
+}
+
 // Returns the next screen.
 pub fn Model.reply(edit self, source: Source, reply: Str) -> Text fails Cause {
   if @is_at_break { return @run(source) }
 
   var way = 0
-  match (@agenda[@agenda.size - 1], plain_form(reply).to_int()) {
+  match (@agenda[@agenda.size - 1], bare_form(reply).to_int()) {
     (:run(:pause(_)), _) => {}
-    (:run(:ask(variable, _)), _) => {
-      number = bare_form(reply).to_int() else return @retry()
-      if number < variable.low or number > variable.high { return @retry() }
+    (:run(:ask(variable, _)), some(number)) if variable.low <= number <= variable.high => {
       @values[variable.name] = number
     }
-    (:run(:menu(_, choices)), some(number)) if 1 <= number <= choices.size => way = number - 1
-    (:run(:menu(_, choices)), number) => {
-      is_more = number == 0 or plain_form(reply) == plain_form(@screens.options.more_label)
+    (:run(:menu(_, choices)), some(number))
+        if 1 <= number <= choices.size
+          and fixed_labels(choices, reply).all(at => at == number - 1) => {
+      way = number - 1
+    }
+    (:run(:menu(_, choices)), _) => {
+      is_more = plain_form(reply).to_int() == 0
+        or plain_form(reply) == plain_form(@screens.options.more_label)
       if is_more and @pages().size > 1 {
         @page = (@page + 1) % @pages().size
         return @shown(@question())
       }
 
-      labels = choices.map(choice => plain_form(@filled(choice.label)))
-      way = labels.find(plain_form(reply)) else return @retry()
+      labels = choices.map(choice => @filled(choice.label))
+      way = labels.find_where(label => plain_form(label) == plain_form(reply))
+        else labels.find_where(label => bare_form(label) == bare_form(reply))
+        else return @retry()
     }
     else => return @retry()
   }
