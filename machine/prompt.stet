@@ -131,7 +131,7 @@ fn SplitMenu.accept(self, reply: Str, next_page: Address, values: [Int]) -> Addr
   claim result == @address_meant(reply, next_page, values)
 
   if find_by_number(reply, @branches) is some(index) { return @branches[index].next }
-  if @reads_as_more(reply) { return next_page }
+  if @turns_page(reply) { return next_page }
   @branches[try find_by_label(reply, @branches, values)].next
 }
 
@@ -173,24 +173,35 @@ fn find_by_label(reply: Str, branches: [Branch], values: [Int]) -> Size? {
   first
 }
 
-fn SplitMenu.reads_as_more(self, reply: Str) -> Bool {
+// `build` allows a label such as "0." or "More?", and sending that label mustn't turn the page.
+fn SplitMenu.turns_page(self, reply: Str) -> Bool {
   claim result == @is_turned_by(reply)
 
-  number_in(reply, 0, 0) is not none
-    or unicode.equals_no_case(plain_form(@more_label), plain_form(reply))
+  if not reads_as_more(without_marks(reply), without_marks(@more_label)) { return false }
+  if reads_as_more(reply, @more_label) { return true }  // `build` refuses a label like this one.
+
+  wording = Wording(reply)
+  not @branches.any(branch => branch.has_fixed_label(wording))
 }
 
-// The first label that shows no variable, and would turn the page if it were sent as a reply.
+fn reads_as_more(reply: Str, more_label: Str) -> Bool {
+  claim result == means_more(reply, more_label)
+
+  number_in(reply, 0, 0) is not none
+    or unicode.equals_no_case(plain_form(more_label), plain_form(reply))
+}
+
+// The first label that shows no variable, and reads as 0 or the More label with its marks.
 pub fn SplitMenu.find_label_read_as_more(self) -> Size? {
   claim (result is none) == @has_no_label_read_as_more()
 
   @branches.find_where(
-    branch => branch.label.pieces.is_empty() and @reads_as_more(branch.label.ending)
+    branch => branch.label.pieces.is_empty() and reads_as_more(branch.label.ending, @more_label)
   )
 }
 
-// The first label that, if it were sent as a reply, would be read as another choice's number. One
-// that shows a variable can't be judged until it's shown.
+// The first label that's another choice's number, with no closing marks. One that shows a variable
+// can't be judged until it's shown.
 pub fn find_misread_label(branches: [Branch]) -> Size? {
   claim (result is none) == has_no_misread_label(branches)
   claim if result is some(index) { index < branches.size }
@@ -317,8 +328,15 @@ pub spec fn SplitMenu.address_meant(
   @branches[try choice_meant(reply, @branches, values)].next
 }
 
+// If it's 0 or the More label only once marks are ignored, it mustn't be a choice's label.
 pub spec fn SplitMenu.is_turned_by(self, reply: [u8]) -> Bool {
-  parsed_int(as_read(reply)) == 0 or reads_the_same(reply, @more_label)
+  is_label = not means_more(reply, @more_label)
+    and any branch in @branches { branch.is_always_named_by(reply) }
+  means_more(unmarked(reply), unmarked(@more_label)) and not is_label
+}
+
+spec fn means_more(reply: [u8], more_label: [u8]) -> Bool {
+  parsed_int(as_read(reply)) == 0 or reads_the_same(reply, more_label)
 }
 
 pub spec fn reads_the_same(a: [u8], b: [u8]) -> Bool {
@@ -372,7 +390,7 @@ pub spec fn SplitMenu.has_no_label_read_as_more(self) -> Bool {
   opaque
 
   every branch in @branches {
-    if branch.label.pieces.size == 0 { not @is_turned_by(branch.label.ending) }
+    if branch.label.pieces.size == 0 { not means_more(branch.label.ending, @more_label) }
   }
 }
 

@@ -101,3 +101,60 @@ test "a choice's number still wins over a label that shows a variable" {
   expect answer(menu_of("Pick", ["<n>.", each("None", "2.")]), "2.") == "2"
   expect answer(menu_of("Pick", ["Ward <n>?", "None"]), "ward 2!") == "1"
 }
+
+const counties: List<Text> = ["Mombasa", "Kwale", "Kilifi", "Lamu", "Garissa", "Wajir", "Mandera"]
+
+fn county_menu(more_label: Str = "More", extra: [Text] = []) -> Script {
+  menu_of("County?", counties + extra, Options { screen_limit: 70, more_label })
+}
+
+fn second_page(script: Script) -> Screen { script.resume(token_of(script.start()), "0") }
+
+test "a page takes closing marks after 0, the More label, and any choice's number or label" {
+  script = county_menu()
+  page = script.resume(token_of(script.start()), "0.")
+  expect page.text == "County?\n4. Lamu\n5. Garissa\n6. Wajir\n0. More"
+  expect answer_at(script, page, "8.") is none
+  expect answer_at(script, page, "kwale!") == "2"
+  expect answer_at(script, page, "7)") == "7"
+  expect answer_at(script, page, "More.") == "County?\n7. Mandera"
+}
+
+test "the More label's own marks are ignored too, but still shown" {
+  script = county_menu("Next...")
+  expect script.start().text == "County?\n1. Mombasa\n2. Kwale\n0. Next..."
+  expect answer(script, each("next", "Next.", "NEXT...")) == second_page(script).text
+  expect answer(script, "More.") is none
+}
+
+test "a More label that's only marks is read with them" {
+  script = county_menu("...")
+  expect answer(script, " ... ") == second_page(script).text
+  expect answer(script, each(".", "....", "")) is none
+}
+
+test "a choice's number comes before the More label, whatever their marks" {
+  expect answer(county_menu(each("7", "7.")), each("7", "7.")) == "7"
+}
+
+test "a label that's 0 or the More label but for marks still builds, and picks its own choice" {
+  (more_label, label, turning) = each(
+    ("More", "More?", "more"),
+    ("More", "More?", "More."),
+    ("More", "0.", "0"),
+    ("More", "0.", "0)"),
+    ("Next...", "Next", "next..."),
+    ("Next...", "Next", "next."),
+  )
+  script = county_menu(more_label, extra: [label])
+  for page in [script.start(), second_page(script)] {
+    expect answer_at(script, page, label.upper_ascii()) == "8"
+  }
+
+  expect answer(script, turning) == second_page(script).text
+}
+
+test "the More label still wins over a label that shows a variable" {
+  script = county_menu("Top 2", extra: ["Top <n>!"])
+  expect answer(script, "top 2!") == second_page(script).text
+}

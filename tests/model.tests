@@ -163,10 +163,9 @@ pub fn Model.reply(edit self, source: Source, reply: Str) -> Text fails Cause {
           and fixed_labels(choices, reply).all(at => at == number - 1) => {
       way = number - 1
     }
-    (:run(:menu(_, choices)), _) => {
-      is_more = plain_form(reply).to_int() == 0
-        or plain_form(reply) == plain_form(@screens.options.more_label)
-      if is_more and @pages().size > 1 {
+    (:run(:menu(_, choices)), number) => {
+      is_more = number == 0 or bare_form(reply) == bare_form(@screens.options.more_label)
+      if is_more and @pages().size > 1 and fixed_labels(choices, reply).is_empty() {
         @page = (@page + 1) % @pages().size
         return @shown(@question())
       }
