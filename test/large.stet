@@ -34,6 +34,16 @@ fn main() {
     })
   }
 
+  // A reply's marks are passed over once, and not once for each choice.
+  (script, stops) = (wards(1450), ".".repeat(1_000_000))
+  retry = "Sorry, please try again.\n{script.start().text}"
+  tasks.isolated(limits: limits, () => {
+    check_last_screen(script, ["ward 1450{stops}"], "1450")
+    check_last_screen(script, ["1450{stops}"], "1450")
+    check_last_screen(script, [stops], retry)
+    check_last_screen(script, ["{stops}x"], retry)
+  })
+
   // Each screen has 30 of this text's 300,001 words.
   speech =
     Builder.new().build(36, [say("vote ".repeat(300_000) + "today")], Options { screen_limit: 160 })

@@ -3,7 +3,7 @@
 
 import random
 import tinytalk { Fault, Options, Screen, Script }
-import ./model { Model, plain_form }
+import ./model { Model, bare_form }
 import ./model_screens { length_of }
 import ./random_scripts { limited_options, qualified_source, random_reply, random_script }
 
@@ -63,7 +63,7 @@ fn compare_limits(seed: Int) {
     reply = random_reply(edit rng, plain)
 
     // On a page, 0 isn't an answer.
-    if plain.agenda.last() is some(:run(:menu(_, _))) and plain_form(reply).to_int() == 0 {
+    if plain.agenda.last() is some(:run(:menu(_, _))) and bare_form(reply).to_int() == 0 {
       reply = "1"
     }
   }

@@ -1,7 +1,8 @@
 // Replies and labels that end in a full stop, or another closing mark.
 
-import tinytalk { Builder, Options, Screen, Script }
-import tinytalk/steps { ask, choice, menu, say }
+import tinytalk { Builder, Mistake, Options, Screen, Script }
+import tinytalk/steps { Step, Variable, ask, choice, menu, say }
+import ./model { Model, Source }
 
 const retry = "Sorry, please try again.\n"
 
@@ -42,11 +43,14 @@ test "a number is never misread" (number: Int, other: u16) {
 }
 
 // Each choice says its own number.
+fn menu_step(asked: Str, labels: [Text]) -> Step {
+  menu(asked, List.filled_by(labels.size, at => choice(labels[at], [say("{at + 1}")])))
+}
+
 fn menu_of(asked: Str, labels: [Text], options: Options = Options {}) -> Script {
   var builder = Builder.new()
   _ = builder.global("n", 2, 9)
-  choices = List.filled_by(labels.size, at => choice(labels[at], [say("{at + 1}")]))
-  builder.build(36, [menu(asked, choices)], options)
+  builder.build(36, [menu_step(asked, labels)], options)
 }
 
 test "a choice's number or label may end in closing marks" {
@@ -157,4 +161,34 @@ test "a label that's 0 or the More label but for marks still builds, and picks i
 test "the More label still wins over a label that shows a variable" {
   script = county_menu("Top 2", extra: ["Top <n>!"])
   expect answer(script, "top 2!") == second_page(script).text
+}
+
+const odd_labels: List<Text> = ["2", "2.", "1)", "0.", "<n>.", "Next", "next!", "Next.", "?"]
+const odd_replies: List<Text> = ["0", "1", "2", "2.", "1)", "0.", "Next", "next!", "Next."]
+
+test "every split menu that starts with two of these is read as the model does, and keeps the rules" {
+  set_time_limit(120s)
+  first_two = [each(0..odd_labels.size), each(0..odd_labels.size)].map(at => odd_labels[at])
+  labels = first_two + counties
+  options = Options { screen_limit: 70, more_label: each("Next", "Next.", "2.") }
+  script = menu_of("County?", labels, options) catch Mistake(_) {
+    expect labels[0] == "2" or labels.has(options.more_label)
+    return
+  }
+
+  for label in labels.filter(each => not each.has('<')) {
+    expect answer(script, label) == answer(menu_of("County?", labels), label)
+  }
+
+  globals = [Variable { name: "n", low: 2, high: 9 }]
+  source = Source { globals, routines: Map(), main: [menu_step("County?", labels)] }
+  for reply in odd_replies {
+    for ending in ["", ".", " !。"] {
+      var model = Model.new(source, options)
+      _ = model.run(source)
+      expect script.resume(token_of(script.start()), reply + ending).text
+        == model.reply(source, reply + ending)
+      expect answer(script, reply) is none or answer(script, reply + ending) is not none
+    }
+  }
 }

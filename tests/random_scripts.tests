@@ -22,8 +22,13 @@ const ranges = [
   (1, Int.max_value()),
 ]
 
-// Some of these match each other, and one is also a choice's number.
-const labels: List<Text> = ["yes", " Yes ", "no", "2", "sí", "Нет", "Ίσως ٧", "१८"]
+// Some of these match each other, and some are also a choice's number.
+const labels: List<Text> = [
+  "yes", " Yes ", "no", "2", "sí", "Нет", "Ίσως ٧", "१८", "Yes!", "no 。", "2.", "1)", "?",
+]
+
+// What may follow a reply. The last is no closing mark.
+const endings: List<Text> = [".", ",", "!", "?", ")", "।", "۔", "。", " ", "\r\n", ";"]
 
 const words: List<Text> = ["", "a", "vote", "[€]", "голос", "🗳", "registration"]
 
@@ -51,7 +56,7 @@ pub fn qualified_source(seed: Int, options: Options = Options {}) -> Source fail
 // The options with the lowest screen limit at which the model takes this seed's script.
 pub fn tightest_options(seed: Int) -> Options {
   var rng = random.new(seed)
-  more_label = ["More", "Ещё ~", "3", "Read the next part"][rng.below(4)]
+  more_label = ["More", "Ещё ~", "3", "Read the next part", "Next..."][rng.below(5)]
   retry_text = ["Sorry, please try again.", "", "\{?}"][rng.below(3)]
   candidates = List.filled_by(200, limit => Options { screen_limit: limit, more_label, retry_text })
   candidates[candidates.partition_point(options => is_refused(seed, options))]
@@ -117,7 +122,8 @@ pub fn random_program(seed: Int, limit: ScreenLimit? = none) -> Program {
 
 // It's usually an answer to the prompt that the model is at.
 pub fn random_reply(edit rng: Rng, model: Model) -> Text {
-  reply = random_wording(edit rng, model)
+  var reply = random_wording(edit rng, model)
+  while rng.chance(0.25) { reply.add(endings[rng.below(endings.size)]) }
   if rng.chance(0.7) { return reply }
 
   var respelled = ""
