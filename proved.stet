@@ -2,6 +2,7 @@
 
 import ./machine/code { Program }
 import ./machine/layout as layouts { Layout }
+import ./machine/marks { is_only_marks }
 import ./machine/meaning { State }
 import ./machine/prompt { Branch, Prompt, reads_the_same }
 import ./machine/run { Conversation }
@@ -84,4 +85,20 @@ pub proof fn label_picks_its_choice(
     and any picked in branches[..=index] {
       next.at == picked.next and reads_the_same(reply, picked.label.shown(paused.values))
     }
+}
+
+// A voter whose phone adds a closing mark or a space to an answer isn't asked again, and a number
+// that was asked for keeps its value. The longer reply can take another mark in turn.
+pub proof fn marks_never_cost_a_retry(program: Program, paused: State, reply: [u8], mark: Str) {
+  require program.is_well_formed() and not is_only_marks(reply)
+  require mark is "." | "," | "!" | "?" | ")" | "।" | "۔" | "。" | " "
+
+  spec plain = meaning.answered(program, paused, reply)
+  spec marked = meaning.answered(program, paused, reply + mark)
+  claim if plain is not none { marked is not none }
+  claim if program.code.get(paused.at) is some(:prompt(Prompt { expects: :number(_, _), .. })) {
+    marked == plain
+  }
+
+  claim not is_only_marks(reply + mark)
 }

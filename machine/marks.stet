@@ -22,8 +22,11 @@ pub fn without_marks(text: Str) -> Str {
 pub spec fn unmarked(text: [u8]) -> [u8] {
   opaque
 
-  if before_marks(text).size == 0 { text } else { before_marks(text) }
+  if is_only_marks(text) { text } else { before_marks(text) }
 }
+
+// Whether it has nothing but closing marks and whitespace.
+pub spec fn is_only_marks(text: [u8]) -> Bool { before_marks(text).size == 0 }
 
 spec fn before_marks(text: [u8]) -> [u8] {
   decreases text.size
