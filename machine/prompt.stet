@@ -107,7 +107,6 @@ pub fn Prompt.accept(
   }
 
   proof code.instruction_is_valid(program, at)
-  proof code.page_has_its_menu(program, at)
   match @expects {
     :anything(next) => next
     :number(target, next) => {

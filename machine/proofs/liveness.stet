@@ -183,6 +183,8 @@ proof fn rules_are_monotonic(
   claim outlook.is_within(other.outlook(address))
 
   instruction = program.code[address]
+
+  // An outlook is made only from those of what comes next, and from a callee's summary.
   prove every next in instruction.successors() { own.outlook(next).is_within(other.outlook(next)) }
   if instruction is :call(routine, _) {
     prove own.summary(routine).is_within(other.summary(routine))
