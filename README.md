@@ -53,10 +53,22 @@ demo/ is a larger script, in a program that exits after each message. Build it w
 A variable starts at the low end of its range. If a reply isn't an answer, `Options.retry_text` and
 the question are shown, with the same token.
 
-A menu takes a reply as a choice's number first, and then as the first label that matches. Labels
+A menu takes a reply as a choice's number first, and then as a label that matches. Labels
 ignore case in every alphabet, by Unicode's simple case folding, but accents count: "SÍ" is "Sí",
 and "si" isn't. In a reply or a label, a decimal digit of any script counts as its ASCII digit, so
 "١٨" is 18. Screens show labels as they were written, and numbers in ASCII digits.
+
+The **closing marks** are `.` `,` `!` `?` `)`, and the full stops `।` (U+0964), `۔` (U+06D4) and `。`
+(U+3002). Any number of them are ignored at the end of a reply, a label or the More label, and so is
+ASCII whitespace before or among them. So "1)", "Yes!" and "18." are answers, and "where do i vote"
+picks "Where do I vote?".
+
+- If several labels match, one that also matches with its marks is picked, and otherwise the first.
+- Marks at the start or in the middle still count, and so does other punctuation, so "1.5" and
+  "1,000" aren't numbers. A reply or a label that has only marks and whitespace keeps its marks.
+- Sending a label that shows no variable, marks and all, picks it even if it would otherwise be
+  another choice's number, or turn the page. With the labels "2." and "No", the reply "2." picks the
+  first, while "2" and "2)" pick "No".
 
 `build` refuses a menu such as "0", "1" and "2", where sending a label would pick a different choice
 by its number. A label may be its own choice's number, or no choice's. One that shows a variable
@@ -109,7 +121,7 @@ These are each a `Mistake`, even where no path reaches:
 | `text_too_long` | A said word doesn't fit with the More line. |
 | `prompt_too_long` | A pause doesn't fit alone, or an `ask` or a menu of one choice doesn't fit with the retry line. |
 | `choice_too_long` | A choice fits on no page, with its question and the retry line. |
-| `label_read_as_more` | In a split menu, a label that shows no variable reads as 0 or the More label. |
+| `label_read_as_more` | In a split menu, a label that shows no variable reads as 0 or the More label, marks and all. |
 
 ## Tokens
 A token has the characters `A-Z a-z 0-9 - _`. Each holds six bits, apart from the last four, which
@@ -170,13 +182,15 @@ Here a break or a page is a prompt like any other.
 - **No token or reply makes `start`, `resume` or `inspect` panic or run for ever.** Before its last
   instruction, a call runs at most `max_work` of them, besides the breaks that it passes over, and
   makes at most that many bytes of text. Nothing else is proved about time or memory.
-- A menu takes a choice's number first, and then the first label that matches, ignoring case and the
-  script of any digits. On a page, 0 and the More label come between those. A reply that isn't an
-  answer gets the question again, with the same token. Which characters are digits, and how they
-  fold, is taken from Stet's `unicode` package.
+- A menu takes a choice's number first, and then a label that matches, ignoring case, the script of
+  any digits and closing marks, by the rules above. On a page, 0 and the More label come between
+  those. A reply that isn't an answer gets the question again, with the same token. Which characters
+  are digits, and how they fold, is taken from Stet's `unicode` package.
+- **Adding closing marks or spaces to an answer never turns it into a retry,** unless it had nothing
+  else. A number that's asked for keeps its value.
 - **Sending a label that shows no variable picks a choice that has that label,** on any page. It
-  never picks another by its number, or turns the page. If two labels read the same, it may be the
-  earlier one.
+  never picks another by its number, or turns the page. If two labels read the same, marks and all,
+  it may be the earlier one.
 - Each arithmetic operation gives the exact answer, and fails just when there's none that fits.
 
 The proofs stop short of `build` itself ending without a panic. It checks, each time, that no
