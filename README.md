@@ -161,41 +161,43 @@ Holding and compiling the steps isn't counted, and takes about 3 KB more for eac
 form. Nor is the extra pass over a subroutine for each level of its nested loops.
 
 ## What's proved
-These hold for every script that `build` returns. They're about its compiled instructions, and
-machine/meaning.stet says what those do, as a plain machine that keeps everything in memory.
-Here a break or a page is a prompt like any other.
+These hold for every script that `build` returns. They're about the instructions that `build`
+compiles your steps into, and it's only tested that those match the steps. Here a break or a page is
+a prompt like any other.
 
-- **Resuming is like never having paused.** `start` and `resume` give the plain machine's text, end
-  where it ends and report its faults, for any replies. A script never refuses a token that it
-  handed out. On the way, a token reads back as the number that was written, and that number unpacks
-  to the same prompt, return points and needed values.
+Two of them go by the script's *paths*. A path takes it that each comparison can go either way, and
+that a screen can break before any line or prompt, so it may be one that no conversation takes.
+
+- **Resuming is like never having paused.** For any replies, `start` and `resume` give the same text,
+  ending and faults as a plain machine that keeps everything in memory (machine/meaning.stet). A
+  script never refuses a token that it handed out.
 - **No screen is longer than the screen limit,** counted as above, whatever the reply or the token,
-  even a forged one. That includes retries, and needs no check of a finished screen.
+  even a forged one. That includes retries.
 - **A variable that can't be read again takes no room.** A token holds a variable just when some
-  path from its prompt and calls reads it before writing it, by the three rules in
-  machine/proofs/liveness.stet. Before its check, a new token has the fewest characters that can
-  hold those variables' ranges and each frame's choice of places to wait.
-- **No token is over the limit.** `script.deepest` has exactly the size of the longest token, out of
-  every chain of calls that leads to a prompt, and `build` never returns a script in which that's
-  too long, or that it gave up on measuring. No check at run time is needed for this.
+  path from there reads it before writing it. Apart from its four check characters, a new token has
+  the fewest that can hold those variables' ranges, and each place where main and the subroutines
+  that are running could be waiting.
+- **No token is over the limit.** `script.deepest` has exactly the size of the longest token on any
+  path. `build` never returns a script in which that's too long, or that it gave up on measuring.
 - **No variable leaves its range,** whatever the reply or the token, even a forged one.
-- **No token or reply makes `start`, `resume` or `inspect` panic or run for ever.** Before its last
-  instruction, a call runs at most `max_work` of them, besides the breaks that it passes over, and
-  makes at most that many bytes of text. Nothing else is proved about time or memory.
-- A menu takes a choice's number first, and then a label that matches, ignoring case, the script of
-  any digits and closing marks, by the rules above. On a page, 0 and the More label come between
-  those. A reply that isn't an answer gets the question again, with the same token. Which characters
-  are digits, and how they fold, is taken from Stet's `unicode` package.
-- **Adding closing marks or spaces to an answer never turns it into a retry,** unless it had nothing
-  else. A number that's asked for keeps its value.
-- **Sending a label that shows no variable picks a choice that has that label,** on any page. It
-  never picks another by its number, or turns the page. If two labels read the same, marks and all,
-  it may be the earlier one.
-- Each arithmetic operation gives the exact answer, and fails just when there's none that fits.
+- **No token or reply makes `start`, `resume` or `inspect` panic or run for ever.** Not counting its
+  last instruction, or the breaks that it passes over, a call runs at most `max_work` instructions,
+  which make at most that many bytes of text. Nothing else is proved about time or memory.
+- **Replies are read by the rules above,** for numbers, labels, pages and closing marks. A reply that
+  isn't an answer gets the question again, with the same token. Which characters are digits, and how
+  case is ignored, is taken from Stet's `unicode` package.
+- **Adding closing marks or spaces to the end of an answer never turns it into a retry,** unless the
+  answer was only marks and whitespace. A number that's asked for keeps its value. But at a menu the
+  meaning can change: with the labels "Vote?" and "Vote", the reply "Vote." picks the first.
+- **Sending a label just as it's shown, marks and all, picks a choice that has that label,** on any
+  page, if the label shows no variable. Of two that read the same, it may be the earlier one. Sent
+  with other marks or none, a label such as "2." or "More..." can pick another choice, or turn the
+  page.
+- **Each arithmetic operation gives the exact answer,** and fails just when there's none that fits.
 
-The proofs stop short of `build` itself ending without a panic. It checks, each time, that no
-partial result of a calculation would have to go in a token, and would panic if one did. It also
-runs out of stack on steps that are nested some hundreds of thousands deep.
+It isn't proved that `build` itself ends without a panic. It checks, each time, that no partial
+result of a calculation would have to go in a token, and would panic if one did. It can also run out
+of stack on steps that are nested tens of thousands deep.
 
 ## What's only tested
 - The compiler's instructions do what the steps say, and its mistakes are the right ones. Only that
