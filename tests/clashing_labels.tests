@@ -1,0 +1,71 @@
+// Menus in which a label could be taken for something else.
+
+import tinytalk { Builder, Mistake, Options, Problem, Screen, Script }
+import tinytalk/steps { Step, choice, menu, say }
+
+const counties: List<Text> = ["Mombasa", "Kwale", "Kilifi", "Lamu", "Garissa", "Wajir", "Mandera"]
+const narrow = Options { screen_limit: 70 }
+
+// Each choice says its own number.
+fn menu_of(question: Str, labels: [Text]) -> Step {
+  menu(question, List.filled_by(labels.size, at => choice(labels[at], [say("{at + 1}")])))
+}
+
+fn script_of(question: Str, labels: [Text], options: Options = Options {}) -> Script {
+  var builder = Builder.new()
+  _ = builder.global("n", 0, 9)
+  builder.build(36, [menu_of(question, labels)], options)
+}
+
+// What the menu is refused for, or none if it builds.
+fn problem_of(question: Str, labels: [Text], options: Options = Options {}) -> Problem? {
+  _ = script_of(question, labels, options) catch Mistake(mistake) {
+    expect mistake.subroutine == "main"
+    return mistake.problem
+  }
+
+  none
+}
+
+fn after(script: Script, screen: Screen, reply: Str) -> Screen {
+  script.resume(screen.token else panic("it shows a menu"), reply)
+}
+
+// The number of the choice that the reply picks, or none for a retry or another page.
+fn picked_at(script: Script, page: Screen, reply: Str) -> Int? {
+  after(script, page, reply).text.to_int()
+}
+
+fn picked(script: Script, reply: Str) -> Int? { picked_at(script, script.start(), reply) }
+
+test "a label that's another choice's number but for its closing marks is a mistake" {
+  expect problem_of("Pick", ["0.", "1.", "2."]) == :misread_label("Pick", "1.")
+  expect problem_of("Pick", ["0?", "1?", "2?"]) == :misread_label("Pick", "1?")
+  expect problem_of("Pick", ["2.", "No"]) == :misread_label("Pick", "2.")
+  expect problem_of("Pick", ["Yes", "٠١ )"]) == :misread_label("Pick", "٠١ )")
+}
+
+test "a label with closing marks may be its own choice's number, or no choice's" {
+  script = script_of("Pick", ["1.", "2.", "18.", "1.5"])
+  for at, reply in ["1", "2)", "18", "1.5"] { expect picked(script, reply) == at + 1 }
+}
+
+test "in a split menu, a label that's 0 or the More label but for closing marks is a mistake" {
+  (label, more_label) = each(("More...", "More"), ("0.", "More"), ("Next", "Next..."))
+  expect problem_of("County?", counties + [Text(label)], Options { ..narrow, more_label })
+    == :label_read_as_more("County?", label)
+}
+
+test "such a label is allowed if the menu isn't split, or has another More label" {
+  options =
+    each(Options {}, Options { screen_limit: 160 }, Options { ..narrow, more_label: "Zaidi" })
+  expect picked(script_of("County?", counties + [Text("More...")], options), "more") == 8
+}
+
+test "a label that shows a variable isn't judged, and may lose to turning the page" {
+  labels = counties + List<Text>.filled(2, "<n>")
+  (whole, split) = (script_of("County?", labels), script_of("County?", labels, narrow))
+  expect picked(whole, "0") == 8
+  expect after(split, split.start(), "0").text.starts_with("County?\n4. Lamu")
+  expect picked(whole, "9") == 9 and picked(split, "9") == 9
+}
