@@ -2,7 +2,7 @@
 
 import ./machine/code { Program }
 import ./machine/layout as layouts { Layout }
-import ./machine/marks { is_only_marks }
+import ./machine/marks { is_only_marks, unmarked }
 import ./machine/meaning { State }
 import ./machine/prompt { Branch, Prompt, reads_the_same }
 import ./machine/run { Conversation }
@@ -65,6 +65,13 @@ pub fn conversation_comes_back(
   )
 }
 
+// Whether it's waiting at a menu with these choices, or at any page of one.
+spec fn is_at_menu(program: Program, paused: State, branches: [Branch]) -> Bool {
+  if not program.is_well_formed() or not paused.fits(program) { return false }
+  (program.code[paused.at] is :prompt(Prompt { expects: :choice(shown), .. }) and shown == branches)
+    or (program.menu_of_page(paused.at) is some(menu) and menu.branches == branches)
+}
+
 // A voter who sends back a label that shows no variable gets a choice that has that label. It's
 // the label's own, or an earlier one that reads the same, closing marks and all. That holds on any
 // page of a split menu too.
@@ -74,16 +81,33 @@ pub proof fn label_picks_its_choice(
   branches: [Branch],
   index: Size,
 ) {
-  require program.is_well_formed() and paused.fits(program)
-  require (program.code[paused.at] is :prompt(Prompt { expects: :choice(shown), .. })
-      and shown == branches)
-    or (program.menu_of_page(paused.at) is some(menu) and menu.branches == branches)
+  require is_at_menu(program, paused, branches)
   require index < branches.size and branches[index].label.pieces.size == 0
 
   spec reply = branches[index].label.shown(paused.values)
   claim meaning.answered(program, paused, reply) is some(next)
     and any picked in branches[..=index] {
       next.at == picked.next and reads_the_same(reply, picked.label.shown(paused.values))
+    }
+}
+
+// With other closing marks, or none, it's still never taken as another choice's number, and never
+// turns the page.
+pub proof fn label_is_read_with_any_marks(
+  program: Program,
+  paused: State,
+  branches: [Branch],
+  index: Size,
+  reply: [u8],
+) {
+  require is_at_menu(program, paused, branches)
+  require index < branches.size and branches[index].label.pieces.size == 0
+  require unmarked(reply) == unmarked(branches[index].label.shown(paused.values))
+
+  claim meaning.answered(program, paused, reply) is some(next)
+    and any picked in branches {
+      next.at == picked.next
+        and reads_the_same(unmarked(reply), unmarked(picked.label.shown(paused.values)))
     }
 }
 

@@ -1,7 +1,9 @@
 // Menus in which a label could be taken for something else.
 
+import random { Rng }
 import tinytalk { Builder, Mistake, Options, Problem, Screen, Script }
 import tinytalk/steps { Step, choice, menu, say }
+import ./model { bare_form }
 
 const counties: List<Text> = ["Mombasa", "Kwale", "Kilifi", "Lamu", "Garissa", "Wajir", "Mandera"]
 const narrow = Options { screen_limit: 70 }
@@ -68,4 +70,61 @@ test "a label that shows a variable isn't judged, and may lose to turning the pa
   expect picked(whole, "0") == 8
   expect after(split, split.start(), "0").text.starts_with("County?\n4. Lamu")
   expect picked(whole, "9") == 9 and picked(split, "9") == 9
+}
+
+// A label is one of these words, and then one of these endings.
+const words: List<Text> = [
+  "0", "1", " 2", "٣", "+4", "05", "18", "1.5", "More", "next", "Vote", "VOTE", "Да", "да",
+  "Ward ٧", "ward 7", "Sí", "Si", "Lamu", "Wajir", "",
+]
+
+const endings: List<Text> = ["", "", "", " ", ".", "...", "?", " )", "!,", "।", "۔", "。\n"]
+
+data Sample { words: List<Text>, labels: List<Text>, options: Options }
+
+fn one_of(edit rng: Rng, texts: [Text]) -> Text { texts[rng.below(texts.size)] }
+
+fn random_menu(seed: Int) -> Sample {
+  var rng = random.new(seed)
+  drawn = List.filled_by(1 + rng.below(6), _ => one_of(edit rng, words))
+  labels = drawn.map(word => word + one_of(edit rng, endings))
+  more_label = one_of(edit rng, words) + one_of(edit rng, endings)
+  screen_limit: Size? = if rng.chance(0.2) { none } else { 30 + rng.below(20) }
+  Sample { words: drawn, labels, options: Options { screen_limit, more_label, retry_text: "" } }
+}
+
+fn pages_of(script: Script) -> List<Screen> {
+  var pages = [script.start()].list()
+  loop {
+    next = after(script, pages[pages.size - 1], "0")
+    if next == pages[0] { return pages }
+    pages.push(next)
+  }
+}
+
+test "in any menu that builds, a label picks a choice that has it, with any marks and on any page" {
+  set_time_limit(120s)
+  var split_menus = 0
+  for seed in 0..3000 {
+    sample = random_menu(seed)
+    script = script_of("Pick", sample.labels, sample.options) catch Mistake(_) { continue }
+    pages = pages_of(script)
+    if pages.size > 1 { split_menus += 1 }
+    for at, word in sample.words {
+      replies = if word == "" {
+        [sample.labels[at]].list()
+      } else {
+        endings.map(each => word + each)
+      }
+
+      for reply in replies {
+        for page in pages {
+          label = picked_at(script, page, reply).map(number => bare_form(sample.labels[number - 1]))
+          expect label == bare_form(reply)
+        }
+      }
+    }
+  }
+
+  expect split_menus > 100
 }
