@@ -1,11 +1,7 @@
 # Notes
 
 ## Open questions about the spec
-- Should `build` refuse a label that's another choice's number, 0 or the More label once its closing
-  marks are ignored, as in a menu of "2." and "No"? The ticket on closing marks has the same scripts
-  build as before, and reads a number first, which would break rule 9. So for now the label wins
-  when it's sent with its marks: "2." picks the first choice, while "2" and "2)" pick "No". Likewise
-  on a page, "More?" picks a choice with that label (rule 11), while "more" and "More." turn it.
+None.
 
 ## Rules that must always hold
 1. A conversation that's resumed from its token goes on exactly as if it had never paused.
@@ -22,10 +18,12 @@
    up. A script that wasn't measured is never returned.
 8. A script that still builds has the same tokens as before, so conversations in progress go on.
 9. In a script that builds, sending a label that shows no variable never picks another choice by its
-   number.
+   number, or turns the page.
 10. No screen is longer than the screen limit, whatever the reply or the token.
 11. Breaking loses nothing. A voter who asks for more sees every line and choice in order, and the
-    same answers have the same results as with no screen limit.
+    same answers have the same results as with no screen limit. The limit of this is a label that
+    shows a variable, which can't be judged when it's built. It may lose to a choice's number, to
+    another label, or to turning the page.
 12. A token at a break or a page keeps every rule of tokens.
 13. Adding closing marks to a number or a word never turns an answer into a retry.
 14. A number is never misread: "1.5" and "1,000" are no answer.
@@ -43,7 +41,6 @@
   digits.
 - A label matches with its marks only if they're the same, and so is any whitespace before or among
   them. So "vote !" matches "Vote!" only without them.
-- `build` judges labels with their closing marks.
 - Case is folded one character at a time, so "SS" doesn't match "ß", nor "İ" "i". A letter and a
   separate accent don't match the accented letter.
 - A retry shows the question and its choices again, but not the lines that were said before it.

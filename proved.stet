@@ -104,11 +104,10 @@ pub proof fn label_is_read_with_any_marks(
   require index < branches.size and branches[index].label.pieces.size == 0
   require unmarked(reply) == unmarked(branches[index].label.shown(paused.values))
 
-  claim meaning.answered(program, paused, reply) is some(next)
-    and any picked in branches {
-      next.at == picked.next
-        and reads_the_same(unmarked(reply), unmarked(picked.label.shown(paused.values)))
-    }
+  claim meaning.answered(program, paused, reply) is some(next) and any picked in branches {
+    next.at == picked.next
+      and reads_the_same(unmarked(reply), unmarked(picked.label.shown(paused.values)))
+  }
 }
 
 // A voter whose phone adds a closing mark or a space to an answer isn't asked again, and a number

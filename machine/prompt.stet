@@ -130,25 +130,15 @@ fn SplitMenu.accept(self, reply: Str, next_page: Address, values: [Int]) -> Addr
   claim result == @address_meant(reply, next_page, values)
 
   if find_by_number(reply, @branches) is some(index) { return @branches[index].next }
-  if @turns_page(reply) { return next_page }
+  if reads_as_more(reply, @more_label) { return next_page }
   @branches[try find_by_label(reply, @branches, values)].next
 }
 
-// The choice whose number the reply is. `build` allows a label such as "2." for any choice, and
-// sending that label mustn't pick the second one by its number.
+// The choice whose number the reply is.
 fn find_by_number(reply: Str, branches: [Branch]) -> Size? {
   claim result == number_picked(reply, branches)
 
-  bare = without_marks(reply)
-  index = (try number_in(bare, 1, branches.size)) - 1
-  if bare.trim() == reply.trim() { return index }  // `build` refuses such a label without marks.
-
-  wording = Wording(reply)
-  for other, branch in branches {
-    if other != index and branch.has_fixed_label(wording) { return none }
-  }
-
-  index
+  (try number_in(without_marks(reply), 1, branches.size)) - 1
 }
 
 // The first label that matches with its marks, or else the first that matches without them.
@@ -172,25 +162,15 @@ fn find_by_label(reply: Str, branches: [Branch], values: [Int]) -> Size? {
   first
 }
 
-// `build` allows a label such as "0." or "More?", and sending that label mustn't turn the page.
-fn SplitMenu.turns_page(self, reply: Str) -> Bool {
-  claim result == @is_turned_by(reply)
-
-  if not reads_as_more(without_marks(reply), without_marks(@more_label)) { return false }
-  if reads_as_more(reply, @more_label) { return true }  // `build` refuses a label like this one.
-
-  wording = Wording(reply)
-  not @branches.any(branch => branch.has_fixed_label(wording))
-}
-
 fn reads_as_more(reply: Str, more_label: Str) -> Bool {
   claim result == means_more(reply, more_label)
 
-  number_in(reply, 0, 0) is not none
-    or unicode.equals_no_case(plain_form(more_label), plain_form(reply))
+  bare = without_marks(reply)
+  number_in(bare, 0, 0) is not none
+    or unicode.equals_no_case(plain_form(without_marks(more_label)), plain_form(bare))
 }
 
-// The first label that shows no variable, and reads as 0 or the More label with its marks.
+// The first label that shows no variable, and reads as 0 or the More label.
 pub fn SplitMenu.find_label_read_as_more(self) -> Size? {
   claim (result is none) == @has_no_label_read_as_more()
 
@@ -199,16 +179,16 @@ pub fn SplitMenu.find_label_read_as_more(self) -> Size? {
   )
 }
 
-// The first label that's another choice's number, with no closing marks. One that shows a variable
-// can't be judged until it's shown.
+// The first label that reads as another choice's number. One that shows a variable can't be judged
+// until it's shown.
 pub fn find_misread_label(branches: [Branch]) -> Size? {
   claim (result is none) == has_no_misread_label(branches)
   claim if result is some(index) { index < branches.size }
 
   for index, branch in branches {
     if branch.label.pieces.is_empty()
-        and number_in(branch.label.ending, 1, branches.size) is some(number)
-        and number != index + 1 {
+        and find_by_number(branch.label.ending, branches) is some(picked)
+        and picked != index {
       return index
     }
   }
@@ -221,13 +201,6 @@ fn number_in(reply: Str, low: Int, high: Int) -> Int? {
 
   number = try plain_form(reply).to_int()
   if low <= number <= high { number } else { none }
-}
-
-// Whether its label shows no variable, and matches with its marks.
-fn Branch.has_fixed_label(self, wording: Wording) -> Bool {
-  claim result == @is_always_named_by(wording.reply)
-
-  @label.pieces.is_empty() and wording.compare(@label.ending) is :with_marks
 }
 
 pub type Match = with_marks | without_marks | different
@@ -302,12 +275,8 @@ pub spec fn choice_meant(reply: [u8], branches: [Branch], values: [Int]) -> Int?
   number_picked(reply, branches) else label_picked(reply, branches, values)
 }
 
-// A number with closing marks isn't taken as one if it's another choice's label.
 spec fn number_picked(reply: [u8], branches: [Branch]) -> Int? {
-  number = try number_meant(unmarked(reply), 1, branches.size)
-  is_label = unmarked(reply).trim() != reply.trim()
-    and any other, branch in branches { other != number - 1 and branch.is_always_named_by(reply) }
-  if is_label { none } else { number - 1 }
+  (try number_meant(unmarked(reply), 1, branches.size)) - 1
 }
 
 spec fn label_picked(reply: [u8], branches: [Branch], values: [Int]) -> Int? {
@@ -323,19 +292,12 @@ pub spec fn SplitMenu.address_meant(
   next_page: Address,
   values: [Int],
 ) -> Address? {
-  if number_picked(reply, @branches) is none and @is_turned_by(reply) { return next_page }
+  if number_picked(reply, @branches) is none and means_more(reply, @more_label) { return next_page }
   @branches[try choice_meant(reply, @branches, values)].next
 }
 
-// If it's 0 or the More label only once marks are ignored, it mustn't be a choice's label.
-pub spec fn SplitMenu.is_turned_by(self, reply: [u8]) -> Bool {
-  is_label = not means_more(reply, @more_label)
-    and any branch in @branches { branch.is_always_named_by(reply) }
-  means_more(unmarked(reply), unmarked(@more_label)) and not is_label
-}
-
 spec fn means_more(reply: [u8], more_label: [u8]) -> Bool {
-  parsed_int(as_read(reply)) == 0 or reads_the_same(reply, more_label)
+  parsed_int(as_read(unmarked(reply))) == 0 or reads_the_same(unmarked(reply), unmarked(more_label))
 }
 
 pub spec fn reads_the_same(a: [u8], b: [u8]) -> Bool {
@@ -349,10 +311,6 @@ spec fn match_of(reply: [u8], label: [u8]) -> Match {
 
 spec fn Branch.match_for(self, reply: [u8], values: [Int]) -> Match {
   match_of(reply, @label.shown(values))
-}
-
-spec fn Branch.is_always_named_by(self, reply: [u8]) -> Bool {
-  @label.pieces.size == 0 and match_of(reply, @label.ending) is :with_marks
 }
 
 // The choices that it holds.
@@ -379,8 +337,8 @@ pub spec fn has_no_misread_label(branches: [Branch]) -> Bool {
 
   every index, branch in branches {
     if branch.label.pieces.size == 0
-        and number_meant(branch.label.ending, 1, branches.size) is some(number) {
-      number == index + 1
+        and number_picked(branch.label.ending, branches) is some(picked) {
+      picked == index
     }
   }
 }

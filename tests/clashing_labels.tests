@@ -93,13 +93,13 @@ fn random_menu(seed: Int) -> Sample {
   Sample { words: drawn, labels, options: Options { screen_limit, more_label, retry_text: "" } }
 }
 
-fn pages_of(script: Script) -> List<Screen> {
+fn pages_of(script: Script, more_label: Str = "More") -> List<Screen> {
   var pages = [script.start()].list()
-  loop {
-    next = after(script, pages[pages.size - 1], "0")
-    if next == pages[0] { return pages }
-    pages.push(next)
+  while pages[pages.size - 1].text.ends_with("\n0. {more_label}") {
+    pages.push(after(script, pages[pages.size - 1], "0"))
   }
+
+  pages
 }
 
 test "in any menu that builds, a label picks a choice that has it, with any marks and on any page" {
@@ -108,7 +108,7 @@ test "in any menu that builds, a label picks a choice that has it, with any mark
   for seed in 0..3000 {
     sample = random_menu(seed)
     script = script_of("Pick", sample.labels, sample.options) catch Mistake(_) { continue }
-    pages = pages_of(script)
+    pages = pages_of(script, sample.options.more_label)
     if pages.size > 1 { split_menus += 1 }
     for at, word in sample.words {
       replies = if word == "" {

@@ -2,7 +2,7 @@
 
 import tinytalk { Builder, Mistake, Options, Screen, Script }
 import tinytalk/steps { Step, Variable, ask, choice, menu, say }
-import ./model { Model, Source }
+import ./model { Model, Source, bare_form }
 
 const retry = "Sorry, please try again.\n"
 
@@ -94,13 +94,6 @@ test "an empty label isn't picked by a reply that's only marks" {
   expect answer(script, ".") is none
 }
 
-test "a label that's another choice's number with marks still builds, and picks its own choice" {
-  script = menu_of("Pick", ["2.", "No"])
-  for reply in ["2.", " ٢.\n", "1."] { expect answer(script, reply) == "1" }
-  for reply in ["2", "2)", "2..", "02."] { expect answer(script, reply) == "2" }
-  expect answer(menu_of("Pick", ["2.", "2."]), "2.") == "1"
-}
-
 test "a choice's number still wins over a label that shows a variable" {
   expect answer(menu_of("Pick", ["<n>.", each("None", "2.")]), "2.") == "2"
   expect answer(menu_of("Pick", ["Ward <n>?", "None"]), "ward 2!") == "1"
@@ -141,23 +134,6 @@ test "a choice's number comes before the More label, whatever their marks" {
   expect answer(county_menu(each("7", "7.")), each("7", "7.")) == "7"
 }
 
-test "a label that's 0 or the More label but for marks still builds, and picks its own choice" {
-  (more_label, label, turning) = each(
-    ("More", "More?", "more"),
-    ("More", "More?", "More."),
-    ("More", "0.", "0"),
-    ("More", "0.", "0)"),
-    ("Next...", "Next", "next..."),
-    ("Next...", "Next", "next."),
-  )
-  script = county_menu(more_label, extra: [label])
-  for page in [script.start(), second_page(script)] {
-    expect answer_at(script, page, label.upper_ascii()) == "8"
-  }
-
-  expect answer(script, turning) == second_page(script).text
-}
-
 test "the More label still wins over a label that shows a variable" {
   script = county_menu("Top 2", extra: ["Top <n>!"])
   expect answer(script, "top 2!") == second_page(script).text
@@ -171,11 +147,13 @@ test "every split menu that starts with two of these is read as the model does, 
   first_two = [each(0..odd_labels.size), each(0..odd_labels.size)].map(at => odd_labels[at])
   labels = first_two + counties
   options = Options { screen_limit: 70, more_label: each("Next", "Next.", "2.") }
-  script = menu_of("County?", labels, options) catch Mistake(_) {
-    expect labels[0] == "2" or labels.has(options.more_label)
+  bare = labels.map(label => bare_form(label))
+  if bare[0] == "2" or bare[1] == "1" or bare.has("0") or bare.has(bare_form(options.more_label)) {
+    expect menu_of("County?", labels, options) fails Mistake { .. }
     return
   }
 
+  script = menu_of("County?", labels, options)
   for label in labels.filter(each => not each.has('<')) {
     expect answer(script, label) == answer(menu_of("County?", labels), label)
   }

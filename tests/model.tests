@@ -141,13 +141,6 @@ pub fn bare_form(text: Str) -> Text {
   plain[..if last is some(at) { at + 1 } else { plain.size }].map(each => "{each}").join("")
 }
 
-// Where the reply is a label that shows no variable, marks and all.
-fn fixed_labels(choices: [Choice], reply: Str) -> List<Int> {
-  List.filled_by(choices.size, at => at).filter(at => {
-    not choices[at].label.has('<') and plain_form(choices[at].label) == plain_form(reply)
-  })
-}
-
 // Returns the next screen.
 pub fn Model.reply(edit self, source: Source, reply: Str) -> Text fails Cause {
   if @is_at_break { return @run(source) }
@@ -158,14 +151,10 @@ pub fn Model.reply(edit self, source: Source, reply: Str) -> Text fails Cause {
     (:run(:ask(variable, _)), some(number)) if variable.low <= number <= variable.high => {
       @values[variable.name] = number
     }
-    (:run(:menu(_, choices)), some(number))
-        if 1 <= number <= choices.size
-          and fixed_labels(choices, reply).all(at => at == number - 1) => {
-      way = number - 1
-    }
+    (:run(:menu(_, choices)), some(number)) if 1 <= number <= choices.size => way = number - 1
     (:run(:menu(_, choices)), number) => {
       is_more = number == 0 or bare_form(reply) == bare_form(@screens.options.more_label)
-      if is_more and @pages().size > 1 and fixed_labels(choices, reply).is_empty() {
+      if is_more and @pages().size > 1 {
         @page = (@page + 1) % @pages().size
         return @shown(@question())
       }

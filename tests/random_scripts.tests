@@ -9,7 +9,7 @@ import tinytalk/steps {
 import ../machine/code { Program }
 import ../machine/compile { Definition }
 import ../machine/screen_limit { ScreenLimit }
-import ./model { Model, Routine, Source, digit_ranges }
+import ./model { Model, Routine, Source, bare_form, digit_ranges }
 import ./model_screens { Refused, Screens }
 
 const ranges = [
@@ -220,7 +220,11 @@ fn Author.menu(edit self, depth: Size, is_in_loop: Bool) -> Step {
 // A label can be another choice's number only by showing a variable, or `build` would refuse it.
 fn Author.label(edit self, at: Size, choices: Size) -> Text {
   label = @text(labels[@rng.below(labels.size)])
-  if label == "2" and choices >= 2 and at != 1 { "<{@variable().name}>" } else { label }
+  if bare_form(label).to_int() is some(number) and number <= choices and number != at + 1 {
+    return label.replace("{number}", "<{@variable().name}>")
+  }
+
+  label
 }
 
 fn Author.said(edit self) -> Text {
