@@ -64,6 +64,52 @@ test "such a label is allowed if the menu isn't split, or has another More label
   expect picked(script_of("County?", counties + [Text("More...")], options), "more") == 8
 }
 
+fn wards(second: Str, twenty_fifth: Str) -> List<Text> {
+  var labels = List.filled_by(30, at => "Ward {at + 1}")
+  labels[1] = second
+  labels[24] = twenty_fifth
+  labels
+}
+
+test "two wards of the same name are a mistake, whether or not the menu is split" {
+  options = each(Options {}, Options { screen_limit: 160 })
+  expect problem_of("Ward?", wards("Township", "Township"), options) is not none
+}
+
+test "even in a subroutine that nothing calls" {
+  var builder = Builder.new()
+  _ = builder.subroutine("unused", body: [menu_of("Ward?", wards("Township", "Township"))])
+  expect builder.build(36, []) fails Mistake { subroutine: "unused", .. }
+}
+
+test "once they're reworded, each page tells them apart" {
+  script =
+    script_of("Ward?", wards("Township East", "Township West"), Options { screen_limit: 160 })
+  pages = pages_of(script)
+  expect pages.size == 3
+  for page in pages {
+    expect picked_at(script, page, "township west.") == 25
+    expect after(script, page, "Township")
+      == Screen { ..page, text: "Sorry, please try again.\n{page.text}" }
+  }
+}
+
+test "the first label that reads the same as an earlier one is a mistake" {
+  expect problem_of("Pick", ["Vote?", "Vote"]) is not none
+  expect problem_of("Pick", ["Да", "Нет", " ДА "]) is not none
+  expect problem_of("Pick", ["Ward ٧", "ward 7"]) is not none
+  expect problem_of("Pick", ["A", "B", "b", "a"]) is not none
+  expect problem_of("Pick", ["?", " ? "]) is not none
+  expect problem_of("Pick", ["", "<n>", " "]) is not none
+  expect problem_of("Pick", ["<18", "<<18"]) is not none
+}
+
+test "accents tell labels apart, and so do the marks of one that has nothing else" {
+  script = script_of("Pick", ["Sí", "Si", "?", "??"])
+  for at, reply in ["SÍ!", "si.", "?", "??"] { expect picked(script, reply) == at + 1 }
+  expect after(script, script.start(), "!").text.starts_with("Sorry")
+}
+
 test "a label that shows a variable isn't judged, and may lose to turning the page" {
   labels = counties + List<Text>.filled(2, "<n>")
   (whole, split) = (script_of("County?", labels), script_of("County?", labels, narrow))
