@@ -91,8 +91,8 @@ pub proof fn label_picks_its_choice(
     }
 }
 
-// With other closing marks, or none, it's still never taken as another choice's number, and never
-// turns the page.
+// With any closing marks, or none, it picks its own choice, unless it loses to a label that shows a
+// variable and reads the same. So in a menu that has no such label, it always picks its own.
 pub proof fn label_is_read_with_any_marks(
   program: Program,
   paused: State,
@@ -104,8 +104,9 @@ pub proof fn label_is_read_with_any_marks(
   require index < branches.size and branches[index].label.pieces.size == 0
   require unmarked(reply) == unmarked(branches[index].label.shown(paused.values))
 
-  claim meaning.answered(program, paused, reply) is some(next) and any picked in branches {
+  claim meaning.answered(program, paused, reply) is some(next) and any at, picked in branches {
     next.at == picked.next
+      and (at == index or picked.label.pieces.size > 0)
       and reads_the_same(unmarked(reply), unmarked(picked.label.shown(paused.values)))
   }
 }

@@ -3,7 +3,6 @@
 import random { Rng }
 import tinytalk { Builder, Mistake, Options, Problem, Screen, Script }
 import tinytalk/steps { Step, choice, menu, say }
-import ./model { bare_form }
 
 const counties: List<Text> = ["Mombasa", "Kwale", "Kilifi", "Lamu", "Garissa", "Wajir", "Mandera"]
 const narrow = Options { screen_limit: 70 }
@@ -148,7 +147,7 @@ fn pages_of(script: Script, more_label: Str = "More") -> List<Screen> {
   pages
 }
 
-test "in any menu that builds, a label picks a choice that has it, with any marks and on any page" {
+test "in any menu that builds, a label picks its own choice, with any marks and on any page" {
   set_time_limit(120s)
   var split_menus = 0
   for seed in 0..3000 {
@@ -164,10 +163,7 @@ test "in any menu that builds, a label picks a choice that has it, with any mark
       }
 
       for reply in replies {
-        for page in pages {
-          label = picked_at(script, page, reply).map(number => bare_form(sample.labels[number - 1]))
-          expect label == bare_form(reply)
-        }
+        for page in pages { expect picked_at(script, page, reply) == at + 1 }
       }
     }
   }
