@@ -27,6 +27,9 @@ None.
 12. A token at a break or a page keeps every rule of tokens.
 13. Adding closing marks to a number or a word never turns an answer into a retry.
 14. A number is never misread: "1.5" and "1,000" are no answer.
+15. In a menu that builds, and whose labels show no variable, sending a label picks its own choice,
+    on every page and at any screen limit. Unless it's blank or only marks, so does sending it with
+    other closing marks, or none.
 
 ## Other rules
 - The gateway is trusted, so tokens are neither secret nor signed.
@@ -41,6 +44,7 @@ None.
   digits.
 - A label matches with its marks only if they're the same, and so is any whitespace before or among
   them. So "vote !" matches "Vote!" only without them.
+- Two blank labels read the same, so a menu can have only one.
 - Case is folded one character at a time, so "SS" doesn't match "ß", nor "İ" "i". A letter and a
   separate accent don't match the accented letter.
 - A retry shows the question and its choices again, but not the lines that were said before it.

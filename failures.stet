@@ -14,6 +14,7 @@ pub type Problem =
   | out_of_range(variable: Text, value: Int)
   | empty_menu(question: Text)
   | misread_label(question: Text, label: Text)
+  | duplicate_label(question: Text, label: Text, earlier_number: Int, number: Int)
   | exit_outside_loop
   | unknown_subroutine(Text)
   | wrong_argument_count(subroutine: Text)
@@ -33,6 +34,9 @@ Mistake is Shown {
       :empty_menu(question) => "the menu \"{question}\" has no choices"
       :misread_label(question, label) =>
         "the menu \"{question}\" has the label \"{label}\", which is another choice's number"
+      :duplicate_label(question, label, earlier_number, number) =>
+        "the menu \"{question}\" has the label \"{label}\" for choice {number}, "
+          + "which reads the same as that of choice {earlier_number}"
       :exit_outside_loop => "there's an exit_loop that isn't inside a loop"
       :unknown_subroutine(name) => "{name} is called, but isn't defined before its caller"
       :wrong_argument_count(name) => "{name} is called with the wrong number of arguments"

@@ -7,7 +7,8 @@ import ../failures { Mistake, Problem }
 import ../steps { Choice, Condition, Step, Subroutine, Value, Variable }
 import ./code { Address, Instruction, Operand, Program, Routine, Slot, is_scratch }
 import ./prompt {
-  Branch, Expected, Prompt, SplitMenu, find_misread_label, has_no_misread_label, question_size,
+  Branch, Expected, Prompt, SplitMenu, find_duplicate_label, find_misread_label,
+  has_no_duplicate_label, has_no_misread_label, question_size,
 }
 import ./screen_limit { Page, ScreenLimit, can_follow_lines, keeps_to_its_limit }
 import ./template { Template }
@@ -225,6 +226,10 @@ fn Compiler.menu(edit self, question: Str, choices: [Choice], next: Address) -> 
     fail @mistake(:misread_label(question, choices[index].label))
   }
 
+  if find_duplicate_label(branches) is some((earlier, index)) {
+    fail @mistake(:duplicate_label(question, choices[index].label, earlier + 1, index + 1))
+  }
+
   limit = @program.screen_limit else return @prompt(question, :choice(branches))
   sizes = List.filled_by(branches.size, at => branches[at].size(at + 1, @program.variables))
   pages = limit.split(question_size(@template(question), @program.variables), sizes)
@@ -259,7 +264,8 @@ fn Compiler.split_menu(
   limit: ScreenLimit,
 ) -> Address {
   proved require @can_go_to(@exit) and @can_offer(menu.branches) and @program.screen_limit == limit
-  proved require has_no_misread_label(menu.branches) and menu.has_no_label_read_as_more()
+  proved require has_no_misread_label(menu.branches) and has_no_duplicate_label(menu.branches)
+  proved require menu.has_no_label_read_as_more()
   proved require every page in pages { @can_be_page(page, limit) }
 
   claim @has_grown_from(old self) and @can_go_to(result)

@@ -196,6 +196,30 @@ pub fn find_misread_label(branches: [Branch]) -> Size? {
   none
 }
 
+// The first label that reads the same as an earlier one, where neither shows a variable. It returns
+// the earlier one's index, and then its own.
+pub fn find_duplicate_label(branches: [Branch]) -> (Size, Size)? {
+  claim (result is none) == has_no_duplicate_label(branches)
+  claim if result is some((earlier, index)) {
+    earlier < index < branches.size and branches[earlier].clashes_with(branches[index])
+  }
+
+  var seen = Map<Text, Size>()
+  for index, branch in branches {
+    invariant every key, at in seen { at < index and branches[at].fixed_reading() == key }
+    invariant every at in 0..index {
+      if branches[at].fixed_reading() is some(key) { seen.get(key) == at }
+    }
+
+    if not branch.label.pieces.is_empty() { continue }
+    reading = unicode.fold_simple(plain_form(without_marks(branch.label.ending)))
+    if seen.get(reading) is some(earlier) { return (earlier, index) }
+    seen[reading] = index
+  }
+
+  none
+}
+
 fn number_in(reply: Str, low: Int, high: Int) -> Int? {
   claim result == number_meant(reply, low, high)
 
@@ -343,6 +367,23 @@ pub spec fn has_no_misread_label(branches: [Branch]) -> Bool {
   }
 }
 
+pub spec fn has_no_duplicate_label(branches: [Branch]) -> Bool {
+  opaque
+
+  every index, branch in branches {
+    every earlier in 0..index { not branches[earlier].clashes_with(branch) }
+  }
+}
+
+spec fn Branch.clashes_with(self, other: Branch) -> Bool {
+  @fixed_reading() is not none and @fixed_reading() == other.fixed_reading()
+}
+
+// What its label is read as, without its case or its marks, or none if it shows a variable.
+spec fn Branch.fixed_reading(self) -> [u8]? {
+  if @label.pieces.size == 0 { unicode.folded(as_read(unmarked(@label.ending))) } else { none }
+}
+
 pub spec fn SplitMenu.has_no_label_read_as_more(self) -> Bool {
   opaque
 
@@ -358,10 +399,12 @@ pub spec fn Expected.is_valid(self, first: Int, at: Int, end: Int, slots: Int) -
     :anything(next) | :more(Break { next, .. }) => first <= next < at
     :number(target, next) => target < slots and first <= next < at
     :choice(branches) => has_no_misread_label(branches)
+      and has_no_duplicate_label(branches)
       and every branch in branches { first <= branch.next < at }
     :page(next_page, last_page) => first <= last_page <= next_page < at
     :last_page(first_page, menu) => first <= first_page < end
       and has_no_misread_label(menu.value.branches)
+      and has_no_duplicate_label(menu.value.branches)
       and menu.value.has_no_label_read_as_more()
       and every branch in menu.value.branches { first <= branch.next < at }
   }

@@ -58,7 +58,7 @@ test picked {
 }
 
 fn picked_by_label(reply: Str) -> Text? {
-  labels = ["Back", " back", "\tMore info ", "-5", "<age>", "Éire", "99"]
+  labels = ["Back <age>", " back -5", "\tMore info ", "-5", "<age>", "Éire", "99"]
   choices = List.filled_by(labels.size, at => choice(labels[at], [say("choice {at + 1}")]))
   screen_after([menu("Pick", choices)], reply)
 }
@@ -66,8 +66,8 @@ fn picked_by_label(reply: Str) -> Text? {
 // The first label that matches is taken, both sides are trimmed, and letters lose their case. A
 // number that's no choice's can still be a label.
 test picked_by_label {
-  "back"        => "choice 1"
-  " back"       => "choice 1"
+  "back -5"     => "choice 1"
+  " back -5"    => "choice 1"
   "more info"   => "choice 3"
   "MORE INFO\n" => "choice 3"
   "more  info"  => none

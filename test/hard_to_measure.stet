@@ -66,7 +66,7 @@ fn Shape.build(self) -> Script {
   var next = builder.subroutine("summary", body: pauses + [shown(needed + answers), pause("Done")])
   for at, answer in answers {
     choices = [choice("Yes", [call(next), shown([answer])])]
-      + List.filled(@answers - 1, choice("No", [call(next)]))
+      + List.filled_by(@answers - 1, other => choice("No {other}", [call(next)]))
     next = builder.subroutine("question_{at}", body: [ask(answer, "How many?"), menu("", choices)])
   }
 

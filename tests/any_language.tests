@@ -57,7 +57,10 @@ test picked_by_word {
   "ΊΣΩΣ"    => "choice 5"
 }
 
-fn picked_by_digits(reply: Str) -> Text? { picked_from(["16", "18", "21", "Ward ٧", "١٨"], reply) }
+// The last label is shown as "1٨".
+fn picked_by_digits(reply: Str) -> Text? {
+  picked_from(["16", "18", "21", "Ward ٧", "<age>٨"], reply)
+}
 
 test picked_by_digits {
   "18"     => "choice 2"
@@ -90,7 +93,7 @@ test "every decimal digit counts as its ASCII digit, in a number, a choice and a
     digit = at % 10
     expect asked("1{character}") == "1{digit}"
     expect picked_from(
-      List.filled(10, "A"),
+      List.filled_by(10, index => "A{index}"),
       if digit == 0 { "1{character}" } else { "{character}" },
     ) == "choice {if digit == 0 { 10 } else { digit }}"
 

@@ -72,13 +72,17 @@ fn wards(second: Str, twenty_fifth: Str) -> List<Text> {
 
 test "two wards of the same name are a mistake, whether or not the menu is split" {
   options = each(Options {}, Options { screen_limit: 160 })
-  expect problem_of("Ward?", wards("Township", "Township"), options) is not none
+  expect problem_of("Ward?", wards("Township", "Township"), options)
+    == :duplicate_label("Ward?", "Township", 2, 25)
 }
 
 test "even in a subroutine that nothing calls" {
   var builder = Builder.new()
   _ = builder.subroutine("unused", body: [menu_of("Ward?", wards("Township", "Township"))])
-  expect builder.build(36, []) fails Mistake { subroutine: "unused", .. }
+  expect builder.build(36, []) fails Mistake {
+    subroutine: "unused",
+    problem: :duplicate_label("Ward?", "Township", 2, 25),
+  }
 }
 
 test "once they're reworded, each page tells them apart" {
@@ -94,13 +98,13 @@ test "once they're reworded, each page tells them apart" {
 }
 
 test "the first label that reads the same as an earlier one is a mistake" {
-  expect problem_of("Pick", ["Vote?", "Vote"]) is not none
-  expect problem_of("Pick", ["Да", "Нет", " ДА "]) is not none
-  expect problem_of("Pick", ["Ward ٧", "ward 7"]) is not none
-  expect problem_of("Pick", ["A", "B", "b", "a"]) is not none
-  expect problem_of("Pick", ["?", " ? "]) is not none
-  expect problem_of("Pick", ["", "<n>", " "]) is not none
-  expect problem_of("Pick", ["<18", "<<18"]) is not none
+  expect problem_of("Pick", ["Vote?", "Vote"]) == :duplicate_label("Pick", "Vote", 1, 2)
+  expect problem_of("Pick", ["Да", "Нет", " ДА "]) == :duplicate_label("Pick", " ДА ", 1, 3)
+  expect problem_of("Pick", ["Ward ٧", "ward 7"]) == :duplicate_label("Pick", "ward 7", 1, 2)
+  expect problem_of("Pick", ["A", "B", "b", "a"]) == :duplicate_label("Pick", "b", 2, 3)
+  expect problem_of("Pick", ["?", " ? "]) == :duplicate_label("Pick", " ? ", 1, 2)
+  expect problem_of("Pick", ["", "<n>", " "]) == :duplicate_label("Pick", " ", 1, 3)
+  expect problem_of("Pick", ["<18", "<<18"]) == :duplicate_label("Pick", "<<18", 1, 2)
 }
 
 test "accents tell labels apart, and so do the marks of one that has nothing else" {
@@ -150,7 +154,7 @@ fn pages_of(script: Script, more_label: Str = "More") -> List<Screen> {
 test "in any menu that builds, a label picks its own choice, with any marks and on any page" {
   set_time_limit(120s)
   var split_menus = 0
-  for seed in 0..3000 {
+  for seed in 0..10_000 {
     sample = random_menu(seed)
     script = script_of("Pick", sample.labels, sample.options) catch Mistake(_) { continue }
     pages = pages_of(script, sample.options.more_label)

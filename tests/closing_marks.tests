@@ -72,20 +72,23 @@ test "a label's own marks are ignored too, but still shown" {
   expect answer(script, "Nairobi West") is none
 }
 
-fn vote_picked(reply: Str) -> Text? { answer(menu_of("Pick", ["Vote?", "Vote!", "?"]), reply) }
+fn vote_picked(reply: Str) -> Text? {
+  labels = each(["Vote <n>?", "Vote <n>!"], ["Vote 2?", "Vote <n>!"], ["Vote <n>?", "Vote 2!"])
+  answer(menu_of("Pick", [labels[0], labels[1], "?"]), reply)
+}
 
 // A label that matches with its marks comes first. One that's only marks has to.
 test vote_picked {
-  "VOTE!"  => "2"
-  "vote?"  => "1"
-  "vote"   => "1"
-  "vote."  => "1"
-  "vote!!" => "1"
-  "vote !" => "1"
-  " ? "    => "3"
-  "??"     => none
-  "!"      => none
-  ""       => none
+  "VOTE 2!"  => "2"
+  "vote 2?"  => "1"
+  "vote 2"   => "1"
+  "vote 2."  => "1"
+  "vote 2!!" => "1"
+  "vote 2 !" => "1"
+  " ? "      => "3"
+  "??"       => none
+  "!"        => none
+  ""         => none
 }
 
 test "an empty label isn't picked by a reply that's only marks" {
@@ -148,7 +151,9 @@ test "every split menu that starts with two of these is read as the model does, 
   labels = first_two + counties
   options = Options { screen_limit: 70, more_label: each("Next", "Next.", "2.") }
   bare = labels.map(label => bare_form(label))
-  if bare[0] == "2" or bare[1] == "1" or bare.has("0") or bare.has(bare_form(options.more_label)) {
+  is_duplicate = bare[0] == bare[1] and not bare[0].has('<')
+  turns_page = bare.has("0") or bare.has(bare_form(options.more_label))
+  if bare[0] == "2" or bare[1] == "1" or is_duplicate or turns_page {
     expect menu_of("County?", labels, options) fails Mistake { .. }
     return
   }

@@ -17,6 +17,10 @@ test "a failure says what's wrong, and where" {
   expect message(36, [menu("How many?", [choice("0"), choice("1")])])
     == `in main, the menu "How many?" has the label "1", which is another choice's number`
 
+  expect message(36, [menu("Pick", [choice("Vote?"), choice("Vote")])])
+    == `in main, the menu "Pick" has the label "Vote" for choice 2, `
+      + "which reads the same as that of choice 1"
+
   expect message(36, [exit_loop()]) == "in main, there's an exit_loop that isn't inside a loop"
   expect message(36, [set(score, score.minus(1))]) == "in main, score can't hold -1"
   expect message(3, [pause("Hi")])

@@ -211,8 +211,17 @@ fn Author.step(edit self, depth: Size, is_in_loop: Bool) -> Step {
 
 fn Author.menu(edit self, depth: Size, is_in_loop: Bool) -> Step {
   size = 1 + @rng.below(if @is_wordy { 7 } else { 3 })
-  choices =
-    List.filled_by(size, at => Choice { label: @label(at, size), body: @branch(depth, is_in_loop) })
+  drawn = List.filled_by(size, at => @label(at, size))
+
+  // Labels can read the same only by showing a variable, or `build` would refuse them.
+  prefix = "<{@variable().name}> "
+  choices = drawn.map(label => {
+    is_shared = drawn.count(other => bare_form(other) == bare_form(label)) > 1
+    Choice {
+      label: if is_shared { prefix + label } else { label },
+      body: @branch(depth, is_in_loop),
+    }
+  })
 
   :menu(@question(), choices)
 }
