@@ -111,11 +111,21 @@ pub proof fn label_is_read_with_any_marks(
   }
 }
 
+// Adding a closing mark to a reply, or taking them all off, gives one that the law above covers.
+pub proof fn marks_are_ignored(reply: [u8], mark: Str) {
+  require not is_only_marks(reply) and is_mark_or_space(mark)
+
+  claim unmarked(reply + mark) == unmarked(reply) == unmarked(unmarked(reply))
+}
+
+spec fn is_mark_or_space(text: Str) -> Bool {
+  text is "." | "," | "!" | "?" | ")" | "।" | "۔" | "。" | " "
+}
+
 // A voter whose phone adds a closing mark or a space to an answer isn't asked again, and a number
 // that was asked for keeps its value. The longer reply can take another mark in turn.
 pub proof fn marks_never_cost_a_retry(program: Program, paused: State, reply: [u8], mark: Str) {
-  require program.is_well_formed() and not is_only_marks(reply)
-  require mark is "." | "," | "!" | "?" | ")" | "।" | "۔" | "。" | " "
+  require program.is_well_formed() and not is_only_marks(reply) and is_mark_or_space(mark)
 
   spec plain = meaning.answered(program, paused, reply)
   spec marked = meaning.answered(program, paused, reply + mark)

@@ -1,7 +1,9 @@
 // Scripts of any depth or width, for the benchmark and the tests.
 
 import tinytalk { Builder, Options, Script }
-import tinytalk/steps { Numeric, Step, Variable, call, choice, local, menu, pause, say, set }
+import tinytalk/steps {
+  Choice, Numeric, Step, Variable, call, choice, local, menu, pause, say, set,
+}
 
 fn shown(variables: [Variable]) -> Step { say(variables.map(each => "<{each.name}>").join(" ")) }
 
@@ -42,9 +44,9 @@ pub fn wide(quizzes: Size, options: Options = Options {}) -> Script {
   builder.build(36, [menu("Pick a quiz", choices), shown(totals)], options)
 }
 
-// One menu, which is split into pages of 160 characters. Each choice says its own number.
-pub fn wards(count: Size) -> Script {
-  choices = List.filled_by(count, at => choice("Ward {at + 1}", [say("{at + 1}")]))
+// One menu, which is split into pages of 160 characters. Each ward says its own number.
+pub fn wards(count: Size, extra: [Choice] = []) -> Script {
+  choices = List.filled_by(count, at => choice("Ward {at + 1}", [say("{at + 1}")])) + extra
   Builder.new().build(36, [menu("Ward?", choices)], Options { screen_limit: 160 })
 }
 

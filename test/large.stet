@@ -1,8 +1,8 @@
 // Holds whole conversations with scripts that are far larger than a real one.
 
 import tasks
-import tinytalk { Builder, Options, Script }
-import tinytalk/steps { say }
+import tinytalk { Builder, Mistake, Options, Script }
+import tinytalk/steps { choice, say }
 import ../bench/large_scripts { deep, wards, wide }
 
 data WrongScreen { text: Text }
@@ -15,6 +15,15 @@ fn check_last_screen(script: Script, replies: [Str], expected: Str) {
   }
 
   if screen.text != expected { fail WrongScreen { text: screen.text } }
+}
+
+fn check_duplicate_ward() {
+  _ = wards(99_999, extra: [choice("ward 99999.")]) catch Mistake(mistake) {
+    if mistake.problem == :duplicate_label("Ward?", "ward 99999.", 99_999, 100_000) { return }
+    fail mistake
+  }
+
+  panic("it was built")
 }
 
 fn main() {
@@ -33,6 +42,9 @@ fn main() {
       check_last_screen(wards(count), ["0", "more", "ward {count}"], "{count}")
     })
   }
+
+  // Nor does it take time for each pair of labels.
+  tasks.isolated(limits: limits, () => check_duplicate_ward())
 
   // A reply's marks are passed over once, and not once for each choice.
   (script, stops) = (wards(1450), ".".repeat(1_000_000))

@@ -3,6 +3,8 @@
 import random { Rng }
 import tinytalk { Builder, Mistake, Options, Problem, Screen, Script }
 import tinytalk/steps { Step, choice, menu, say }
+import ./model { bare_form }
+import ./model_screens { Screens }
 
 const counties: List<Text> = ["Mombasa", "Kwale", "Kilifi", "Lamu", "Garissa", "Wajir", "Mandera"]
 const narrow = Options { screen_limit: 70 }
@@ -173,4 +175,37 @@ test "in any menu that builds, a label picks its own choice, with any marks and 
   }
 
   expect split_menus > 100
+}
+
+// The first mistake of each kind, found by comparing every label with every other.
+fn Sample.problems(self, is_split: Bool) -> List<Problem> {
+  bare = @labels.map(label => bare_form(label))
+  indexes = List.filled_by(bare.size, at => at)
+  first_like = bare.map(label => bare.find(label) else panic("it's in the list"))
+  var problems = List<Problem>()
+  if indexes.find_where(at => first_like[at] < at) is some(at) {
+    problems.push(:duplicate_label("Pick", @labels[at], first_like[at] + 1, at + 1))
+  }
+
+  misread =
+    indexes.find_where(at => indexes.any(other => other != at and bare[at].to_int() == other + 1))
+  if misread is some(at) { problems.push(:misread_label("Pick", @labels[at])) }
+
+  turning = bare.find_where(label => label.to_int() == 0 or label == bare_form(@options.more_label))
+  if is_split and turning is some(at) { problems.push(:label_read_as_more("Pick", @labels[at])) }
+  problems
+}
+
+test "a menu that fits is refused just when a label clashes, and for the first of its kind" {
+  set_time_limit(120s)
+  for seed in 0..10_000 {
+    sample = random_menu(seed)
+    screens = Screens { options: sample.options, variables: [] }
+    pages = screens.pages("Pick", sample.labels.map(label => choice(label))) else continue
+    expected = sample.problems(pages.size > 1)
+    match problem_of("Pick", sample.labels, sample.options) {
+      some(problem) => expect expected.has(problem)
+      none => expect expected == []
+    }
+  }
 }
