@@ -2,7 +2,8 @@
 
 import tinytalk { Builder, Options, Script }
 import tinytalk/steps {
-  Choice, Numeric, Step, Variable, call, choice, local, menu, pause, say, set,
+  Choice, Numeric, Step, Variable, call, choice, exit_loop, finish, local, menu, pause, repeat, say,
+  set,
 }
 
 fn shown(variables: [Variable]) -> Step { say(variables.map(each => "<{each.name}>").join(" ")) }
@@ -66,4 +67,23 @@ pub fn form(questions: Size, token_limit: Size = 36, options: Options = Options 
   }
 
   builder.build(token_limit, [call(next)], options)
+}
+
+// Each question is a loop around all the later ones, and its "Back" goes to the one before.
+pub fn form_with_back(questions: Size, options: Options = Options {}) -> Script {
+  var builder = Builder.new()
+  answers = List.filled_by(questions, at => builder.global("a{at + 1}", 0, 1))
+  var next = finish()
+  for answer in reverse answers {
+    next = repeat([
+      menu("Now <{answer.name}>", [
+        choice("Yes", [set(answer, 1)]),
+        choice("No", [set(answer, 0)]),
+        choice("Back", [exit_loop()]),
+      ]),
+      next,
+    ])
+  }
+
+  builder.build(36, [next], options)
 }

@@ -5,7 +5,7 @@ import random { Rng }
 import tasks
 import tinytalk { Builder, Mistake, Options, Script, TokenTooLong, TooHardToMeasure }
 import tinytalk/steps { Step, Variable, ask, call, choice, local, menu, pause, say }
-import ../bench/large_scripts { form }
+import ../bench/large_scripts { form, form_with_back }
 
 const limits = tasks.Limits { cpu: :total(10s), memory: 1_000_000_000 }
 
@@ -91,6 +91,11 @@ fn main() {
   for questions in [24, 40, 19_000] {
     subroutine = given_up_in(() => form(questions))
     if not subroutine.starts_with("question_") { fail WrongSubroutine { subroutine } }
+  }
+
+  for questions in [6000, 10_000] {
+    subroutine = given_up_in(() => form_with_back(questions))
+    if subroutine != "main" { fail WrongSubroutine { subroutine } }
   }
 
   var rng = random.new(1)

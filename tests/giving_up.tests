@@ -2,7 +2,7 @@
 
 import tinytalk { Builder, Options, Script, TokenTooLong, TooHardToMeasure }
 import tinytalk/steps { call, finish, pause, say }
-import ../bench/large_scripts { form }
+import ../bench/large_scripts { form, form_with_back }
 import ./random_scripts { random_script }
 
 test "a form of 16 questions is measured exactly, and more work leaves its tokens good" {
@@ -20,6 +20,10 @@ test "a form of 16 questions is measured exactly, and more work leaves its token
   }
 
   expect screen.text == List.filled(16, "1").join("\n")
+}
+
+test "so is a form of 100 questions that has Back" {
+  expect form_with_back(100).deepest?.token_size == 22
 }
 
 test "with too little work it's given up, whether or not its tokens would fit" {
