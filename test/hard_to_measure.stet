@@ -4,7 +4,9 @@
 import random { Rng }
 import tasks
 import tinytalk { Builder, Mistake, Options, Script, TokenTooLong, TooHardToMeasure }
-import tinytalk/steps { Step, Variable, ask, call, choice, local, menu, pause, say }
+import tinytalk/steps {
+  Step, Variable, ask, call, choice, exit_loop, finish, local, menu, pause, repeat, say,
+}
 import ../bench/large_scripts { form, form_with_back }
 
 const limits = tasks.Limits { cpu: :total(10s), memory: 1_000_000_000 }
@@ -76,6 +78,55 @@ fn Shape.build(self) -> Script {
   builder.build(36, [call(first)], Options { screen_limit: @screen_limit })
 }
 
+// Nested loops, with each of the things that can make one pass over them take more. The choices,
+// lines and mentions of a variable are in the innermost loop.
+data Nest {
+  loops: Size = 3000,
+  globals: Size = 2,
+  choices: Size = 1,
+  lines: Size = 0,
+  mentions: Size = 0,
+  screen_limit: Size? = none,
+}
+
+const extreme_nests = [
+  Nest { loops: 20_000 },
+  Nest { globals: 100_000 },
+  Nest { lines: 300_000 },
+  Nest { loops: 1000, globals: 640, choices: 1_000_000 },
+  Nest { mentions: 3_000_000 },
+  Nest { loops: 20_000, screen_limit: 70 },
+  Nest { choices: 300_000, screen_limit: 70 },
+]
+
+fn random_nest(edit rng: Rng) -> Nest {
+  Nest {
+    loops: 3000 + rng.below(1 << rng.below(15)),
+    globals: 2 + rng.below(1 << rng.below(17)),
+    choices: 1 + rng.below(1 << rng.below(18)),
+    lines: rng.below(1 << rng.below(18)),
+    mentions: rng.below(1 << rng.below(21)),
+  }
+}
+
+// Only the outermost loop reads every global, and the others get there by going back.
+fn Nest.build(self) -> Script {
+  var builder = Builder.new()
+  globals = List.filled_by(@globals, at => builder.global("g{at}", 0, 1))
+  var body = List.filled(@lines, say("Hi"))
+  body.push(say("<g0> ".repeat(@mentions)))
+  body.push(menu("Ward?", List.filled_by(@choices, at => choice("W{at}"))))
+  body.push(finish())
+  for _ in 1..@loops {
+    body.insert(0, menu("Go on?", [choice("Yes"), choice("Back", [exit_loop()])]))
+    body = [repeat(body)]
+  }
+
+  body.insert(0, shown(globals))
+  nest = builder.subroutine("nest", body: [repeat(body)])
+  builder.build(36, [call(nest)], Options { screen_limit: @screen_limit })
+}
+
 // Returns the subroutine that's named when the script is given up.
 fn given_up_in(
   build: concurrent fn() -> Script fails Mistake | TokenTooLong | TooHardToMeasure,
@@ -102,5 +153,11 @@ fn main() {
   for shape in extremes.list() + List.filled_by(10, _ => random_shape(edit rng)) {
     Log.line("building {shape}")
     _ = given_up_in(() => shape.build())
+  }
+
+  for nest in extreme_nests.list() + List.filled_by(5, _ => random_nest(edit rng)) {
+    Log.line("building {nest}")
+    subroutine = given_up_in(() => nest.build())
+    if subroutine != "nest" { fail WrongSubroutine { subroutine } }
   }
 }

@@ -1,6 +1,6 @@
 // What `build` does when it runs out of work. test/hard_to_measure.stet has the largest scripts.
 
-import tinytalk { Builder, Options, Script, TokenTooLong, TooHardToMeasure }
+import tinytalk { Builder, Footprint, Options, Script, TokenTooLong, TooHardToMeasure }
 import tinytalk/steps { call, finish, pause, say }
 import ../bench/large_scripts { form, form_with_back }
 import ./random_scripts { random_script }
@@ -31,6 +31,15 @@ test "with too little work it's given up, whether or not its tokens would fit" {
     max_build_work: 10,
     ..,
   }
+}
+
+test "the amount of work holds for nested loops, and enough of it measures them exactly" {
+  expect form_with_back(300, Options { max_build_work: 1_000_000 }) fails TooHardToMeasure {
+    max_build_work: 1_000_000,
+    subroutine: "main",
+  }
+
+  expect form_with_back(300) fails TokenTooLong { deepest: Footprint { token_size: 56, .. }, .. }
 }
 
 // The script, unless it's given up.
