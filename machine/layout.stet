@@ -15,9 +15,9 @@ import bitset { BitSet }
 import ../failures { TooHardToMeasure }
 import ../steps { Variable }
 import ../tokens/radix { Number, Packed, Radix, Writer, width_of }
-import ./budget { Budget, words_for }
+import ./budget { Budget }
 import ./code { Address, Program, Slot }
-import ./liveness { Liveness }
+import ./liveness { Liveness, set_words }
 import ./meaning { State }
 import ./run { Conversation }
 
@@ -57,10 +57,10 @@ pub fn Layout.new(program: Program, edit budget: Budget) -> Layout fails TooHard
 
   // Each instruction gets a set of slots and a set of globals, and each site gets two more. With
   // many variables they could fill the memory, so they're paid for before they're made.
-  set_words = words_for(program.variables.size) + words_for(program.global_count)
-  for address in 0..program.code.size { budget.spend(set_words, address, program) }
+  words = set_words(program)
+  for address in 0..program.code.size { budget.spend(words, address, program) }
 
-  liveness = Liveness(program)
+  liveness = Liveness(program, edit budget)
   is_reachable = liveness.find_reachable(program)
   var layout = Layout {
     groups: List.filled(program.routines.size, []),
@@ -87,7 +87,7 @@ pub fn Layout.new(program: Program, edit budget: Budget) -> Layout fails TooHard
       }
 
       outlook = liveness.on_resuming(program, address)
-      budget.spend(set_words + outlook.reads.count(), address, program)
+      budget.spend(words + outlook.reads.count(), address, program)
       group = if outlook.can_return() { number } else { layout.bases() }
       spec before = layout
       layout.positions[address] = Position { group, index: layout.groups[group].size }

@@ -4,12 +4,20 @@
 // rest of its own routine, and the summaries along a call stack are put together when it's packed.
 
 import bitset { BitSet }
+import ../failures { TooHardToMeasure }
+import ./budget { Budget, words_for }
 import ./code { Address, Instruction, Operand, Program, Slot }
 import ./meaning { Ending, State }
 import ./prompt { Branch, Break, Prompt }
 import ./template { Template }
 
 part proofs/liveness, proofs/needs, proofs/reachable
+
+// A routine with no nested loops takes at most this many passes, which `Layout.new` has paid for.
+const prepaid_passes = 3
+
+// About how many words an outlook takes when its sets are empty.
+const outlook_words = 8
 
 // What can happen from just before an instruction until its routine returns.
 pub data Outlook {
@@ -18,6 +26,11 @@ pub data Outlook {
 
   // The globals that every returning path writes, or none if no path returns.
   overwrites: BitSet? = none,
+}
+
+// The most words that an outlook's two sets can take.
+pub fn set_words(program: Program) -> Int {
+  words_for(program.variables.size) + words_for(program.global_count)
 }
 
 pub fn Outlook.can_return(self) -> Bool { @overwrites is not none }
@@ -33,10 +46,10 @@ fn Outlook.includes(self, other: Outlook) -> Bool {
 // from the routine's entry. It may read parameters, which a caller writes just before the call.
 pub type Liveness { outlooks: List<Outlook>, summaries: List<Outlook>, global_count: Size }
 
-pub fn Liveness.new(program: Program) -> Liveness {
+pub fn Liveness.new(program: Program, edit budget: Budget) -> Liveness fails TooHardToMeasure {
   proved require program.is_well_formed()
 
-  claim result.is_safe(program) and result.is_least(program)
+  claim if succeeds { result.is_safe(program) and result.is_least(program) }
 
   var liveness = Liveness {
     outlooks: List.filled(program.code.size, Outlook {}),
@@ -47,34 +60,40 @@ pub fn Liveness.new(program: Program) -> Liveness {
   for number in 0..program.routines.size {
     invariant liveness.is_safe_before(program, number) and liveness.is_least(program)
 
-    liveness.add_routine(program, number)
+    liveness.add_routine(program, number, edit budget)
   }
 
   liveness
 }
 
-fn Liveness.add_routine(edit self, program: Program, number: Size) {
+fn Liveness.add_routine(edit self, program: Program, number: Size, edit budget: Budget)
+    fails TooHardToMeasure {
   proved require program.is_well_formed()
     and number < program.routines.size
     and @is_safe_before(program, number)
     and @is_least(program)
 
-  claim @is_safe_before(program, number + 1) and @is_least(program)
+  claim if succeeds { @is_safe_before(program, number + 1) and @is_least(program) }
 
   // An instruction comes after those that follow it, apart from the bottom of a loop and a last
   // page. So this takes about one pass for each level of nested loops. An outlook only ever grows.
   routine = program.routines[number]
-  var has_changed = true
+  var has_changed = true, passes = 0
   while has_changed {
     invariant has_changed or @is_safe_in(program, routine.first, routine.end)
 
     has_changed = false
+    passes += 1
     for address in routine.first..routine.end {
       invariant @has_only_changed(old self, routine.first, routine.end)
         and @keeps_main_from_returning(program)
         and @overwrites_only_globals()
         and @is_least(program)
       invariant has_changed or @is_safe_in(program, routine.first, address)
+
+      if passes > prepaid_passes {
+        budget.spend(work_before(program.code[address], program), address, program)
+      }
 
       proof code.routine_has(program, number, address)
       outlook = @before(program.code[address])
@@ -167,6 +186,19 @@ fn Liveness.push_next(self, program: Program, address: Address, edit pending: Li
       }
     }
     :leave | :finish => {}
+  }
+}
+
+// The work of finding the outlook before this instruction. A menu looks through one for each
+// choice.
+fn work_before(instruction: Instruction, program: Program) -> Int {
+  words = outlook_words + set_words(program)
+  match instruction {
+    :say(line, _) => words + line.pieces.size
+    :prompt(prompt) => words
+      + prompt.question.pieces.size
+      + prompt.expects.branches().sum(branch => words + branch.label.pieces.size)
+    else => words
   }
 }
 

@@ -13,7 +13,8 @@ fn needed(main: [Step], helper_body: [Step] = []) -> Text {
   definition = Definition { name: "helper", parameters: [], locals: [], body: helper_body }
   program = compile.compile([a, b], [definition], main)
   address = program.code.find_where(each => each is :prompt(_)) else panic("there's no prompt")
-  liveness = Liveness(program)
+  var budget = Budget(Size.largest(), program)
+  liveness = Liveness(program, edit budget)
   liveness.on_resuming(program, address).reads
     .list()
     .map(slot => program.variables[slot].name)

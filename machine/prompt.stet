@@ -33,6 +33,15 @@ pub data SplitMenu { branches: List<Branch>, more_label: Text }
 // waits for any reply, and is then tried again on the new screen.
 pub data Break { size: Size, max_width: Size, next: Address }
 
+// The choices that it holds.
+pub fn Expected.branches(self) -> [Branch] {
+  match self {
+    :choice(branches) => branches
+    :last_page(_, menu) => menu.value.branches
+    else => []
+  }
+}
+
 // The width of the question and any choices, with a line break after each.
 pub fn Prompt.size(self, variables: [Variable]) -> Int {
   claim result == @largest(variables)
@@ -335,15 +344,6 @@ spec fn match_of(reply: [u8], label: [u8]) -> Match {
 
 spec fn Branch.match_for(self, reply: [u8], values: [Int]) -> Match {
   match_of(reply, @label.shown(values))
-}
-
-// The choices that it holds.
-pub spec fn Expected.branches(self) -> [Branch] {
-  match self {
-    :choice(branches) => branches
-    :last_page(_, menu) => menu.value.branches
-    else => []
-  }
 }
 
 pub spec fn Prompt.shows(self, slot: Int) -> Bool {

@@ -3,7 +3,7 @@
 import tasks
 import tinytalk { Builder, Mistake, Options, Script }
 import tinytalk/steps { choice, say }
-import ../bench/large_scripts { deep, wards, wide }
+import ../bench/large_scripts { deep, form, wards, wide }
 
 data WrongScreen { text: Text }
 
@@ -31,6 +31,9 @@ fn main() {
   replies: List<Str> = ["5000"] + List.filled(15, "yes") + List.filled(5, "2")
   check_last_screen(wide(5000), replies, "0 ".repeat(19) + "15")
   check_last_screen(wide(5000, Options { screen_limit: 70 }), replies, "0 ".repeat(19) + "15")
+
+  // This is the longest form that the default amount of work is enough for, with a screen limit.
+  check_last_screen(form(15, 36, Options { screen_limit: 70 }), List.filled(15, "no"), "Ready?")
 
   // After 1,024 replies, the innermost nine of the 1,000 levels all return at once.
   check_last_screen(deep(1000), List.filled(1024, "ok"), "987 65\n".repeat(9) + "One")
