@@ -34,6 +34,13 @@ fn next_screen(script: Script, token: Text?, reply: Str) -> Screen {
   script.resume(token else return script.start(), reply)
 }
 
+// On a page, 0 isn't an answer, and nor is the More label unless it's a choice's number.
+fn turns_page(reply: Str, choices: Size, options: Options) -> Bool {
+  bare = bare_form(reply)
+  if bare.to_int() is some(number) and 0 <= number <= choices { return number == 0 }
+  bare == bare_form(options.more_label)
+}
+
 fn compare_limits(seed: Int) {
   options = limited_options(seed)
   source = qualified_source(seed, options)
@@ -61,9 +68,8 @@ fn compare_limits(seed: Int) {
     (limited_token, unlimited_token) = (actual.token, expected.token)
     _ = if turn == 0 { plain.run(source) } else { plain.reply(source, reply) }
     reply = random_reply(edit rng, plain)
-
-    // On a page, 0 isn't an answer.
-    if plain.agenda.last() is some(:run(:menu(_, _))) and bare_form(reply).to_int() == 0 {
+    if plain.agenda.last() is some(:run(:menu(_, choices)))
+        and turns_page(reply, choices.size, options) {
       reply = "1"
     }
   }
@@ -75,3 +81,5 @@ test "the same holds for some fixed scripts" {
   set_time_limit(120s)
   for seed in 0..300 { compare_limits(seed) }
 }
+
+test "and for one whose More label is 3, with a split menu of two choices" { compare_limits(865) }
