@@ -58,6 +58,7 @@ None.
 - A prompt that no path reaches doesn't count against the token limit, but mistakes there are
   refused, and steps there count against `max_build_work`.
 - A script that has a mistake is refused for that, however hard it would be to measure.
+- `TooHardToMeasure` names the subroutine that took the most work, even if the script is just large.
 - Setting a variable to a plain number outside its range is refused when the script is built.
 - Locals start afresh in each call, and can't have a global's name. Names are ASCII letters, digits
   and underscores, and no subroutine can be named main.
@@ -65,6 +66,8 @@ None.
 - Said text is cut only at U+0020 and U+000A. If it fits with the More line, it's one line, whatever
   line breaks it has. Empty said text, or an empty piece of it, takes a line. An empty question or
   retry line takes none.
+- Even a conversation's last line needs room for the More line.
+- The last screen has no text if nothing is said after the last reply.
 - A break is named by the line that waits there, as it's written. For text that was cut, that's the
   piece. A mistake names the whole text.
 - Any More label is allowed. If it's a choice's number, with or without closing marks, it picks that

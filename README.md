@@ -63,21 +63,27 @@ The **closing marks** are `.` `,` `!` `?` `)`, and the full stops `।` (U+0964)
 ASCII whitespace before or among them. So "1)", "Yes!" and "18." are answers, and "where do i vote"
 picks "Where do I vote?".
 
-- If several labels match, one that also matches with its marks is picked, and otherwise the first.
-- Marks at the start or in the middle still count, and so does other punctuation, so "1.5" and
-  "1,000" aren't numbers. A reply or a label that has only marks and whitespace keeps its marks.
-- Sending a label that shows no variable, marks and all, picks it even if it would otherwise be
-  another choice's number, or turn the page. With the labels "2." and "No", the reply "2." picks the
-  first, while "2" and "2)" pick "No".
+Marks at the start or in the middle still count, and so does other punctuation, so "1.5" and "1,000"
+aren't numbers. A reply or a label that has only marks and whitespace keeps its marks.
 
-`build` refuses a menu such as "0", "1" and "2", where sending a label would pick a different choice
-by its number. A label may be its own choice's number, or no choice's. One that shows a variable
-can't be judged when it's built, so it's allowed, and the choice's number still wins: if `<n>` and
-"None" are shown as "1. 2" and "2. None", the reply 2 picks "None".
+`build` reads each label as it would a reply, and refuses a menu in which one could be taken for
+something else, even where no path reaches. The `Mistake` names the subroutine, the question and the
+first such label.
+
+| Problem | When a label |
+|-|-|
+| `duplicate_label` | Reads the same as an earlier one, as with "Vote?" and "vote". It gives both choices' numbers. |
+| `misread_label` | Reads as another choice's number, as with "0.", "1." and "2.". It may be its own choice's number, or no choice's. |
+| `label_read_as_more` | Reads as 0 or the More label, as "More..." does, in a menu that's split into pages. |
+
+**A label that shows a variable can't be judged,** so it's allowed. It may lose to a choice's number,
+to another label, or to turning the page. If `<n>` and "None" are shown as "1. 2" and "2. None", the
+reply 2 picks "None". If n is 0, the reply 0 picks `<n>` only while its menu isn't split. Where
+several labels match, one that also matches with its marks is picked, and otherwise the first.
 
 | Failure | When |
 |-|-|
-| `Mistake` | `build` found something with no meaning, such as an unknown variable, or a label that's another choice's number, or something that can't fit the screen limit. |
+| `Mistake` | `build` found something with no meaning, such as an unknown variable, or a label that could be misread, or something that can't fit the screen limit. |
 | `TokenTooLong` | `build` found a prompt, a break or a page over the token limit. It names the question or line, its calls and its variables, widest first. |
 | `TooHardToMeasure` | `build` gave up on finding the longest token, after `Options.max_build_work`. It names the subroutine that took the most work. |
 | `BadToken` | `resume` got a token that's damaged, or from another script. Start again. |
@@ -121,7 +127,6 @@ These are each a `Mistake`, even where no path reaches:
 | `text_too_long` | A said word doesn't fit with the More line. |
 | `prompt_too_long` | A pause doesn't fit alone, or an `ask` or a menu of one choice doesn't fit with the retry line. |
 | `choice_too_long` | A choice fits on no page, with its question and the retry line. |
-| `label_read_as_more` | In a split menu, a label that shows no variable reads as 0 or the More label, marks and all. |
 
 ## Tokens
 A token has the characters `A-Z a-z 0-9 - _`. Each holds six bits, apart from the last four, which
@@ -157,8 +162,13 @@ has taken at most 0.6 s and 700 MB. With a screen limit, breaks and pages are me
 default is enough for 15 such questions, or the table's largest script. A menu of 100,000 choices is
 split and built in 0.12 s.
 
-Holding and compiling the steps isn't counted, and takes about 3 KB more for each question of that
-form. Nor is the extra pass over a subroutine for each level of its nested loops.
+Each level of nested loops can take another pass over its subroutine, and those are counted too.
+Where each question of a form is a loop around the later ones, so that "Back" can leave it, the
+default is enough to measure 600 questions, but not 700. At 10,000, giving up takes 0.25 s and 80 MB.
+
+Holding and compiling the steps isn't counted, and takes about 3 KB more for each question of the
+first form. A choice that has no steps is counted only in a subroutine with nested loops. Elsewhere,
+a million of them among 100,000 globals take 0.8 s.
 
 ## What's proved
 These hold for every script that `build` returns. They're about the instructions that `build`
@@ -187,12 +197,13 @@ that a screen can break before any line or prompt, so it may be one that no conv
   isn't an answer gets the question again, with the same token. Which characters are digits, and how
   case is ignored, is taken from Stet's `unicode` package.
 - **Adding closing marks or spaces to the end of an answer never turns it into a retry,** unless the
-  answer was only marks and whitespace. A number that's asked for keeps its value. But at a menu the
-  meaning can change: with the labels "Vote?" and "Vote", the reply "Vote." picks the first.
-- **Sending a label just as it's shown, marks and all, picks a choice that has that label,** on any
-  page, if the label shows no variable. Of two that read the same, it may be the earlier one. Sent
-  with other marks or none, a label such as "2." or "More..." can pick another choice, or turn the
-  page.
+  answer was only marks and whitespace. A number that's asked for keeps its value. At a menu, which label
+  wins can change if one shows a variable.
+- **In a menu whose labels show no variable, sending a label picks its own choice,** on any page and
+  at any screen limit. Unless it's blank or only marks, so does sending it with other closing marks,
+  or none. In any other menu, a label that shows no variable can lose only to one that shows a
+  variable and reads the same. If it's sent just as it's shown, that one has to be earlier, and have
+  the same marks.
 - **Each arithmetic operation gives the exact answer,** and fails just when there's none that fits.
 
 It isn't proved that `build` itself ends without a panic. It checks, each time, that no partial
@@ -204,12 +215,14 @@ of stack on steps that are nested tens of thousands deep.
   they're well formed is proved. Random scripts are compared with an interpreter of the steps.
 - Screens break, text is cut and menus are split at the right places, and breaking loses nothing.
   Random scripts are compared with that interpreter, and with themselves at no screen limit.
+- A menu is refused for its labels only if one could be misread, and the mistake names the first.
+  Random menus are compared with a plain search.
 - The paths through the instructions are those through the steps, and no local is held by two
   frames. A plain search of every path through the steps finds the same variables and stack.
 - `TokenTooLong` is only for a prompt or line that some path really gets to, and it and `inspect`
   name the right one, with its calls and variables.
 - `build` gives up within 10 s and 1 GB at the default, on forms of many shapes and up to 100,000
-  questions, and names the subroutine that took the work.
+  questions, and on up to 20,000 nested loops. It names the subroutine that took the work.
 - A damaged token, or one from another script, is refused. That rests on 24 bits of XXH64.
 - A token stays good from one build to the next, and when the token limit changes, or an option
   that isn't part of the script.

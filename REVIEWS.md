@@ -1,4 +1,6 @@
 # Reviews
+The owner has settled every question of the two reviews below. `build` now refuses labels that could
+be misread, and counts nested loops. The rest stay as the program has them.
 
 ## 2027-01-07, of af9d201 (closing marks)
 **No bug found.**
