@@ -116,6 +116,7 @@ pub proof fn marks_are_ignored(reply: [u8], mark: Str) {
   require not is_only_marks(reply) and is_mark_or_space(mark)
 
   claim unmarked(reply + mark) == unmarked(reply) == unmarked(unmarked(reply))
+  claim not is_only_marks(unmarked(reply))
 }
 
 spec fn is_mark_or_space(text: Str) -> Bool {
