@@ -50,8 +50,12 @@ demo/ is a larger script, in a program that exits after each message. Build it w
 | `call(subroutine, [3.value(), age.plus(1)])`, `leave()` | Calls an earlier subroutine, or returns early. To hand an answer back, set a global. |
 | `finish()` | Ends the conversation, so the screen has no token. |
 
-A variable starts at the low end of its range. If a reply isn't an answer, `Options.retry_text` and
-the question are shown, with the same token.
+A variable starts at the low end of its range. A subroutine can call only those that were defined
+before it, and so never itself. If a reply isn't an answer, `Options.retry_text` and the question
+are shown, with the same token.
+
+**The last screen can have no text,** and a service has to be ready for that. It happens when
+nothing is said after the last reply, or when text that's cut to fit a screen ends in a space.
 
 A menu takes a reply as a choice's number first, and then as a label that matches. Labels
 ignore case in every alphabet, by Unicode's simple case folding, but accents count: "SÍ" is "Sí",
@@ -134,7 +138,8 @@ are a check that lets through about one bad token in 16 million. `script.deepest
 longest token, and `script.inspect(token)` any one.
 
 - Any change to a script, even to its wording, makes its old tokens bad. A screen limit is part of
-  the script, and with one, so are the More label and the retry line.
+  the script, and with one, so are the More label and the retry line. Changing any other option or
+  the token limit leaves tokens good, if they fit the new limit.
 - Breaks and pages live in the token, so a screen limit can make tokens longer. A break holds the
   variables that lines not yet shown can read. `build` takes it that a screen can break before any
   line or prompt, so `script.deepest` may be a break that never happens.
