@@ -6,7 +6,9 @@ import tinytalk/steps {
   set,
 }
 
-fn shown(variables: [Variable]) -> Step { say(variables.map(each => "<{each.name}>").join(" ")) }
+pub fn say_values(variables: [Variable]) -> Step {
+  say(variables.map(each => "<{each.name}>").join(" "))
+}
 
 // Each level holds two locals and a return point, which come to about three characters.
 pub fn deep(levels: Size) -> Script {
@@ -19,7 +21,7 @@ pub fn deep(levels: Size) -> Script {
       set(mark, 65),
       call(top),
       call(top),
-      shown([page, mark]),
+      say_values([page, mark]),
     ])
   }
 
@@ -42,7 +44,7 @@ pub fn wide(quizzes: Size, options: Options = Options {}) -> Script {
     ])
   })
 
-  builder.build(36, [menu("Pick a quiz", choices), shown(totals)], options)
+  builder.build(36, [menu("Pick a quiz", choices), say_values(totals)], options)
 }
 
 // One menu, which is split into pages of 160 characters. Each ward says its own number.
@@ -56,11 +58,12 @@ pub fn wards(count: Size, extra: [Choice] = []) -> Script {
 pub fn form(questions: Size, token_limit: Size = 36, options: Options = Options {}) -> Script {
   var builder = Builder.new()
   answers = List.filled_by(questions, at => builder.global("a{at + 1}", 0, 1))
-  var next = builder.subroutine("summary", body: [pause("Ready?"), shown(answers), pause("Done")])
+  var next =
+    builder.subroutine("summary", body: [pause("Ready?"), say_values(answers), pause("Done")])
   for at, answer in reverse answers {
     next = builder.subroutine("question_{at + 1}", body: [
       menu("Question {at + 1}", [
-        choice("Yes", [set(answer, 1), call(next), shown([answer])]),
+        choice("Yes", [set(answer, 1), call(next), say_values([answer])]),
         choice("No", [set(answer, 0), call(next)]),
       ]),
     ])

@@ -5,8 +5,8 @@ import ./compile
 const age = Variable { name: "age", low: -5, high: 120 }
 const one = Variable { name: "one", low: 1, high: 1 }
 
-// The screen that follows a reply to the first prompt, or none if the reply isn't accepted.
-fn screen_after(main: [Step], reply: Str) -> Text? {
+// The text that follows a reply to the first prompt, or none if the reply isn't accepted.
+fn text_after(main: [Step], reply: Str) -> Text? {
   program = compile.compile([age, one], [], main)
   var conversation = Conversation.new(program), screen = ""
   expect conversation.run(program, 100, edit screen) == :waiting
@@ -21,7 +21,7 @@ fn screen_after(main: [Step], reply: Str) -> Text? {
   screen.trim()
 }
 
-fn asked(reply: Str) -> Text? { screen_after([ask(age, "Age?"), say("<age>")], reply) }
+fn asked(reply: Str) -> Text? { text_after([ask(age, "Age?"), say("<age>")], reply) }
 
 test asked {
   "18"                   => "18"
@@ -42,7 +42,7 @@ fn picked(reply: Str) -> Text? {
     choice("<one>", [say("b")]),
     choice("Age <age>", [say("c")]),
   ]
-  screen_after([menu("Pick", choices)], reply)
+  text_after([menu("Pick", choices)], reply)
 }
 
 test picked {
@@ -60,7 +60,7 @@ test picked {
 fn picked_by_label(reply: Str) -> Text? {
   labels = ["Back <age>", " back -5", "\tMore info ", "-5", "<age>", "Éire", "99"]
   choices = List.filled_by(labels.size, at => choice(labels[at], [say("choice {at + 1}")]))
-  screen_after([menu("Pick", choices)], reply)
+  text_after([menu("Pick", choices)], reply)
 }
 
 // The first label that matches is taken, both sides are trimmed, and letters lose their case. A
@@ -81,7 +81,7 @@ test picked_by_label {
 }
 
 test "a pause takes any reply" (reply: Text) {
-  expect screen_after([pause("More"), say("next")], reply) == "next"
+  expect text_after([pause("More"), say("next")], reply) == "next"
 }
 
 test "a menu numbers its choices, and an empty question takes no line" {

@@ -4,10 +4,8 @@
 import random { Rng }
 import tasks
 import tinytalk { Builder, Mistake, Options, Script, TokenTooLong, TooHardToMeasure }
-import tinytalk/steps {
-  Step, Variable, ask, call, choice, exit_loop, finish, local, menu, pause, repeat, say,
-}
-import ../bench/large_scripts { form, form_with_back }
+import tinytalk/steps { ask, call, choice, exit_loop, finish, local, menu, pause, repeat, say }
+import ../bench/large_scripts { form, form_with_back, say_values }
 
 const limits = tasks.Limits { cpu: :total(10s), memory: 1_000_000_000 }
 
@@ -57,24 +55,23 @@ fn random_shape(edit rng: Rng) -> Shape {
   }
 }
 
-fn shown(variables: [Variable]) -> Step { say(variables.map(each => "<{each.name}>").join(" ")) }
-
 fn Shape.build(self) -> Script {
   var builder = Builder.new()
   for at in 0..@globals_never_used { _ = builder.global("unused_{at}", 0, @high) }
   needed = List.filled_by(@globals_always_needed, at => builder.global("needed_{at}", 0, @high))
   answers = List.filled_by(@questions, at => builder.global("answer_{at}", 0, @high))
   pauses = List.filled(@pauses_in_summary, pause("Ready?"))
-  var next = builder.subroutine("summary", body: pauses + [shown(needed + answers), pause("Done")])
+  var next =
+    builder.subroutine("summary", body: pauses + [say_values(needed + answers), pause("Done")])
   for at, answer in answers {
-    choices = [choice("Yes", [call(next), shown([answer])])]
+    choices = [choice("Yes", [call(next), say_values([answer])])]
       + List.filled_by(@answers - 1, other => choice("No {other}", [call(next)]))
     next = builder.subroutine("question_{at}", body: [ask(answer, "How many?"), menu("", choices)])
   }
 
   for at in 0..@calls_before_form { next = builder.subroutine("caller_{at}", body: [call(next)]) }
   locals = List.filled_by(@locals_before_form, at => local("local_{at}", 0, @high))
-  first = builder.subroutine("first", locals: locals, body: [call(next), shown(locals)])
+  first = builder.subroutine("first", locals: locals, body: [call(next), say_values(locals)])
   builder.build(36, [call(first)], Options { screen_limit: @screen_limit })
 }
 
@@ -122,7 +119,7 @@ fn Nest.build(self) -> Script {
     body = [repeat(body)]
   }
 
-  body.insert(0, shown(globals))
+  body.insert(0, say_values(globals))
   nest = builder.subroutine("nest", body: [repeat(body)])
   builder.build(36, [call(nest)], Options { screen_limit: @screen_limit })
 }

@@ -1,24 +1,15 @@
 // Replies in other alphabets, and in other scripts of digits.
 
-import tinytalk { Builder, Screen }
+import tinytalk { Builder }
 import unicode
-import tinytalk/steps { Step, Variable, ask, choice, menu, say }
+import tinytalk/steps { ask, choice, menu, say }
+import ./helpers { answer, menu_script }
 
-const age = Variable { name: "age", low: 1, high: 120 }
-
-// The screen that follows the reply, or none if it gets the retry line and the question again.
-fn screen_after(main: [Step], reply: Str) -> Text? {
+fn asked(reply: Str) -> Text? {
   var builder = Builder.new()
-  _ = builder.global(age.name, age.low, age.high)
-  script = builder.build(36, main)
-  first = script.start()
-  next = script.resume(first.token else panic("it asks a question"), reply)
-  if next.token is none { return next.text }
-  expect next == Screen { text: "Sorry, please try again.\n{first.text}", token: first.token }
-  none
+  age = builder.global("age", 1, 120)
+  answer(builder.build(36, [ask(age, "Age?"), say("<age>")]), reply)
 }
-
-fn asked(reply: Str) -> Text? { screen_after([ask(age, "Age?"), say("<age>")], reply) }
 
 test asked {
   "١٨"       => "18"
@@ -36,10 +27,7 @@ test asked {
   "\u{a0}18" => none
 }
 
-fn picked_from(labels: [Text], reply: Str) -> Text? {
-  choices = List.filled_by(labels.size, at => choice(labels[at], [say("choice {at + 1}")]))
-  screen_after([menu("Pick", choices)], reply)
-}
+fn picked_from(labels: [Text], reply: Str) -> Text? { answer(menu_script("Pick", labels), reply) }
 
 fn picked_by_word(reply: Str) -> Text? {
   picked_from(["Sí", "Нет", "Όχι", "Straße", "Ίσως"], reply)
@@ -47,28 +35,28 @@ fn picked_by_word(reply: Str) -> Text? {
 
 // Simple folding takes both of the small sigmas for the capital, and doesn't take ß for ss.
 test picked_by_word {
-  "SÍ"      => "choice 1"
-  " нЕТ "   => "choice 2"
-  "ΌΧΙ"     => "choice 3"
+  "SÍ"      => "1"
+  " нЕТ "   => "2"
+  "ΌΧΙ"     => "3"
   "si"      => none
   "ΟΧΙ"     => none
-  "STRAẞE"  => "choice 4"
+  "STRAẞE"  => "4"
   "STRASSE" => none
-  "ΊΣΩΣ"    => "choice 5"
+  "ΊΣΩΣ"    => "5"
 }
 
 // The last label is shown as "1٨".
 fn picked_by_digits(reply: Str) -> Text? {
-  picked_from(["16", "18", "21", "Ward ٧", "<age>٨"], reply)
+  picked_from(["16", "18", "21", "Ward ٧", "<one>٨"], reply)
 }
 
 test picked_by_digits {
-  "18"     => "choice 2"
-  "2"      => "choice 2"
-  "١٨"     => "choice 2"
-  "٢"      => "choice 2"
-  "ward 7" => "choice 4"
-  "WARD ७" => "choice 4"
+  "18"     => "2"
+  "2"      => "2"
+  "١٨"     => "2"
+  "٢"      => "2"
+  "ward 7" => "4"
+  "WARD ७" => "4"
   "٠١٨"    => none
   "²"      => none
 }
@@ -95,10 +83,10 @@ test "every decimal digit counts as its ASCII digit, in a number, a choice and a
     expect picked_from(
       List.filled_by(10, index => "A{index}"),
       if digit == 0 { "1{character}" } else { "{character}" },
-    ) == "choice {if digit == 0 { 10 } else { digit }}"
+    ) == "{if digit == 0 { 10 } else { digit }}"
 
-    expect picked_from(["Ward {digit}"], "Ward {character}") == "choice 1"
-    expect picked_from(["Ward {character}"], "Ward {digit}") == "choice 1"
+    expect picked_from(["Ward {digit}"], "Ward {character}") == "1"
+    expect picked_from(["Ward {character}"], "Ward {digit}") == "1"
   }
 }
 
@@ -112,8 +100,8 @@ test "no other numeral counts as a digit" {
 test "every capital letter matches its small letter" {
   for capital in characters_in("Lu").filter(letter => letter != 'İ') {
     small = unicode.lower_char(capital)
-    expect picked_from(["{capital}"], "{small}") == "choice 1"
-    expect picked_from(["{small}"], "{capital}") == "choice 1"
+    expect picked_from(["{capital}"], "{small}") == "1"
+    expect picked_from(["{small}"], "{capital}") == "1"
   }
 }
 

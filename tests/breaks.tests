@@ -1,13 +1,12 @@
 // Where screens break, when there's a screen limit.
 
-import tinytalk { BadToken, Builder, Fault, Held, Mistake, Options, Screen, Script, TokenTooLong }
+import tinytalk { BadToken, Builder, Fault, Held, Mistake, Options, Script, TokenTooLong }
 import tinytalk/steps { Numeric, Step, ask, call, local, pause, repeat, say, set }
+import ./helpers { slashed, token_of }
 
 const fee = local("fee", 0, 1000)
 
-fn token_of(screen: Screen) -> Text { screen.token else panic("the conversation has ended") }
-
-fn script_of(screen_limit: Size, main: [Step], options: Options = Options {}) -> Script {
+fn script_with_fee(screen_limit: Size, main: [Step], options: Options = Options {}) -> Script {
   var builder = Builder.new()
   _ = builder.global(fee.name, fee.low, fee.high)
   builder.build(36, main, Options { ..options, screen_limit })
@@ -17,7 +16,7 @@ fn script_of(screen_limit: Size, main: [Step], options: Options = Options {}) ->
 fn screens(script: Script) -> List<Text> {
   var screen = script.start(), texts = List<Text>()
   loop {
-    texts.push(screen.text.replace("\n", "/"))
+    texts.push(slashed(screen))
     screen = script.resume(screen.token else return texts, "18")
   }
 }
@@ -52,65 +51,68 @@ test "a question has to fit with the retry line, and a pause only alone" {
   }
 
   _ = opening_hours(34)
-  _ = script_of(4, [ask(fee, "Fee?")], Options { retry_text: "" })
-  expect screens(script_of(3, [pause("Bye")])) == ["Bye", ""]
-  expect script_of(2, [pause("Bye")]) fails Mistake { problem: :prompt_too_long("Bye"), .. }
+  _ = script_with_fee(4, [ask(fee, "Fee?")], Options { retry_text: "" })
+  expect screens(script_with_fee(3, [pause("Bye")])) == ["Bye", ""]
+  expect script_with_fee(2, [pause("Bye")]) fails Mistake { problem: :prompt_too_long("Bye"), .. }
 }
 
 test "a prompt joins the screen with no room for the More line" {
   main = [say("Hi"), pause("Send anything")]
-  expect screens(script_of(16, main)) == ["Hi/Send anything", ""]
-  expect screens(script_of(15, main)) == ["Hi/0. More", "Send anything", ""]
+  expect screens(script_with_fee(16, main)) == ["Hi/Send anything", ""]
+  expect screens(script_with_fee(15, main)) == ["Hi/0. More", "Send anything", ""]
 }
 
 test "an empty line takes room, and an empty question doesn't" {
-  expect screens(script_of(9, List.filled(3, say("")) + [pause("Bye")]))
+  expect screens(script_with_fee(9, List.filled(3, say("")) + [pause("Bye")]))
     == ["//0. More", "/Bye", ""]
-  expect screens(script_of(each(0, Size.largest()), [pause("")])) == ["", ""]
+  expect screens(script_with_fee(each(0, Size.largest()), [pause("")])) == ["", ""]
 }
 
 test "a variable counts as its widest value, and some characters count as two" {
-  expect screens(script_of(19, [say("Fee:"), say("€<fee>")])) == ["Fee:/€0"]
-  expect screens(script_of(18, [say("Fee:"), say("€<fee>")])) == ["Fee:/0. More", "€0"]
-  expect screens(script_of(18, [say("€<fee>"), say("Fee:")])) == ["€0/0. More", "Fee:"]
-  expect screens(script_of(13, [say("Да"), say("🗳")])) == ["Да/🗳"]
-  expect screens(script_of(12, [say("Да"), say("🗳")])) == ["Да/0. More", "🗳"]
+  expect screens(script_with_fee(19, [say("Fee:"), say("€<fee>")])) == ["Fee:/€0"]
+  expect screens(script_with_fee(18, [say("Fee:"), say("€<fee>")])) == ["Fee:/0. More", "€0"]
+  expect screens(script_with_fee(18, [say("€<fee>"), say("Fee:")])) == ["€0/0. More", "Fee:"]
+  expect screens(script_with_fee(13, [say("Да"), say("🗳")])) == ["Да/🗳"]
+  expect screens(script_with_fee(12, [say("Да"), say("🗳")])) == ["Да/0. More", "🗳"]
 }
 
 test "the More label is shown as it's written" {
   options = Options { more_label: "<fee> <<€" }
-  expect screens(script_of(16, [say("a"), say("b")], options)) == ["a/0. <fee> <<€", "b"]
-  expect screens(script_of(17, [say("a"), say("b")], options)) == ["a/b"]
+  expect screens(script_with_fee(16, [say("a"), say("b")], options)) == ["a/0. <fee> <<€", "b"]
+  expect screens(script_with_fee(17, [say("a"), say("b")], options)) == ["a/b"]
 }
 
 test "no later step runs until the reply to a break" {
-  script = script_of(9, [say("a"), say("b"), set(fee, fee.minus(1))])
+  script = script_with_fee(9, [say("a"), say("b"), set(fee, fee.minus(1))])
   expect script.resume(token_of(script.start()), "0") fails Fault { cause: :out_of_range(_, _), .. }
 }
 
 test "a break takes no work, and the work starts afresh after it" {
-  expect screens(script_of(160, [say("a"), pause("b")], Options { max_work: 2 })) == ["a/b", ""]
-  endless = script_of(9, [repeat([say("a")])], Options { max_work: 3 })
+  expect screens(script_with_fee(160, [say("a"), pause("b")], Options { max_work: 2 }))
+    == ["a/b", ""]
+  endless = script_with_fee(9, [repeat([say("a")])], Options { max_work: 3 })
   expect endless.resume(token_of(endless.start()), "0") == endless.start()
 }
 
 test "text that's too long is cut at the last space or line break that lets it fit" {
-  expect screens(script_of(30, [say("You may vote if you are in the line when the polls close.")]))
-    == ["You may vote if you/0. More", "are in the line when/0. More", "the polls close."]
-  expect screens(script_of(13, [say("a b\ncd\nef g")])) == ["a b/0. More", "cd/ef/0. More", "g"]
-  expect screens(script_of(13, [say("abcd   e")])) == ["abcd /0. More", " e"]
-  expect screens(script_of(13, [say(" abcde ")])) == ["/0. More", "abcde/0. More", ""]
+  expect screens(script_with_fee(30, [
+    say("You may vote if you are in the line when the polls close."),
+  ])) == ["You may vote if you/0. More", "are in the line when/0. More", "the polls close."]
+  expect screens(script_with_fee(13, [say("a b\ncd\nef g")]))
+    == ["a b/0. More", "cd/ef/0. More", "g"]
+  expect screens(script_with_fee(13, [say("abcd   e")])) == ["abcd /0. More", " e"]
+  expect screens(script_with_fee(13, [say(" abcde ")])) == ["/0. More", "abcde/0. More", ""]
 }
 
 test "each piece is a line, and text that fits is one line" {
-  expect screens(script_of(13, [say("a"), say("b ccc d"), say("e")]))
+  expect screens(script_with_fee(13, [say("a"), say("b ccc d"), say("e")]))
     == ["a/0. More", "b ccc/0. More", "d/e"]
-  expect screens(script_of(13, [say("a"), say("b cccc")])) == ["a/b/0. More", "cccc"]
-  expect screens(script_of(13, [say("a"), say("b\nccc")])) == ["a/0. More", "b/ccc"]
+  expect screens(script_with_fee(13, [say("a"), say("b cccc")])) == ["a/b/0. More", "cccc"]
+  expect screens(script_with_fee(13, [say("a"), say("b\nccc")])) == ["a/0. More", "b/ccc"]
 }
 
 test "a break inside a text names the piece that's waiting, and holds what's left to show" {
-  script = script_of(14, [say("Fee: <<<fee>> today")])
+  script = script_with_fee(14, [say("Fee: <<<fee>> today")])
   expect screens(script) == ["Fee:/0. More", "<0>/0. More", "today"]
   first = token_of(script.start())
   expect script.inspect(first).question == "<<<fee>>"
@@ -119,7 +121,7 @@ test "a break inside a text names the piece that's waiting, and holds what's lef
 }
 
 test "a word that can't fit is a mistake, even in a subroutine that nothing calls" {
-  _ = script_of(30, [say("x".repeat(22))])
+  _ = script_with_fee(30, [say("x".repeat(22))])
   text = each("x".repeat(23), "a {"x".repeat(23)} b", "{"x".repeat(19)}<fee>", "x\t".repeat(12))
   var builder = Builder.new()
   _ = builder.subroutine("unused", locals: [fee], body: [say(text)])

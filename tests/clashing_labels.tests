@@ -1,45 +1,25 @@
 // Menus in which a label could be taken for something else.
 
 import random { Rng }
-import tinytalk { Builder, Mistake, Options, Problem, Screen, Script }
-import tinytalk/steps { Step, choice, menu, say }
+import tinytalk { Builder, Mistake, Options, Problem }
+import tinytalk/steps { choice }
+import ./helpers {
+  answer, answer_at, counties, is_retry, menu_script, numbered_menu, pages_of, screen_after,
+}
 import ./model { bare_form }
 import ./model_screens { Screens }
 
-const counties: List<Text> = ["Mombasa", "Kwale", "Kilifi", "Lamu", "Garissa", "Wajir", "Mandera"]
 const narrow = Options { screen_limit: 70 }
-
-// Each choice says its own number.
-fn menu_of(question: Str, labels: [Text]) -> Step {
-  menu(question, List.filled_by(labels.size, at => choice(labels[at], [say("{at + 1}")])))
-}
-
-fn script_of(question: Str, labels: [Text], options: Options = Options {}) -> Script {
-  var builder = Builder.new()
-  _ = builder.global("n", 0, 9)
-  builder.build(36, [menu_of(question, labels)], options)
-}
 
 // What the menu is refused for, or none if it builds.
 fn problem_of(question: Str, labels: [Text], options: Options = Options {}) -> Problem? {
-  _ = script_of(question, labels, options) catch Mistake(mistake) {
+  _ = menu_script(question, labels, options) catch Mistake(mistake) {
     expect mistake.subroutine == "main"
     return mistake.problem
   }
 
   none
 }
-
-fn after(script: Script, screen: Screen, reply: Str) -> Screen {
-  script.resume(screen.token else panic("it shows a menu"), reply)
-}
-
-// The number of the choice that the reply picks, or none for a retry or another page.
-fn picked_at(script: Script, page: Screen, reply: Str) -> Int? {
-  after(script, page, reply).text.to_int()
-}
-
-fn picked(script: Script, reply: Str) -> Int? { picked_at(script, script.start(), reply) }
 
 test "a label that's another choice's number but for its closing marks is a mistake" {
   expect problem_of("Pick", ["0.", "1.", "2."]) == :misread_label("Pick", "1.")
@@ -49,8 +29,8 @@ test "a label that's another choice's number but for its closing marks is a mist
 }
 
 test "a label with closing marks may be its own choice's number, or no choice's" {
-  script = script_of("Pick", ["1.", "2.", "18.", "1.5"])
-  for at, reply in ["1", "2)", "18", "1.5"] { expect picked(script, reply) == at + 1 }
+  script = menu_script("Pick", ["1.", "2.", "18.", "1.5"])
+  for at, reply in ["1", "2)", "18", "1.5"] { expect answer(script, reply) == "{at + 1}" }
 }
 
 test "in a split menu, a label that's 0 or the More label but for closing marks is a mistake" {
@@ -62,7 +42,7 @@ test "in a split menu, a label that's 0 or the More label but for closing marks 
 test "such a label is allowed if the menu isn't split, or has another More label" {
   options =
     each(Options {}, Options { screen_limit: 160 }, Options { ..narrow, more_label: "Zaidi" })
-  expect picked(script_of("County?", counties + [Text("More...")], options), "more") == 8
+  expect answer(menu_script("County?", counties + [Text("More...")], options), "more") == "8"
 }
 
 fn wards(second: Str, twenty_fifth: Str) -> List<Text> {
@@ -80,7 +60,7 @@ test "two wards of the same name are a mistake, whether or not the menu is split
 
 test "even in a subroutine that nothing calls" {
   var builder = Builder.new()
-  _ = builder.subroutine("unused", body: [menu_of("Ward?", wards("Township", "Township"))])
+  _ = builder.subroutine("unused", body: [numbered_menu("Ward?", wards("Township", "Township"))])
   expect builder.build(36, []) fails Mistake {
     subroutine: "unused",
     problem: :duplicate_label("Ward?", "Township", 2, 25),
@@ -89,13 +69,12 @@ test "even in a subroutine that nothing calls" {
 
 test "once they're reworded, each page tells them apart" {
   script =
-    script_of("Ward?", wards("Township East", "Township West"), Options { screen_limit: 160 })
+    menu_script("Ward?", wards("Township East", "Township West"), Options { screen_limit: 160 })
   pages = pages_of(script)
   expect pages.size == 3
   for page in pages {
-    expect picked_at(script, page, "township west.") == 25
-    expect after(script, page, "Township")
-      == Screen { ..page, text: "Sorry, please try again.\n{page.text}" }
+    expect answer_at(script, page, "township west.") == "25"
+    expect is_retry(script, page, "Township")
   }
 }
 
@@ -105,22 +84,22 @@ test "the first label that reads the same as an earlier one is a mistake" {
   expect problem_of("Pick", ["Ward ٧", "ward 7"]) == :duplicate_label("Pick", "ward 7", 1, 2)
   expect problem_of("Pick", ["A", "B", "b", "a"]) == :duplicate_label("Pick", "b", 2, 3)
   expect problem_of("Pick", ["?", " ? "]) == :duplicate_label("Pick", " ? ", 1, 2)
-  expect problem_of("Pick", ["", "<n>", " "]) == :duplicate_label("Pick", " ", 1, 3)
+  expect problem_of("Pick", ["", "<zero>", " "]) == :duplicate_label("Pick", " ", 1, 3)
   expect problem_of("Pick", ["<18", "<<18"]) == :duplicate_label("Pick", "<<18", 1, 2)
 }
 
 test "accents tell labels apart, and so do the marks of one that has nothing else" {
-  script = script_of("Pick", ["Sí", "Si", "?", "??"])
-  for at, reply in ["SÍ!", "si.", "?", "??"] { expect picked(script, reply) == at + 1 }
-  expect after(script, script.start(), "!").text.starts_with("Sorry")
+  script = menu_script("Pick", ["Sí", "Si", "?", "??"])
+  for at, reply in ["SÍ!", "si.", "?", "??"] { expect answer(script, reply) == "{at + 1}" }
+  expect answer(script, "!") is none
 }
 
 test "a label that shows a variable isn't judged, and may lose to turning the page" {
-  labels = counties + List<Text>.filled(2, "<n>")
-  (whole, split) = (script_of("County?", labels), script_of("County?", labels, narrow))
-  expect picked(whole, "0") == 8
-  expect after(split, split.start(), "0").text.starts_with("County?\n4. Lamu")
-  expect picked(whole, "9") == 9 and picked(split, "9") == 9
+  labels = counties + List<Text>.filled(2, "<zero>")
+  (whole, split) = (menu_script("County?", labels), menu_script("County?", labels, narrow))
+  expect answer(whole, "0") == "8"
+  expect screen_after(split, ["0"]).text.starts_with("County?\n4. Lamu")
+  expect answer(whole, "9") == "9" and answer(split, "9") == "9"
 }
 
 // A label is one of these words, and then one of these endings.
@@ -144,22 +123,13 @@ fn random_menu(seed: Int) -> Sample {
   Sample { words: drawn, labels, options: Options { screen_limit, more_label, retry_text: "" } }
 }
 
-fn pages_of(script: Script, more_label: Str = "More") -> List<Screen> {
-  var pages = [script.start()].list()
-  while pages[pages.size - 1].text.ends_with("\n0. {more_label}") {
-    pages.push(after(script, pages[pages.size - 1], "0"))
-  }
-
-  pages
-}
-
 test "in any menu that builds, a label picks its own choice, with any marks and on any page" {
   set_time_limit(120s)
   var split_menus = 0
   for seed in 0..10_000 {
     sample = random_menu(seed)
-    script = script_of("Pick", sample.labels, sample.options) catch Mistake(_) { continue }
-    pages = pages_of(script, sample.options.more_label)
+    script = menu_script("Pick", sample.labels, sample.options) catch Mistake(_) { continue }
+    pages = pages_of(script)
     if pages.size > 1 { split_menus += 1 }
     for at, word in sample.words {
       replies = if word == "" {
@@ -169,7 +139,7 @@ test "in any menu that builds, a label picks its own choice, with any marks and 
       }
 
       for reply in replies {
-        for page in pages { expect picked_at(script, page, reply) == at + 1 }
+        for page in pages { expect answer_at(script, page, reply) == "{at + 1}" }
       }
     }
   }

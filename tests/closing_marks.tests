@@ -1,20 +1,12 @@
 // Replies and labels that end in a full stop, or another closing mark.
 
-import tinytalk { Builder, Mistake, Options, Screen, Script }
-import tinytalk/steps { Step, Variable, ask, choice, menu, say }
-import ./model { Model, Source, bare_form }
-
-const retry = "Sorry, please try again.\n"
-
-fn token_of(screen: Screen) -> Text { screen.token else panic("the conversation has ended") }
-
-// The text that follows the reply, or none if it gets a retry of the screen, with the same token.
-fn answer_at(script: Script, screen: Screen, reply: Str) -> Text? {
-  next = script.resume(token_of(screen), reply)
-  if next == Screen { ..screen, text: retry + screen.text } { none } else { next.text }
+import tinytalk { Builder, Mistake, Options, Script }
+import tinytalk/steps { ask, say }
+import ./helpers {
+  answer, answer_at, counties, county_menu, is_retry, menu_globals, menu_script, numbered_menu,
+  screen_after, token_of,
 }
-
-fn answer(script: Script, reply: Str) -> Text? { answer_at(script, script.start(), reply) }
+import ./model { Model, Source, bare_form }
 
 fn question(low: Int, high: Int) -> Script {
   var builder = Builder.new()
@@ -42,19 +34,8 @@ test "a number is never misread" (number: Int, other: u16) {
   expect answer(script, "{number}{ending}") == expected
 }
 
-// Each choice says its own number.
-fn menu_step(asked: Str, labels: [Text]) -> Step {
-  menu(asked, List.filled_by(labels.size, at => choice(labels[at], [say("{at + 1}")])))
-}
-
-fn menu_of(asked: Str, labels: [Text], options: Options = Options {}) -> Script {
-  var builder = Builder.new()
-  _ = builder.global("n", 2, 9)
-  builder.build(36, [menu_step(asked, labels)], options)
-}
-
 test "a choice's number or label may end in closing marks" {
-  script = menu_of("Is your ballot secret?", ["Yes", "No"])
+  script = menu_script("Is your ballot secret?", ["Yes", "No"])
   for reply in ["1.", "1)", "1 .", "yes.", "YES!!!"] { expect answer(script, reply) == "1" }
   for reply in ["2).", "no, ", "No ! ?"] { expect answer(script, reply) == "2" }
   for reply in ["3.", "0.", ".1", "(1)", "1. Yes", "yes;", "y.es", "."] {
@@ -63,7 +44,7 @@ test "a choice's number or label may end in closing marks" {
 }
 
 test "a label's own marks are ignored too, but still shown" {
-  script = menu_of("Pick", ["Where do I vote?", "Nairobi (West)", "हाँ", "是"])
+  script = menu_script("Pick", ["Where do I vote?", "Nairobi (West)", "हाँ", "是"])
   expect script.start().text == "Pick\n1. Where do I vote?\n2. Nairobi (West)\n3. हाँ\n4. 是"
   for reply in ["where do i vote", "Where do I vote."] { expect answer(script, reply) == "1" }
   expect answer(script, "nairobi (west).") == "2"
@@ -73,8 +54,9 @@ test "a label's own marks are ignored too, but still shown" {
 }
 
 fn vote_picked(reply: Str) -> Text? {
-  labels = each(["Vote <n>?", "Vote <n>!"], ["Vote 2?", "Vote <n>!"], ["Vote <n>?", "Vote 2!"])
-  answer(menu_of("Pick", [labels[0], labels[1], "?"]), reply)
+  labels =
+    each(["Vote <two>?", "Vote <two>!"], ["Vote 2?", "Vote <two>!"], ["Vote <two>?", "Vote 2!"])
+  answer(menu_script("Pick", [labels[0], labels[1], "?"]), reply)
 }
 
 // A label that matches with its marks comes first. One that's only marks has to.
@@ -92,57 +74,49 @@ test vote_picked {
 }
 
 test "an empty label isn't picked by a reply that's only marks" {
-  script = menu_of("Pick", ["Yes", ""])
+  script = menu_script("Pick", ["Yes", ""])
   expect answer(script, " ") == "2"
   expect answer(script, ".") is none
 }
 
 test "a choice's number still wins over a label that shows a variable" {
-  expect answer(menu_of("Pick", ["<n>.", each("None", "2.")]), "2.") == "2"
-  expect answer(menu_of("Pick", ["Ward <n>?", "None"]), "ward 2!") == "1"
+  expect answer(menu_script("Pick", ["<two>.", each("None", "2.")]), "2.") == "2"
+  expect answer(menu_script("Pick", ["Ward <two>?", "None"]), "ward 2!") == "1"
 }
-
-const counties: List<Text> = ["Mombasa", "Kwale", "Kilifi", "Lamu", "Garissa", "Wajir", "Mandera"]
-
-fn county_menu(more_label: Str = "More", extra: [Text] = []) -> Script {
-  menu_of("County?", counties + extra, Options { screen_limit: 70, more_label })
-}
-
-fn second_page(script: Script) -> Screen { script.resume(token_of(script.start()), "0") }
 
 test "a page takes closing marks after 0, the More label, and any choice's number or label" {
-  script = county_menu()
-  page = script.resume(token_of(script.start()), "0.")
+  script = county_menu(70)
+  page = screen_after(script, ["0."])
   expect page.text == "County?\n4. Lamu\n5. Garissa\n6. Wajir\n0. More"
   expect answer_at(script, page, "8.") is none
   expect answer_at(script, page, "kwale!") == "2"
   expect answer_at(script, page, "7)") == "7"
-  expect answer_at(script, page, "More.") == "County?\n7. Mandera"
+  expect script.resume(token_of(page), "More.").text == "County?\n7. Mandera"
 }
 
 test "the More label's own marks are ignored too, but still shown" {
-  script = county_menu("Next...")
+  script = county_menu(70, "Next...")
   expect script.start().text == "County?\n1. Mombasa\n2. Kwale\n0. Next..."
-  expect answer(script, each("next", "Next.", "NEXT...")) == second_page(script).text
+  expect screen_after(script, [each("next", "Next.", "NEXT...")]) == screen_after(script, ["0"])
   expect answer(script, "More.") is none
 }
 
 test "a More label that's only marks is read with them" {
-  script = county_menu("...")
-  expect answer(script, " ... ") == second_page(script).text
+  script = county_menu(70, "...")
+  expect screen_after(script, [" ... "]) == screen_after(script, ["0"])
   expect answer(script, each(".", "....", "")) is none
 }
 
 test "a choice's number comes before the More label, whatever their marks" {
-  expect answer(county_menu(each("7", "7.")), each("7", "7.")) == "7"
+  expect answer(county_menu(70, each("7", "7.")), each("7", "7.")) == "7"
 }
 
 test "the More label still wins over a label that shows a variable" {
-  script = county_menu("Top 2", extra: ["Top <n>!"])
-  expect answer(script, "top 2!") == second_page(script).text
+  script = county_menu(70, "Top 2", extra: ["Top <two>!"])
+  expect screen_after(script, ["top 2!"]) == screen_after(script, ["0"])
 }
 
-const odd_labels: List<Text> = ["2", "2.", "1)", "0.", "<n>.", "Next", "next!", "Next.", "?"]
+const odd_labels: List<Text> = ["2", "2.", "1)", "0.", "<two>.", "Next", "next!", "Next.", "?"]
 const odd_replies: List<Text> = ["0", "1", "2", "2.", "1)", "0.", "Next", "next!", "Next."]
 
 test "every split menu that starts with two of these is read as the model does, and keeps the rules" {
@@ -154,24 +128,28 @@ test "every split menu that starts with two of these is read as the model does, 
   is_duplicate = bare[0] == bare[1] and not bare[0].has('<')
   turns_page = bare.has("0") or bare.has(bare_form(options.more_label))
   if bare[0] == "2" or bare[1] == "1" or is_duplicate or turns_page {
-    expect menu_of("County?", labels, options) fails Mistake { .. }
+    expect menu_script("County?", labels, options) fails Mistake { .. }
     return
   }
 
-  script = menu_of("County?", labels, options)
+  script = menu_script("County?", labels, options)
   for label in labels.filter(each => not each.has('<')) {
-    expect answer(script, label) == answer(menu_of("County?", labels), label)
+    expect answer(script, label) == answer(menu_script("County?", labels), label)
   }
 
-  globals = [Variable { name: "n", low: 2, high: 9 }]
-  source = Source { globals, routines: Map(), main: [menu_step("County?", labels)] }
+  first = script.start()
+  source = Source {
+    globals: menu_globals.list(),
+    routines: Map(),
+    main: [numbered_menu("County?", labels)],
+  }
+
   for reply in odd_replies {
     for ending in ["", ".", " !。"] {
       var model = Model.new(source, options)
       _ = model.run(source)
-      expect script.resume(token_of(script.start()), reply + ending).text
-        == model.reply(source, reply + ending)
-      expect answer(script, reply) is none or answer(script, reply + ending) is not none
+      expect screen_after(script, [reply + ending]).text == model.reply(source, reply + ending)
+      expect is_retry(script, first, reply) or not is_retry(script, first, reply + ending)
     }
   }
 }

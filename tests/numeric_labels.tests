@@ -1,29 +1,14 @@
 // Menus whose labels are numbers.
 
-import tinytalk { Builder, Mistake, Script }
-import tinytalk/steps { Step, choice, menu, say }
+import tinytalk { Builder, Mistake }
+import ./helpers { answer, menu_script, numbered_menu }
 import ./model { plain_form }
 
 const question = "How many ballots may you cast?"
 
-// Each choice says its own number.
-fn menu_of(labels: [Text]) -> Step {
-  menu(question, List.filled_by(labels.size, at => choice(labels[at], [say("{at + 1}")])))
-}
-
-fn script_of(labels: [Text]) -> Script {
-  var builder = Builder.new()
-  _ = builder.global("n", 2, 9)
-  builder.build(36, [menu_of(labels)])
-}
-
-fn picked(script: Script, reply: Str) -> Text {
-  script.resume(script.start().token else panic("it shows a menu"), reply).text
-}
-
 // The label that the menu is refused for, or none if it builds.
 fn refused_label(labels: [Text]) -> Text? {
-  _ = script_of(labels) catch Mistake(mistake) {
+  _ = menu_script(question, labels) catch Mistake(mistake) {
     :misread_label(named, label) = mistake.problem else panic("it has no other mistake")
     expect mistake.subroutine == "main" and named == question
     return label
@@ -43,7 +28,7 @@ test "a menu is refused for the first label that would be read as another choice
 
 test "even in a subroutine that nothing calls" {
   var builder = Builder.new()
-  _ = builder.subroutine("never_called", body: [menu_of(["Yes", "1"])])
+  _ = builder.subroutine("never_called", body: [numbered_menu(question, ["Yes", "1"])])
   expect builder.build(36, []) fails Mistake {
     subroutine: "never_called",
     problem: :misread_label(_, "1"),
@@ -52,15 +37,15 @@ test "even in a subroutine that nothing calls" {
 
 test "a label may be its own choice's number, or no choice's" {
   expect refused_label(["0", "-1", "4"]) is none
-  expect picked(script_of(["1", "2", "3"]), "2") == "2"
-  expect picked(script_of(["16", "18", "21"]), each("18", "2", "١٨", "٢")) == "2"
+  expect answer(menu_script(question, ["1", "2", "3"]), "2") == "2"
+  expect answer(menu_script(question, ["16", "18", "21"]), each("18", "2", "١٨", "٢")) == "2"
 }
 
 test "a label that shows a variable is allowed, and the choice's number wins" {
-  script = script_of(["<n>", "None"])
+  script = menu_script(question, ["<two>", "None"])
   expect script.start().text == "{question}\n1. 2\n2. None"
-  expect picked(script, "2") == "2"
-  expect refused_label(["Yes", "<n>1"]) is none
+  expect answer(script, "2") == "2"
+  expect refused_label(["Yes", "<two>1"]) is none
 }
 
 const odd_labels: List<Text> = ["Yes", "0", "1", "2", "3", "+1", "-1", " 02\n", "٣", "2.", "²"]
@@ -68,9 +53,9 @@ const odd_labels: List<Text> = ["Yes", "0", "1", "2", "3", "+1", "-1", " 02\n", 
 test "in every menu of three of these that builds, each label picks a choice that has it" {
   picks = [each(0..odd_labels.size), each(0..odd_labels.size), each(0..odd_labels.size)]
   shown = picks.map(at => odd_labels[at])
-  script = script_of(shown) catch Mistake(_) { return }
+  script = menu_script(question, shown) catch Mistake(_) { return }
   for label in shown {
-    number = picked(script, label).to_int() else panic("it was asked again")
+    number = answer(script, label)?.to_int() else panic("it was asked again")
     expect plain_form(shown[number - 1]) == plain_form(label)
   }
 }

@@ -1,42 +1,14 @@
 // Menus that are split into pages, when there's a screen limit.
 
-import tinytalk { Builder, Mistake, Options, Problem, Screen, Script }
-import tinytalk/steps { Step, ask, call, choice, menu, say }
-
-const counties: List<Text> = ["Mombasa", "Kwale", "Kilifi", "Lamu", "Garissa", "Wajir", "Mandera"]
-const retry = "Sorry, please try again.\n"
-
-// Each choice says its own number.
-fn menu_of(question: Str, labels: [Text]) -> Step {
-  menu(question, List.filled_by(labels.size, at => choice(labels[at], [say("{at + 1}")])))
-}
-
-fn county_menu(screen_limit: Size, more_label: Str = "More", extra: [Text] = []) -> Script {
-  var builder = Builder.new()
-  _ = builder.global("zero", 0, 0)
-  builder.build(36, [menu_of("County?", counties + extra)], Options { screen_limit, more_label })
-}
-
-fn token_of(screen: Screen) -> Text { screen.token else panic("the conversation has ended") }
-
-fn after(script: Script, replies: [Str]) -> Screen {
-  var screen = script.start()
-  for reply in replies { screen = script.resume(token_of(screen), reply) }
-  screen
-}
-
-// Turns the pages until the first comes back, with its token.
-fn pages(script: Script) -> List<Text> {
-  var screen = script.start(), texts = List<Text>()
-  loop {
-    texts.push(screen.text.replace("\n", "/"))
-    screen = script.resume(token_of(screen), "0")
-    if screen == script.start() { return texts }
-  }
+import tinytalk { Builder, Mistake, Options, Screen }
+import tinytalk/steps { ask, call, say }
+import ./helpers {
+  counties, county_menu, is_retry, numbered_menu, page_texts, retry, screen_after, slashed,
+  token_of,
 }
 
 test "each page has as many choices as fit with the retry line and the More line" {
-  expect pages(county_menu(70)) == [
+  expect page_texts(county_menu(70)) == [
     "County?/1. Mombasa/2. Kwale/3. Kilifi/0. More",
     "County?/4. Lamu/5. Garissa/6. Wajir/0. More",
     "County?/7. Mandera",
@@ -46,53 +18,54 @@ test "each page has as many choices as fit with the retry line and the More line
 test "a menu is split only if it doesn't fit with the retry line" {
   six = "County?/1. Mombasa/2. Kwale/3. Kilifi/4. Lamu/5. Garissa/6. Wajir"
   whole = county_menu(101)
-  expect whole.start().text.replace("\n", "/") == "{six}/7. Mandera"
-  expect after(whole, [each("0", "More")]).text == retry + whole.start().text
-  expect pages(county_menu(100)) == ["{six}/0. More", "County?/7. Mandera"]
+  expect slashed(whole.start()) == "{six}/7. Mandera"
+  expect screen_after(whole, [each("0", "More")]).text == retry + whole.start().text
+  expect page_texts(county_menu(100)) == ["{six}/0. More", "County?/7. Mandera"]
 }
 
 test "0 or the More label turns the page, and the last page turns to the first" {
   script = county_menu(70)
-  expect after(script, ["0", each(" MORE ", "00", "-0")]).text == "County?\n7. Mandera"
-  expect after(script, ["0", " MORE ", "٠"]) == script.start()
+  expect screen_after(script, ["0", each(" MORE ", "00", "-0")]).text == "County?\n7. Mandera"
+  expect screen_after(script, ["0", " MORE ", "٠"]) == script.start()
 }
 
 test "any page takes any choice's number or label" {
   (turns, at) = (List<Str>.filled(each(0..3), "0"), each(0..counties.size))
   reply = each("{at + 1}", counties[at].lower_ascii())
-  expect after(county_menu(70), turns + [reply[..]]).text == "{at + 1}"
+  expect screen_after(county_menu(70), turns + [reply[..]]).text == "{at + 1}"
 }
 
 test "a retry repeats the same page, with the same token" {
   script = county_menu(70)
-  page = after(script, List.filled(each(0..3), "0"))
-  expect script.resume(token_of(page), "8") == Screen { ..page, text: retry + page.text }
+  page = screen_after(script, List.filled(each(0..3), "0"))
+  expect is_retry(script, page, "8")
 }
 
 test "another More label takes its own room, and is the only one that's read" {
   script = county_menu(70, "Zaidi")
-  expect pages(script) == [
+  expect page_texts(script) == [
     "County?/1. Mombasa/2. Kwale/0. Zaidi",
     "County?/3. Kilifi/4. Lamu/5. Garissa/0. Zaidi",
     "County?/6. Wajir/7. Mandera",
   ]
-  expect after(script, ["zaidi"]) == after(script, ["0"])
-  expect after(script, ["More"]).text == retry + script.start().text
+  expect screen_after(script, ["zaidi"]) == screen_after(script, ["0"])
+  expect screen_after(script, ["More"]).text == retry + script.start().text
 }
 
 test "a More label is shown as it's written, and read as any label is" {
   script = county_menu(70, " Ещё <zero> ٩")
   expect script.start().text.ends_with("\n0.  Ещё <zero> ٩")
-  expect after(script, ["ЕЩЁ <zero> 9"]) == after(script, ["0"])
+  expect screen_after(script, ["ЕЩЁ <zero> 9"]) == screen_after(script, ["0"])
 }
 
 test "a choice's number comes before the More label, and 0 before a label that shows a variable" {
-  expect after(county_menu(70, "7"), ["7"]).text == "7"
-  expect after(county_menu(70, extra: ["<zero>"]), ["0"]).text.starts_with("County?\n4. Lamu")
+  expect screen_after(county_menu(70, "7"), ["7"]).text == "7"
+  expect screen_after(county_menu(70, extra: ["<zero>"]), ["0"]).text
+    .starts_with("County?\n4. Lamu")
 }
 
 test "a choice that fits on no page is a mistake" {
-  expect pages(county_menu(51)).size == 7
+  expect page_texts(county_menu(51)).size == 7
   expect county_menu(50) fails Mistake {
     subroutine: "main",
     problem: :choice_too_long("County?", "Mombasa"),
@@ -108,10 +81,10 @@ test "a choice that fits on no page is a mistake" {
 
 test "a label that would turn the page is a mistake, but only in a menu that's split" {
   label: Text = each("more", "00", " ٠", "+0")
-  expect after(county_menu(160, extra: [label]), [label]).text == "8"
+  expect screen_after(county_menu(160, extra: [label]), [label]).text == "8"
 
   var builder = Builder.new()
-  _ = builder.subroutine("unused", body: [menu_of("County?", counties + [label])])
+  _ = builder.subroutine("unused", body: [numbered_menu("County?", counties + [label])])
   _ = builder.build(36, [], Options { screen_limit: 70 }) catch Mistake(mistake) {
     expect mistake
       == Mistake { subroutine: "unused", problem: :label_read_as_more("County?", label) }
@@ -124,29 +97,29 @@ test "a label that would turn the page is a mistake, but only in a menu that's s
 test "the first page joins the screen if it fits, and comes back without the lines above it" {
   first = county_menu(70).start().text
   [joined, broken] = [24, 25].map(width => {
-    main = [say("x".repeat(width)), menu_of("County?", counties)]
+    main = [say("x".repeat(width)), numbered_menu("County?", counties)]
     Builder.new().build(36, main, Options { screen_limit: 70 })
   }) else panic("there are two")
 
   expect joined.start().text == "{"x".repeat(24)}\n{first}"
-  expect after(joined, ["0", "0", "0"]) == Screen { ..joined.start(), text: first }
+  expect screen_after(joined, ["0", "0", "0"]) == Screen { ..joined.start(), text: first }
   expect broken.start().text == "{"x".repeat(25)}\n0. More"
-  expect after(broken, ["1"]).text == first
+  expect screen_after(broken, ["1"]).text == first
 }
 
 test "an empty question or retry line takes no room, and turning a page takes no work" {
   options = Options { screen_limit: 14, retry_text: "", max_work: 0 }
-  script = Builder.new().build(36, [menu_of("", ["a", "b", "c", "d"])], options)
-  expect pages(script) == ["1. a/0. More", "2. b/3. c/4. d"]
+  script = Builder.new().build(36, [numbered_menu("", ["a", "b", "c", "d"])], options)
+  expect page_texts(script) == ["1. a/0. More", "2. b/3. c/4. d"]
 }
 
 test "every page names its question, and holds the variables of all the labels" {
   var builder = Builder.new()
   ward = builder.global("ward", 10, 99)
   labels = counties[..3] + [Text("W<ward>")] + counties[4..]
-  pick = builder.subroutine("pick", body: [menu_of("County?", labels)])
+  pick = builder.subroutine("pick", body: [numbered_menu("County?", labels)])
   script = builder.build(36, [ask(ward, "Ward?"), call(pick)], Options { screen_limit: 70 })
-  var screen = after(script, ["42"])
+  var screen = screen_after(script, ["42"])
   for _ in 0..4 {
     token = token_of(screen)
     expect "{script.inspect(token)}"
@@ -157,8 +130,8 @@ test "every page names its question, and holds the variables of all the labels" 
 }
 
 test "a menu of 1,450 wards has 187 pages" {
-  wards = menu_of("Ward?", List.filled_by(1450, at => "Ward {at + 1}"))
-  texts = pages(Builder.new().build(36, [wards], Options { screen_limit: 160 }))
+  wards = numbered_menu("Ward?", List.filled_by(1450, at => "Ward {at + 1}"))
+  texts = page_texts(Builder.new().build(36, [wards], Options { screen_limit: 160 }))
   expect texts.size == 187
   expect texts[0].starts_with("Ward?/1. Ward 1/") and texts[0].ends_with("/11. Ward 11/0. More")
   expect texts[186].starts_with("Ward?/1446. Ward 1446/")

@@ -1,13 +1,6 @@
 import tinytalk { BadToken, Builder, Options, Screen, Script }
 import tinytalk/steps { Numeric, ask, call, choice, local, menu, pause, repeat, say, set }
-
-fn token_of(screen: Screen) -> Text { screen.token else panic("the conversation has ended") }
-
-fn screen_after(script: Script, replies: [Str]) -> Screen {
-  var screen = script.start()
-  for reply in replies { screen = script.resume(token_of(screen), reply) }
-  screen
-}
+import ./helpers { screen_after, token_of }
 
 fn quiz(greeting: Str = "Welcome", options: Options = Options {}, limit: Size = 36) -> Script {
   var builder = Builder.new()

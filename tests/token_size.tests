@@ -1,12 +1,11 @@
-import tinytalk { Builder, Footprint, Held, Mistake, Screen, Script, TokenTooLong }
+import tinytalk { Builder, Footprint, Held, Mistake, Script, TokenTooLong }
 import tinytalk/steps {
   Numeric, Step, ask, call, choice, finish, leave, local, menu, pause, say, set,
 }
+import ./helpers { screen_after, token_of }
 
 // Every token has four check characters, and each other character holds six bits.
 const thirty_bits = (1 << 30) - 1
-
-fn token_of(screen: Screen) -> Text { screen.token else panic("the conversation has ended") }
 
 // The size of each token, when every reply is 1.
 fn sizes(script: Script) -> List<Int> {
@@ -53,7 +52,7 @@ test "a prompt that can't return holds nothing of its callers'" {
   form = builder.subroutine("form", locals: [id], body: [call(quit), say("<id>")])
   script = builder.build(36, [call(form)])
   expect sizes(script) == [10, 5]
-  expect script.inspect(token_of(script.resume(token_of(script.start()), "1")))
+  expect script.inspect(token_of(screen_after(script, ["1"])))
     == Footprint { token_size: 5, question: "Goodbye", stack: ["quit"], variables: [] }
 }
 

@@ -4,7 +4,7 @@ import tinytalk/steps { Numeric, Value, Variable, say, set }
 const lowest = Int.min_value()
 const highest = Int.max_value()
 
-fn shown(value: Value) -> Text {
+fn calculated(value: Value) -> Text {
   var builder = Builder.new()
   answer = builder.global("answer", lowest + 1, highest)
   builder.build(36, [set(answer, value), say("<answer>")]).start().text
@@ -19,18 +19,21 @@ test "a variable starts at the low end of its range, and a screen is the lines t
 }
 
 test "arithmetic" {
-  expect shown(2.plus(3).times(10.minus(2.times(3)))) == "20"
-  expect shown(1.minus(2.minus(3.minus(4.times(5))))) == "-18"
-  expect shown((-7).divided_by(2)) == "-3" and shown((-7).remainder(2)) == "-1"
-  expect shown(lowest.remainder(-1)) == "0"
+  expect calculated(2.plus(3).times(10.minus(2.times(3)))) == "20"
+  expect calculated(1.minus(2.minus(3.minus(4.times(5))))) == "-18"
+  expect calculated((-7).divided_by(2)) == "-3" and calculated((-7).remainder(2)) == "-1"
+  expect calculated(lowest.remainder(-1)) == "0"
 }
 
 test "a calculation with no answer is a fault" {
-  expect shown(
+  expect calculated(
     each(highest.plus(1), lowest.minus(1), highest.times(2), lowest.divided_by(-1))
   ) fails Fault { subroutine: "main", cause: :overflow }
 
-  expect shown(each(1.divided_by(0), 1.remainder(0))) fails Fault { cause: :division_by_zero, .. }
+  expect calculated(each(1.divided_by(0), 1.remainder(0))) fails Fault {
+    cause: :division_by_zero,
+    ..,
+  }
 }
 
 test "a variable can't be set outside its range" {
