@@ -1,12 +1,14 @@
-// Replies and labels that end in a full stop, or another closing mark.
+// Replies and labels that end in a full stop, or another closing mark. Labels that their marks
+// can't tell apart are in refused_labels.tests.
 
-import tinytalk { Builder, Mistake, Options, Script }
+import tinytalk { Builder, Mistake, Script }
 import tinytalk/steps { ask, say }
+import ./awkward_menus { each_odd_split_menu }
 import ./helpers {
-  answer, answer_at, counties, county_menu, is_retry, menu_globals, menu_script, numbered_menu,
-  screen_after, token_of,
+  answer, answer_at, county_menu, is_retry, menu_globals, menu_script, numbered_menu, screen_after,
+  token_of,
 }
-import ./model { Model, Source, bare_form }
+import ./model { Model, Source }
 
 fn question(low: Int, high: Int) -> Script {
   var builder = Builder.new()
@@ -116,34 +118,19 @@ test "the More label still wins over a label that shows a variable" {
   expect screen_after(script, ["top 2!"]) == screen_after(script, ["0"])
 }
 
-const odd_labels: List<Text> = ["2", "2.", "1)", "0.", "<two>.", "Next", "next!", "Next.", "?"]
 const odd_replies: List<Text> = ["0", "1", "2", "2.", "1)", "0.", "Next", "next!", "Next."]
 
-test "every split menu that starts with two of these is read as the model does, and keeps the rules" {
+test "a split menu with odd labels is read as the model reads it, and marks never cost a retry" {
   set_time_limit(120s)
-  first_two = [each(0..odd_labels.size), each(0..odd_labels.size)].map(at => odd_labels[at])
-  labels = first_two + counties
-  options = Options { screen_limit: 70, more_label: each("Next", "Next.", "2.") }
-  bare = labels.map(label => bare_form(label))
-  is_duplicate = bare[0] == bare[1] and not bare[0].has('<')
-  turns_page = bare.has("0") or bare.has(bare_form(options.more_label))
-  if bare[0] == "2" or bare[1] == "1" or is_duplicate or turns_page {
-    expect menu_script("County?", labels, options) fails Mistake { .. }
-    return
-  }
-
-  script = menu_script("County?", labels, options)
+  (labels, options) = each_odd_split_menu()
+  script = menu_script("County?", labels, options) catch Mistake(_) { return }
   for label in labels.filter(each => not each.has('<')) {
     expect answer(script, label) == answer(menu_script("County?", labels), label)
   }
 
   first = script.start()
-  source = Source {
-    globals: menu_globals.list(),
-    routines: Map(),
-    main: [numbered_menu("County?", labels)],
-  }
-
+  main = [numbered_menu("County?", labels)]
+  source = Source { globals: menu_globals.list(), routines: Map(), main }
   for reply in odd_replies {
     for ending in ["", ".", " !。"] {
       var model = Model.new(source, options)

@@ -1,4 +1,5 @@
-// Menus that are split into pages, when there's a screen limit.
+// Menus that are split into pages, when there's a screen limit. Labels that would turn a page are
+// in refused_labels.tests.
 
 import tinytalk { Builder, Mistake, Options, Screen }
 import tinytalk/steps { ask, call, say }
@@ -77,21 +78,6 @@ test "a choice that fits on no page is a mistake" {
     problem: :choice_too_long(_, _),
     ..,
   }
-}
-
-test "a label that would turn the page is a mistake, but only in a menu that's split" {
-  label: Text = each("more", "00", " ٠", "+0")
-  expect screen_after(county_menu(160, extra: [label]), [label]).text == "8"
-
-  var builder = Builder.new()
-  _ = builder.subroutine("unused", body: [numbered_menu("County?", counties + [label])])
-  _ = builder.build(36, [], Options { screen_limit: 70 }) catch Mistake(mistake) {
-    expect mistake
-      == Mistake { subroutine: "unused", problem: :label_read_as_more("County?", label) }
-    return
-  }
-
-  panic("it was built")
 }
 
 test "the first page joins the screen if it fits, and comes back without the lines above it" {
