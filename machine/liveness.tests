@@ -29,7 +29,7 @@ test "a variable is needed if it's read before it's written" {
   expect needed([pause(""), finish(), say("<a>")]) == ""
 }
 
-test "one path that reads it is enough" {
+test "a variable is needed if even one path reads it" {
   expect needed([pause(""), when(b.equals(1), [set(a, 1)]), say("<a>")]) == "a b"
   expect needed([pause(""), when(b.equals(1), [set(a, 1)], [set(a, 2)]), say("<a>")]) == "b"
   expect needed([repeat([say("<a>"), repeat([say("<b>"), pause("")])])]) == "b"

@@ -39,7 +39,7 @@ test "resuming from a token is like never having paused" (seed: Int) {
   _ = compare_conversation(seed)
 }
 
-test "the same holds for a thousand fixed scripts, whose conversations last" {
+test "resuming is like never having paused in a thousand fixed scripts, whose conversations last" {
   set_time_limit(120s)
   var turns = 0
   for seed in 0..1000 { turns += compare_conversation(seed) }
@@ -69,7 +69,7 @@ test "screens break, menus split and scripts are refused just where the model's 
   compare_with_screen_limit(seed)
 }
 
-test "that holds for some fixed scripts too" {
+test "in 300 fixed scripts, breaks, pages and refusals are just where the model's are" {
   set_time_limit(120s)
   for seed in 0..300 { compare_with_screen_limit(seed) }
 }

@@ -77,9 +77,11 @@ fn compare_limits(seed: Int) {
 
 test "breaking loses nothing, and no screen is over the limit" (seed: Int) { compare_limits(seed) }
 
-test "the same holds for some fixed scripts" {
+test "in 300 fixed scripts, breaking loses nothing, and no screen is over the limit" {
   set_time_limit(120s)
   for seed in 0..300 { compare_limits(seed) }
 }
 
-test "and for one whose More label is 3, with a split menu of two choices" { compare_limits(865) }
+test "breaking loses nothing when the More label is 3, and a split menu has two choices" {
+  compare_limits(865)
+}

@@ -153,7 +153,7 @@ test "the deepest prompt can be reached, and needs the variables that are named"
   check_deepest(seed)
 }
 
-test "both hold for some fixed scripts" {
+test "in 200 fixed scripts, each token and the deepest prompt hold just what can be read again" {
   set_time_limit(120s)
   for seed in 0..200 {
     check_tokens(seed)
@@ -161,7 +161,7 @@ test "both hold for some fixed scripts" {
   }
 }
 
-test "and at breaks and pages" {
+test "at breaks and pages, each token and the deepest one hold just what can be read again" {
   set_time_limit(120s)
   for seed in 0..60 {
     check_tokens(seed, limited_options(seed))

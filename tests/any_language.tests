@@ -90,7 +90,7 @@ test "every decimal digit counts as its ASCII digit, in a number, a choice and a
   }
 }
 
-test "no other numeral counts as a digit" {
+test "a numeral that isn't a decimal digit doesn't count as one" {
   for character in characters_in("No") + characters_in("Nl") {
     expect asked("1{character}") is none
   }

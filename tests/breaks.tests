@@ -104,7 +104,7 @@ test "text that's too long is cut at the last space or line break that lets it f
   expect screens(script_with_fee(13, [say(" abcde ")])) == ["/0. More", "abcde/0. More", ""]
 }
 
-test "each piece is a line, and text that fits is one line" {
+test "each piece of a cut text is a line, and text that fits is one line" {
   expect screens(script_with_fee(13, [say("a"), say("b ccc d"), say("e")]))
     == ["a/0. More", "b ccc/0. More", "d/e"]
   expect screens(script_with_fee(13, [say("a"), say("b cccc")])) == ["a/b/0. More", "cccc"]

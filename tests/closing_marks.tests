@@ -21,7 +21,7 @@ test "a number that's asked for may end in closing marks" {
   expect answer(question(-5, 5000), "-3.") == "You are -3."
 }
 
-test "marks anywhere else make it no number" {
+test "marks anywhere but at the end of a reply make it no number" {
   expect answer(question(1, 120), each("18.0", "1.5", "1,8", ".18", "121.", "?")) is none
   expect answer(question(-5, 5000), each("1,000", "-.")) is none
 }

@@ -9,7 +9,7 @@ fn is_true(condition: Condition) -> Bool {
     == "yes"
 }
 
-test "comparisons" {
+test "each comparison of two values agrees with that of two Ints" {
   (a, b) = (each(-1, 0, 1), each(-1, 0, 1))
   (left, right) = (a.plus(0), b.times(1))
   expect is_true(left.equals(right)) == (a == b) and is_true(left.differs_from(right)) == (a != b)
@@ -71,7 +71,7 @@ test "a loop can't hang the service" {
 }
 
 // The question should be inside the loop. As it is, a reply that's no ward's is looked up for ever.
-test "nor can a long loop, which is stopped after fewer rounds" {
+test "a long loop can't hang the service, and is stopped after fewer rounds than a short one" {
   var builder = Builder.new()
   (ward, rounds) = (builder.global("ward", 1, 9999), builder.global("rounds", 0, 10_000))
   lookup = List.filled_by(5000, at => when(ward.equals(at + 1), [say("Hall {at + 1}"), finish()]))

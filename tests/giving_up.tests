@@ -22,11 +22,11 @@ test "a form of 16 questions is measured exactly, and more work leaves its token
   expect screen.text == List.filled(16, "1").join("\n")
 }
 
-test "so is a form of 100 questions that has Back" {
+test "a form of 100 questions that has Back is measured exactly" {
   expect form_with_back(100).deepest?.token_size == 22
 }
 
-test "with too little work it's given up, whether or not its tokens would fit" {
+test "with too little work a form is given up, whether or not its tokens would fit" {
   expect form(16, each(12, 11, 0), Options { max_build_work: 10 }) fails TooHardToMeasure {
     max_build_work: 10,
     ..,
@@ -66,7 +66,7 @@ test "any amount of work gives the same longest token or none, and more never do
 }
 
 // The work runs out at a different point for each amount, and may do so in any of the routines.
-test "the subroutine that's named is the one that took the work" {
+test "a script that's given up names the subroutine that took the work" {
   var builder = Builder.new()
   _ = builder.global("score", 0, 9)
   last = builder.subroutine("last", body: [pause("Bye")])

@@ -31,7 +31,7 @@ test "a failure says what's wrong, and where" {
       + "and the most work went to quiz"
 }
 
-test "so does one for the screen limit" {
+test "a mistake about the screen limit says what's wrong, and where" {
   options = Options { screen_limit: 20, retry_text: "" }
   expect message(36, [say("Go to Uasin-Gishu-East")], options)
     == `in main, the text "Go to Uasin-Gishu-East" can't be cut to fit the screen limit`

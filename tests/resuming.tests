@@ -78,7 +78,7 @@ test "a token from another version of the script is refused" {
   expect quiz("Hello").resume(token_of(quiz().start()), "1") fails BadToken {}
 }
 
-test "so is one from a script that differs only in a range, a number or an operator" {
+test "a token is refused by a script that differs only in a range, a number or an operator" {
   (start, top) = (Int.max_value() - 9, Int.max_value())
   scripts = [
     (top, start.plus(1)),
@@ -96,7 +96,7 @@ test "so is one from a script that differs only in a range, a number or an opera
   }
 }
 
-test "so is one from a script that differs only in a name" {
+test "a token is refused by a script that differs only in a name" {
   scripts = [("quiz", "mark"), ("test", "mark"), ("quiz", "score")].map(((routine, name)) => {
     var builder = Builder.new()
     mark = local(name, 0, 9)

@@ -45,7 +45,7 @@ test "a fault names the subroutine that it's in" {
   }
 }
 
-test "calls without a loop can't hang the service either" {
+test "calls without a loop can't hang the service" {
   var builder = Builder.new()
   var top = builder.subroutine("level_0", body: [])
   for level in 1..60 {

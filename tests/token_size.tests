@@ -108,7 +108,7 @@ test "return points alone can be too much, and 2^120 stacks are measured at once
   }
 }
 
-test "a prompt that can't be reached doesn't count" {
+test "a prompt that can't be reached doesn't count against the token limit" {
   var builder = Builder.new()
   id = builder.global("id", 0, thirty_bits)
   wide = [pause(""), say("<id>")]
@@ -117,7 +117,7 @@ test "a prompt that can't be reached doesn't count" {
   expect builder.build(0, [call(quit)] + wide).deepest is none
 }
 
-test "but a mistake there is still refused" {
+test "a mistake in a prompt that can't be reached is refused" {
   wrong = [pause("<nobody>")]
   var builder = Builder.new()
   expect builder.build(36, [finish()] + wrong) fails Mistake { subroutine: "main", .. }

@@ -18,7 +18,7 @@ test "a variable starts at the low end of its range, and a screen is the lines t
   expect builder.build(36, []).start().text == ""
 }
 
-test "arithmetic" {
+test "nested calculations get the right answers, and division rounds toward zero" {
   expect calculated(2.plus(3).times(10.minus(2.times(3)))) == "20"
   expect calculated(1.minus(2.minus(3.minus(4.times(5))))) == "-18"
   expect calculated((-7).divided_by(2)) == "-3" and calculated((-7).remainder(2)) == "-1"
@@ -86,7 +86,7 @@ test "a variable that wasn't declared is refused" {
   ]) fails Mistake { problem: :unknown_variable(_), .. }
 }
 
-test "so is one whose range differs at only one end" {
+test "a variable is refused if its range differs from the declared one at only one end" {
   var builder = Builder.new()
   age = builder.global("age", 0, 9)
   stranger = each(Variable { ..age, low: 1 }, Variable { ..age, high: 8 })

@@ -1,6 +1,6 @@
 import big { Nat }
 
-test "a number, worked by hand" {
+test "three digits make the number that was worked out by hand" {
   var writer = Writer.new()
   writer.push(2, 3)
   writer.push(4, 5)

@@ -19,7 +19,7 @@ test "a token has the number's digits in base 64" (limbs: List<u64>, fingerprint
   }
 }
 
-test "reading undoes writing" (limbs: List<u64>, fingerprint: u64) {
+test "reading a token undoes writing it" (limbs: List<u64>, fingerprint: u64) {
   number = read(written(limbs, fingerprint), fingerprint) else panic("it was refused")
   expect Nat.from_limbs(number.limbs) == Nat.from_limbs(limbs)
 }
