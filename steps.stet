@@ -1,15 +1,20 @@
 // The calls that a script is made from. Each returns plain data, so your own functions can put
 // them together. Nothing is checked or run until `Builder.build`.
+//
+// If you work on this package: the names of Variable's fields, and of the cases of Operator and
+// Comparison, are hashed into tokens. See `Program.fingerprint` in machine/code.stet.
 
 pub module
 
 // A whole number from `low` to `high`, inclusive. It starts at `low`.
+// Its fields' names are hashed into tokens.
 pub data Variable { name: Text, low: Int, high: Int }
 
 // Makes a variable for a subroutine to list among its parameters or locals. One that the whole
 // script can use comes from `Builder.global`.
 pub fn local(name: Str, low: Int, high: Int) -> Variable { Variable { name, low, high } }
 
+// Its cases' names are hashed into tokens.
 pub type Operator = plus | minus | times | divided_by | remainder
 
 // A number that's worked out as the script runs.
@@ -52,6 +57,7 @@ pub fn Numeric.remainder(take self, take other: any Numeric) -> Value {
   :computed(:remainder, @value(), other.value())
 }
 
+// Its cases' names are hashed into tokens.
 pub type Comparison = equal | unequal | below | at_most | above | at_least
 
 pub type Condition =

@@ -19,9 +19,11 @@ pub type Address = Size
 // local can have a slot of its own.
 pub type Slot = Size
 
+// Its cases' names are hashed into tokens. See `Program.fingerprint`.
 pub type Operand = constant(Int) | slot(Slot)
 
 // Each instruction names the ones that can follow it, so the code is also its own flow graph.
+// Its cases' names are hashed into tokens. See `Program.fingerprint`.
 pub type Instruction =
   | say(Template, next: Address)
   | compute(Operator, left: Operand, right: Operand, target: Slot, next: Address)
@@ -36,6 +38,7 @@ pub type Instruction =
   | finish
 
 // A routine's instructions are those from `first` up to `end`.
+// Its fields' names are hashed into tokens. See `Program.fingerprint`.
 pub data Routine {
   name: Text,
   entry: Address,
@@ -45,6 +48,7 @@ pub data Routine {
 }
 
 // The globals are the first variables. A routine comes after all that it calls, and main is last.
+// Its fields' names are hashed into tokens. See `Program.fingerprint`.
 pub data Program {
   variables: List<Variable> = [],
   global_count: Size = 0,
@@ -124,7 +128,15 @@ pub fn Program.radix_of(self, slot: Slot) -> Radix {
   Radix(i128(@variables[slot].high) - @variables[slot].low + 1)
 }
 
-// A hash of everything in the script, including its wording.
+// A hash of everything in the script, including its wording. Each token's check depends on it.
+//
+// It's a hash of the program's JSON, so it also covers the name of each field and case of every
+// type inside a Program, and the order of the fields and of a case's values. Changing one of those,
+// or adding a field, would end the conversations that are in progress when a service is upgraded.
+//
+// To rename one safely, keep its old name in JSON, as in `T is Json { new_name as "old_name" }`.
+// A new field is safe if it's none in every script that could be built before, and a new case is
+// safe too. code.tests spells out every name, so add it there.
 pub fn Program.fingerprint(self) -> u64 { xxh.xxh64(json.encode(self), token_format) }
 
 // Whether each slot's value is in its range.

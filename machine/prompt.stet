@@ -11,6 +11,9 @@ part proofs/sizes
 
 // `source` is the question as it was written, for messages about the prompt. For a break, it's the
 // line or question that's waiting.
+//
+// The names of the fields and cases of this type, and of the four below, are hashed into tokens.
+// Before you change one, see `Program.fingerprint`.
 pub data Prompt { source: Text, question: Template, expects: Expected }
 
 pub type Expected =

@@ -17,6 +17,7 @@ part proofs/fitting, proofs/screens
 
 const cut_points = ascii_set(" \n")
 
+// Its fields' names are hashed into tokens. See `Program.fingerprint`.
 pub data ScreenLimit { max_width: Size, more_label: Text, retry_text: Text }
 
 // A page shows a menu's choices from `first` up to `end`.

@@ -4,6 +4,7 @@ import ../steps { Variable }
 import ./width as widths { counted, counts_add, is_within, most_counted, widest_value, width_of }
 
 // Each piece is some plain text and then a variable's value. `ending` follows the last of them.
+// The names of both types' fields are hashed into tokens. See `Program.fingerprint`.
 pub data Template { pieces: List<Piece>, ending: Text }
 pub data Piece { before: Text, slot: Size }
 
