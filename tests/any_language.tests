@@ -45,6 +45,20 @@ test picked_by_word {
   "ΊΣΩΣ"    => "5"
 }
 
+fn picked_across_alphabets(reply: Str) -> Text? { picked_from(["Sí", "Hayır", "نعم"], reply) }
+
+// These get a retry: a separate accent, Turkish's own rule for I, the Arabic question mark, and a
+// right-to-left mark.
+test picked_across_alphabets {
+  "SÍ."        => "1"
+  "HAYıR"      => "2"
+  "نعم?"       => "3"
+  "Si\u{301}"  => none
+  "HAYIR"      => none
+  "نعم\u{61F}" => none
+  "\u{200F}١"  => none
+}
+
 // The last label is shown as "1٨".
 fn picked_by_digits(reply: Str) -> Text? {
   picked_from(["16", "18", "21", "Ward ٧", "<one>٨"], reply)

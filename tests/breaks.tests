@@ -2,7 +2,7 @@
 
 import tinytalk { BadToken, Builder, Fault, Held, Mistake, Options, Script, TokenTooLong }
 import tinytalk/steps { Numeric, Step, ask, call, local, pause, repeat, say, set }
-import ./helpers { slashed, token_of }
+import ./helpers { answer, slashed, token_of }
 
 const fee = local("fee", 0, 1000)
 
@@ -104,6 +104,11 @@ test "text that's too long is cut at the last space or line break that lets it f
   expect screens(script_with_fee(13, [say(" abcde ")])) == ["/0. More", "abcde/0. More", ""]
 }
 
+test "even a conversation's last line needs room for the More line" {
+  expect screens(script_with_fee(160, [say("vote ".repeat(30) + "today")]))
+    == ["vote ".repeat(29) + "vote/0. More", "today"]
+}
+
 test "each piece of a cut text is a line, and text that fits is one line" {
   expect screens(script_with_fee(13, [say("a"), say("b ccc d"), say("e")]))
     == ["a/0. More", "b ccc/0. More", "d/e"]
@@ -168,6 +173,24 @@ test "a break counts against the token limit" {
   _ = card_check(8) catch TokenTooLong(refusal) {
     expect refusal.deepest.variables.map(held => held.name) == ["card"]
     expect refusal.deepest.question == "Card <card> is valid."
+    return
+  }
+
+  panic("it was built")
+}
+
+fn short_card_check(token_limit: Size, screen_limit: Size?) -> Script {
+  var builder = Builder.new()
+  card = builder.global("card", 0, 99_999_999)
+  builder.build(token_limit, [ask(card, "Card?"), say("<card> is valid")], Options { screen_limit })
+}
+
+test "a break counts against the token limit even if it never happens" {
+  _ = short_card_check(4, none)
+  expect answer(short_card_check(9, 160), "12345678") == "12345678 is valid"
+  _ = short_card_check(8, 160) catch TokenTooLong(refusal) {
+    expect refusal.deepest.token_size == 9 and refusal.deepest.question == "<card> is valid"
+    expect refusal.deepest.variables.map(held => held.name) == ["card"]
     return
   }
 

@@ -1,8 +1,9 @@
 // What `build` does when it runs out of work. test/hard_to_measure.stet has the largest scripts.
 
-import tinytalk { Builder, Footprint, Options, Script, TokenTooLong, TooHardToMeasure }
+import tinytalk { Builder, Footprint, Mistake, Options, Script, TokenTooLong, TooHardToMeasure }
 import tinytalk/steps { call, finish, pause, say }
 import ../bench/large_scripts { form, form_with_back }
+import ./helpers { numbered_menu }
 import ./random_scripts { random_script }
 
 test "a form of 16 questions is measured exactly, and more work leaves its tokens good" {
@@ -40,6 +41,36 @@ test "the amount of work holds for nested loops, and enough of it measures them 
   }
 
   expect form_with_back(300) fails TokenTooLong { deepest: Footprint { token_size: 56, .. }, .. }
+}
+
+// If these amounts rise, a script that builds today could be given up after an upgrade.
+test "a form takes an exact amount of work, and is given up with one unit less" {
+  (screen_limit, work): (Size?, Size) = each((none, 121_184), (some(70), 245_854))
+  _ = form(8, 36, Options { screen_limit, max_build_work: work })
+  expect form(8, 36, Options { screen_limit, max_build_work: work - 1 }) fails TooHardToMeasure {
+    ..,
+  }
+}
+
+test "a form that has Back takes an exact amount of work, and is given up with one unit less" {
+  _ = form_with_back(20, Options { max_build_work: 30_144 })
+  expect form_with_back(20, Options { max_build_work: 30_143 }) fails TooHardToMeasure { .. }
+}
+
+test "the default amount of work measures a form that has Back at 600 questions, but not at 700" {
+  set_time_limit(120s)
+  expect form_with_back(600) fails TokenTooLong { deepest: Footprint { token_size: 106, .. }, .. }
+  expect form_with_back(700) fails TooHardToMeasure { .. }
+}
+
+test "a mistake is reported before build gives up, and giving up before a token that's too long" {
+  no_work = Options { max_build_work: 0 }
+  expect Builder.new().build(0, [numbered_menu("Pick", ["Vote?", "Vote"])], no_work) fails Mistake {
+    ..,
+  }
+
+  expect Builder.new()
+    .build(0, [numbered_menu("Pick", ["Vote?", "Stay"])], no_work) fails TooHardToMeasure { .. }
 }
 
 // The script, unless it's given up.

@@ -4,7 +4,7 @@
 import tinytalk { Builder, Mistake, Options, Screen }
 import tinytalk/steps { ask, call, say }
 import ./helpers {
-  counties, county_menu, is_retry, numbered_menu, page_texts, retry, screen_after, slashed,
+  answer, counties, county_menu, is_retry, numbered_menu, page_texts, retry, screen_after, slashed,
   token_of,
 }
 
@@ -113,6 +113,20 @@ test "every page names its question, and holds the variables of all the labels" 
     expect script.resume(token, "w42").text == "4"
     screen = script.resume(token, "0")
   }
+}
+
+test "a < or a variable is shown and read on a page as it is in any menu" {
+  var builder = Builder.new()
+  _ = builder.global("n", 0, 9)
+  ages = numbered_menu("Age <<n>?", ["<18", "<<n>", "18<", "Ward <n>", "Rather not say"])
+  script = builder.build(36, [ages], Options { screen_limit: 60 })
+  expect page_texts(script) == [
+    "Age <n>?/1. <18/2. <n>/0. More",
+    "Age <n>?/3. 18</4. Ward 0/0. More",
+    "Age <n>?/5. Rather not say",
+  ]
+
+  for at, reply in ["<18", "<N>.", "18<", "ward 0"] { expect answer(script, reply) == "{at + 1}" }
 }
 
 test "a menu of 1,450 wards has 187 pages" {

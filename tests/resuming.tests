@@ -38,6 +38,11 @@ test "a reply that isn't an answer gets the question again, with the same token"
   expect quiz(options: Options { retry_text: "" }).resume(token, "3").text == "True?\n1. Yes\n2. No"
 }
 
+test "the last screen has no text if nothing is said after the last reply" {
+  script = Builder.new().build(36, [menu("Done?", [choice("Yes", [say("Bye")]), choice("No")])])
+  expect screen_after(script, ["no"]) == Screen { text: "", token: none }
+}
+
 test "conversations that are interleaved or replayed don't affect each other" {
   script = quiz()
   (keen, idle) = (screen_after(script, ["1", "2", "1"]), screen_after(script, ["2", "2", "2"]))
