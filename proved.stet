@@ -4,8 +4,9 @@ import ./machine/code { Program }
 import ./machine/layout as layouts { Layout }
 import ./machine/marks { is_only_marks, unmarked }
 import ./machine/meaning { State }
-import ./machine/prompt { Branch, Prompt, reads_the_same }
+import ./machine/prompt { Branch, Prompt }
 import ./machine/run { Conversation }
+import ./machine/wording { reads_the_same }
 import ./tokens/radix { Packed, Radix, Writer, width_of }
 import ./tokens/token
 

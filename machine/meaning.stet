@@ -4,7 +4,8 @@
 import ../steps { Comparison, Operator }
 import ./code { Address, Operand, Program }
 import ./marks { unmarked }
-import ./prompt { Break, choice_meant, number_meant }
+import ./prompt { Break, choice_meant }
+import ./wording { number_meant }
 
 pub spec data State { at: Int, calls: List<Address>, values: List<Int> }
 

@@ -3,9 +3,10 @@
 import unicode
 import ../steps { Variable }
 import ./code { Address, Program, Slot }
-import ./marks { unmarked, without_marks }
+import ./marks { unmarked }
 import ./template { Template, are_in_range }
 import ./width { counts_add, is_within, line_break_counts_once, plain_bytes_count_once }
+import ./wording { Wording, as_read, means_more, number_meant, reads_as_more, reads_the_same }
 
 part proofs/sizes
 
@@ -123,7 +124,7 @@ pub fn Prompt.accept(
     :anything(next) => next
     :number(target, next) => {
       variable = program.variables[target]
-      values[target] = try number_in(without_marks(reply), variable.low, variable.high)
+      values[target] = try Wording(reply).number_in(variable.low, variable.high)
       next
     }
     :choice(branches) => {
@@ -150,7 +151,7 @@ fn SplitMenu.accept(self, reply: Str, next_page: Address, values: [Int]) -> Addr
 fn find_by_number(reply: Str, branches: [Branch]) -> Size? {
   claim result == number_picked(reply, branches)
 
-  (try number_in(without_marks(reply), 1, branches.size)) - 1
+  (try Wording(reply).number_in(1, branches.size)) - 1
 }
 
 // The first label that matches with its marks, or else the first that matches without them.
@@ -159,27 +160,17 @@ fn find_by_label(reply: Str, branches: [Branch], values: [Int]) -> Size? {
 
   claim result == label_picked(reply, branches, values)
 
-  wording = Wording(reply)
+  (bare, whole) = (Wording(reply), Wording.with_marks(reply))
   var first: Size? = none
   for index, branch in branches {
     var label = ""
     branch.label.add_to(edit label, values)
-    match wording.compare(label) {
-      :with_marks => return index
-      :without_marks => first = first else index
-      :different => {}
-    }
+    if not Wording(label).is_same_as(bare) { continue }
+    if Wording.with_marks(label).is_same_as(whole) { return index }
+    first = first else index
   }
 
   first
-}
-
-fn reads_as_more(reply: Str, more_label: Str) -> Bool {
-  claim result == means_more(reply, more_label)
-
-  bare = without_marks(reply)
-  number_in(bare, 0, 0) is not none
-    or unicode.equals_no_case(plain_form(without_marks(more_label)), plain_form(bare))
 }
 
 // The first label that shows no variable, and reads as 0 or the More label.
@@ -224,49 +215,12 @@ pub fn find_duplicate_label(branches: [Branch]) -> (Size, Size)? {
     }
 
     if not branch.label.pieces.is_empty() { continue }
-    reading = unicode.fold_simple(plain_form(without_marks(branch.label.ending)))
+    reading = Wording(branch.label.ending).key()
     if seen.get(reading) is some(earlier) { return (earlier, index) }
     seen[reading] = index
   }
 
   none
-}
-
-fn number_in(reply: Str, low: Int, high: Int) -> Int? {
-  claim result == number_meant(reply, low, high)
-
-  number = try plain_form(reply).to_int()
-  if low <= number <= high { number } else { none }
-}
-
-pub type Match = with_marks | without_marks | different
-
-// A reply that's been read once, so that it can be compared with many labels.
-type Wording { reply: Str, whole: Text, bare: Text }
-  claim @whole == as_read(@reply) and @bare == as_read(unmarked(@reply))
-
-fn Wording.new(reply: Str) -> Wording {
-  Wording { reply, whole: plain_form(reply), bare: plain_form(without_marks(reply)) }
-}
-
-fn Wording.compare(self, label: Str) -> Match {
-  claim result == match_of(@reply, label)
-
-  if not unicode.equals_no_case(plain_form(without_marks(label)), @bare) { return :different }
-  if unicode.equals_no_case(plain_form(label), @whole) { :with_marks } else { :without_marks }
-}
-
-// Trims a reply or a label, and puts its digits in ASCII.
-fn plain_form(text: Str) -> Text {
-  claim result == as_read(text)
-
-  var plain = ""
-  for character in text.trim().chars {
-    digit = unicode.digit_value(character)
-    plain.push_char(if digit is some(value) { Char(u8('0' + value)) } else { character })
-  }
-
-  plain
 }
 
 // The rest of this file is only for the proofs.
@@ -284,24 +238,6 @@ spec fn choices_shown(branches: [Branch], values: [Int]) -> [u8] {
     + ". "
     + last.label.shown(values)
     + "\n"
-}
-
-// What a reply or a label is read as: it's trimmed, and a decimal digit of any script is its ASCII
-// digit.
-pub spec fn as_read(text: [u8]) -> [u8] {
-  opaque
-
-  unicode.utf8_of_chars(utf8_chars(text.trim()).map(code => code_as_read(code)))
-}
-
-spec fn code_as_read(code: Int) -> Int {
-  bits = u32.of(code) else return code
-  character = Char.of(bits) else return code
-  if unicode.digit_value(character) is some(digit) { '0' + digit } else { code }
-}
-
-pub spec fn number_meant(reply: [u8], low: Int, high: Int) -> Int? {
-  if parsed_int(as_read(reply)) is some(number) and low <= number <= high { number } else { none }
 }
 
 // A reply means a choice's number if it can, and otherwise a label that matches.
@@ -332,13 +268,7 @@ pub spec fn SplitMenu.address_meant(
   @branches[try choice_meant(reply, @branches, values)].next
 }
 
-spec fn means_more(reply: [u8], more_label: [u8]) -> Bool {
-  parsed_int(as_read(unmarked(reply))) == 0 or reads_the_same(unmarked(reply), unmarked(more_label))
-}
-
-pub spec fn reads_the_same(a: [u8], b: [u8]) -> Bool {
-  unicode.folded(as_read(a)) == unicode.folded(as_read(b))
-}
+spec type Match = with_marks | without_marks | different
 
 spec fn match_of(reply: [u8], label: [u8]) -> Match {
   if not reads_the_same(unmarked(reply), unmarked(label)) { return :different }
