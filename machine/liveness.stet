@@ -9,6 +9,7 @@ import ./budget { Budget, words_for }
 import ./code { Address, Instruction, Operand, Program, Slot }
 import ./meaning { Ending, State }
 import ./prompt { Branch, Break, Prompt }
+import ./replies
 import ./template { Template }
 
 part proofs/liveness, proofs/needs, proofs/reachable

@@ -4,7 +4,8 @@
 import ../steps { Comparison, Operator }
 import ./code { Address, Operand, Program }
 import ./marks { unmarked }
-import ./prompt { Break, choice_meant }
+import ./prompt { Break }
+import ./replies { address_meant, choice_meant }
 import ./wording { number_meant }
 
 pub spec data State { at: Int, calls: List<Address>, values: List<Int> }
@@ -45,7 +46,7 @@ pub spec fn answered(program: Program, state: State, reply: [u8]) -> State? {
     :more(_) => state
     :page(next_page, _) | :last_page(next_page, _) => {
       menu = try program.menu_of_page(state.at)
-      State { ..state, at: try menu.address_meant(reply, next_page, state.values) }
+      State { ..state, at: try address_meant(reply, menu, next_page, state.values) }
     }
   }
 }

@@ -2,11 +2,12 @@
 
 import unicode
 import ../steps { Variable }
-import ./code { Address, Program, Slot }
+import ./code { Address, Slot }
 import ./marks { unmarked }
+import ./replies { find_by_number, number_picked }
 import ./template { Template, are_in_range }
 import ./width { counts_add, is_within, line_break_counts_once, plain_bytes_count_once }
-import ./wording { Wording, as_read, means_more, number_meant, reads_as_more, reads_the_same }
+import ./wording { Wording, as_read, means_more, reads_as_more }
 
 part proofs/sizes
 
@@ -86,93 +87,6 @@ pub fn Prompt.add_to(self, edit screen: Text, values: [Int]) {
   }
 }
 
-// Stores the answer, and returns where to go on. If the reply isn't an answer to this prompt, it
-// changes nothing and returns none. `at` is the prompt's own address.
-pub fn Prompt.accept(
-  self,
-  reply: Str,
-  at: Address,
-  program: Program,
-  edit values: [Int],
-) -> Address? {
-  proved require program.is_well_formed() and values.size == program.variables.size
-  proved require program.code.get(at) is some(:prompt(own)) and own == self
-
-  claim never panics
-  claim match @expects {
-    :anything(next) => result == next and values == old values
-    :number(target, next) => match number_meant(
-      unmarked(reply),
-      program.variables[target].low,
-      program.variables[target].high,
-    ) {
-      some(number) => result == next and values == (old values).with_item_at(target, number)
-      none => result is none and values == old values
-    }
-    :choice(branches) => values == old values and match choice_meant(reply, branches, values) {
-      some(index) => result == branches[index].next
-      none => result is none
-    }
-    :more(_) => result == at and values == old values
-    :page(next_page, _) | :last_page(next_page, _) => values == old values
-      and program.menu_of_page(at) is some(menu)
-      and result == menu.address_meant(reply, next_page, values)
-  }
-
-  proof code.instruction_is_valid(program, at)
-  match @expects {
-    :anything(next) => next
-    :number(target, next) => {
-      variable = program.variables[target]
-      values[target] = try Wording(reply).number_in(variable.low, variable.high)
-      next
-    }
-    :choice(branches) => {
-      if find_by_number(reply, branches) is some(index) { return branches[index].next }
-      branches[try find_by_label(reply, branches, values)].next
-    }
-    :more(_) => at
-    :page(next_page, last_page) => program.split_menu_at(last_page).accept(reply, next_page, values)
-    :last_page(first_page, menu) => menu.value.accept(reply, first_page, values)
-  }
-}
-
-fn SplitMenu.accept(self, reply: Str, next_page: Address, values: [Int]) -> Address? {
-  proved require every branch in @branches { branch.label.shows_only_below(values.size) }
-
-  claim result == @address_meant(reply, next_page, values)
-
-  if find_by_number(reply, @branches) is some(index) { return @branches[index].next }
-  if reads_as_more(reply, @more_label) { return next_page }
-  @branches[try find_by_label(reply, @branches, values)].next
-}
-
-// The choice whose number the reply is.
-fn find_by_number(reply: Str, branches: [Branch]) -> Size? {
-  claim result == number_picked(reply, branches)
-
-  (try Wording(reply).number_in(1, branches.size)) - 1
-}
-
-// The first label that matches with its marks, or else the first that matches without them.
-fn find_by_label(reply: Str, branches: [Branch], values: [Int]) -> Size? {
-  proved require every branch in branches { branch.label.shows_only_below(values.size) }
-
-  claim result == label_picked(reply, branches, values)
-
-  (bare, whole) = (Wording(reply), Wording.with_marks(reply))
-  var first: Size? = none
-  for index, branch in branches {
-    var label = ""
-    branch.label.add_to(edit label, values)
-    if not Wording(label).is_same_as(bare) { continue }
-    if Wording.with_marks(label).is_same_as(whole) { return index }
-    first = first else index
-  }
-
-  first
-}
-
 // The first label that shows no variable, and reads as 0 or the More label.
 pub fn SplitMenu.find_label_read_as_more(self) -> Size? {
   claim (result is none) == @has_no_label_read_as_more()
@@ -240,45 +154,6 @@ spec fn choices_shown(branches: [Branch], values: [Int]) -> [u8] {
     + "\n"
 }
 
-// A reply means a choice's number if it can, and otherwise a label that matches.
-pub spec fn choice_meant(reply: [u8], branches: [Branch], values: [Int]) -> Int? {
-  claim if result is some(index) { 0 <= index < branches.size }
-
-  number_picked(reply, branches) else label_picked(reply, branches, values)
-}
-
-spec fn number_picked(reply: [u8], branches: [Branch]) -> Int? {
-  (try number_meant(unmarked(reply), 1, branches.size)) - 1
-}
-
-spec fn label_picked(reply: [u8], branches: [Branch], values: [Int]) -> Int? {
-  branches.find_where(branch => branch.match_for(reply, values) is :with_marks)
-    else branches.find_where(branch => branch.match_for(reply, values) is :without_marks)
-}
-
-// On a page, a reply is a choice's number first, then 0 or the More label, and then a choice's
-// label.
-pub spec fn SplitMenu.address_meant(
-  self,
-  reply: [u8],
-  next_page: Address,
-  values: [Int],
-) -> Address? {
-  if number_picked(reply, @branches) is none and means_more(reply, @more_label) { return next_page }
-  @branches[try choice_meant(reply, @branches, values)].next
-}
-
-spec type Match = with_marks | without_marks | different
-
-spec fn match_of(reply: [u8], label: [u8]) -> Match {
-  if not reads_the_same(unmarked(reply), unmarked(label)) { return :different }
-  if reads_the_same(reply, label) { :with_marks } else { :without_marks }
-}
-
-spec fn Branch.match_for(self, reply: [u8], values: [Int]) -> Match {
-  match_of(reply, @label.shown(values))
-}
-
 pub spec fn Prompt.shows(self, slot: Int) -> Bool {
   @question.shows(slot) or any branch in @expects.branches() { branch.label.shows(slot) }
 }
@@ -340,22 +215,5 @@ pub spec fn Expected.is_valid(self, first: Int, at: Int, end: Int, slots: Int) -
       and has_no_duplicate_label(menu.value.branches)
       and menu.value.has_no_label_read_as_more()
       and every branch in menu.value.branches { first <= branch.next < at }
-  }
-}
-
-// A prompt looks the same, and takes the same replies, whatever is in the slots that it doesn't
-// show.
-pub proof fn shows_the_same(prompt: Prompt, a: [Int], b: [Int], reply: [u8]) {
-  require every slot: Int {
-    if prompt.shows(slot) { a.get(slot) == b.get(slot) }
-  }
-
-  spec branches = prompt.expects.branches()
-  claim prompt.shown(a) == prompt.shown(b)
-  claim choice_meant(reply, branches, a) == choice_meant(reply, branches, b)
-
-  template.shows_the_same(prompt.question, a, b)
-  prove every branch in branches { branch.label.shown(a) == branch.label.shown(b) } by {
-    template.shows_the_same(branch.label, a, b)
   }
 }

@@ -5,6 +5,7 @@ import ../steps { Comparison, Operator }
 import ./code { Address, Operand, Program }
 import ./meaning { Ending, State, Trouble, exact_answer }
 import ./prompt { Break }
+import ./replies
 
 pub data Conversation {
   // The next instruction to run.
@@ -42,7 +43,7 @@ pub fn Conversation.answer(edit self, program: Program, reply: Str) -> Bool {
   }
 
   proof code.instruction_is_valid(program, @at)
-  @at = program.prompt_at(@at).accept(reply, @at, program, edit @values) else return false
+  @at = replies.accept(program.prompt_at(@at), reply, @at, program, edit @values) else return false
   true
 }
 

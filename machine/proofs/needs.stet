@@ -117,7 +117,7 @@ proof fn steps_agree(liveness: Liveness, program: Program, a: State, b: State) {
     }
     :call(_, _) => needs_enter(liveness, program, a.at, a.calls, b.calls)
     :prompt(asked) => {
-      prompt.shows_the_same(asked, a.values, b.values, [])
+      replies.shows_the_same(asked, a.values, b.values, [])
       if asked.expects is :anything(next) {
         needs_follow(liveness, program, a.at, next, a.calls, b.calls)
       }
@@ -142,7 +142,7 @@ pub proof fn answers_agree(liveness: Liveness, program: Program, a: State, b: St
   }
 
   if program.code[a.at] is :prompt(asked) and asked.expects is not :anything(_) {
-    prompt.shows_the_same(asked, a.values, b.values, reply)
+    replies.shows_the_same(asked, a.values, b.values, reply)
     if asked.expects is :page(next_page, last_page) {
       code.page_has_its_menu(program, a.at)
       needs_follow(liveness, program, a.at, next_page, a.calls, b.calls)
