@@ -83,7 +83,7 @@ pub proof fn label_picks_its_choice(
   index: Size,
 ) {
   require is_at_menu(program, paused, branches)
-  require index < branches.size and branches[index].label.pieces.size == 0
+  require index < branches.size and branches[index].label.shows_no_variable()
 
   spec reply = branches[index].label.shown(paused.values)
   claim meaning.answered(program, paused, reply) is some(next)
@@ -102,12 +102,12 @@ pub proof fn label_is_read_with_any_marks(
   reply: [u8],
 ) {
   require is_at_menu(program, paused, branches)
-  require index < branches.size and branches[index].label.pieces.size == 0
+  require index < branches.size and branches[index].label.shows_no_variable()
   require unmarked(reply) == unmarked(branches[index].label.shown(paused.values))
 
   claim meaning.answered(program, paused, reply) is some(next) and any at, picked in branches {
     next.at == picked.next
-      and (at == index or picked.label.pieces.size > 0)
+      and (at == index or not picked.label.shows_no_variable())
       and reads_the_same(unmarked(reply), unmarked(picked.label.shown(paused.values)))
   }
 }

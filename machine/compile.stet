@@ -6,10 +6,8 @@
 import ../failures { Mistake, Problem }
 import ../steps { Choice, Condition, Step, Subroutine, Value, Variable }
 import ./code { Address, Instruction, Operand, Program, Routine, Slot, is_scratch }
-import ./prompt {
-  Branch, Expected, Prompt, SplitMenu, find_duplicate_label, find_misread_label,
-  has_no_duplicate_label, has_no_misread_label, question_size,
-}
+import ./labels { has_no_duplicate_label, has_no_label_read_as_more, has_no_misread_label }
+import ./prompt { Branch, Expected, Prompt, SplitMenu, question_size }
 import ./screen_limit { Page, ScreenLimit, can_follow_lines, keeps_to_its_limit }
 import ./template { Template }
 
@@ -222,24 +220,14 @@ fn Compiler.menu(edit self, question: Str, choices: [Choice], next: Address) -> 
     Branch { label: @template(choice.label), next: @block(choice.body, next) }
   })
 
-  if find_misread_label(branches) is some(index) {
-    fail @mistake(:misread_label(question, choices[index].label))
-  }
-
-  if find_duplicate_label(branches) is some((earlier, index)) {
-    fail @mistake(:duplicate_label(question, choices[index].label, earlier + 1, index + 1))
-  }
-
+  if labels.find_clash(question, choices, branches) is some(problem) { fail @mistake(problem) }
   limit = @program.screen_limit else return @prompt(question, :choice(branches))
   sizes = List.filled_by(branches.size, at => branches[at].size(at + 1, @program.variables))
   pages = limit.split(question_size(@template(question), @program.variables), sizes)
   if pages.size == 1 { return @prompt(question, :choice(branches)) }
 
   menu = SplitMenu { branches, more_label: limit.more_label }
-  if menu.find_label_read_as_more() is some(index) {
-    fail @mistake(:label_read_as_more(question, choices[index].label))
-  }
-
+  if labels.find_page_turn(question, choices, menu) is some(problem) { fail @mistake(problem) }
   @split_menu(question, menu, pages.map(page => @page(question, choices, page, limit)), limit)
 }
 
@@ -265,7 +253,7 @@ fn Compiler.split_menu(
 ) -> Address {
   proved require @can_go_to(@exit) and @can_offer(menu.branches) and @program.screen_limit == limit
   proved require has_no_misread_label(menu.branches) and has_no_duplicate_label(menu.branches)
-  proved require menu.has_no_label_read_as_more()
+  proved require has_no_label_read_as_more(menu)
   proved require every page in pages { @can_be_page(page, limit) }
 
   claim @has_grown_from(old self) and @can_go_to(result)

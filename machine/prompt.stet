@@ -1,13 +1,10 @@
 // The places where a conversation waits for a reply: what they show, and what they accept.
 
-import unicode
 import ../steps { Variable }
 import ./code { Address, Slot }
-import ./marks { unmarked }
-import ./replies { find_by_number, number_picked }
+import ./labels { has_no_duplicate_label, has_no_label_read_as_more, has_no_misread_label }
 import ./template { Template, are_in_range }
 import ./width { counts_add, is_within, line_break_counts_once, plain_bytes_count_once }
-import ./wording { Wording, as_read, means_more, reads_as_more }
 
 part proofs/sizes
 
@@ -87,56 +84,6 @@ pub fn Prompt.add_to(self, edit screen: Text, values: [Int]) {
   }
 }
 
-// The first label that shows no variable, and reads as 0 or the More label.
-pub fn SplitMenu.find_label_read_as_more(self) -> Size? {
-  claim (result is none) == @has_no_label_read_as_more()
-
-  @branches.find_where(
-    branch => branch.label.pieces.is_empty() and reads_as_more(branch.label.ending, @more_label)
-  )
-}
-
-// The first label that reads as another choice's number. One that shows a variable can't be judged
-// until it's shown.
-pub fn find_misread_label(branches: [Branch]) -> Size? {
-  claim (result is none) == has_no_misread_label(branches)
-  claim if result is some(index) { index < branches.size }
-
-  for index, branch in branches {
-    if branch.label.pieces.is_empty()
-        and find_by_number(branch.label.ending, branches) is some(picked)
-        and picked != index {
-      return index
-    }
-  }
-
-  none
-}
-
-// The first label that reads the same as an earlier one, where neither shows a variable. It returns
-// the earlier one's index, and then its own.
-pub fn find_duplicate_label(branches: [Branch]) -> (Size, Size)? {
-  claim (result is none) == has_no_duplicate_label(branches)
-  claim if result is some((earlier, index)) {
-    earlier < index < branches.size and branches[earlier].clashes_with(branches[index])
-  }
-
-  var seen = Map<Text, Size>()
-  for index, branch in branches {
-    invariant every key, at in seen { at < index and branches[at].fixed_reading() == key }
-    invariant every at in 0..index {
-      if branches[at].fixed_reading() is some(key) { seen.get(key) == at }
-    }
-
-    if not branch.label.pieces.is_empty() { continue }
-    reading = Wording(branch.label.ending).key()
-    if seen.get(reading) is some(earlier) { return (earlier, index) }
-    seen[reading] = index
-  }
-
-  none
-}
-
 // The rest of this file is only for the proofs.
 
 pub spec fn Prompt.shown(self, values: [Int]) -> [u8] {
@@ -163,43 +110,6 @@ pub spec fn Prompt.shows_only_below(self, slots: Int) -> Bool {
     and every branch in @expects.branches() { branch.label.shows_only_below(slots) }
 }
 
-// Whether each label that shows no variable is its own choice's number, or no choice's.
-pub spec fn has_no_misread_label(branches: [Branch]) -> Bool {
-  opaque
-
-  every index, branch in branches {
-    if branch.label.pieces.size == 0
-        and number_picked(branch.label.ending, branches) is some(picked) {
-      picked == index
-    }
-  }
-}
-
-pub spec fn has_no_duplicate_label(branches: [Branch]) -> Bool {
-  opaque
-
-  every index, branch in branches {
-    every earlier in 0..index { not branches[earlier].clashes_with(branch) }
-  }
-}
-
-spec fn Branch.clashes_with(self, other: Branch) -> Bool {
-  @fixed_reading() is not none and @fixed_reading() == other.fixed_reading()
-}
-
-// What its label is read as, without its case or its marks, or none if it shows a variable.
-spec fn Branch.fixed_reading(self) -> [u8]? {
-  if @label.pieces.size == 0 { unicode.folded(as_read(unmarked(@label.ending))) } else { none }
-}
-
-pub spec fn SplitMenu.has_no_label_read_as_more(self) -> Bool {
-  opaque
-
-  every branch in @branches {
-    if branch.label.pieces.size == 0 { not means_more(branch.label.ending, @more_label) }
-  }
-}
-
 // Whether each answer leads to an address in `first..at`, and uses only this many slots, and a
 // menu's labels can't be misread. A last page may turn to any address below `end`.
 pub spec fn Expected.is_valid(self, first: Int, at: Int, end: Int, slots: Int) -> Bool {
@@ -213,7 +123,7 @@ pub spec fn Expected.is_valid(self, first: Int, at: Int, end: Int, slots: Int) -
     :last_page(first_page, menu) => first <= first_page < end
       and has_no_misread_label(menu.value.branches)
       and has_no_duplicate_label(menu.value.branches)
-      and menu.value.has_no_label_read_as_more()
+      and has_no_label_read_as_more(menu.value)
       and every branch in menu.value.branches { first <= branch.next < at }
   }
 }

@@ -36,6 +36,13 @@ pub fn parse<E>(text: Str, slot_of: fn(Str) -> Size fails E) -> Template fails E
 
 pub fn Template.is_empty(self) -> Bool { @pieces.is_empty() and @ending.is_empty() }
 
+// Its text, if it shows no variable.
+pub fn Template.fixed_text(self) -> Str? {
+  claim if @shows_no_variable() { result is some(text) and text == @ending } else { result is none }
+
+  if @pieces.is_empty() { @ending } else { none }
+}
+
 // How much it counts toward a screen limit, with each variable at its widest.
 pub fn Template.width(self, variables: [Variable]) -> Int {
   claim result == @widest(variables)
@@ -92,6 +99,8 @@ pub spec fn are_in_range(values: [Int], variables: [Variable]) -> Bool {
   values.size == variables.size
     and every slot, variable in variables { variable.low <= values[slot] <= variable.high }
 }
+
+pub spec fn Template.shows_no_variable(self) -> Bool { @pieces.size == 0 }
 
 pub spec fn Template.shows_only_below(self, slots: Int) -> Bool {
   every piece in @pieces { piece.slot < slots }
