@@ -7,7 +7,7 @@ import ./machine/meaning { State }
 import ./machine/prompt { Branch, Prompt }
 import ./machine/run { Conversation }
 import ./machine/wording { reads_the_same }
-import ./tokens/radix { Packed, Radix, Writer, width_of }
+import ./tokens/radix { Packed, Radix, Writer, bit_width_of }
 import ./tokens/token
 
 pub data Digit { value: u64, radix: Radix } where value < radix
@@ -42,7 +42,7 @@ pub fn digits_come_back(digits: [Digit]) -> Bool {
 
 // A token reads back as the number that it was written from.
 pub fn token_comes_back(packed: Packed, fingerprint: u64) -> ProofOnly<Bool> {
-  claim if width_of(packed.number.value()) <= packed.bits { result }
+  claim if bit_width_of(packed.number.value()) <= packed.bits { result }
 
   found = token.read(token.write(packed, fingerprint), fingerprint)
   proof_only(found is some(number) and number.value() == packed.number.value())

@@ -114,7 +114,10 @@ fn measure(layout: Layout, program: Program, edit budget: Budget) -> Footprint?
       footprint.size_at(stack, layout, program) <= footprint.size_at(deepest, layout, program)
     }
   } by {
-    radix.width_grows(layout.count_at(program, stack) - 1, layout.count_at(program, deepest) - 1)
+    radix.bit_width_grows(
+      layout.count_at(program, stack) - 1,
+      layout.count_at(program, deepest) - 1,
+    )
   }
 
   footprint.describe(deepest, layout, program)

@@ -14,7 +14,7 @@
 import bitset { BitSet }
 import ../failures { TooHardToMeasure }
 import ../steps { Variable }
-import ../tokens/radix { Number, Packed, Radix, Writer, width_of }
+import ../tokens/radix { Number, Packed, Radix, Writer, bit_width_of }
 import ./budget { Budget }
 import ./code { Address, Program, Slot }
 import ./liveness { Liveness, set_words }
@@ -170,7 +170,7 @@ pub fn Layout.pack(self, program: Program, conversation: Conversation) -> Packed
   spec sites = @stack_at(conversation.at, conversation.calls)
   spec count = @count_at(program, sites)
   claim result.number.value() == @number_for(program, sites, conversation.values) < count
-  claim result.bits == width_of(count - 1)
+  claim result.bits == bit_width_of(count - 1)
 
   proof waits_at_a_stack(self, program, conversation.state())
   stack = @stack_of(conversation)

@@ -10,7 +10,7 @@ import ./meaning { State }
 import ./prompt { Break, Prompt }
 import ./template { Template }
 import ./width {
-  counted, counts_add, is_within, line_break_counts_once, plain_bytes_count_once, width_of,
+  counted_width, counts_add, is_within, line_break_counts_once, plain_bytes_count_once, width_of,
 }
 
 part proofs/fitting, proofs/screens

@@ -1,7 +1,9 @@
 // Text with variables in it, such as "You scored <score>".
 
 import ../steps { Variable }
-import ./width as widths { counted, counts_add, is_within, most_counted, widest_value, width_of }
+import ./width as widths {
+  counted_width, counts_add, is_within, counted_widest_value, widest_value, width_of,
+}
 
 // Each piece is some plain text and then a variable's value. `ending` follows the last of them.
 // The names of both types' fields are hashed into tokens. See `Program.fingerprint`.
@@ -45,7 +47,7 @@ pub fn Template.fixed_text(self) -> Str? {
 
 // How much it counts toward a screen limit, with each variable at its widest.
 pub fn Template.width(self, variables: [Variable]) -> Int {
-  claim result == @widest(variables)
+  claim result == @counted_width(variables)
 
   var total = 0
   for piece in @pieces {
@@ -80,19 +82,19 @@ spec fn pieces_shown(pieces: [Piece], values: [Int]) -> [u8] {
     + signed_decimal(values.get(last.slot) else 0)
 }
 
-pub spec fn Template.widest(self, variables: [Variable]) -> Int {
+pub spec fn Template.counted_width(self, variables: [Variable]) -> Int {
   claim result >= 0
 
-  pieces_widest(@pieces, variables) + counted(@ending)
+  counted_pieces_width(@pieces, variables) + counted_width(@ending)
 }
 
-spec fn pieces_widest(pieces: [Piece], variables: [Variable]) -> Int {
+spec fn counted_pieces_width(pieces: [Piece], variables: [Variable]) -> Int {
   claim result >= 0
 
   last = pieces.last() else return 0
-  pieces_widest(pieces[..pieces.size - 1], variables)
-    + counted(last.before)
-    + if variables.get(last.slot) is some(variable) { most_counted(variable) } else { 0 }
+  counted_pieces_width(pieces[..pieces.size - 1], variables)
+    + counted_width(last.before)
+    + if variables.get(last.slot) is some(variable) { counted_widest_value(variable) } else { 0 }
 }
 
 pub spec fn are_in_range(values: [Int], variables: [Variable]) -> Bool {
@@ -122,7 +124,7 @@ pub proof fn shows_the_same(template: Template, a: [Int], b: [Int]) {
 pub proof fn is_never_wider(template: Template, variables: [Variable], values: [Int]) {
   require template.shows_only_below(variables.size) and are_in_range(values, variables)
 
-  claim is_within(template.shown(values), template.widest(variables))
+  claim is_within(template.shown(values), template.counted_width(variables))
 
   pieces_are_never_wider(template.pieces, variables, values)
   counts_add(pieces_shown(template.pieces, values), template.ending)
@@ -131,7 +133,7 @@ pub proof fn is_never_wider(template: Template, variables: [Variable], values: [
 proof fn pieces_are_never_wider(pieces: [Piece], variables: [Variable], values: [Int]) {
   require are_in_range(values, variables) and every piece in pieces { piece.slot < variables.size }
 
-  claim is_within(pieces_shown(pieces, values), pieces_widest(pieces, variables))
+  claim is_within(pieces_shown(pieces, values), counted_pieces_width(pieces, variables))
 
   if pieces.last() is some(last) {
     earlier = pieces_shown(pieces[..pieces.size - 1], values)

@@ -130,11 +130,11 @@ proof fn number_is_enough(script: Script, paused: State, number: Int) {
   require layout.can_wait(program, paused)
   require number == layout.number_for(program, stack, paused.values) and number < count
 
-  claim radix.width_of(number) <= radix.width_of(count - 1)
+  claim radix.bit_width_of(number) <= radix.bit_width_of(count - 1)
   claim layout.state_in(program, number) is some(kept)
     and layout.liveness.wait_alike(program, kept, paused)
 
-  radix.width_grows(number, count - 1)
+  radix.bit_width_grows(number, count - 1)
   layouts.unpacking_undoes_packing(layout, program, paused)
   if layout.state_in(program, number) is some(kept) {
     liveness.waiting_alike_is_symmetric(layout.liveness, program, paused, kept)

@@ -3,7 +3,7 @@
 part of tinytalk
 
 spec fn Script.has_room_for(self, screen: Screen) -> Bool {
-  if @options.screen_limit is some(limit) { width.counted(screen.text) <= limit }
+  if @options.screen_limit is some(limit) { width.counted_width(screen.text) <= limit }
 }
 
 // Whether the program was compiled to fit these options' screens.

@@ -63,10 +63,10 @@ pub fn Number.is_zero(self) -> Bool {
 
 // How many bits it takes to write the number.
 pub fn Number.bit_width(self) -> Size {
-  claim result == width_of(@value())
+  claim result == bit_width_of(@value())
 
   top = @limbs.find_last_where(limb => limb > 0) else return 0
-  proof width_by_top_limb(@limbs, top)
+  proof bit_width_by_top_limb(@limbs, top)
   64 * top + @limbs[top].bit_width()
 }
 
@@ -119,7 +119,7 @@ pub fn Writer.push(edit self, digit: u64, radix: Radix) {
 
 pub fn Writer.finish(take self) -> Packed {
   claim result.number.value() == (old self).value() < (old self).count()
-  claim result.bits == width_of((old self).count() - 1)
+  claim result.bits == bit_width_of((old self).count() - 1)
 
   var writer = take self
   writer.flush()
@@ -135,10 +135,10 @@ fn Writer.flush(edit self) {
 // The rest of this file is only for the proofs.
 
 // How many bits it takes to write n.
-pub spec fn width_of(n: Int) -> Int {
+pub spec fn bit_width_of(n: Int) -> Int {
   claim result >= 0
 
-  if n <= 0 { 0 } else { 1 + width_of(n / 2) }
+  if n <= 0 { 0 } else { 1 + bit_width_of(n / 2) }
 }
 
 pub spec fn value_of(limbs: [u64]) -> Int {

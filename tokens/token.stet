@@ -5,7 +5,7 @@
 // It has no secret in it, so it doesn't stop anyone who sets out to forge a token.
 
 import xxh
-import ./radix { Number, Packed, bit_of, is_bit_set, width_of }
+import ./radix { Number, Packed, bit_of, is_bit_set, bit_width_of }
 
 must not panic
 
@@ -23,7 +23,7 @@ pub fn size_for(bits: Size) -> Int { bits.ceil_div(6) + check_size }
 
 pub fn write(packed: Packed, fingerprint: u64) -> Text {
   claim result.size == size_for(packed.bits)
-  claim if width_of(packed.number.value()) <= packed.bits {
+  claim if bit_width_of(packed.number.value()) <= packed.bits {
     number_in(result, fingerprint) == packed.number.value()
   }
 
@@ -37,7 +37,7 @@ pub fn write(packed: Packed, fingerprint: u64) -> Text {
     token.push(alphabet[six_bits_at(packed.number.limbs, bit)])
   }
 
-  proof if width_of(packed.number.value()) <= packed.bits {
+  proof if bit_width_of(packed.number.value()) <= packed.bits {
     digits_spell_number(token, packed.number)
   }
 
@@ -105,7 +105,7 @@ fn check_for(digits: [u8], fingerprint: u64) -> [u8; check_size] {
 
 // How many characters are in a token that has room for this many numbers: six bits go in each, and
 // then there's the check.
-pub spec fn size_for_count(count: Int) -> Int { (width_of(count - 1) + 5) / 6 + 4 }
+pub spec fn size_for_count(count: Int) -> Int { (bit_width_of(count - 1) + 5) / 6 + 4 }
 
 // What a token means, for the proofs.
 pub spec fn number_in(token: [u8], fingerprint: u64) -> Int? {

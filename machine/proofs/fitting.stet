@@ -43,7 +43,7 @@ spec fn ScreenLimit.is_kept_by(
 ) -> Bool {
   check.size <= check.max_width + 1 and match code.get(check.next) {
     some(:say(line, _)) => line.shows_only_below(variables.size)
-      and line.widest(variables) < check.size
+      and line.counted_width(variables) < check.size
       and check.max_width + @more_counted() <= @max_width
     some(:prompt(asked)) => asked.expects is not :more(_)
       and is_at_most(asked, check.size, variables)
@@ -52,10 +52,10 @@ spec fn ScreenLimit.is_kept_by(
   }
 }
 
-pub spec fn ScreenLimit.more_counted(self) -> Int { counted("0. " + @more_label) + 1 }
+pub spec fn ScreenLimit.more_counted(self) -> Int { counted_width("0. " + @more_label) + 1 }
 
 pub spec fn ScreenLimit.retry_counted(self) -> Int {
-  if @retry_text.size == 0 { 0 } else { counted(@retry_text) + 1 }
+  if @retry_text.size == 0 { 0 } else { counted_width(@retry_text) + 1 }
 }
 
 spec fn is_at_most(asked: Prompt, size: Int, variables: [Variable]) -> Bool {

@@ -7,7 +7,7 @@ spec fn ScreenLimit.can_reach(self, program: Program, at: Int, used: Int, screen
   has_room_for_more = used + @more_counted() <= @max_width + 1
   match program.code.get(at) {
     some(:say(line, _)) =>
-      is_within(screen, used - line.widest(program.variables) - 1) and has_room_for_more
+      is_within(screen, used - line.counted_width(program.variables) - 1) and has_room_for_more
     some(:prompt(asked)) if asked.expects is not :more(_) => {
       is_within(screen, @max_width + 1 - asked.largest(program.variables))
     }

@@ -15,7 +15,7 @@ pub spec fn question_largest(question: Template, variables: [Variable]) -> Int {
   if question.pieces.size == 0 and question.ending.size == 0 {
     0
   } else {
-    question.widest(variables) + 1
+    question.counted_width(variables) + 1
   }
 }
 
@@ -25,7 +25,7 @@ spec fn choices_largest(branches: [Branch], variables: [Variable]) -> Int {
   last = branches.last() else return 0
   choices_largest(branches[..branches.size - 1], variables)
     + signed_decimal(branches.size).size
-    + last.label.widest(variables)
+    + last.label.counted_width(variables)
     + 3
 }
 

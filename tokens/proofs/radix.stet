@@ -2,42 +2,42 @@
 
 part of radix
 
-pub proof fn width_grows(a: Int, b: Int) {
+pub proof fn bit_width_grows(a: Int, b: Int) {
   require a <= b
 
-  claim width_of(a) <= width_of(b)
+  claim bit_width_of(a) <= bit_width_of(b)
 
-  if a > 0 { width_grows(a / 2, b / 2) }
+  if a > 0 { bit_width_grows(a / 2, b / 2) }
 }
 
-proof fn width_by_top_limb(limbs: [u64], top: Int) {
+proof fn bit_width_by_top_limb(limbs: [u64], top: Int) {
   require 0 <= top < limbs.size and limbs[top] > 0
   require every at in top + 1..limbs.size { limbs[at] == 0 }
 
-  claim width_of(value_of(limbs)) == 64 * top + limbs[top].bit_width()
+  claim bit_width_of(value_of(limbs)) == 64 * top + limbs[top].bit_width()
 
   if top == 0 {
-    width_of_word(limbs[0])
+    bit_width_of_word(limbs[0])
   } else {
-    width_by_top_limb(limbs[1..], top - 1)
-    width_of_shifted(value_of(limbs[1..]), limbs[0], 64)
+    bit_width_by_top_limb(limbs[1..], top - 1)
+    bit_width_of_shifted(value_of(limbs[1..]), limbs[0], 64)
   }
 }
 
-proof fn width_of_word(word: u64) {
-  claim width_of(word) == word.bit_width()
+proof fn bit_width_of_word(word: u64) {
+  claim bit_width_of(word) == word.bit_width()
 
-  if word > 0 { width_of_word(word / 2) }
+  if word > 0 { bit_width_of_word(word / 2) }
 }
 
-proof fn width_of_shifted(high: Int, low: Int, shift: Int) {
+proof fn bit_width_of_shifted(high: Int, low: Int, shift: Int) {
   require high > 0 and shift >= 0 and 0 <= low < pow2(shift)
 
   decreases shift
 
-  claim width_of(high * pow2(shift) + low) == width_of(high) + shift
+  claim bit_width_of(high * pow2(shift) + low) == bit_width_of(high) + shift
 
-  if shift > 0 { width_of_shifted(high, low / 2, shift - 1) }
+  if shift > 0 { bit_width_of_shifted(high, low / 2, shift - 1) }
 }
 
 // What a 1 in this limb is worth.
@@ -86,7 +86,7 @@ pub proof fn bit_of_shifted(high: Int, low: Int, shift: Int, at: Int) {
 }
 
 pub proof fn no_bit_beyond_width(n: Int, at: Int) {
-  require n >= 0 and at >= width_of(n)
+  require n >= 0 and at >= bit_width_of(n)
   decreases at
 
   claim not is_bit_set(n, at)
@@ -96,13 +96,16 @@ pub proof fn no_bit_beyond_width(n: Int, at: Int) {
 
 pub proof fn same_bits_same_number(a: Int, b: Int) {
   require a >= 0 and b >= 0
-  require every at in 0..max(width_of(a), width_of(b)) { is_bit_set(a, at) == is_bit_set(b, at) }
+  require every at in 0..max(bit_width_of(a), bit_width_of(b)) {
+    is_bit_set(a, at) == is_bit_set(b, at)
+  }
+
   decreases a + b
 
   claim a == b
 
   if a + b > 0 {
-    prove every at in 0..max(width_of(a / 2), width_of(b / 2)) {
+    prove every at in 0..max(bit_width_of(a / 2), bit_width_of(b / 2)) {
       is_bit_set(a / 2, at) == is_bit_set(b / 2, at)
     } by {
       prove is_bit_set(a, at + 1) == is_bit_set(b, at + 1)

@@ -23,13 +23,13 @@ proof fn digits_have_its_bits(digits: [u8], at: Int) {
 }
 
 proof fn same_bits_spell_number(digits: [u8], number: Number) {
-  require every bit in 0..max(width_of(spelled(digits)), width_of(number.value())) {
+  require every bit in 0..max(bit_width_of(spelled(digits)), bit_width_of(number.value())) {
     bit_of(number.limbs, bit) == spelled_bit(digits, bit)
   }
 
   claim spelled(digits) == number.value()
 
-  prove every bit in 0..max(width_of(spelled(digits)), width_of(number.value())) {
+  prove every bit in 0..max(bit_width_of(spelled(digits)), bit_width_of(number.value())) {
     is_bit_set(spelled(digits), bit) == is_bit_set(number.value(), bit)
   } by {
     digits_have_its_bits(digits, bit)
@@ -40,7 +40,7 @@ proof fn same_bits_spell_number(digits: [u8], number: Number) {
 }
 
 proof fn digits_spell_number(digits: [u8], number: Number) {
-  require width_of(number.value()) <= 6 * digits.size
+  require bit_width_of(number.value()) <= 6 * digits.size
   require every at in 0..digits.size { digits[at] == alphabet[six_bits_at(number.limbs, 6 * at)] }
 
   claim spelled(digits) == number.value()
@@ -52,7 +52,7 @@ proof fn digits_spell_number(digits: [u8], number: Number) {
     alphabet_reads_back(six_bits_at(number.limbs, 6 * at))
   }
 
-  prove every bit in 0..max(width_of(spelled(digits)), width_of(number.value())) {
+  prove every bit in 0..max(bit_width_of(spelled(digits)), bit_width_of(number.value())) {
     bit_of(number.limbs, bit) == spelled_bit(digits, bit)
   } by {
     if bit >= 6 * digits.size {
