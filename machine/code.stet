@@ -5,8 +5,8 @@ import json { Json }
 import xxh
 import ../steps { Comparison, Operator, Variable }
 import ../tokens/radix { Radix }
-import ./prompt { Break, Prompt, SplitMenu }
-import ./screen_limit { ScreenLimit }
+import ./prompt { Prompt, SplitMenu }
+import ./screen_limit { Break, ScreenLimit }
 import ./template { Template }
 
 // Raise this when the same program would be packed differently, so that old tokens are refused.
@@ -134,7 +134,7 @@ pub fn Program.radix_of(self, slot: Slot) -> Radix {
 // type inside a Program, and the order of the fields and of a case's values. Changing one of those,
 // or adding a field, would end the conversations that are in progress when a service is upgraded.
 //
-// To rename one safely, keep its old name in JSON, as in `T is Json { new_name as "old_name" }`.
+// To rename one safely, keep its old name in JSON, as Break does in screen_limit.stet.
 // A new field is safe if it's none in every script that could be built before, and a new case is
 // safe too. code.tests spells out every name, so add it there.
 pub fn Program.fingerprint(self) -> u64 { xxh.xxh64(json.encode(self), token_format) }

@@ -62,7 +62,7 @@ test "the names in prompts stay the same in JSON, since tokens depend on them" {
   expect json_of_expected(:choice([
     Branch { label: Template { pieces: [], ending: "A" }, next: 1 },
   ])) == `{"choice":[{"label":{"pieces":[],"ending":"A"},"next":1}]}`
-  expect json_of_expected(:more(Break { size: 1, max_width: 2, next: 3 }))
+  expect json_of_expected(:more(Break { room: 1, usable_width: 2, next: 3 }))
     == `{"more":{"size":1,"max_width":2,"next":3}}`
   expect json_of_expected(:page(1, 2)) == `{"page":[1,2]}`
   expect json_of_expected(:last_page(1, Box.of(SplitMenu { branches: [], more_label: "More" })))

@@ -7,7 +7,8 @@ import ../failures { Mistake, Problem }
 import ../steps { Choice, Condition, Step, Subroutine, Value, Variable }
 import ./code { Address, Instruction, Operand, Program, Routine, Slot, is_scratch }
 import ./labels { has_no_duplicate_label, has_no_label_read_as_more, has_no_misread_label }
-import ./prompt { Branch, Expected, Prompt, SplitMenu, question_size }
+import ./prompt { Branch, Expected, Prompt, SplitMenu }
+import ./room as rooms { counted_question_room, line_room, prompt_room, question_room }
 import ./screen_limit { Page, ScreenLimit, can_follow_lines, keeps_to_its_limit }
 import ./template { Template }
 
@@ -176,10 +177,10 @@ fn Compiler.say(edit self, text: Str, next: Address) -> Address fails Mistake {
   var start = next
   for source in reverse limit.cut(text, word => @template(word).width(@program.variables)) {
     line = @template(source)
-    size = line.width(@program.variables) + 1
-    if not limit.has_room_for(size + limit.more_size()) { fail @mistake(:text_too_long(text)) }
+    room = line_room(line, @program.variables)
+    if not limit.fits_with_more(room) { fail @mistake(:text_too_long(text)) }
     said = @emit(:say(line, start))
-    start = @emit(:prompt(limit.break_before(source, size, limit.more_size(), said)))
+    start = @emit(:prompt(limit.break_before_line(source, room, said)))
   }
 
   start
@@ -202,11 +203,11 @@ fn Compiler.prompt(edit self, question: Str, take expects: Expected) -> Address 
 
   asked = Prompt { source: question, question: @template(question), expects }
   limit = @program.screen_limit else return @emit(:prompt(asked))
-  size = asked.size(@program.variables)
-  retry_size = if asked.expects is :anything(_) { 0 } else { limit.retry_size() }
-  if not limit.has_room_for(retry_size + size) { fail @mistake(:prompt_too_long(question)) }
+  room = prompt_room(asked, @program.variables)
+  fits = if asked.expects is :anything(_) { limit.fits(room) } else { limit.fits_with_retry(room) }
+  if not fits { fail @mistake(:prompt_too_long(question)) }
   address = @emit(:prompt(asked))
-  @emit(:prompt(limit.break_before(question, size, 0, address)))
+  @emit(:prompt(limit.break_before_prompt(question, room, address)))
 }
 
 fn Compiler.menu(edit self, question: Str, choices: [Choice], next: Address) -> Address
@@ -221,9 +222,23 @@ fn Compiler.menu(edit self, question: Str, choices: [Choice], next: Address) -> 
   })
 
   if labels.find_clash(question, choices, branches) is some(problem) { fail @mistake(problem) }
+  @fit_menu(question, choices, branches)
+}
+
+// Makes a menu one prompt, or if that wouldn't fit on a screen, a prompt for each page.
+fn Compiler.fit_menu(
+  edit self,
+  question: Str,
+  choices: [Choice],
+  take branches: List<Branch>,
+) -> Address fails Mistake {
+  proved require @can_go_to(@exit) and @can_offer(branches)
+  proved require has_no_misread_label(branches) and has_no_duplicate_label(branches)
+
+  claim if succeeds { @has_grown_from(old self) and @can_go_to(result) }
+
   limit = @program.screen_limit else return @prompt(question, :choice(branches))
-  sizes = List.filled_by(branches.size, at => branches[at].size(at + 1, @program.variables))
-  pages = limit.split(question_size(@template(question), @program.variables), sizes)
+  pages = limit.split(@template(question), branches, @program.variables)
   if pages.size == 1 { return @prompt(question, :choice(branches)) }
 
   menu = SplitMenu { branches, more_label: limit.more_label }
@@ -236,7 +251,7 @@ fn Compiler.page(self, question: Str, choices: [Choice], page: Page, limit: Scre
   claim if succeeds { @can_be_page(result, limit) }
 
   shown = @template(limit.page_text(question, choices, page))
-  if not limit.has_room_for(limit.retry_size() + question_size(shown, @program.variables)) {
+  if not limit.fits_with_retry(question_room(shown, @program.variables)) {
     fail @mistake(:choice_too_long(question, choices[page.first].label))
   }
 
@@ -284,7 +299,9 @@ fn Compiler.split_menu(
     last_page,
     @program.code[last_page],
   )
-  @emit(:prompt(limit.break_before(source, question_size(pages[0], @program.variables), 0, start)))
+  @emit(
+    :prompt(limit.break_before_prompt(source, question_room(pages[0], @program.variables), start))
+  )
 }
 
 fn Compiler.call(edit self, callee: Subroutine, arguments: [Value], next: Address) -> Address
@@ -472,7 +489,7 @@ spec fn Compiler.can_offer(self, branches: [Branch]) -> Bool {
 
 spec fn Compiler.can_be_page(self, page: Template, limit: ScreenLimit) -> Bool {
   page.shows_only_below(@program.variables.size)
-    and limit.retry_counted() + prompt.question_largest(page, @program.variables)
+    and limit.counted_retry_room() + counted_question_room(page, @program.variables)
       <= limit.max_width + 1
 }
 

@@ -8,8 +8,9 @@ import ../failures { TooHardToMeasure }
 import ./budget { Budget, words_for }
 import ./code { Address, Instruction, Operand, Program, Slot }
 import ./meaning { Ending, State }
-import ./prompt { Branch, Break, Prompt }
+import ./prompt { Branch, Prompt }
 import ./replies
+import ./screen_limit { Break }
 import ./template { Template }
 
 part proofs/liveness, proofs/needs, proofs/reachable

@@ -4,8 +4,8 @@
 import ../steps { Comparison, Operator }
 import ./code { Address, Operand, Program }
 import ./marks { unmarked }
-import ./prompt { Break }
 import ./replies { address_meant, choice_meant }
+import ./screen_limit { Break }
 import ./wording { number_meant }
 
 pub spec data State { at: Int, calls: List<Address>, values: List<Int> }
@@ -64,8 +64,8 @@ pub spec fn outcome(
   decreases (max(max_work - work, 0), max(state.at, 0))
 
   if not state.fits(program) { return Outcome { screen, ending: :stuck } }
-  if needless_break(program, state, used) is some(Break { size, next, .. }) {
-    return outcome(program, max_work, State { ..state, at: next }, work, used + size, screen)
+  if needless_break(program, state, used) is some(Break { room, next, .. }) {
+    return outcome(program, max_work, State { ..state, at: next }, work, used + room, screen)
   }
 
   (longer, done) = (screen + shown(program, state), work + cost(program, state))
@@ -80,7 +80,7 @@ pub spec fn outcome(
 pub spec fn needless_break(program: Program, state: State, used: Int) -> Break? {
   some(:prompt(prompt)) = program.code.get(state.at) else return none
   :more(found) = prompt.expects else return none
-  if used + found.size - 1 <= found.max_width { found } else { none }
+  if used + found.room - 1 <= found.usable_width { found } else { none }
 }
 
 // The work that it takes to get past the next instruction.
@@ -202,8 +202,8 @@ pub proof fn shows_whole_lines(
 
   if state.fits(program) {
     done = work + cost(program, state)
-    if needless_break(program, state, used) is some(Break { size, next, .. }) {
-      shows_whole_lines(program, max_work, State { ..state, at: next }, work, used + size, screen)
+    if needless_break(program, state, used) is some(Break { room, next, .. }) {
+      shows_whole_lines(program, max_work, State { ..state, at: next }, work, used + room, screen)
     } else if done <= max_work and step(program, state) is :moved(next) {
       shows_whole_lines(program, max_work, next, done, used, screen + shown(program, state))
     }

@@ -1,17 +1,17 @@
-// The places where a conversation waits for a reply: what they show, and what they accept.
+// The places where a conversation waits for a reply, and what they show.
+//
+// replies.stet reads the replies, room.stet measures prompts, and labels.stet judges a menu's
+// labels.
 
-import ../steps { Variable }
 import ./code { Address, Slot }
 import ./labels { has_no_duplicate_label, has_no_label_read_as_more, has_no_misread_label }
-import ./template { Template, are_in_range }
-import ./width { counts_add, is_within, line_break_counts_once, plain_bytes_count_once }
-
-part proofs/sizes
+import ./screen_limit { Break }
+import ./template { Template }
 
 // `source` is the question as it was written, for messages about the prompt. For a break, it's the
 // line or question that's waiting.
 //
-// The names of the fields and cases of this type, and of the four below, are hashed into tokens.
+// The names of the fields and cases of this type, and of the three below, are hashed into tokens.
 // Before you change one, see `Program.fingerprint`.
 pub data Prompt { source: Text, question: Template, expects: Expected }
 
@@ -30,11 +30,6 @@ pub type Expected =
 pub data Branch { label: Template, next: Address }
 pub data SplitMenu { branches: List<Branch>, more_label: Text }
 
-// With a screen limit, each line and prompt has a break before it, whose question is the More line.
-// It's passed over if the screen can take `size` more and stay within `max_width`. Otherwise it
-// waits for any reply, and is then tried again on the new screen.
-pub data Break { size: Size, max_width: Size, next: Address }
-
 // The choices that it holds.
 pub fn Expected.branches(self) -> [Branch] {
   match self {
@@ -44,24 +39,14 @@ pub fn Expected.branches(self) -> [Branch] {
   }
 }
 
-// The width of the question and any choices, with a line break after each.
-pub fn Prompt.size(self, variables: [Variable]) -> Int {
-  claim result == @largest(variables)
+// Adds what comes before the label in a choice's line. The More line is choice 0.
+fn add_choice_prefix(edit line: Text, number: Int) { line.add("{number}. ") }
 
-  var total = question_size(@question, variables)
-  :choice(branches) = @expects else return total
-  for index, branch in branches { total += branch.size(index + 1, variables) }
-  total
-}
-
-pub fn question_size(question: Template, variables: [Variable]) -> Int {
-  claim result == question_largest(question, variables)
-
-  if question.is_empty() { 0 } else { question.width(variables) + 1 }
-}
-
-pub fn Branch.size(self, number: Int, variables: [Variable]) -> Int {
-  "{number}. ".size + @label.width(variables) + 1
+// The same as a text of its own, for `build`. Showing a menu doesn't use it, since it allocates.
+pub fn choice_prefix(number: Int) -> Text {
+  var prefix = ""
+  add_choice_prefix(edit prefix, number)
+  prefix
 }
 
 // Adds the question and any choices to the screen. Each line ends in a newline.
@@ -78,7 +63,7 @@ pub fn Prompt.add_to(self, edit screen: Text, values: [Int]) {
 
   :choice(branches) = @expects else return
   for index, branch in branches {
-    screen.add("{index + 1}. ")
+    add_choice_prefix(edit screen, index + 1)
     branch.label.add_to(edit screen, values)
     screen.push('\n')
   }
@@ -92,7 +77,7 @@ pub spec fn Prompt.shown(self, values: [Int]) -> [u8] {
   if @expects is :choice(branches) { heading + choices_shown(branches, values) } else { heading }
 }
 
-spec fn choices_shown(branches: [Branch], values: [Int]) -> [u8] {
+pub spec fn choices_shown(branches: [Branch], values: [Int]) -> [u8] {
   last = branches.last() else return []
   choices_shown(branches[..branches.size - 1], values)
     + signed_decimal(branches.size)

@@ -4,7 +4,6 @@ import ../failures { Cause, Fault }
 import ../steps { Comparison, Operator }
 import ./code { Address, Operand, Program }
 import ./meaning { Ending, State, Trouble, exact_answer }
-import ./prompt { Break }
 import ./replies
 
 pub data Conversation {
@@ -69,7 +68,7 @@ pub fn Conversation.run(edit self, program: Program, max_work: Size, edit screen
   // However the run ends, only the last instruction's text can take the screen past max_work.
   claim screen.size - (old screen).size <= max_work + meaning.shown(program, @state()).size
 
-  // `used` is the size of the screen's lines, with their variables at their widest.
+  // `used` is the room that the screen's lines take, with their variables at their widest.
   var work_left = max_work, used = 0
   loop {
     invariant program.allows(@values)
@@ -114,10 +113,9 @@ pub fn Conversation.run(edit self, program: Program, max_work: Size, edit screen
         program.routines[routine].entry
       }
       :prompt(prompt) => {
-        if prompt.expects is :more(Break { size, max_width, next })
-            and used <= max_width + 1 - size {
-          used += size
-          @at = next
+        if prompt.expects is :more(check) and check.has_room_after(used) {
+          used += check.room
+          @at = check.next
           continue
         }
 

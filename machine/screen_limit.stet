@@ -1,13 +1,15 @@
-// Works out what fits on a screen. It's all done as the script is built, with each variable at its
-// widest, so breaks never depend on values.
+// Decides what fits on a screen: where text is cut, where a menu is split, and where a screen
+// breaks.
 //
-// The *size* of some lines is their width with a line break after each. So sizes add up, and no
-// lines at all have a size of 0.
+// It goes by *room*, which room.stet measures with each variable at its widest. So none of this
+// depends on a conversation's values.
 
+import json { Json }
 import ../steps { Choice, Variable }
 import ./code as codes { Address, Instruction, Program }
 import ./meaning { State }
-import ./prompt { Break, Prompt }
+import ./prompt { Branch, Prompt, choice_prefix }
+import ./room as rooms { choice_room, counted_prompt_room, question_room, room_within }
 import ./template { Template }
 import ./width {
   counted_width, counts_add, is_within, line_break_counts_once, plain_bytes_count_once, width_of,
@@ -23,13 +25,44 @@ pub data ScreenLimit { max_width: Size, more_label: Text, retry_text: Text }
 // A page shows a menu's choices from `first` up to `end`.
 pub data Page { first: Size, end: Size }
 
-// A screen's last line needs no line break.
-pub fn ScreenLimit.has_room_for(self, size: Int) -> Bool { size <= @max_width + 1 }
+// With a screen limit, each line and prompt has a break before it, whose question is the More line.
+// If the screen has no room for what's next, the break waits for any reply, and is then tried again
+// on the new screen.
+pub data Break {
+  // The room that the line or prompt at `next` takes.
+  room: Size,
 
-pub fn ScreenLimit.more_line(self) -> Text { "0. {@more_label}" }
-pub fn ScreenLimit.more_size(self) -> Int { width_of(@more_line()) + 1 }
+  // How wide the screen may be once that's added. For a prompt it's the screen limit, and for a
+  // line it's less, since the More line has to fit below.
+  usable_width: Size,
+  next: Address,
+}
 
-pub fn ScreenLimit.retry_size(self) -> Int {
+// The names in JSON are hashed into tokens, so these keep their first ones. See
+// `Program.fingerprint`.
+pub Break is Json {
+  room as "size"
+  usable_width as "max_width"
+}
+
+// Whether what's next can join a screen whose lines have already taken this much room.
+pub fn Break.has_room_after(self, used: Int) -> Bool { used <= room_within(@usable_width) - @room }
+
+pub fn ScreenLimit.fits(self, room: Int) -> Bool { room <= room_within(@max_width) }
+pub fn ScreenLimit.fits_with_more(self, room: Int) -> Bool { @fits(room + @more_room()) }
+pub fn ScreenLimit.fits_with_retry(self, room: Int) -> Bool { @fits(@retry_room() + room) }
+
+fn ScreenLimit.more_line(self) -> Text { choice_prefix(0) + @more_label }
+
+fn ScreenLimit.more_room(self) -> Int {
+  claim result == @counted_more_room()
+
+  width_of(@more_line()) + 1
+}
+
+fn ScreenLimit.retry_room(self) -> Int {
+  claim result == @counted_retry_room()
+
   if @retry_text.is_empty() { 0 } else { width_of(@retry_text) + 1 }
 }
 
@@ -37,16 +70,16 @@ pub fn ScreenLimit.retry_size(self) -> Int {
 // long gets a line to itself. No <name> has a space in it, so the text is cut as it's written.
 pub fn ScreenLimit.cut<E>(self, text: Str, word_width: fn(Str) -> Int fails E) -> List<Text>
     fails E {
-  more_size = @more_size()
-  var lines = List<Text>(), line_start = 0, word_start = 0, size = 0
+  more_room = @more_room()
+  var lines = List<Text>(), line_start = 0, word_start = 0, used = 0
   for word in text.split_in(cut_points) {
-    word_size = word_width(word) + 1
-    if size > 0 and not @has_room_for(size + word_size + more_size) {
+    word_room = word_width(word) + 1
+    if used > 0 and not @fits(used + word_room + more_room) {
       lines.push(text[line_start..word_start - 1])
-      (line_start, size) = (word_start, 0)
+      (line_start, used) = (word_start, 0)
     }
 
-    size += word_size
+    used += word_room
     word_start += word.size + 1
   }
 
@@ -56,20 +89,26 @@ pub fn ScreenLimit.cut<E>(self, text: Str, word_width: fn(Str) -> Int fails E) -
 
 // Splits a menu into pages, or gives one page if it all fits. A choice that's too long gets a page
 // to itself.
-pub fn ScreenLimit.split(self, question_size: Int, choice_sizes: [Int]) -> List<Page> {
-  (heading_size, more_size) = (@retry_size() + question_size, @more_size())
-  var pages = List<Page>(), first = 0, size = 0, remaining_size = choice_sizes.sum()
-  for index, choice_size in choice_sizes {
-    if @has_room_for(heading_size + remaining_size) { break }
-    if index > first and not @has_room_for(heading_size + size + choice_size + more_size) {
+pub fn ScreenLimit.split(
+  self,
+  question: Template,
+  branches: [Branch],
+  variables: [Variable],
+) -> List<Page> {
+  choice_rooms = List.filled_by(branches.size, at => choice_room(at + 1, branches[at], variables))
+  (heading_room, more_room) = (@retry_room() + question_room(question, variables), @more_room())
+  var pages = List<Page>(), first = 0, used = 0, remaining_room = choice_rooms.sum()
+  for index, room in choice_rooms {
+    if @fits(heading_room + remaining_room) { break }
+    if index > first and not @fits(heading_room + used + room + more_room) {
       pages.push(Page { first, end: index })
-      (first, size, remaining_size) = (index, 0, remaining_size - size)
+      (first, used, remaining_room) = (index, 0, remaining_room - used)
     }
 
-    size += choice_size
+    used += room
   }
 
-  pages.push(Page { first, end: choice_sizes.size })
+  pages.push(Page { first, end: choice_rooms.size })
   pages
 }
 
@@ -77,16 +116,23 @@ pub fn ScreenLimit.split(self, question_size: Int, choice_sizes: [Int]) -> List<
 pub fn ScreenLimit.page_text(self, question: Str, choices: [Choice], page: Page) -> Text {
   var lines = List<Text>()
   if not question.is_empty() { lines.push(question) }
-  for index in page.first..page.end { lines.push("{index + 1}. {choices[index].label}") }
+  for index in page.first..page.end { lines.push(choice_prefix(index + 1) + choices[index].label) }
   if page.end < choices.size { lines.push(@more_line().replace("<", "<<")) }
   lines.join("\n")
 }
 
-// The break before the line or prompt at `next`, which needs `spare` room to be left below it.
-pub fn ScreenLimit.break_before(self, source: Str, size: Int, spare: Int, next: Address) -> Prompt {
-  Prompt {
-    source,
-    question: Template { pieces: [], ending: @more_line() },
-    expects: :more(Break { size: Size(size), max_width: Size(@max_width - spare), next }),
-  }
+pub fn ScreenLimit.break_before_line(self, source: Str, room: Int, next: Address) -> Prompt {
+  @prompt_for(source, Break {
+    room: Size(room),
+    usable_width: Size(@max_width - @more_room()),
+    next,
+  })
+}
+
+pub fn ScreenLimit.break_before_prompt(self, source: Str, room: Int, next: Address) -> Prompt {
+  @prompt_for(source, Break { room: Size(room), usable_width: @max_width, next })
+}
+
+fn ScreenLimit.prompt_for(self, source: Str, check: Break) -> Prompt {
+  Prompt { source, question: Template { pieces: [], ending: @more_line() }, expects: :more(check) }
 }

@@ -26,10 +26,11 @@ pub spec fn ScreenLimit.allows(
     else return every next in instruction.successors() { can_follow_lines(code, next) }
 
   if asked.expects is :more(check) {
-    return is_at_most(asked, @more_counted(), variables) and @is_kept_by(check, code, variables)
+    return is_at_most(asked, @counted_more_room(), variables)
+      and @is_kept_by(check, code, variables)
   }
 
-  above = if asked.expects is :anything(_) { 0 } else { @retry_counted() }
+  above = if asked.expects is :anything(_) { 0 } else { @counted_retry_room() }
   is_at_most(asked, @max_width + 1 - above, variables)
     and every next in instruction.successors() { next < code.size and code[next] is not :say(_, _) }
 }
@@ -41,25 +42,25 @@ spec fn ScreenLimit.is_kept_by(
   code: [Instruction],
   variables: [Variable],
 ) -> Bool {
-  check.size <= check.max_width + 1 and match code.get(check.next) {
+  check.room <= check.usable_width + 1 and match code.get(check.next) {
     some(:say(line, _)) => line.shows_only_below(variables.size)
-      and line.counted_width(variables) < check.size
-      and check.max_width + @more_counted() <= @max_width
+      and line.counted_width(variables) < check.room
+      and check.usable_width + @counted_more_room() <= @max_width
     some(:prompt(asked)) => asked.expects is not :more(_)
-      and is_at_most(asked, check.size, variables)
-      and check.max_width <= @max_width
+      and is_at_most(asked, check.room, variables)
+      and check.usable_width <= @max_width
     else => false
   }
 }
 
-pub spec fn ScreenLimit.more_counted(self) -> Int { counted_width("0. " + @more_label) + 1 }
+pub spec fn ScreenLimit.counted_more_room(self) -> Int { counted_width("0. " + @more_label) + 1 }
 
-pub spec fn ScreenLimit.retry_counted(self) -> Int {
+pub spec fn ScreenLimit.counted_retry_room(self) -> Int {
   if @retry_text.size == 0 { 0 } else { counted_width(@retry_text) + 1 }
 }
 
-spec fn is_at_most(asked: Prompt, size: Int, variables: [Variable]) -> Bool {
-  asked.shows_only_below(variables.size) and asked.largest(variables) <= size
+spec fn is_at_most(asked: Prompt, room: Int, variables: [Variable]) -> Bool {
+  asked.shows_only_below(variables.size) and counted_prompt_room(asked, variables) <= room
 }
 
 // Whether the instruction at this address shows nothing, or only the More line.
@@ -83,7 +84,7 @@ pub proof fn can_add_variable(
 
   prove every asked: Prompt {
     if asked.shows_only_below(variables.size) {
-      asked.largest(variables + [added]) == asked.largest(variables)
+      counted_prompt_room(asked, variables + [added]) == counted_prompt_room(asked, variables)
     }
   }
 }

@@ -68,10 +68,10 @@ pub proof fn outcomes_agree(
 
   steps_agree(liveness, program, a, b)
   cost = meaning.cost(program, a)
-  if meaning.needless_break(program, a, used) is some(Break { size, next, .. }) {
+  if meaning.needless_break(program, a, used) is some(Break { room, next, .. }) {
     needs_follow(liveness, program, a.at, next, a.calls, b.calls)
     (next_a, next_b) = (State { ..a, at: next }, State { ..b, at: next })
-    outcomes_agree(liveness, program, max_work, next_a, next_b, work, used + size, screen)
+    outcomes_agree(liveness, program, max_work, next_a, next_b, work, used + room, screen)
   } else if work + cost <= max_work
       and meaning.step(program, a) is :moved(next_a)
       and meaning.step(program, b) is :moved(next_b) {

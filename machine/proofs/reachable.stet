@@ -112,10 +112,10 @@ pub proof fn never_stuck(
 
   can_step(liveness, program, is_reachable, state)
   cost = meaning.cost(program, state)
-  if meaning.needless_break(program, state, used) is some(Break { size, next, .. }) {
+  if meaning.needless_break(program, state, used) is some(Break { room, next, .. }) {
     can_go_on(liveness, program, is_reachable, state.at, next, state.calls)
     passed = State { ..state, at: next }
-    never_stuck(liveness, program, is_reachable, max_work, passed, work, used + size, screen)
+    never_stuck(liveness, program, is_reachable, max_work, passed, work, used + room, screen)
   } else if work + cost <= max_work and meaning.step(program, state) is :moved(next) {
     never_stuck(
       liveness,

@@ -4,12 +4,12 @@ part of screen_limit
 
 // Whether the screen has room for all that the instruction at `at` might add before the next break.
 spec fn ScreenLimit.can_reach(self, program: Program, at: Int, used: Int, screen: [u8]) -> Bool {
-  has_room_for_more = used + @more_counted() <= @max_width + 1
+  has_room_for_more = used + @counted_more_room() <= @max_width + 1
   match program.code.get(at) {
     some(:say(line, _)) =>
       is_within(screen, used - line.counted_width(program.variables) - 1) and has_room_for_more
     some(:prompt(asked)) if asked.expects is not :more(_) => {
-      is_within(screen, @max_width + 1 - asked.largest(program.variables))
+      is_within(screen, @max_width + 1 - counted_prompt_room(asked, program.variables))
     }
     else => is_within(screen, used) and (used == 0 or has_room_for_more)
   }
@@ -43,8 +43,8 @@ proof fn outcome_fits(
     limit.max_width + 1,
   )
 
-  if meaning.needless_break(program, state, used) is some(Break { size, next, .. }) {
-    outcome_fits(program, limit, max_work, State { ..state, at: next }, work, used + size, screen)
+  if meaning.needless_break(program, state, used) is some(Break { room, next, .. }) {
+    outcome_fits(program, limit, max_work, State { ..state, at: next }, work, used + room, screen)
   } else {
     step_has_room(program, limit, state, used, screen)
     meaning.step_fits(program, state)
@@ -85,7 +85,7 @@ proof fn step_has_room(
       template.is_never_wider(line, program.variables, state.values)
       line_break_counts_once(line.shown(state.values))
     }
-    :prompt(asked) => prompt.is_never_larger(asked, program.variables, state.values)
+    :prompt(asked) => rooms.prompt_has_room(asked, program.variables, state.values)
     else => plain_bytes_count_once([])
   }
 
@@ -101,13 +101,14 @@ pub proof fn reply_has_room(program: Program, limit: ScreenLimit, state: State, 
 
   claim match meaning.answered(program, state, reply) {
     some(next) => program.code.get(next.at) is not some(:say(_, _))
-    none => is_within(meaning.shown(program, state), limit.max_width + 1 - limit.retry_counted())
+    none =>
+      is_within(meaning.shown(program, state), limit.max_width + 1 - limit.counted_retry_room())
   }
 
   prove limit.allows(program.code[state.at], program.code, program.variables)
 
   if program.code[state.at] is :prompt(asked) {
-    prompt.is_never_larger(asked, program.variables, state.values)
+    rooms.prompt_has_room(asked, program.variables, state.values)
     if asked.expects is :page(_, last_page) {
       prove limit.allows(program.code[last_page], program.code, program.variables)
     }
