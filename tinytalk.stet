@@ -42,6 +42,7 @@ pub data Options {
 
   // How much work `build` may do to find the longest token, before it gives up. It's counted and
   // not timed. At the default, giving up takes a few seconds at most, and less than 1 GB.
+  // machine/budget.stet says what's counted.
   max_build_work: Size = 80_000_000,
 
   // The most characters that a screen may have, where each of ^ { } [ ] \ | ~ € and any character

@@ -8,14 +8,11 @@
 import big { Nat }
 import bitset { BitSet }
 import ../failures { TooHardToMeasure }
-import ./budget { Budget, words_for }
+import ./budget { Budget, RouteShape }
 import ./code { Program, Slot }
 import ./layout as layouts { Layout, Position }
 
 part proofs/deepest
-
-// About how many words a route takes when its lists are short.
-const route_words = 64
 
 // The outer part of a stack.
 data Route {
@@ -92,7 +89,7 @@ fn Search.follow(edit self, group: Size, layout: Layout, program: Program, edit 
 
       proof layouts.site_is_described(layout, program, Position { group, index })
       route = outer.extended(Position { group, index }, layout, program)
-      budget.spend(route.work_from(outer, site, program), site.address, program)
+      budget.pay_for_route(route.shape(outer, site), site.address, program)
       @offer(route, site.callee, layout, program)
     }
   }
@@ -166,14 +163,15 @@ fn Route.extended(self, position: Position, layout: Layout, program: Program) ->
   Route { stack: @stack + [position], globals, frames, total }
 }
 
-// The work of making this route from `outer`, and of keeping it.
-fn Route.work_from(self, outer: Route, site: layouts.Site, program: Program) -> Int {
-  lists =
-    2 * @stack.size + site.locals.size + 2 * @globals.count() + words_for(program.global_count)
-
-  // Its two numbers are copied, and then multiplied once for each word that they grow by.
-  words = words_for(@total.bit_length())
-  route_words + lists + words * (2 + words - words_for(outer.frames.bit_length()))
+// This route extends `outer` by `site`.
+fn Route.shape(self, outer: Route, site: layouts.Site) -> RouteShape {
+  RouteShape {
+    sites: @stack.size,
+    locals: site.locals.size,
+    globals: @globals.count(),
+    bits: @total.bit_length(),
+    outer_bits: outer.frames.bit_length(),
+  }
 }
 
 fn Route.is_larger_than(self, other: Route) -> Bool { @total.compare(other.total) > 0 }

@@ -17,7 +17,7 @@ import ../steps { Variable }
 import ../tokens/radix { Number, Packed, Radix, Writer, bit_width_of }
 import ./budget { Budget }
 import ./code { Address, Program, Slot }
-import ./liveness { Liveness, set_words }
+import ./liveness { Liveness }
 import ./meaning { State }
 import ./run { Conversation }
 
@@ -55,11 +55,6 @@ pub fn Layout.new(program: Program, edit budget: Budget) -> Layout fails TooHard
 
   claim if succeeds { result.describes(program) }
 
-  // Each instruction gets a set of slots and a set of globals, and each site gets two more. With
-  // many variables they could fill the memory, so they're paid for before they're made.
-  words = set_words(program)
-  for address in 0..program.code.size { budget.spend(words, address, program) }
-
   liveness = Liveness(program, edit budget)
   is_reachable = liveness.find_reachable(program)
   var layout = Layout {
@@ -87,7 +82,7 @@ pub fn Layout.new(program: Program, edit budget: Budget) -> Layout fails TooHard
       }
 
       outlook = liveness.on_resuming(program, address)
-      budget.spend(words + outlook.reads.count(), address, program)
+      budget.pay_for_site(outlook.reads.count(), address, program)
       group = if outlook.can_return() { number } else { layout.bases() }
       spec before = layout
       layout.positions[address] = Position { group, index: layout.groups[group].size }

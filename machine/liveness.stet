@@ -5,7 +5,7 @@
 
 import bitset { BitSet }
 import ../failures { TooHardToMeasure }
-import ./budget { Budget, words_for }
+import ./budget { Budget }
 import ./code { Address, Instruction, Operand, Program, Slot }
 import ./meaning { Ending, State }
 import ./prompt { Branch, Prompt }
@@ -15,12 +15,6 @@ import ./template { Template }
 
 part proofs/liveness, proofs/needs, proofs/reachable
 
-// A routine with no nested loops takes at most this many passes, which `Layout.new` has paid for.
-const prepaid_passes = 3
-
-// About how many words an outlook takes when its sets are empty.
-const outlook_words = 8
-
 // What can happen from just before an instruction until its routine returns.
 pub data Outlook {
   // The slots that some path reads before it writes them.
@@ -28,11 +22,6 @@ pub data Outlook {
 
   // The globals that every returning path writes, or none if no path returns.
   overwrites: BitSet? = none,
-}
-
-// The most words that an outlook's two sets can take.
-pub fn set_words(program: Program) -> Int {
-  words_for(program.variables.size) + words_for(program.global_count)
 }
 
 pub fn Outlook.can_return(self) -> Bool { @overwrites is not none }
@@ -53,6 +42,7 @@ pub fn Liveness.new(program: Program, edit budget: Budget) -> Liveness fails Too
 
   claim if succeeds { result.is_safe(program) and result.is_least(program) }
 
+  budget.pay_for_outlooks(program)
   var liveness = Liveness {
     outlooks: List.filled(program.code.size, Outlook {}),
     summaries: [],
@@ -93,10 +83,7 @@ fn Liveness.add_routine(edit self, program: Program, number: Size, edit budget: 
         and @is_least(program)
       invariant has_changed or @is_safe_in(program, routine.first, address)
 
-      if passes > prepaid_passes {
-        budget.spend(work_before(program.code[address], program), address, program)
-      }
-
+      budget.pay_for_pass(passes, address, program)
       proof code.routine_has(program, number, address)
       outlook = @before(program.code[address])
       if not @outlooks[address].includes(outlook) {
@@ -188,19 +175,6 @@ fn Liveness.push_next(self, program: Program, address: Address, edit pending: Li
       }
     }
     :leave | :finish => {}
-  }
-}
-
-// The work of finding the outlook before this instruction. A menu looks through one for each
-// choice.
-fn work_before(instruction: Instruction, program: Program) -> Int {
-  words = outlook_words + set_words(program)
-  match instruction {
-    :say(line, _) => words + line.pieces.size
-    :prompt(prompt) => words
-      + prompt.question.pieces.size
-      + prompt.expects.branches().sum(branch => words + branch.label.pieces.size)
-    else => words
   }
 }
 
