@@ -92,6 +92,14 @@ fn find_by_label(reply: Str, branches: [Branch], values: [Int]) -> Size? {
   (bare, whole) = (Wording(reply), Wording.with_marks(reply))
   var first: Size? = none, label = ""
   for index, branch in branches {
+    invariant every done in branches[..index] {
+      match_of(reply, done.label.shown(values)) is not :with_marks
+    }
+
+    invariant first == branches[..index].find_where(
+      done => match_of(reply, done.label.shown(values)) is :without_marks
+    )
+
     label.clear()
     branch.label.add_to(edit label, values)
     if not Wording(label).is_same_as(bare) { continue }
