@@ -2,8 +2,8 @@
 
 import ./machine/footprint { Footprint }
 
-// Something in a script that has no meaning, or can't fit on a screen. Outside any subroutine,
-// `subroutine` is "main".
+// Something in a script that has no meaning or can't fit on a screen, or a label that could be
+// misread. Outside any subroutine, `subroutine` is "main".
 pub data Mistake { subroutine: Text, problem: Problem }
 
 pub type Problem =

@@ -73,28 +73,10 @@ spec fn is_at_menu(program: Program, paused: State, branches: [Branch]) -> Bool 
     or (program.menu_of_page(paused.at) is some(menu) and menu.branches == branches)
 }
 
-// A voter who sends back a label that shows no variable gets a choice that has that label. It's
-// the label's own, or an earlier one that reads the same, closing marks and all. That holds on any
-// page of a split menu too.
-pub proof fn label_picks_its_choice(
-  program: Program,
-  paused: State,
-  branches: [Branch],
-  index: Size,
-) {
-  require is_at_menu(program, paused, branches)
-  require index < branches.size and branches[index].label.shows_no_variable()
-
-  spec reply = branches[index].label.shown(paused.values)
-  claim meaning.answered(program, paused, reply) is some(next)
-    and any picked in branches[..=index] {
-      next.at == picked.next and reads_the_same(reply, picked.label.shown(paused.values))
-    }
-}
-
-// With any closing marks, or none, it picks its own choice, unless it loses to a label that shows a
-// variable and reads the same. So in a menu that has no such label, it always picks its own.
-pub proof fn label_is_read_with_any_marks(
+// Says which kind of label can take a reply from one that shows no variable, whatever closing marks
+// the reply has: only a label that shows a variable and reads the same. So in a menu that has no
+// such label, each label picks its own choice. That holds on any page of a split menu too.
+pub proof fn label_loses_only_to_a_variable(
   program: Program,
   paused: State,
   branches: [Branch],
@@ -112,7 +94,27 @@ pub proof fn label_is_read_with_any_marks(
   }
 }
 
-// Adding a closing mark to a reply, or taking them all off, gives one that the law above covers.
+// Narrows the law above, for a label that's sent just as it's shown. Then a label that takes the
+// reply also has to come earlier, and have the same marks. So "Vote 2?" can't lose to a later
+// "Vote <n>?", or to an earlier "Vote <n>!", though the reply "Vote 2" would lose to that one.
+pub proof fn exact_label_loses_only_to_an_earlier_twin(
+  program: Program,
+  paused: State,
+  branches: [Branch],
+  index: Size,
+) {
+  require is_at_menu(program, paused, branches)
+  require index < branches.size and branches[index].label.shows_no_variable()
+
+  spec reply = branches[index].label.shown(paused.values)
+  claim meaning.answered(program, paused, reply) is some(next)
+    and any picked in branches[..=index] {
+      next.at == picked.next and reads_the_same(reply, picked.label.shown(paused.values))
+    }
+}
+
+// Adding a closing mark to a reply, or taking them all off, gives one that
+// `label_loses_only_to_a_variable` covers.
 pub proof fn marks_are_ignored(reply: [u8], mark: Str) {
   require not is_only_marks(reply) and is_mark_or_space(mark)
 

@@ -130,7 +130,10 @@ pub fn ask(variable: Variable, question: Str) -> Step { :ask(variable, question)
 
 // Sends the screen with the choices numbered from 1, and runs the one that's picked. The menu is
 // shown again until the reply is a choice's number or its label. Closing marks, as in "1." or
-// "Yes!", are ignored. A label can't read as another choice's number, or the same as another label.
+// "Yes!", are ignored.
+//
+// A label can't read as another choice's number, or the same as another label. If the menu is split
+// into pages, 0 and the More label turn the page, so a label can't read as either of those.
 pub fn menu(question: Str, take choices: List<Choice>) -> Step { :menu(question, choices) }
 
 pub fn choice(label: Str, take body: List<Step> = []) -> Choice { Choice { label, body } }
