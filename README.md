@@ -1,15 +1,28 @@
 # tinytalk
-Runs quizzes and menus over text messages, with no stored sessions. At each prompt it packs the
-conversation's return points, and the variables that can still be read, into one mixed-radix number.
-The gateway holds that as a short token. The token and the next reply give the next screen.
+tinytalk is a Stet package that runs quizzes and menus over text messages, with no stored sessions.
 
-Add it with `stet add PATH/TO/THIS/FOLDER civic/tinytalk`, and then:
+You write a *script* of questions and steps. Whenever the script waits for a reply, tinytalk packs
+the conversation into a short *token*, such as `AvMel`, which your text message gateway holds. That
+token and the next reply are all that it needs to make the next screen. A token holds only the
+variables that can still be read, and a script whose tokens could be too long for your gateway is
+refused when it's built.
+
+## Write a quiz
+Make a program, and add the package to it:
+
+```sh
+stet new quiz tool empty
+cd quiz
+stet add PATH/TO/THIS/FOLDER civic/tinytalk
+```
+
+Put this in src/main.stet:
 
 ```stet
-import civic/tinytalk { Builder }
+import civic/tinytalk { BadToken, Builder, Screen, Script }
 import civic/tinytalk/steps { Numeric, ask, call, choice, local, menu, say, set, when }
 
-fn main() {
+fn build_quiz() -> Script {
   var builder = Builder.new()
   score = builder.global("score", 0, 2)
   age = local("age", 1, 120)
@@ -19,79 +32,93 @@ fn main() {
     menu("Is your ballot secret?", [choice("Yes", [set(score, score.plus(1))]), choice("No")]),
   ])
 
-  script = builder.build(token_limit: 24, main: [call(quiz), say("You scored <score> of 2.")])
+  builder.build(token_limit: 24, main: [call(quiz), say("You scored <score> of 2.")])
+}
 
-  // A service builds its script once, and then makes one of these calls for each message.
-  var screen = script.start()
-  for reply in ["21", "yes"] {
-    token = screen.token else break
-    Console.print("{screen.text}\n[{token}] > {reply}")
-    screen = script.resume(token, reply) catch tinytalk.BadToken(_) { script.start() }
+// A service calls this for each message, with the token that the gateway was holding, if any.
+fn respond(script: Script, token: Text?, message: Str) -> Screen {
+  held = token else return script.start()
+  script.resume(held, message) catch BadToken(_) { script.start() }
+}
+
+// This plays the parts of the voter and the gateway.
+fn main() {
+  script = build_quiz()
+  var token: Text? = none
+  for message in ["Hi", "21", "yes"] {
+    screen = respond(script, token, message)
+    token = screen.token
+    Console.print("> {message}\n{screen.text}\n[token: {token else "none"}]\n")
   }
-
-  Console.print(screen.text)
 }
 ```
 
-demo/ is a larger script, in a program that exits after each message. Build it with
-`stet build demo/main.stet -o tmp/demo`. Then `tmp/demo` prints the first screen and its token, and
-`tmp/demo DAXhK quiz` goes on from there.
+Then `stet run src/main.stet` prints:
 
-## Writing a script
+```
+> Hi
+From what age can you vote?
+[token: BAzGZ]
+
+> 21
+It's 18, not 21.
+Is your ballot secret?
+1. Yes
+2. No
+[token: AvMel]
+
+> yes
+You scored 1 of 2.
+[token: none]
+```
+
+There's a larger script in demo/, in a program that exits after each message. To try it, run
+`stet build demo/main.stet -o tmp/demo` in this folder. Then `tmp/demo` prints the first screen and
+its token, and `tmp/demo DAXhK quiz` goes on from there.
+
+## Serve it
+Build the script once, when your service starts, and give `build` the longest token that your
+gateway can hold. One script can serve any number of conversations at once. Call `start` for a new
+conversation, and `resume` for each reply. Both return a screen, whose `text` is for the phone and
+whose `token` is for the gateway. When there's no token, the conversation has ended.
+
+- **The last screen can have no text,** and your service has to be ready for that. It happens when
+  nothing is said after the last reply, or when text that's cut to fit a screen ends in a space.
+- **Screens can be any length unless you set a screen limit.** The section on fitting screens shows
+  how to keep each to one text message.
+- **Any change to a script, even to its wording, makes its old tokens bad.** Upgrading this package
+  doesn't.
+- **A token is neither secret nor signed.** Whoever holds one can read it, replay it or forge
+  another, so let only a gateway that you trust hold them.
+
+These are the ways that a call can fail. Each failure prints as a sentence for your log.
+
+| Failure | From | What it means |
+|-|-|-|
+| `Mistake` | `build` | The script has something with no meaning, such as an unknown variable, or a label that could be misread, or text that can't fit the screen limit. |
+| `TokenTooLong` | `build` | A token would be over the limit. The failure names the question or line, the calls that lead to it, and the variables that it holds, widest first. |
+| `TooHardToMeasure` | `build` | Finding the longest token took more than `Options.max_build_work`. The failure names the subroutine that took the most work. |
+| `BadToken` | `resume`, `inspect` | The token is damaged, or is from another script. Start the conversation again. |
+| `Fault` | `start`, `resume` | The script left a variable's range, overflowed, divided by zero, or went past `Options.max_work` (ten million operations and bytes of text) without a prompt. There's no next screen. |
+
+## The steps of a script
 | Step | What it does |
 |-|-|
 | `say(text)` | Adds a line to the screen. In any text, `<name>` is a variable's value and `<<` is a `<`. |
 | `ask(variable, question)` | Waits for a number in the variable's range. |
 | `menu(question, [choice(label, steps), …])` | Waits for a choice's number or label, and runs its steps. |
 | `pause(text)` | Waits for any reply. |
-| `set(variable, value)` | Values have `plus`, `minus`, `times`, `divided_by` and `remainder`. |
-| `when(condition, steps, otherwise: steps)` | Conditions come from `equals`, `differs_from`, `is_below`, `is_at_most`, `is_above` and `is_at_least`, and combine with `all_of`, `any_of` and `none_of`. |
-| `repeat(steps)`, `repeat_while(condition, steps)`, `exit_loop()` | Loops. |
+| `set(variable, value)` | Sets the variable. Values have `plus`, `minus`, `times`, `divided_by` and `remainder`. |
+| `when(condition, steps, otherwise: steps)` | Runs one list of steps or the other. Conditions come from `equals`, `differs_from`, `is_below`, `is_at_most`, `is_above` and `is_at_least`, and combine with `all_of`, `any_of` and `none_of`. |
+| `repeat(steps)`, `repeat_while(condition, steps)`, `exit_loop()` | Runs the steps again and again, until the condition is false or a step leaves the loop. |
 | `call(subroutine, [3.value(), age.plus(1)])`, `leave()` | Calls an earlier subroutine, or returns early. To hand an answer back, set a global. |
 | `finish()` | Ends the conversation, so the screen has no token. |
 
-A variable starts at the low end of its range. A subroutine can call only those that were defined
-before it, and so never itself. If a reply isn't an answer, `Options.retry_text` and the question
-are shown, with the same token.
+A step that waits for a reply is a *prompt*. If a reply isn't an answer, the voter gets the *retry
+line*, `Options.retry_text`, and then the question again, with the same token.
 
-**The last screen can have no text,** and a service has to be ready for that. It happens when
-nothing is said after the last reply, or when text that's cut to fit a screen ends in a space.
-
-A menu takes a reply as a choice's number first, and then as a label that matches. Labels
-ignore case in every alphabet, by Unicode's simple case folding, but accents count: "SÍ" is "Sí",
-and "si" isn't. In a reply or a label, a decimal digit of any script counts as its ASCII digit, so
-"١٨" is 18. Screens show labels as they were written, and numbers in ASCII digits.
-
-The **closing marks** are `.` `,` `!` `?` `)`, and the full stops `।` (U+0964), `۔` (U+06D4) and `。`
-(U+3002). Any number of them are ignored at the end of a reply, a label or the More label, and so is
-ASCII whitespace before or among them. So "1)", "Yes!" and "18." are answers, and "where do i vote"
-picks "Where do I vote?".
-
-Marks at the start or in the middle still count, and so does other punctuation, so "1.5" and "1,000"
-aren't numbers. A reply or a label that has only marks and whitespace keeps its marks.
-
-`build` reads each label as it would a reply, and refuses a menu in which one could be taken for
-something else, even where no path reaches. The `Mistake` names the subroutine, the question and the
-first such label.
-
-| Problem | When a label |
-|-|-|
-| `duplicate_label` | Reads the same as an earlier one, as with "Vote?" and "vote". It gives both choices' numbers. |
-| `misread_label` | Reads as another choice's number, as with "0.", "1." and "2.". It may be its own choice's number, or no choice's. |
-| `label_read_as_more` | Reads as 0 or the More label, as "More..." does, in a menu that's split into pages. |
-
-**A label that shows a variable can't be judged,** so it's allowed. It may lose to a choice's number,
-to another label, or to turning the page. If `<n>` and "None" are shown as "1. 2" and "2. None", the
-reply 2 picks "None". If n is 0, the reply 0 picks `<n>` only while its menu isn't split. Where
-several labels match, one that also matches with its marks is picked, and otherwise the first.
-
-| Failure | When |
-|-|-|
-| `Mistake` | `build` found something with no meaning, such as an unknown variable, or a label that could be misread, or something that can't fit the screen limit. |
-| `TokenTooLong` | `build` found a prompt, a break or a page over the token limit. It names the question or line, its calls and its variables, widest first. |
-| `TooHardToMeasure` | `build` gave up on finding the longest token, after `Options.max_build_work`. It names the subroutine that took the most work. |
-| `BadToken` | `resume` got a token that's damaged, or from another script. Start again. |
-| `Fault` | The script left a variable's range, overflowed, divided by zero, or went past `Options.max_work` (ten million operations and bytes of text) without a prompt. |
+A variable is a whole number, and starts at the low end of its range. A narrower range makes for
+shorter tokens. A subroutine can call only those that were defined before it, and so never itself.
 
 ## Fitting screens in a text message
 Give `build` a screen limit, and no screen will be longer. Without one, nothing is cut or split. A
@@ -101,6 +128,9 @@ screen that has more to come ends with the *More line*, which is "0. More" unles
 options = tinytalk.Options { screen_limit: 70, more_label: "Zaidi" }
 script = builder.build(token_limit: 24, main: [menu("County?", counties)], options: options)
 ```
+
+If `counties` has a choice for each of seven counties, the voter gets these three pages:
+
 ```
 County?          County?          County?
 1. Mombasa       3. Kilifi        6. Wajir
@@ -124,7 +154,8 @@ look for them. If your gateway adds anything to a message, take that off the lim
   as any choice's number, then as 0 or the More label, and then as any choice's label. The last page
   turns to the first, and a retry repeats the same page.
 
-These are each a `Mistake`, even where no path reaches:
+`build` fails with a `Mistake` for text that can't be made to fit, even if no conversation could get
+to it.
 
 | Problem | When |
 |-|-|
@@ -132,22 +163,53 @@ These are each a `Mistake`, even where no path reaches:
 | `prompt_too_long` | A pause doesn't fit alone, or an `ask` or a menu of one choice doesn't fit with the retry line. |
 | `choice_too_long` | A choice fits on no page, with its question and the retry line. |
 
-## Tokens
-A token has the characters `A-Z a-z 0-9 - _`. Each holds six bits, apart from the last four, which
-are a check that lets through about one bad token in 16 million. `script.deepest` describes the
-longest token, and `script.inspect(token)` any one.
+## How replies are read
+A menu takes a reply as a choice's number first, and then as a label that matches. Labels
+ignore case in every alphabet, by Unicode's simple case folding, but accents count: "SÍ" is "Sí",
+and "si" isn't. In a reply or a label, a decimal digit of any script counts as its ASCII digit, so
+"١٨" is 18. Screens show labels as they were written, and numbers in ASCII digits.
 
-- Any change to a script, even to its wording, makes its old tokens bad. A screen limit is part of
-  the script, and with one, so are the More label and the retry line. Changing any other option or
-  the token limit leaves tokens good, if they fit the new limit.
-- Breaks and pages live in the token, so a screen limit can make tokens longer. A break holds the
-  variables that lines not yet shown can read. `build` takes it that a screen can break before any
-  line or prompt, so `script.deepest` may be a break that never happens.
-- A token is neither secret nor signed. Whoever holds one can read it, replay it or forge another,
-  so let only a gateway that you trust hold them.
+The **closing marks** are `.` `,` `!` `?` `)`, and the full stops `।` (U+0964), `۔` (U+06D4) and `。`
+(U+3002). Any number of them are ignored at the end of a reply, a label or the More label, and so is
+ASCII whitespace before or among them. So "1)", "Yes!" and "18." are answers, and "where do i vote"
+picks "Where do I vote?".
+
+Marks at the start or in the middle still count, and so does other punctuation, so "1.5" and "1,000"
+aren't numbers. A reply or a label that has only marks and whitespace keeps its marks.
+
+`build` reads each label as it would a reply, and refuses a menu in which one could be taken for
+something else, even if no conversation could get to it. The `Mistake` names the subroutine, the
+question and the first such label.
+
+| Problem | When a label |
+|-|-|
+| `duplicate_label` | Reads the same as an earlier one, as with "Vote?" and "vote". It gives both choices' numbers. |
+| `misread_label` | Reads as another choice's number, as with "0.", "1." and "2.". It may be its own choice's number, or no choice's. |
+| `label_read_as_more` | Reads as 0 or the More label, as "More..." does, in a menu that's split into pages. |
+
+**A label that shows a variable can't be judged,** so it's allowed. It may lose to a choice's
+number, to another label, or to turning the page. If `<n>` and "None" are shown as "1. 2" and "2.
+None", the reply 2 picks "None". If n is 0, the reply 0 picks `<n>` only while its menu isn't split.
+Where several labels match, one that also matches with its marks is picked, and otherwise the first.
+
+## Tokens
+A token has the characters `A-Z a-z 0-9 - _`. It spells one mixed-radix number, whose digits are the
+conversation's return points and the variables that can still be read. Each character holds six
+bits, apart from the last four, which are a check that lets through about one bad token in 16
+million. `script.deepest` describes the longest token, and `script.inspect(token)` describes any
+one.
+
+A screen limit is part of the script, so changing it makes old tokens bad. With a screen limit, so
+does changing the More label or the retry line. Changing any other option or the token limit leaves
+tokens good, if they fit the new limit.
+
+Breaks and pages live in the token, so a screen limit can make tokens longer. A break holds the
+variables that lines not yet shown can read. `build` takes it that a screen can break before any
+line or prompt, so `script.deepest` may be a break that never happens.
 
 ## Speed
-From bench/, on one core. Another run on the same machine took up to twice as long.
+A reply takes microseconds, and a script of ordinary size builds in under a millisecond. These times
+are from bench/, on one core, and another run took up to twice as long.
 
 | Script | Longest token | To build | For each reply |
 |-|-:|-:|-:|
@@ -155,37 +217,33 @@ From bench/, on one core. Another run on the same machine took up to twice as lo
 | 14 calls deep, with 28 variables held | 46 | 0.1 ms | 1.4 µs |
 | 100,000 prompts in 5,000 subroutines | 22 | 0.35 s | 3.5 µs |
 
-Finding the longest token exactly takes time and memory for each different set of globals that a
-subroutine's callers need. That doubles with each question of a form in which each question calls
-the next, only one of its answers reads its global after that call, and the last shows them all.
+Some scripts are too hard to measure exactly, so `build` gives up after `Options.max_build_work`,
+which is 80 million by default. The work is counted and not timed, so a script gets the same answer
+on every machine. At the default, giving up takes a few seconds at most, and less than 1 GB. If it
+happens to your script, raise the option, or look for one of these causes:
 
-So `build` gives up after `Options.max_build_work`, which is **80 million** by default. The work is
-counted, in about a unit for each word of memory that's handled, so a script gets the same answer on
-every machine. The default is enough for 16 such questions, or for the table's largest script, but
-not for 17, or for a script half as large again. On forms of up to 100,000 questions, giving up
-has taken at most 0.6 s and 700 MB. With a screen limit, breaks and pages are measured too, and the
-default is enough for 15 such questions, or the table's largest script. A menu of 100,000 choices is
-split and built in 0.12 s.
+- **Callers that need different globals.** The work doubles with each question of a form in which
+  each question calls the next, and only one of its answers reads its global after that call. The
+  default is enough for 16 such questions, or 15 with a screen limit.
+- **Deeply nested loops.** If each question is a loop around the later ones, so that "Back" can
+  leave it, the default is enough to measure 600 questions, but not 700.
+- **Sheer size.** The default is enough for the table's largest script, but not for one half as
+  large again.
 
-Each level of nested loops can take another pass over its subroutine, and those are counted too.
-Where each question of a form is a loop around the later ones, so that "Back" can leave it, the
-default is enough to measure 600 questions, but not 700. At 10,000, giving up takes 0.25 s and 80 MB.
-
-Holding and compiling the steps isn't counted, and takes about 3 KB more for each question of the
-first form. A choice that has no steps is counted only in a subroutine with nested loops. Elsewhere,
-a million of them among 100,000 globals take 0.8 s.
+Holding and compiling the steps isn't counted, and nor, outside a subroutine with nested loops, is a
+choice that has no steps. machine/budget.stet lists what is.
 
 ## What's proved
-These hold for every script that `build` returns. They're about the instructions that `build`
-compiles your steps into, and it's only tested that those match the steps. Here a break or a page is
-a prompt like any other.
+Stet's prover has checked that these hold for every script that `build` returns, and every reply.
+They're about the instructions that `build` compiles your steps into, and it's only tested that
+those match the steps. Here a break or a page is a prompt like any other.
 
 Two of them go by the script's *paths*. A path takes it that each comparison can go either way, and
 that a screen can break before any line or prompt, so it may be one that no conversation takes.
 
-- **Resuming is like never having paused.** For any replies, `start` and `resume` give the same text,
-  ending and faults as a plain machine that keeps everything in memory (machine/meaning.stet). A
-  script never refuses a token that it handed out.
+- **Resuming is like never having paused.** For any replies, `start` and `resume` give the same
+  text, ending and faults as a plain machine that keeps everything in memory (machine/meaning.stet).
+  A script never refuses a token that it handed out.
 - **No screen is longer than the screen limit,** counted as above, whatever the reply or the token,
   even a forged one. That includes retries.
 - **A variable that can't be read again takes no room.** A token holds a variable just when some
@@ -198,12 +256,12 @@ that a screen can break before any line or prompt, so it may be one that no conv
 - **No token or reply makes `start`, `resume` or `inspect` panic or run for ever.** Not counting its
   last instruction, or the breaks that it passes over, a call runs at most `max_work` instructions,
   which make at most that many bytes of text. Nothing else is proved about time or memory.
-- **Replies are read by the rules above,** for numbers, labels, pages and closing marks. A reply that
-  isn't an answer gets the question again, with the same token. Which characters are digits, and how
-  case is ignored, is taken from Stet's `unicode` package.
+- **Replies are read by the rules above,** for numbers, labels, pages and closing marks. A reply
+  that isn't an answer gets the question again, with the same token. Which characters are digits,
+  and how case is ignored, is taken from Stet's `unicode` package.
 - **Adding closing marks or spaces to the end of an answer never turns it into a retry,** unless the
-  answer was only marks and whitespace. A number that's asked for keeps its value. At a menu, which label
-  wins can change if one shows a variable.
+  answer was only marks and whitespace. A number that's asked for keeps its value. At a menu, which
+  label wins can change if one shows a variable.
 - **In a menu whose labels show no variable, sending a label picks its own choice,** on any page and
   at any screen limit. Unless it's blank or only marks, so does sending it with other closing marks,
   or none. In any other menu, a label that shows no variable can lose only to one that shows a
@@ -229,5 +287,7 @@ of stack on steps that are nested tens of thousands deep.
 - `build` gives up within 10 s and 1 GB at the default, on forms of many shapes and up to 100,000
   questions, and on up to 20,000 nested loops. It names the subroutine that took the work.
 - A damaged token, or one from another script, is refused. That rests on 24 bits of XXH64.
-- A token stays good from one build to the next, and when the token limit changes, or an option
-  that isn't part of the script.
+- A token stays good from one build or version of this package to the next, and when the token limit
+  changes, or an option that isn't part of the script.
+
+To check all of this, run `stet prove --thorough` and `stet test --thorough --scripts`.
