@@ -3,8 +3,8 @@
 import ./code { Address, Program }
 import ./marks { unmarked }
 import ./prompt as prompts { Branch, Prompt, SplitMenu }
-import ./wording { Wording, means_more, number_meant, reads_as_more, reads_the_same }
 import ./template
+import ./wording { Wording, means_more, number_meant, reads_as_more, reads_the_same }
 
 // Stores the answer, and returns where to go on. If the reply isn't an answer to this prompt, it
 // changes nothing and returns none. `at` is the prompt's own address.
