@@ -57,13 +57,13 @@ pub fn Budget.pay_for_site(edit self, slots_read: Int, address: Address, program
 // What the price of a route depends on. The route ends at a site, and extends an outer one.
 pub data RouteShape {
   // How many sites it has, how many locals the last one holds, and how many globals are needed.
-  sites: Int,
-  locals: Int,
-  globals: Int,
+  sites: Size,
+  locals: Size,
+  globals: Size,
 
   // How many bits the product of its radixes has, and how many it started from.
-  bits: Int,
-  outer_bits: Int,
+  bits: Size,
+  outer_bits: Size,
 }
 
 // Pays for making a route, and for keeping it.

@@ -40,10 +40,10 @@ pub fn Expected.branches(self) -> [Branch] {
 }
 
 // Adds what comes before the label in a choice's line. The More line is choice 0.
-fn add_choice_prefix(edit line: Text, number: Int) { line.add("{number}. ") }
+inline fn add_choice_prefix(edit line: Text, number: Int) { line.add("{number}. ") }
 
 // The same as a text of its own, for `build`. Showing a menu doesn't use it, since it allocates.
-pub fn choice_prefix(number: Int) -> Text {
+pub inline fn choice_prefix(number: Int) -> Text {
   var prefix = ""
   add_choice_prefix(edit prefix, number)
   prefix

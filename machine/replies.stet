@@ -68,7 +68,7 @@ data PageTurn { more_label: Str, next_page: Address }
 
 // A reply is a choice's number first, then on a page 0 or the More label, and then a choice's
 // label.
-fn choose(reply: Str, branches: [Branch], turn: PageTurn?, values: [Int]) -> Address? {
+inline fn choose(reply: Str, branches: [Branch], turn: PageTurn?, values: [Int]) -> Address? {
   proved require every branch in branches { branch.label.shows_only_below(values.size) }
 
   if find_by_number(reply, branches) is some(index) { return branches[index].next }

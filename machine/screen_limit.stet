@@ -57,7 +57,7 @@ fn ScreenLimit.more_line(self) -> Text { choice_prefix(0) + @more_label }
 fn ScreenLimit.more_room(self) -> Int {
   claim result == @counted_more_room()
 
-  width_of(@more_line()) + 1
+  choice_prefix(0).size + width_of(@more_label) + 1
 }
 
 fn ScreenLimit.retry_room(self) -> Int {
